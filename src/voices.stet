@@ -1,0 +1,48 @@
+// The synthesizer's voices, and the commands that turn them on and off.
+import ./notes { Note, Release }
+import ./rig { Rig }
+import ./stealing { Voice }
+
+pub type Command = start(voice: Size, Note) | stop(voice: Size, Note)
+
+// `all` is how the voices will be once the cable has carried the unsent commands.
+pub type Voices { pub readonly all: List<Voice>, pub readonly unsent: List<Command> = [] }
+
+// The voice that a note was given, and what it was doing before.
+pub data Placement { voice: Size, before: Voice }
+
+pub fn Voices.new(rig: Rig) -> Voices { Voices { all: List.filled(rig.voices, Voice.unused) } }
+
+// Gives the note a voice, or returns none if its player can't have one. Pass the same time for all
+// the notes of a chord.
+pub fn Voices.play(edit self, rig: Rig, note: Note, now: Duration) -> Placement? {
+  voice = try stealing.choose(rig, @all, note.device.player, now)
+  before = @all[voice]
+  if before is :on(stolen, _) { @unsent.push(:stop(voice, stolen)) }
+  @unsent.push(:start(voice, note))
+  @all[voice] = :on(note, now)
+  Placement { voice, before }
+}
+
+// A note that loses its hold keeps its voice until `next_command` stops it.
+pub fn Voices.release(edit self, release: Release) {
+  for edit voice in @all {
+    if voice is :on(note, since) {
+      voice = :on(Note { ..note, hold: note.hold_after(release) }, since)
+    }
+  }
+}
+
+pub fn Voices.has_command(self) -> Bool { not @unsent.is_empty() or @all.any(needs_stop) }
+
+// Returns the command to send now. A chord that has begun is finished before anything is stopped.
+pub fn Voices.next_command(edit self, now: Duration) -> Command? {
+  if not @unsent.is_empty() { return @unsent.remove(0) }
+
+  voice = try @all.find_where(needs_stop)
+  :on(note, _) = @all[voice] else panic("a voice that needs a stop is on")
+  @all[voice] = :off(note, now)
+  :stop(voice, note)
+}
+
+fn needs_stop(voice: Voice) -> Bool { voice is :on(note, _) and note.hold == :nothing }

@@ -1,0 +1,48 @@
+// Thins knob movements. Only a knob's latest position waits for the cable, so none has to queue.
+import ./notes { Level }
+
+pub type Knobs { all: Map<Level, Knob> = Map() }
+
+type Knob {
+  position: Level,
+  sent_position: Level? = none,
+  due: Duration,  // the earliest time for its next message
+}
+
+pub data Setting { knob: Level, position: Level }
+
+fn Knob.is_pending(self) -> Bool { @sent_position != @position }
+
+pub fn Knobs.turn(edit self, setting: Setting, now: Duration) {
+  edit knob = @all.get(setting.knob) else {
+    @all[setting.knob] = Knob { position: setting.position, due: now }
+    return
+  }
+
+  // A knob that's already waiting keeps its place, or one that never rests would never be sent.
+  if not knob.is_pending() { knob.due = max(knob.due, now) }
+  knob.position = setting.position
+}
+
+// Returns the earliest time that a knob may be sent, or none if the synthesizer has every position.
+pub fn Knobs.next_due(self) -> Duration? { @all[try @next_knob()].due }
+
+// Returns the position that has been due for longest, and holds that knob back until `next_due`.
+pub fn Knobs.send(edit self, next_due: Duration) -> Setting? {
+  number = try @next_knob()
+  edit knob = @all[number]
+  knob.sent_position = knob.position
+  knob.due = next_due
+  Setting { knob: number, position: knob.position }
+}
+
+fn Knobs.next_knob(self) -> Level? {
+  var first: Level? = none
+  for number, knob in @all {
+    if not knob.is_pending() { continue }
+    if first is some(other) and @all[other].due <= knob.due { continue }
+    first = number
+  }
+
+  first
+}

@@ -1,0 +1,90 @@
+// Gathers each player's notes into chords, which wait here for their turn on the cable.
+import ./notes { Note, Release }
+import ./rig { PlayerId, Rig }
+
+// A single note is a chord too. `played_at` is the time of its first note.
+pub data Chord { played_at: Duration, notes: List<Note> }
+
+// Each player has a queue, so that a busy sequencer can't push a keyboard's notes back.
+pub type Waiting { queues: List<Deque<Chord>>, first_in_turn: PlayerId = 0 }
+
+pub fn Waiting.new(rig: Rig) -> Waiting {
+  Waiting { queues: rig.guarantees.map(_ => Deque<Chord>()) }
+}
+
+// Adds the note to its player's latest chord, or begins another. If the player then has more
+// complete chords waiting than could all start in time, it removes and returns the oldest.
+pub fn Waiting.add(edit self, rig: Rig, note: Note, now: Duration) -> Chord? {
+  edit queue = @queues[note.device.player]
+  if edit queue.last() is some(chord) and chord.takes(rig, note, now) {
+    chord.notes.push(note)
+    return none
+  }
+
+  queue.push_back(Chord { played_at: now, notes: [note] })
+  most_in_time = rig.max_delay / rig.message_time() + 1
+  if queue.size - 1 > most_in_time { queue.pop_front() } else { none }
+}
+
+fn Chord.takes(self, rig: Rig, note: Note, now: Duration) -> Bool {
+  now - @played_at <= rig.chord_window and @notes.all(other => other.pitch != note.pitch)
+}
+
+// A note that's let go while it waits will still sound, however briefly.
+pub fn Waiting.release(edit self, release: Release) {
+  for edit queue in @queues {
+    for at in 0..queue.size {
+      for edit note in queue[at].notes { note.hold = note.hold_after(release) }
+    }
+  }
+}
+
+// Removes and returns the notes that pass the test.
+pub fn Waiting.withdraw(edit self, is_withdrawn: fn(Note) -> Bool) -> List<Note> {
+  var withdrawn = List<Note>()
+  for edit queue in @queues {
+    for at in 0..queue.size {
+      withdrawn += queue[at].notes.filter(is_withdrawn)
+      queue[at].notes.retain(note => not is_withdrawn(note))
+    }
+
+    queue.retain(chord => not chord.notes.is_empty())
+  }
+
+  withdrawn
+}
+
+// Returns the earliest time that a chord is complete, or none if no note is waiting.
+pub fn Waiting.next_due(self, rig: Rig) -> Duration? {
+  @queues.filter_map(queue => complete_at(rig, queue)).min()
+}
+
+// Removes and returns the oldest chord of the next player in turn who has a complete one.
+pub fn Waiting.take_complete(edit self, rig: Rig, now: Duration) -> Chord? {
+  for offset in 0..@queues.size {
+    edit queue = @queues[(@first_in_turn + offset) % @queues.size]
+    if complete_at(rig, queue) is some(time) and time <= now { return queue.pop_front() }
+  }
+
+  none
+}
+
+// Sends a player who has used the cable to the back of the line.
+pub fn Waiting.end_turn(edit self, player: PlayerId) {
+  @first_in_turn = (player + 1) % @queues.size
+}
+
+// A chord is complete when its window ends, or when its player begins another.
+fn complete_at(rig: Rig, queue: Deque<Chord>) -> Duration? {
+  window_end = (try queue.first()).played_at + rig.chord_window
+  if queue.get(1) is some(next) { min(window_end, next.played_at) } else { window_end }
+}
+
+// Orders the notes from the outside in: the top, the bass, the next highest, and so on. When voices
+// run out, the melody and the bass are what a listener would miss most.
+pub fn Chord.by_importance(self) -> List<Note> {
+  rising = @notes.sorted_by(note => note.pitch)
+  List.filled_by(rising.size, rank => {
+    if rank % 2 == 0 { rising[rising.size - 1 - rank / 2] } else { rising[rank / 2] }
+  })
+}

@@ -11,6 +11,8 @@ type Knob {
 
 pub data Setting { knob: Level, position: Level }
 
+pub fn Knobs.new() -> Knobs { Knobs {} }
+
 fn Knob.is_pending(self) -> Bool { @sent_position != @position }
 
 pub fn Knobs.turn(edit self, setting: Setting, now: Duration) {

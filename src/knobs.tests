@@ -1,5 +1,5 @@
 test "a sweep is thinned to its latest position" {
-  var knobs = Knobs {}
+  var knobs = Knobs()
   for position in 0..=127 { knobs.turn(Setting { knob: 7, position }, 1ms * position) }
   expect knobs.next_due() == 0ms
   expect knobs.send(next_due: 1s) == Setting { knob: 7, position: 127 }
@@ -7,7 +7,7 @@ test "a sweep is thinned to its latest position" {
 }
 
 test "a knob that was just sent waits, and others go ahead of it" {
-  var knobs = Knobs {}
+  var knobs = Knobs()
   knobs.turn(Setting { knob: 7, position: 1 }, 0ms)
   _ = knobs.send(next_due: 50ms)
   knobs.turn(Setting { knob: 7, position: 2 }, 10ms)
@@ -19,7 +19,7 @@ test "a knob that was just sent waits, and others go ahead of it" {
 }
 
 test "a knob that comes back to where the synthesizer has it needs no message" {
-  var knobs = Knobs {}
+  var knobs = Knobs()
   knobs.turn(Setting { knob: 7, position: 1 }, 0ms)
   _ = knobs.send(next_due: 50ms)
   knobs.turn(Setting { knob: 7, position: 2 }, 10ms)

@@ -9,6 +9,14 @@ pub fn Voice.is_kept_by(self, player: PlayerId) -> Bool {
   self is :on(note, _) and note.device.player == player
 }
 
+pub fn Voice.audible_note(self, rig: Rig, now: Duration) -> Note? {
+  match self {
+    :unused => none
+    :off(note, since) => if now < since + rig.fade { note } else { none }
+    :on(note, _) => note
+  }
+}
+
 // Returns the voice that it hurts least to give to the player's next note, if they may have any.
 pub fn choose(rig: Rig, voices: [Voice], player: PlayerId, now: Duration) -> Int? {
   require player < rig.guarantees.size

@@ -1,0 +1,164 @@
+// Merges every player's events into one paced stream of messages. It uses no ports: the caller
+// passes the time, as a Duration since the session began.
+import ./chords { Chord, Waiting }
+import ./knobs { Knobs, Setting }
+import ./notes { Device, Level, Note, Release }
+import ./rig { Rig }
+import ./voices { Command, Voices }
+
+pub type Event =
+  | key_down(pitch: Level, velocity: Level)
+  | key_up(pitch: Level)
+  | pedal_down
+  | pedal_up
+  | knob(Setting)
+  | leave
+
+pub type Message = voice(Command) | knob(Setting)
+
+// A note that was sacrificed, and when that was decided.
+pub data Loss { at: Duration, note: Note, fate: Fate }
+pub type Fate = stolen(voice: Size, by: Note) | dropped(Reason)
+pub type Reason = late | no_voice | left | shutdown
+
+pub type Mixer {
+  rig: Rig,
+  voices: Voices,
+  waiting: Waiting,
+  knobs: Knobs = Knobs(),
+  pedals_down: Set<Device> = Set(),
+  cable_free_at: Duration = 0s,
+  knob_went_last: Bool = false,
+  is_shutting_down: Bool = false,
+  losses: List<Loss> = [],
+}
+
+pub fn Mixer.new(rig: Rig) -> Mixer { Mixer { rig, voices: Voices(rig), waiting: Waiting(rig) } }
+
+pub fn Mixer.hear(edit self, device: Device, event: Event, now: Duration) {
+  match event {
+    :key_down(pitch, velocity) => @strike(Note { device, pitch, velocity }, now)
+    :key_up(pitch) => @release(:key_up(device, pitch, @is_sustaining(device)))
+    :pedal_down => { _ = @pedals_down.add(device) }
+    :pedal_up => @lift_pedal(device)
+    :knob(setting) => @knobs.turn(setting, now)
+    :leave => {
+      @drop(@waiting.withdraw(note => note.device == device), :left, now)
+      @release(:device_left(device))
+      @lift_pedal(device)
+    }
+  }
+}
+
+// Lets go of every note, and refuses new ones. Knobs are still heard. Keep calling `send` until
+// `next_due` is none.
+pub fn Mixer.shut_down(edit self, now: Duration) {
+  @is_shutting_down = true
+  @drop(@waiting.withdraw(_ => true), :shutdown, now)
+  @release(:shutdown)
+}
+
+// Returns when `send` next has work to do, or none if it has none until another event is heard.
+pub fn Mixer.next_due(self) -> Duration? {
+  if @voices.has_command() { return @cable_free_at }
+
+  due = try [@waiting.next_due(@rig), @knob_due()].filter_map(time => time).min()
+  max(due, @cable_free_at)
+}
+
+// Returns the message to put on the cable now, if there's one and the cable is free.
+pub fn Mixer.send(edit self, now: Duration) -> Message? {
+  if now < @cable_free_at { return none }
+
+  message = try @choose_message(now)
+  @cable_free_at = now + @rig.message_time()
+  message
+}
+
+// Returns the losses since the last call, oldest first.
+pub fn Mixer.take_losses(edit self) -> List<Loss> { replace(edit @losses, []) }
+
+// The rest of a chord goes first, and then stops. After that, chords and due knobs alternate.
+fn Mixer.choose_message(edit self, now: Duration) -> Message? {
+  if not @voices.has_command() and (@knob_went_last or not @is_knob_due(now)) { @begin_chord(now) }
+
+  if @voices.next_command(now) is some(command) { return :voice(command) }
+  if not @is_knob_due(now) { return none }
+
+  @knob_went_last = true
+  :knob(try @knobs.send(next_due: now + @rig.knob_gap))
+}
+
+// A knob gives way to waiting notes, but only for as long as a note may wait.
+fn Mixer.knob_due(self) -> Duration? {
+  due = try @knobs.next_due()
+  if @is_shutting_down { return @cable_free_at }
+  if @waiting.next_due(@rig) is none { due } else { due + @rig.max_delay }
+}
+
+fn Mixer.is_knob_due(self, now: Duration) -> Bool { @knob_due() is some(due) and due <= now }
+
+// Gives voices to the next chord that can sound, and drops those before it that can't.
+fn Mixer.begin_chord(edit self, now: Duration) {
+  while not @voices.has_command() {
+    chord = @waiting.take_complete(@rig, now) else return
+    plan = plan_chord(@rig, @voices, chord, now) else {
+      @drop(chord.notes, :late, now)
+      continue
+    }
+
+    @voices = plan.voices
+    @losses += plan.losses
+    if @voices.has_command() {
+      @waiting.end_turn(chord.notes[0].device.player)
+      @knob_went_last = false
+    }
+  }
+}
+
+data Plan { voices: Voices, losses: List<Loss> = [] }
+
+// Tries the chord on a copy of the voices, so that one that would be late steals nothing.
+fn plan_chord(rig: Rig, voices: Voices, chord: Chord, now: Duration) -> Plan? {
+  var plan = Plan { voices }
+  for note in chord.by_importance() {
+    placement = plan.voices.play(rig, note, now) else {
+      plan.losses.push(Loss { at: now, note, fate: :dropped(:no_voice) })
+      continue
+    }
+
+    starts_at = now + rig.message_time() * (plan.voices.unsent.size - 1)
+    if starts_at > chord.played_at + rig.max_delay { return none }
+    if placement.before.audible_note(rig, starts_at) is some(stolen) {
+      plan.losses.push(Loss { at: now, note: stolen, fate: :stolen(placement.voice, note) })
+    }
+  }
+
+  plan
+}
+
+fn Mixer.strike(edit self, note: Note, now: Duration) {
+  if @is_shutting_down { return @drop([note], :shutdown, now) }
+
+  @release(:key_struck_again(note.device, note.pitch))
+  if @waiting.add(@rig, note, now) is some(oldest) { @drop(oldest.notes, :late, now) }
+}
+
+fn Mixer.lift_pedal(edit self, device: Device) {
+  _ = @pedals_down.swap_remove(device)
+  if not @is_sustaining(device) { @release(:pedal_up(device.player)) }
+}
+
+// A pedal sustains the notes of all its player's devices.
+fn Mixer.is_sustaining(self, device: Device) -> Bool {
+  @pedals_down.any(pedal => pedal.player == device.player)
+}
+
+fn Mixer.release(edit self, release: Release) {
+  @voices.release(release)
+  @waiting.release(release)
+}
+
+fn Mixer.drop(edit self, dropped: [Note], reason: Reason, now: Duration) {
+  for note in dropped { @losses.push(Loss { at: now, note, fate: :dropped(reason) }) }
+}

@@ -61,13 +61,15 @@ pub fn play<E>(rig: Rig, cues: [Cue], emit: fn(Output) fails E) {
     emit_losses(edit mixer, emit)
   }
 
-  send_until(edit mixer, edit now, forever, emit)
+  send_until(edit mixer, edit now, none, emit)
   mixer.shut_down(now)
-  send_until(edit mixer, edit now, forever, emit)
+  send_until(edit mixer, edit now, none, emit)
 }
 
-fn send_until<E>(edit mixer: Mixer, edit now: Duration, end: Duration, emit: fn(Output) fails E) {
-  while mixer.next_due() is some(due) and max(now, due) < end {
+// With no end, it sends until nothing is left.
+fn send_until<E>(edit mixer: Mixer, edit now: Duration, end: Duration?, emit: fn(Output) fails E) {
+  while mixer.next_due() is some(due) {
+    if end is some(time) and max(now, due) >= time { return }
     now = max(now, due)
     message = mixer.send(now)
     emit_losses(edit mixer, emit)

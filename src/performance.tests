@@ -1,0 +1,250 @@
+// Plays generated performances, and judges them by the rules in NOTES.md. The judges see only the
+// cues and the output, and call nothing of the mixer's.
+import random
+import ./knobs { Setting }
+import ./mixer { Event, Fate }
+import ./notes { Device, Note }
+import ./rig { Rig }
+import ./score { Cue, Output }
+
+// Few keys, knobs and devices, so that they often meet.
+type Few = Int where 0 <= it <= 3
+
+type Gesture =
+  | press(Few)
+  | lift(Few)
+  | chord(size: Few)
+  | pedal_down
+  | pedal_up
+  | turn(Few, Few)
+  | leave
+
+table Pause | time: Duration {
+  no_pause  | 0ms
+  tiny      | 3ms
+  short     | 25ms
+  long      | 400ms
+}
+
+table Cable | rate: rig.Rate {
+  slow      | 30
+  usual     | 100
+  fast      | 1000
+}
+
+data Step { pause: Pause, device: Few, gesture: Gesture }
+data Setup { spare: Few, ann: Few, bob: Few, cable: Cable }
+
+// Each note has a velocity of its own, by which the judges follow it.
+data Performance { rig: Rig, cues: List<Cue>, chords: List<List<Int>>, outputs: List<Output> }
+
+fn perform(setup: Setup, steps: [Step]) -> Performance {
+  rig = Rig {
+    voices: max(setup.ann + setup.bob + setup.spare, 1),
+    guarantees: [setup.ann, setup.bob, 0],
+    rate: setup.cable.rate,
+  }
+
+  var cues = List<Cue>(), chords = List<List<Int>>(), at = 0s, velocity = 0
+  for step in steps {
+    if velocity > 120 { break }  // There are no velocities left to tell notes apart.
+    device = Device { player: step.device % 3, number: step.device }
+    at += step.pause.time
+
+    var events = List<Event>()
+    match step.gesture {
+      :press(key) => {
+        velocity += 1
+        events.push(:key_down(key, velocity))
+      }
+      :chord(size) => {
+        at += rig.chord_window + 1us
+        chords.push(List.filled_by(size + 2, key => velocity + 1 + key))
+        for key in 0..size + 2 {
+          velocity += 1
+          events.push(:key_down(key, velocity))
+        }
+      }
+      :lift(key) => events.push(:key_up(key))
+      :pedal_down => events.push(:pedal_down)
+      :pedal_up => events.push(:pedal_up)
+      :turn(knob, position) => events.push(:knob(Setting { knob, position }))
+      :leave => events.push(:leave)
+    }
+
+    for event in events { cues.push(Cue { at, device, event }) }
+  }
+
+  var outputs = List<Output>()
+  score.play(rig, cues, output => outputs.push(output))
+  Performance { rig, cues, chords, outputs }
+}
+
+fn Performance.started_at(self, id: Int) -> List<Duration> {
+  @outputs.filter_map(output => {
+    if output is :sent(at, :voice(:start(_, note))) and note.velocity == id { at } else { none }
+  })
+}
+
+fn Performance.stopped_at(self, id: Int) -> Duration? {
+  for output in @outputs {
+    if output is :sent(at, :voice(:stop(_, note))) and note.velocity == id { return at }
+  }
+
+  none
+}
+
+fn Performance.fates(self, id: Int) -> List<Fate> {
+  @outputs.filter_map(output => {
+    if output is :lost(loss) and loss.note.velocity == id { loss.fate } else { none }
+  })
+}
+
+// When the player let go of the note that's played by this cue, if they did.
+fn Performance.let_go_at(self, played: Int) -> Duration? {
+  device = @cues[played].device
+  :key_down(pitch, _) = @cues[played].event else panic("the cue plays a note")
+  var pedals = List<Device>(), is_key_down = true
+  for at, cue in @cues {
+    if cue.device.player != device.player { continue }
+    if cue.event is :pedal_down { pedals.push(cue.device) }
+    if cue.event is :pedal_up | :leave { pedals.retain(pedal => pedal != cue.device) }
+    if at <= played { continue }
+
+    if cue.device == device {
+      if cue.event is :leave or (cue.event is :key_down(key, _) and key == pitch) { return cue.at }
+      if cue.event == :key_up(pitch) { is_key_down = false }
+    }
+
+    if not is_key_down and pedals.is_empty() { return cue.at }
+  }
+
+  none
+}
+
+fn Performance.judge_each_note(self) {
+  end = @cues.last()?.at else 0s
+  for played, cue in @cues {
+    :key_down(_, id) = cue.event else continue
+    starts = @started_at(id)
+    expect starts.size + @fates(id).count(fate => fate is :dropped(_)) == 1
+    [start] = starts else continue
+    expect cue.at <= start <= cue.at + @rig.max_delay
+
+    // A note that's let go waits for at most one chord, and for the other voices' stops.
+    stop = @stopped_at(id) else panic("note {id} is never stopped")
+    longest_wait = @rig.max_delay + (1s / @rig.rate + 1us) * (@rig.voices + 1)
+    if @let_go_at(played) is some(time) { expect stop <= time + longest_wait }
+    if stop < (@let_go_at(played) else end) { expect @fates(id) is [:stolen(_, _)] }
+  }
+}
+
+fn notes_of(player: Int, sounding: [Note?]) -> Int {
+  sounding.count(voice => voice?.device.player == player)
+}
+
+fn Performance.judge_the_voices(self) {
+  var sounding: List<Note?> = List.filled(@rig.voices, none), owed = List<Int>()
+  for output in @outputs {
+    match output {
+      :sent(_, :voice(:start(voice, note))) => {
+        expect sounding[voice] is none
+        sounding[voice] = note
+      }
+      :sent(_, :voice(:stop(voice, note))) => {
+        expect sounding[voice]?.velocity == note.velocity
+        if @fates(note.velocity) is [:stolen(_, thief)] and note.hold != :nothing {
+          expect not sounding.has(none)
+          owner = note.device.player
+          share = @rig.guarantees[owner] + Int(thief.device.player != owner)
+          expect notes_of(owner, sounding) >= share
+        }
+
+        sounding[voice] = none
+      }
+      :lost(loss) => if loss.fate is :dropped(:no_voice) { owed.push(loss.note.device.player) }
+      :sent(_, :knob(_)) => expect owed.is_empty()
+    }
+
+    // A player who's refused a voice has their share, once the rest of that chord is sent.
+    owed.retain(player => notes_of(player, sounding) < @rig.guarantees[player])
+    if output is :sent(_, :voice(:start(_, note))) { expect owed.all(p => p == note.device.player) }
+  }
+
+  expect owed.is_empty() and sounding.all(voice => voice is none)
+}
+
+fn Performance.judge_the_chords(self) {
+  for chord in @chords {
+    late = chord.count(id => @fates(id).has(:dropped(:late)))
+    expect late == 0 or late == chord.size
+
+    starts = chord.flat_map(id => @started_at(id))
+    first = starts.min() else continue
+    last = starts.max() else continue
+    expect last - first <= (1s / @rig.rate + 1us) * 2 * chord.size
+    player = @outputs.filter_map(output => starter(output, first, first))
+    expect @outputs.filter_map(output => starter(output, first, last)).all(p => p == player[0])
+    expect not @outputs.any(output => output is :sent(at, :knob(_)) and first <= at <= last)
+  }
+}
+
+fn starter(output: Output, from: Duration, to: Duration) -> Int? {
+  if output is :sent(at, :voice(:start(_, note))) and from <= at <= to {
+    note.device.player
+  } else {
+    none
+  }
+}
+
+fn Performance.judge_the_cable(self) {
+  var turned = Map<Int, Int>(), reached = Map<Int, Int>(), previous = -1s
+  for cue in @cues {
+    if cue.event is :knob(setting) { turned[setting.knob] = setting.position }
+  }
+
+  for output in @outputs {
+    :sent(at, message) = output else continue
+    expect (at - previous) * @rig.rate >= 1s
+    previous = at
+    if message is :knob(setting) { reached[setting.knob] = setting.position }
+  }
+
+  expect reached == turned
+}
+
+fn Performance.judge(self) {
+  @judge_each_note()
+  @judge_the_voices()
+  @judge_the_chords()
+  @judge_the_cable()
+}
+
+test "any performance keeps the rules" (setup: Setup, steps: List<Step>) {
+  perform(setup, steps).judge()
+}
+
+test "a long, crowded performance keeps the rules" (setup: Setup, seed: u32) {
+  var dice = random.new(seed)
+  steps = List.filled_by(150, _ => {
+    key = dice.below(4)
+    gestures: List<Gesture> = [
+      :press(key),
+      :press(key),
+      :lift(key),
+      :lift(key),
+      :chord(key),
+      :pedal_down,
+      :pedal_up,
+      :turn(key, dice.below(4)),
+      :leave,
+    ]
+    Step {
+      pause: Pause.all[dice.below(4)],
+      device: dice.below(4),
+      gesture: gestures[dice.below(9)],
+    }
+  })
+
+  perform(setup, steps).judge()
+}

@@ -1,6 +1,10 @@
+// voices --player NAME=VOICES... [OPTIONS] run --listen HOST:PORT
 // voices --player NAME=VOICES... [OPTIONS] replay SCORE
 import cli
 import io
+import net
+import sockets
+import ./live
 import ./rig { Guarantee, Rate, Rig, Span, VoiceCount }
 import ./score
 
@@ -19,7 +23,12 @@ data Options {
     chord_window < max_delay, "--chord-window has to be less than --max-delay"
 
 type Command =
+  | run(Run)  // take players' connections, and print the synthesizer's commands
   | replay(score: cli.FileOrDash)  // print what a written score would send and lose
+
+data Run {
+  listen: net.Address,  // where players connect
+}
 
 type Players = List<(Name, Guarantee)>
   where it.size > 0, "is needed at least once",
@@ -28,6 +37,7 @@ type Players = List<(Name, Guarantee)>
 type Name = Text where is_name(it), "takes a name of letters, digits, - and _"
 
 Options is cli.Cli { players as "-p --player NAME=VOICES", command as "COMMAND" }
+Run is cli.Cli { listen as "--listen HOST:PORT" }
 
 fn is_name(text: Str) -> Bool {
   not text.is_empty() and text.bytes.all(c => c.is_letter() or c.is_digit() or c is '-' | '_')
@@ -43,6 +53,15 @@ fn Options.rig(self) -> Rig {
     fade: @fade,
     knob_gap: @knob_gap,
   }
+}
+
+fn run(rig: Rig, names: [Text], address: net.Address) -> u8 {
+  // The signals are queued to the end, so that a second Ctrl-C can't cut the last stops short.
+  sockets.receive_signals([:int, :term, :hup, :quit], signals => {
+    listener = net.listen(address.host, address.port) catch e { return io.report(2, "voices: {e}") }
+    if Sockets.local_address(listener) is some(bound) { Log.line("voices: listening on {bound}") }
+    live.run(rig, names, listener, signals)
+  })
 }
 
 fn replay(rig: Rig, names: [Text], path: Path?) -> u8 {
@@ -64,6 +83,7 @@ fn main() -> u8 {
   options = cli.read<Options>("voices") catch e { return cli.report(e) }
   names: List<Text> = options.players.map(player => Text(player.0))
   match options.command {
+    :run(session) => run(options.rig(), names, session.listen)
     :replay(file) => replay(options.rig(), names, file.path())
   }
 }

@@ -1,5 +1,9 @@
 // These tests run the real main on a simulated machine.
-import server/scenarios { CommandResult, run_command }
+import tasks
+import unix
+import server/scenarios {
+  CommandResult, HostProcess, close, run_command, start_command, wait, write,
+}
 
 with scenarios
 
@@ -54,4 +58,113 @@ test "a rig that can't work is refused" {
       expect result.exit_code == 2 and result.stderr.contains(bad.message)
     }
   )
+}
+
+fn start_session(options: Str = "") -> HostProcess {
+  session = start_command("-p ann=2 -p bob=1 {options} run --listen 127.0.0.1:8090")
+  wait(1s)
+  session
+}
+
+// Sends lines from the device with this name, and returns what it's told.
+fn say(device: Str, text: Str) -> Text {
+  write(device, text, 200ms).map(reply => reply.body).join("")
+}
+
+fn without_times(text: Str) -> List<Text> {
+  text.lines().map(line => copy (line.cut(' ').1 else panic("a line begins with its time")))
+}
+
+fn commands(session: HostProcess) -> List<Text> { without_times(session.stdout()) }
+
+test "a player who disconnects, even halfway through a line, has their notes stopped" {
+  with_tool(() => {
+    session = start_session()
+    expect say("keys", "join ann\npedal down\non 60 90\n") == ""
+    _ = say("sequencer", "join bob\non 36 80\n")
+    _ = say("keys", "knob 7 12")
+    close("keys")
+    wait(1s)
+    expect commands(session) == [
+      "reset",
+      "on voice=0 player=ann pitch=60 velocity=90",
+      "on voice=1 player=bob pitch=36 velocity=80",
+      "off voice=0 player=ann pitch=60",
+    ]
+  })
+}
+
+test "each signal stops every note and sends every knob, even if it's repeated" {
+  signal: unix.SignalKind = each(:int, :term, :hup, :quit)
+  with_tool(() => {
+    session = start_session("--rate 1 --max-delay 5s --knob-gap 1m")
+    _ = say("keys", "join ann\nknob 7 1\non 60 90\non 64 90\n")
+    wait(5s)
+    _ = say("keys", "knob 7 2\n")
+    for _ in 0..3 {
+      session.signal(signal)
+      wait(300ms)
+    }
+
+    expect session.wait_for_exit(5s) == 0
+    expect commands(session).last_items(3) == [
+      "off voice=0 player=ann pitch=64",
+      "off voice=1 player=ann pitch=60",
+      "knob number=7 position=2",
+    ]
+  })
+}
+
+test "a mistake is answered, and costs a player who has joined nothing else" {
+  with_tool(() => {
+    session = start_session()
+    expect say("web", "GET / HTTP/1.1\njoin ann\non 1 1\n")
+      == "error: line 1: begin with: join PLAYER\n"
+    expect say("typo", "join anne\n") == "error: line 1: no --player has that name\n"
+    expect say("keys", "join ann\non 600 90\non 60 90\n")
+      == "error: line 2: expected a number from 0 to 127\n"
+    expect commands(session) == ["reset", "on voice=0 player=ann pitch=60 velocity=90"]
+
+    _ = say("keys", "x".repeat(5000))
+    expect commands(session).last() == "off voice=0 player=ann pitch=60"
+  })
+}
+
+test "devices that play at once leave no note on and no knob behind, in any order" {
+  with_tool(() => {
+    session = start_session()
+    simulate(only: [], () => tasks.each_index(4, number => {
+      device = "device {number}"
+      _ = say(
+        device,
+        "join {["ann", "bob"][number % 2]}\npedal down\non 6{number} 9\non 7{number} 9\n",
+      )
+      _ = say(device, "knob {number} 1\noff 6{number}\non 8{number} 9\nknob {number} 2\n")
+      if number < 2 { close(device) }
+    }))
+
+    session.signal(:term)
+    expect session.wait_for_exit(5s) == 0
+    sent = commands(session)
+    for number in 0..4 {
+      expect sent.last_where(line => line.contains("number={number}"))
+        == "knob number={number} position=2"
+      own = sent.filter(line => line.contains("voice={number}"))
+      expect own.size > 0 and own.size % 2 == 0
+      for at, line in own {
+        expect line.starts_with(if at % 2 == 0 { "on" } else { "off" })
+      }
+    }
+  })
+}
+
+test "a session ends with 1 if the synthesizer goes, and with 2 if it can't listen" {
+  with_tool(() => {
+    session = start_session()
+    expect start_session().wait_for_exit(1s) == 2
+
+    session.close_output()
+    _ = say("keys", "join ann\non 60 90\n")
+    expect session.wait_for_exit(1s) == 1 and session.stderr().contains("notes may still be on")
+  })
 }

@@ -1,0 +1,52 @@
+// A live session: hears the players and drives the cable at the same time, until a signal.
+import io
+import net
+import sockets
+import tasks
+import ./desk { Desk, Session }
+import ./lines
+import ./players
+import ./rig { Rig }
+
+// How long the synthesizer may refuse its last commands before the session ends without it.
+const patience = 5s
+
+// Returns the exit code.
+pub fn run(rig: Rig, names: [Text], listener: net.Conn, signals: sockets.SignalQueue) -> u8 {
+  with Desk = Session(rig) {
+    tasks.cancel_when(
+      () => drive_cable(rig, names),
+      () => {
+        tasks.cancel_when(() => players.serve(listener, names), () => { _ = signals.next() })
+        Desk.shut_down()
+        Desk.close()
+        _ = tasks.sleep(longest_shutdown(rig) + patience)
+      },
+    ) catch e {
+      return io.report(1, "voices: the synthesizer is cut off, so notes may still be on: {e}")
+    }
+
+    0
+  }
+}
+
+// Writes each message at its time, and returns once the desk is closed and nothing is left.
+fn drive_cable(rig: Rig, names: [Text]) {
+  // An earlier session that was killed may have left notes on.
+  io.write_stdout(lines.timed_line(0s, "reset"))
+  _ = tasks.sleep(rig.message_time())
+
+  loop {
+    if Desk.send() is some((at, message)) {
+      io.write_stdout(lines.message_line(names, at, message))
+    }
+
+    time = Desk.time_to_wait()
+    if time is none and Desk.is_closed() { return }
+    if desk.changed.wait(time else forever) is :canceled { fail NoAnswer {} }
+  }
+}
+
+// Each voice may need a stop, a start and another stop for a chord that has begun, and each knob a
+// message. Timers run late, so this allows twice their time.
+fn longest_shutdown(rig: Rig) -> Duration { rig.message_time() * (3 * rig.voices + 128) * 2 }

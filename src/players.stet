@@ -1,0 +1,55 @@
+// Listens to the players' devices, with a task for each connection.
+import net
+import streams
+import tasks
+import ./desk { Desk }
+import ./lines
+import ./notes { Device }
+
+const max_line_bytes = 4096
+
+table Mistake    | message: LogLine {
+  not_joined     | "begin with: join PLAYER"
+  unknown_player | "no --player has that name"
+}
+
+// Serves every device that connects, until it's canceled.
+pub fn serve(listener: net.Conn, names: [Text]) {
+  tasks.workers(() => listener.next_client(), connection => serve_device(connection, names))
+}
+
+fn serve_device(connection: net.Conn, names: [Text]) {
+  var reader = streams.LineReader.new_fail_fast(max_line_bytes), device: Device? = none
+
+  // However the connection ends, even by a reset or halfway through a line, the device has left.
+  while (connection.next_line(edit reader) catch _ { false }) {
+    hear_line(edit device, names, reader.line()) catch e {
+      complain(connection, reader.number, match e {
+        Mistake(mistake) => mistake.message
+        lines.Mistake(mistake) => mistake.message
+      })
+
+      if device is none { return }
+    }
+
+    // Lines that have already arrived need no wait, so a flood could hold up the cable's task.
+    if not tasks.yield_now() { break }
+  }
+
+  if device is some(joined) { Desk.hear(joined, :leave) }
+}
+
+fn hear_line(edit device: Device?, names: [Text], line: [u8]) {
+  words = lines.words_of(line)
+  if words.is_empty() { return }
+  if device is some(joined) { return Desk.hear(joined, lines.parse_event(words)) }
+
+  ["join", name] = words else fail Mistake.not_joined
+  player = names.find_where(known => known == name) else fail Mistake.unknown_player
+  device = Desk.plug_in(player)
+}
+
+// This never waits. A device that doesn't read misses the complaint, but its keys are still heard.
+fn complain(connection: net.Conn, line_number: Int, message: LogLine) {
+  _ = Net.write_some(connection, "error: line {line_number}: {message}\n")
+}

@@ -1,4 +1,4 @@
-// A live session: hears the players and drives the cable at the same time, until a signal.
+// A live session: hears the players, drives the cable and keeps the record, all at the same time.
 import io
 import net
 import sockets
@@ -6,28 +6,55 @@ import tasks
 import ./desk { Desk, Session }
 import ./lines
 import ./players
+import ./record
 import ./rig { Rig }
 
 // How long the synthesizer may refuse its last commands before the session ends without it.
 const patience = 5s
 
 // Returns the exit code.
-pub fn run(rig: Rig, names: [Text], listener: net.Conn, signals: sockets.SignalQueue) -> u8 {
+pub fn run(
+  rig: Rig,
+  names: [Text],
+  listener: net.Conn,
+  record_path: Path,
+  signals: sockets.SignalQueue,
+) -> u8 {
   with Desk = Session(rig) {
-    tasks.cancel_when(
-      () => drive_cable(rig, names),
-      () => {
-        tasks.cancel_when(() => players.serve(listener, names), () => { _ = signals.next() })
-        Desk.shut_down()
-        Desk.close()
-        _ = tasks.sleep(longest_shutdown(rig) + patience)
-      },
-    ) catch e {
-      return io.report(1, "voices: the synthesizer is cut off, so notes may still be on: {e}")
-    }
-
-    0
+    (exit_code, missed) = tasks.race(
+      () => perform(rig, names, listener, signals),
+      () => record.keep(record_path, names),
+    )
+    if missed == 0 { return exit_code }
+    io.report(1, "voices: the record may be missing {missed} of its lines")
   }
+}
+
+fn perform(rig: Rig, names: [Text], listener: net.Conn, signals: sockets.SignalQueue) -> u8 {
+  tasks.cancel_when(
+    () => drive_cable(rig, names),
+    () => {
+      hear_players(names, listener, signals)
+      _ = tasks.sleep(longest_shutdown(rig) + patience)
+    },
+  ) catch e {
+    return io.report(1, "voices: the synthesizer is cut off, so notes may still be on: {e}")
+  }
+
+  0
+}
+
+// The notes are let go as soon as the signal comes, while the players' last lines are still read.
+fn hear_players(names: [Text], listener: net.Conn, signals: sockets.SignalQueue) {
+  tasks.cancel_when(
+    () => players.serve(listener, names),
+    () => {
+      _ = signals.next()
+      Desk.shut_down()
+    },
+  )
+
+  Desk.close()
 }
 
 // Writes each message at its time, and returns once the desk is closed and nothing is left.

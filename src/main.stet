@@ -1,10 +1,11 @@
-// voices --player NAME=VOICES... [OPTIONS] run --listen HOST:PORT
+// voices --player NAME=VOICES... [OPTIONS] run --listen HOST:PORT --record FILE
 // voices --player NAME=VOICES... [OPTIONS] replay SCORE
 import cli
 import io
 import net
 import sockets
 import ./live
+import ./record
 import ./rig { Guarantee, Rate, Rig, Span, VoiceCount }
 import ./score
 
@@ -28,6 +29,7 @@ type Command =
 
 data Run {
   listen: net.Address,  // where players connect
+  record: cli.File,     // where to add a line for each stolen voice and dropped note
 }
 
 type Players = List<(Name, Guarantee)>
@@ -55,12 +57,13 @@ fn Options.rig(self) -> Rig {
   }
 }
 
-fn run(rig: Rig, names: [Text], address: net.Address) -> u8 {
+fn run(rig: Rig, names: [Text], address: net.Address, record_path: Path) -> u8 {
   // The signals are queued to the end, so that a second Ctrl-C can't cut the last stops short.
   sockets.receive_signals([:int, :term, :hup, :quit], signals => {
     listener = net.listen(address.host, address.port) catch e { return io.report(2, "voices: {e}") }
+    record.begin(record_path) catch e { return io.report(2, "voices: {e}") }
     if Sockets.local_address(listener) is some(bound) { Log.line("voices: listening on {bound}") }
-    live.run(rig, names, listener, signals)
+    live.run(rig, names, listener, record_path, signals)
   })
 }
 
@@ -83,7 +86,7 @@ fn main() -> u8 {
   options = cli.read<Options>("voices") catch e { return cli.report(e) }
   names: List<Text> = options.players.map(player => Text(player.0))
   match options.command {
-    :run(session) => run(options.rig(), names, session.listen)
+    :run(session) => run(options.rig(), names, session.listen, session.record.path())
     :replay(file) => replay(options.rig(), names, file.path())
   }
 }

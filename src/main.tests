@@ -2,7 +2,8 @@
 import tasks
 import unix
 import server/scenarios {
-  CommandResult, HostProcess, close, run_command, start_command, wait, write,
+  CommandResult, HostProcess, close, read_file, run_command, set_disk_fault, start_command, wait,
+  write,
 }
 
 with scenarios
@@ -61,7 +62,7 @@ test "a rig that can't work is refused" {
 }
 
 fn start_session(options: Str = "") -> HostProcess {
-  session = start_command("-p ann=2 -p bob=1 {options} run --listen 127.0.0.1:8090")
+  session = start_command("-p ann=2 -p bob=1 {options} run --listen 127.0.0.1:8090 --record losses")
   wait(1s)
   session
 }
@@ -112,6 +113,17 @@ test "each signal stops every note and sends every knob, even if it's repeated" 
       "off voice=1 player=ann pitch=60",
       "knob number=7 position=2",
     ]
+  })
+}
+
+test "a knob's position that arrives along with the signal still gets through" {
+  with_tool(() => {
+    session = start_session()
+    _ = say("keys", "join ann\nknob 7 1\n")
+    session.signal(:term)
+    _ = say("keys", "knob 7 2\nknob 7 3\n")
+    expect session.wait_for_exit(5s) == 0
+    expect commands(session).last() == "knob number=7 position=3"
   })
 }
 
@@ -166,5 +178,55 @@ test "a session ends with 1 if the synthesizer goes, and with 2 if it can't list
     session.close_output()
     _ = say("keys", "join ann\non 60 90\n")
     expect session.wait_for_exit(1s) == 1 and session.stderr().contains("notes may still be on")
+  })
+}
+
+fn recorded() -> List<Text> {
+  without_times(read_file("losses") else panic("there's a record"))
+}
+
+// Ann has both of the voices that Bob isn't guaranteed, so each new note steals her oldest.
+fn start_crowded_session() -> HostProcess {
+  session = start_session("--voices 3")
+  _ = say("sequencer", "join bob\non 36 9\n")
+  _ = say("keys", "join ann\non 60 9\non 64 9\n")
+  session
+}
+
+test "losses are added to the record as they happen, and at shutdown" {
+  with_tool(() => {
+    scenarios.write_file("losses", "1.000 earlier\n")
+    session = start_crowded_session()
+    _ = say("keys", "on 67 9\n")
+    wait(1s)
+    expect recorded()[0] == "earlier" and recorded()[1].starts_with("began time=2027-")
+    expect recorded()[2..] == ["stolen voice=1 player=ann pitch=64 was=held by=ann for=67"]
+
+    _ = write("keys", "on 72 9\n", 1ms)
+    session.signal(:term)
+    expect session.wait_for_exit(5s) == 0
+    expect recorded().size == 4
+  })
+}
+
+test "the music goes on while the record's disk is full or hung, and the exit code says so" {
+  fault: scenarios.DiskFault = each(:full, :stalled("losses"))
+  with_tool(() => {
+    session = start_crowded_session()
+    set_disk_fault(fault)
+    for pitch in [67, 72] { _ = say("keys", "on {pitch} 9\n") }
+    expect commands(session).last() == "on voice=2 player=ann pitch=72 velocity=9"
+
+    session.signal(:term)
+    expect session.wait_for_exit(20s) == 1
+    expect session.stderr().ends_with("the record may be missing 2 of its lines\n")
+    expect commands(session).last_items(3).all(line => line.starts_with("off"))
+  })
+}
+
+test "a session doesn't begin without its record" {
+  with_tool(() => {
+    result = run_command("-p ann=1 run --listen 127.0.0.1:8090 --record missing/losses")
+    expect result.exit_code == 2 and result.stdout == ""
   })
 }

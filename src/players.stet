@@ -13,6 +13,10 @@ table Mistake    | message: LogLine {
   unknown_player | "no --player has that name"
 }
 
+// At shutdown, a device is heard until it has been quiet this long, or for `last_call` in all.
+const quiet_time = 100ms
+const last_call = 2s
+
 // Serves every device that connects, until it's canceled.
 pub fn serve(listener: net.Conn, names: [Text]) {
   tasks.workers(() => listener.next_client(), connection => serve_device(connection, names))
@@ -20,9 +24,27 @@ pub fn serve(listener: net.Conn, names: [Text]) {
 
 fn serve_device(connection: net.Conn, names: [Text]) {
   var reader = streams.LineReader.new_fail_fast(max_line_bytes), device: Device? = none
+  hear_lines(connection, edit reader, edit device, names, patience: forever)
 
-  // However the connection ends, even by a reset or halfway through a line, the device has left.
-  while (connection.next_line(edit reader) catch _ { false }) {
+  // A knob's final position may be among the lines that have arrived but haven't been read.
+  if tasks.is_canceled() {
+    tasks.uncanceled(last_call, () => {
+      hear_lines(connection, edit reader, edit device, names, patience: quiet_time)
+    })
+  }
+
+  if device is some(joined) { Desk.hear(joined, :leave) }
+}
+
+// Returns however the connection ends, even by a reset or halfway through a line.
+fn hear_lines(
+  connection: net.Conn,
+  edit reader: streams.LineReader,
+  edit device: Device?,
+  names: [Text],
+  patience: Duration,
+) {
+  while (tasks.limit_waits(patience, () => connection.next_line(edit reader)) catch _ { false }) {
     hear_line(edit device, names, reader.line()) catch e {
       complain(connection, reader.number, match e {
         Mistake(mistake) => mistake.message
@@ -33,10 +55,8 @@ fn serve_device(connection: net.Conn, names: [Text]) {
     }
 
     // Lines that have already arrived need no wait, so a flood could hold up the cable's task.
-    if not tasks.yield_now() { break }
+    if not tasks.yield_now() { return }
   }
-
-  if device is some(joined) { Desk.hear(joined, :leave) }
 }
 
 fn hear_line(edit device: Device?, names: [Text], line: [u8]) {

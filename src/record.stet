@@ -1,0 +1,38 @@
+// Keeps the record of stolen voices and dropped notes. A slow or broken disk never holds up a note.
+import cores
+import io
+import tasks
+import ./desk { Desk }
+import ./lines
+
+const interval = 100ms
+
+// This also bounds how many losses can pile up behind a disk that has hung.
+const time_limit = 5s
+
+// Marks where a session begins, since its times count from then.
+pub fn begin(path: Path) {
+  append(path, lines.timed_line(0s, "began time={Clock.now()}"))
+}
+
+// Adds the desk's losses to the file until the task is canceled, and then adds the last of them.
+// Returns how many couldn't be written.
+pub fn keep(path: Path, names: [Text]) -> Int {
+  var missed = 0
+  loop {
+    is_last = tasks.sleep(interval) is not :woke
+    losses = Desk.take_losses()
+    if not losses.is_empty() {
+      append(path, losses.map(loss => lines.loss_line(names, loss)).join("")) catch e {
+        if missed == 0 { Log.line("voices: the record can't be written: {e}") }
+        missed += losses.size
+      }
+    }
+
+    if is_last { return missed }
+  }
+}
+
+fn append(path: Path, text: Str) {
+  tasks.uncanceled(time_limit, () => cores.without_blocking(() => io.append_lines(path, text)))
+}

@@ -1,9 +1,15 @@
 #!/bin/sh
-# Replays a score through the built program.
+# Replays a long, dense score through the built program, on the largest synthesizer.
 set -eu
 
-echo '0 ann on 60 100' | "$PROGRAM" -p ann=1 replay - > out
-diff - out <<END
-10.000 on voice=0 player=ann pitch=60 velocity=100
-20.000 off voice=0 player=ann pitch=60
-END
+awk 'BEGIN {
+  for (n = 0; n < 100000; n++) {
+    print int(n / 4), (n % 3 ? "ann" : "bob"), "on", (n * 37) % 128, 100
+    print int(n / 4), "bob", "knob", n % 128, n % 127
+  }
+}' > score
+"$PROGRAM" --voices 128 --rate 10000 -p ann=64 -p bob=32 replay score > out
+
+started=$(grep -c ' on ' out)
+test "$started" -eq "$(grep -c ' off ' out)"
+test $((started + $(grep -c ' dropped ' out))) -eq 100000

@@ -1,5 +1,6 @@
 // Listens to the players' devices, with a task for each connection.
 import net
+import sockets
 import streams
 import tasks
 import ./desk { Desk }
@@ -17,12 +18,19 @@ table Mistake    | message: LogLine {
 const quiet_time = 100ms
 const last_call = 2s
 
+const probes: List<(sockets.SocketOption, sockets.OptionValue)> = [
+  (:keepalive_idle, :time(1s)),
+  (:keepalive_interval, :time(1s)),
+  (:keepalive_probes, :number(4)),
+]
+
 // Serves every device that connects, until it's canceled.
 pub fn serve(listener: net.Conn, names: [Text]) {
   tasks.workers(() => listener.next_client(), connection => serve_device(connection, names))
 }
 
 fn serve_device(connection: net.Conn, names: [Text]) {
+  probe_when_silent(connection)
   var reader = streams.LineReader.new_fail_fast(max_line_bytes), device: Device? = none
   hear_lines(connection, edit reader, edit device, names, patience: forever)
 
@@ -34,6 +42,16 @@ fn serve_device(connection: net.Conn, names: [Text]) {
   }
 
   if device is some(joined) { Desk.hear(joined, :leave) }
+}
+
+// A device that's unplugged never closes its connection. By default the system takes minutes to
+// notice, and its notes would drone on for that long.
+fn probe_when_silent(connection: net.Conn) {
+  for (option, value) in probes {
+    if Sockets.set_option(connection, option, value) is :failed(_) {
+      Log.line("voices: {option.name} can't be set, so an unplugged device may be noticed late")
+    }
+  }
 }
 
 // Returns however the connection ends, even by a reset or halfway through a line.

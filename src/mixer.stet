@@ -4,6 +4,7 @@ import ./chords { Chord, Waiting }
 import ./knobs { Knobs, Setting }
 import ./notes { Device, Level, Note, Release }
 import ./rig { Rig }
+import ./stealing { fits }
 import ./voices { Command, Voices }
 
 pub type Event =
@@ -32,6 +33,7 @@ pub type Mixer {
   is_shutting_down: Bool = false,
   losses: List<Loss> = [],
 }
+  claim fits(@rig, @voices.all)
 
 pub fn Mixer.new(rig: Rig) -> Mixer { Mixer { rig, voices: Voices(rig), waiting: Waiting(rig) } }
 
@@ -120,6 +122,9 @@ data Plan { voices: Voices, losses: List<Loss> = [] }
 
 // Tries the chord on a copy of the voices, so that one that would be late steals nothing.
 fn plan_chord(rig: Rig, voices: Voices, chord: Chord, now: Duration) -> Plan? {
+  proved require fits(rig, voices.all)
+  claim if result is some(made) { fits(rig, made.voices.all) }
+
   var plan = Plan { voices }
   for note in chord.by_importance() {
     placement = plan.voices.play(rig, note, now) else {

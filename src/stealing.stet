@@ -5,7 +5,7 @@ import ./rig { PlayerId, Rig }
 // A voice that's off goes on fading for a while. `since` is when it was turned on or off.
 pub type Voice = unused | off(Note, since: Duration) | on(Note, since: Duration)
 
-pub fn Voice.is_kept_by(self, player: PlayerId) -> Bool {
+fn Voice.is_kept_by(self, player: PlayerId) -> Bool {
   self is :on(note, _) and note.device.player == player
 }
 
@@ -20,9 +20,38 @@ pub fn Voice.audible_note(self, rig: Rig, now: Duration) -> Note? {
 // Returns the voice that it hurts least to give to the player's next note, if they may have any.
 pub fn choose(rig: Rig, voices: [Voice], player: PlayerId, now: Duration) -> Int? {
   require player < rig.guarantees.size
+  proved require fits(rig, voices)
+  claim if result is some(at) { 0 <= at < voices.size }
+
+  // A note that's still on is only stolen when no voice is fading or unused.
+  claim if any voice in voices { voice is not :on(_, _) } {
+    result is some(at) and voices[at] is not :on(_, _)
+  }
+
+  // Nobody takes a voice from a player who has no more than their guarantee.
+  claim if result is some(at) and voices[at] is :on(note, _) and note.device.player != player {
+    notes_on(voices, note.device.player) > rig.guarantees[note.device.player]
+  }
+
+  // A player who has less than their guarantee gets a voice, and not one of their own.
+  claim if notes_on(voices, player) < rig.guarantees[player] {
+    result is some(at) and owner_of(voices[at]) != player
+  }
+
+  proof someone_has_borrowed(rig, voices, player)
 
   var best: Int? = none
   for at, voice in voices {
+    invariant if best is some(found) {
+      0 <= found < at and may_take(rig, voices, voices[found], player, now)
+    }
+
+    invariant every seen in 0..at {
+      if may_take(rig, voices, voices[seen], player, now) {
+        best is some(found) and (voices[seen] is :on(_, _) or voices[found] is not :on(_, _))
+      }
+    }
+
     if not may_take(rig, voices, voice, player, now) { continue }
     if best is some(other) and voices[other].worth() <= voice.worth() { continue }
     best = at
@@ -49,4 +78,55 @@ fn Voice.worth(self) -> (Int, Duration) {
     :off(_, since) => (1, since)
     :on(note, since) => (2 + Int(note.hold), since)
   }
+}
+
+// The player whose note is on, or -1.
+pub spec fn owner_of(voice: Voice) -> Int {
+  if voice is :on(note, _) { note.device.player } else { -1 }
+}
+
+pub spec fn notes_on(voices: [Voice], player: Int) -> Int {
+  voices.count(voice => owner_of(voice) == player)
+}
+
+pub spec fn fits(rig: Rig, voices: [Voice]) -> Bool {
+  voices.size == rig.voices and every voice in voices { owner_of(voice) < rig.guarantees.size }
+}
+
+// The guarantees add up to no more than the voices. So if every voice is on and one player is
+// short, another has more than their share.
+proof fn someone_has_borrowed(rig: Rig, voices: [Voice], player: PlayerId) {
+  require player < rig.guarantees.size, fits(rig, voices)
+  claim if notes_on(voices, player) < rig.guarantees[player] {
+    any voice in voices {
+      owner_of(voice) < 0 or notes_on(voices, owner_of(voice)) > rig.guarantees[owner_of(voice)]
+    }
+  }
+
+  if notes_on(voices, player) < rig.guarantees[player] and every voice in voices {
+    owner_of(voice) >= 0 and notes_on(voices, owner_of(voice)) <= rig.guarantees[owner_of(voice)]
+  } {
+    shares_leave_room(rig, voices, player, rig.guarantees.size)
+  }
+}
+
+proof fn shares_leave_room(rig: Rig, voices: [Voice], short: PlayerId, players: Size) {
+  require short < rig.guarantees.size, players <= rig.guarantees.size, fits(rig, voices)
+  require notes_on(voices, short) < rig.guarantees[short]
+  require every voice in voices {
+    owner_of(voice) >= 0 and notes_on(voices, owner_of(voice)) <= rig.guarantees[owner_of(voice)]
+  }
+
+  claim voices.count(voice => owner_of(voice) < players) + Int(short < players)
+    <= rig.guarantees[..players].sum()
+
+  if players > 0 {
+    shares_leave_room(rig, voices, short, players - 1)
+    count_one_more_player(voices, players - 1)
+  }
+}
+
+proof fn count_one_more_player(voices: [Voice], player: Int) {
+  claim voices.count(voice => owner_of(voice) < player + 1)
+    == voices.count(voice => owner_of(voice) < player) + notes_on(voices, player)
 }

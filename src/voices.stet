@@ -1,7 +1,7 @@
 // The synthesizer's voices, and the commands that turn them on and off.
 import ./notes { Note, Release }
 import ./rig { Rig }
-import ./stealing { Voice }
+import ./stealing { Voice, fits, notes_on, owner_of }
 
 pub type Command = start(voice: Size, Note) | stop(voice: Size, Note)
 
@@ -11,11 +11,37 @@ pub type Voices { pub readonly all: List<Voice>, pub readonly unsent: List<Comma
 // The voice that a note was given, and what it was doing before.
 pub data Placement { voice: Size, before: Voice }
 
-pub fn Voices.new(rig: Rig) -> Voices { Voices { all: List.filled(rig.voices, Voice.unused) } }
+pub fn Voices.new(rig: Rig) -> Voices {
+  claim fits(rig, result.all)
+
+  Voices { all: List.filled(rig.voices, Voice.unused) }
+}
 
 // Gives the note a voice, or returns none if its player can't have one. Pass the same time for all
 // the notes of a chord.
 pub fn Voices.play(edit self, rig: Rig, note: Note, now: Duration) -> Placement? {
+  require note.device.player < rig.guarantees.size
+  proved require fits(rig, @all)
+  claim fits(rig, @all)
+
+  // No player is pushed below their guarantee.
+  claim every player, guarantee in rig.guarantees {
+    notes_on(@all, player) >= min(notes_on(old @all, player), guarantee)
+  }
+
+  // A player who is short of their guarantee gains a voice.
+  claim if notes_on(old @all, note.device.player) < rig.guarantees[note.device.player] {
+    result is not none
+      and notes_on(@all, note.device.player) == notes_on(old @all, note.device.player) + 1
+  }
+
+  // While any voice is fading or unused, the note gets a voice and no note that's on is touched.
+  claim if any voice in old @all { voice is not :on(_, _) } {
+    result is not none and every at, voice in old @all {
+      if voice is :on(_, _) { @all[at] == voice }
+    }
+  }
+
   voice = try stealing.choose(rig, @all, note.device.player, now)
   before = @all[voice]
   if before is :on(stolen, _) { @unsent.push(:stop(voice, stolen)) }
@@ -26,6 +52,8 @@ pub fn Voices.play(edit self, rig: Rig, note: Note, now: Duration) -> Placement?
 
 // A note that loses its hold keeps its voice until `next_command` stops it.
 pub fn Voices.release(edit self, release: Release) {
+  claim has_same_owners(old @all, @all)
+
   for edit voice in @all {
     if voice is :on(note, since) {
       voice = :on(Note { ..note, hold: note.hold_after(release) }, since)
@@ -37,6 +65,9 @@ pub fn Voices.has_command(self) -> Bool { not @unsent.is_empty() or @all.any(nee
 
 // Returns the command to send now. A chord that has begun is finished before anything is stopped.
 pub fn Voices.next_command(edit self, now: Duration) -> Command? {
+  claim @all.size == old @all.size
+  claim every at, voice in @all { owner_of(voice) <= owner_of((old @all)[at]) }
+
   if not @unsent.is_empty() { return @unsent.remove(0) }
 
   voice = try @all.find_where(needs_stop)
@@ -46,3 +77,7 @@ pub fn Voices.next_command(edit self, now: Duration) -> Command? {
 }
 
 fn needs_stop(voice: Voice) -> Bool { voice is :on(note, _) and note.hold == :nothing }
+
+spec fn has_same_owners(before: [Voice], after: [Voice]) -> Bool {
+  before.size == after.size and every at, voice in after { owner_of(voice) == owner_of(before[at]) }
+}

@@ -32,8 +32,13 @@ fn Chord.takes(self, rig: Rig, note: Note, now: Duration) -> Bool {
 
 // A note that's let go while it waits will still sound, however briefly.
 pub fn Waiting.release(edit self, release: Release) {
+  claim if (old self).is_empty() { @is_empty() }
+
   for edit queue in @queues {
+    spec size = queue.size
     for at in 0..queue.size {
+      invariant queue.size == size
+
       for edit note in queue[at].notes { note.hold = note.hold_after(release) }
     }
   }
@@ -41,9 +46,17 @@ pub fn Waiting.release(edit self, release: Release) {
 
 // Removes and returns the notes that pass the test.
 pub fn Waiting.withdraw(edit self, is_withdrawn: fn(Note) -> Bool) -> List<Note> {
+  claim if (old self).is_empty() or every note: Note { is_withdrawn(note) } { @is_empty() }
+
   var withdrawn = List<Note>()
   for edit queue in @queues {
+    spec size = queue.size
     for at in 0..queue.size {
+      invariant queue.size == size
+      invariant if every note: Note { is_withdrawn(note) } {
+        every done in 0..at { queue[done].notes.is_empty() }
+      }
+
       withdrawn += queue[at].notes.filter(is_withdrawn)
       queue[at].notes.retain(note => not is_withdrawn(note))
     }
@@ -61,6 +74,8 @@ pub fn Waiting.next_due(self, rig: Rig) -> Duration? {
 
 // Removes and returns the oldest chord of the next player in turn who has a complete one.
 pub fn Waiting.take_complete(edit self, rig: Rig, now: Duration) -> Chord? {
+  claim if (old self).is_empty() { result is none and @is_empty() }
+
   for offset in 0..@queues.size {
     edit queue = @queues[(@first_in_turn + offset) % @queues.size]
     if complete_at(rig, queue) is some(time) and time <= now { return queue.pop_front() }
@@ -87,4 +102,8 @@ pub fn Chord.by_importance(self) -> List<Note> {
   List.filled_by(rising.size, rank => {
     if rank % 2 == 0 { rising[rising.size - 1 - rank / 2] } else { rising[rank / 2] }
   })
+}
+
+pub spec fn Waiting.is_empty(self) -> Bool {
+  every queue in @queues { queue.size == 0 }
 }

@@ -5,7 +5,7 @@ import ./knobs { Knobs, Setting }
 import ./notes { Device, Level, Note, Release }
 import ./rig { Rig }
 import ./stealing { fits }
-import ./voices { Command, Voices }
+import ./voices { Command, Voices, is_all_let_go, left_on }
 
 pub type Event =
   | key_down(pitch: Level, velocity: Level)
@@ -34,10 +34,16 @@ pub type Mixer {
   losses: List<Loss> = [],
 }
   claim fits(@rig, @voices.all)
+  claim if @is_shutting_down { is_all_let_go(@voices.all) and @waiting.is_empty() }
+  // Of the commands that have been sent to a voice, no two in a row are starts, or stops.
+  claim every voice: Int { 0 <= left_on(@voices.sent, voice) <= 1 }
 
 pub fn Mixer.new(rig: Rig) -> Mixer { Mixer { rig, voices: Voices(rig), waiting: Waiting(rig) } }
 
 pub fn Mixer.hear(edit self, device: Device, event: Event, now: Duration) {
+  claim @voices.sent == old @voices.sent and @cable_free_at == old @cable_free_at
+  claim @is_shutting_down == old @is_shutting_down
+
   match event {
     :key_down(pitch, velocity) => @strike(Note { device, pitch, velocity }, now)
     :key_up(pitch) => @release(:key_up(device, pitch, @is_sustaining(device)))
@@ -55,13 +61,21 @@ pub fn Mixer.hear(edit self, device: Device, event: Event, now: Duration) {
 // Lets go of every note, and refuses new ones. Knobs are still heard. Keep calling `send` until
 // `next_due` is none.
 pub fn Mixer.shut_down(edit self, now: Duration) {
-  @is_shutting_down = true
+  claim @voices.sent == old @voices.sent and @cable_free_at == old @cable_free_at
+  claim @is_shutting_down
+
   @drop(@waiting.withdraw(_ => true), :shutdown, now)
   @release(:shutdown)
+  @is_shutting_down = true
 }
 
 // Returns when `send` next has work to do, or none if it has none until another event is heard.
 pub fn Mixer.next_due(self) -> Duration? {
+  // A shutdown isn't over until every note that was started has been stopped.
+  claim if @is_shutting_down and result is none {
+    every voice: Int { left_on(@voices.sent, voice) == 0 }
+  }
+
   if @voices.has_command() { return @cable_free_at }
 
   due = try [@waiting.next_due(@rig), @knob_due()].filter_map(time => time).min()
@@ -70,6 +84,17 @@ pub fn Mixer.next_due(self) -> Duration? {
 
 // Returns the message to put on the cable now, if there's one and the cable is free.
 pub fn Mixer.send(edit self, now: Duration) -> Message? {
+  claim @voices.sent
+    == if result is some(:voice(command)) { old @voices.sent + [command] } else { old @voices.sent }
+  claim @is_shutting_down == old @is_shutting_down
+
+  // Messages are at least the cable's message time apart.
+  claim if result is none {
+    @cable_free_at == old @cable_free_at
+  } else {
+    now >= old @cable_free_at and @cable_free_at == now + (old @rig).message_time()
+  }
+
   if now < @cable_free_at { return none }
 
   message = try @choose_message(now)

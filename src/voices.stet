@@ -6,13 +6,26 @@ import ./stealing { Voice, fits, notes_on, owner_of }
 pub type Command = start(voice: Size, Note) | stop(voice: Size, Note)
 
 // `all` is how the voices will be once the cable has carried the unsent commands.
-pub type Voices { pub readonly all: List<Voice>, pub readonly unsent: List<Command> = [] }
+pub type Voices {
+  pub readonly all: List<Voice>,
+  pub readonly unsent: List<Command> = [],
+  pub readonly sent: ProofOnly<List<Command>> = proof_only([]),
+}
+  claim every voice: Int {
+    left_on(@sent, voice) + left_on(@unsent, voice) == Int(is_on(@all, voice))
+  }
+  // Each voice's starts and stops alternate.
+  claim every voice: Int {
+    every count in 0..=@unsent.size {
+      0 <= left_on(@sent, voice) + left_on(@unsent[..count], voice) <= 1
+    }
+  }
 
 // The voice that a note was given, and what it was doing before.
 pub data Placement { voice: Size, before: Voice }
 
 pub fn Voices.new(rig: Rig) -> Voices {
-  claim fits(rig, result.all)
+  claim fits(rig, result.all) and result.sent.is_empty()
 
   Voices { all: List.filled(rig.voices, Voice.unused) }
 }
@@ -22,7 +35,7 @@ pub fn Voices.new(rig: Rig) -> Voices {
 pub fn Voices.play(edit self, rig: Rig, note: Note, now: Duration) -> Placement? {
   require note.device.player < rig.guarantees.size
   proved require fits(rig, @all)
-  claim fits(rig, @all)
+  claim fits(rig, @all) and @sent == old @sent
 
   // No player is pushed below their guarantee.
   claim every player, guarantee in rig.guarantees {
@@ -52,7 +65,13 @@ pub fn Voices.play(edit self, rig: Rig, note: Note, now: Duration) -> Placement?
 
 // A note that loses its hold keeps its voice until `next_command` stops it.
 pub fn Voices.release(edit self, release: Release) {
-  claim has_same_owners(old @all, @all)
+  claim has_same_owners(old @all, @all) and @sent == old @sent and @unsent == old @unsent
+  claim if release is :shutdown or is_all_let_go(old @all) { is_all_let_go(@all) }
+  claim if release is :device_left(device) {
+    every voice in @all {
+      if voice is :on(note, _) and note.device == device { needs_stop(voice) }
+    }
+  }
 
   for edit voice in @all {
     if voice is :on(note, since) {
@@ -67,12 +86,21 @@ pub fn Voices.has_command(self) -> Bool { not @unsent.is_empty() or @all.any(nee
 pub fn Voices.next_command(edit self, now: Duration) -> Command? {
   claim @all.size == old @all.size
   claim every at, voice in @all { owner_of(voice) <= owner_of((old @all)[at]) }
+  claim @sent == if result is some(command) { old @sent + [command] } else { old @sent }
+  claim if is_all_let_go(old @all) { is_all_let_go(@all) }
+  claim (result is not none) == (old self).has_command()
+  claim @commands_to_silence() == (old self).commands_to_silence() - Int(result is not none)
 
-  if not @unsent.is_empty() { return @unsent.remove(0) }
+  if not @unsent.is_empty() {
+    command = @unsent.remove(0)
+    @sent = proof_only(@sent + [command])
+    return command
+  }
 
   voice = try @all.find_where(needs_stop)
   :on(note, _) = @all[voice] else panic("a voice that needs a stop is on")
   @all[voice] = :off(note, now)
+  @sent = proof_only(@sent + [Command.stop(voice, note)])
   :stop(voice, note)
 }
 
@@ -80,4 +108,26 @@ fn needs_stop(voice: Voice) -> Bool { voice is :on(note, _) and note.hold == :no
 
 spec fn has_same_owners(before: [Voice], after: [Voice]) -> Bool {
   before.size == after.size and every at, voice in after { owner_of(voice) == owner_of(before[at]) }
+}
+
+// How many more starts than stops these commands have for the voice.
+pub spec fn left_on(commands: [Command], voice: Int) -> Int {
+  commands.sum(command => match command {
+    :start(started, _) => Int(started == voice)
+    :stop(stopped, _) => -Int(stopped == voice)
+  })
+}
+
+spec fn is_on(voices: [Voice], at: Int) -> Bool {
+  0 <= at < voices.size and voices[at] is :on(_, _)
+}
+
+pub spec fn is_all_let_go(voices: [Voice]) -> Bool {
+  every voice in voices {
+    if voice is :on(note, _) { note.hold == :nothing }
+  }
+}
+
+pub spec fn Voices.commands_to_silence(self) -> Int {
+  @unsent.size + @all.count(voice => voice is :on(_, _))
 }

@@ -16,6 +16,13 @@ pub fn Knobs.new() -> Knobs { Knobs {} }
 fn Knob.is_pending(self) -> Bool { @sent_position != @position }
 
 pub fn Knobs.turn(edit self, setting: Setting, now: Duration) {
+  claim every number: Level {
+    @last_turned(number)
+      == if number == setting.knob { setting.position } else { (old self).last_turned(number) }
+  }
+
+  claim every number: Level { @last_sent(number) == (old self).last_sent(number) }
+
   edit knob = @all.get(setting.knob) else {
     @all[setting.knob] = Knob { position: setting.position, due: now }
     return
@@ -27,10 +34,30 @@ pub fn Knobs.turn(edit self, setting: Setting, now: Duration) {
 }
 
 // Returns the earliest time that a knob may be sent, or none if the synthesizer has every position.
-pub fn Knobs.next_due(self) -> Duration? { @all[try @next_knob()].due }
+pub fn Knobs.next_due(self) -> Duration? {
+  claim (result is none) == (@pending_count() == 0)
+  claim if result is none {
+    every number: Level { @last_sent(number) == @last_turned(number) }
+  }
+
+  @all[try @next_knob()].due
+}
 
 // Returns the position that has been due for longest, and holds that knob back until `next_due`.
 pub fn Knobs.send(edit self, next_due: Duration) -> Setting? {
+  claim every number: Level { @last_turned(number) == (old self).last_turned(number) }
+  claim every number: Level {
+    @last_sent(number)
+      == if result is some(sent) and sent.knob == number {
+        sent.position
+      } else {
+        (old self).last_sent(number)
+      }
+  }
+
+  claim (result is none) == ((old self).pending_count() == 0)
+  claim @pending_count() == (old self).pending_count() - Int(result is not none)
+
   number = try @next_knob()
   edit knob = @all[number]
   knob.sent_position = knob.position
@@ -39,6 +66,12 @@ pub fn Knobs.send(edit self, next_due: Duration) -> Setting? {
 }
 
 fn Knobs.next_knob(self) -> Level? {
+  claim if result is some(number) {
+    @all.has(number) and @all[number].is_pending()
+  } else {
+    every _, knob in @all { not knob.is_pending() }
+  }
+
   var first: Level? = none
   for number, knob in @all {
     if not knob.is_pending() { continue }
@@ -48,3 +81,11 @@ fn Knobs.next_knob(self) -> Level? {
 
   first
 }
+
+pub spec fn Knobs.last_turned(self, number: Level) -> Level? { @all.get(number)?.position }
+
+pub spec fn Knobs.last_sent(self, number: Level) -> Level? {
+  if @all.get(number) is some(knob) { knob.sent_position } else { none }
+}
+
+pub spec fn Knobs.pending_count(self) -> Int { @all.values().count(knob => knob.is_pending()) }

@@ -43,6 +43,15 @@ pub fn Mixer.new(rig: Rig) -> Mixer { Mixer { rig, voices: Voices(rig), waiting:
 pub fn Mixer.hear(edit self, device: Device, event: Event, now: Duration) {
   claim @voices.sent == old @voices.sent and @cable_free_at == old @cable_free_at
   claim @is_shutting_down == old @is_shutting_down
+  claim every number: Level {
+    @knobs.last_sent(number) == (old @knobs).last_sent(number)
+      and @knobs.last_turned(number)
+        == if event is :knob(turned) and turned.knob == number {
+          turned.position
+        } else {
+          (old @knobs).last_turned(number)
+        }
+  }
 
   match event {
     :key_down(pitch, velocity) => @strike(Note { device, pitch, velocity }, now)
@@ -62,7 +71,7 @@ pub fn Mixer.hear(edit self, device: Device, event: Event, now: Duration) {
 // `next_due` is none.
 pub fn Mixer.shut_down(edit self, now: Duration) {
   claim @voices.sent == old @voices.sent and @cable_free_at == old @cable_free_at
-  claim @is_shutting_down
+  claim @is_shutting_down and identical(@knobs, old @knobs)
 
   @drop(@waiting.withdraw(_ => true), :shutdown, now)
   @release(:shutdown)
@@ -76,6 +85,13 @@ pub fn Mixer.next_due(self) -> Duration? {
     every voice: Int { left_on(@voices.sent, voice) == 0 }
   }
 
+  // The mixer never rests while a knob's last position hasn't been sent.
+  claim if result is none {
+    every number: Level { @knobs.last_sent(number) == @knobs.last_turned(number) }
+  }
+
+  claim if @is_shutting_down and result is some(time) { time == @cable_free_at }
+
   if @voices.has_command() { return @cable_free_at }
 
   due = try [@waiting.next_due(@rig), @knob_due()].filter_map(time => time).min()
@@ -87,6 +103,21 @@ pub fn Mixer.send(edit self, now: Duration) -> Message? {
   claim @voices.sent
     == if result is some(:voice(command)) { old @voices.sent + [command] } else { old @voices.sent }
   claim @is_shutting_down == old @is_shutting_down
+
+  claim every number: Level {
+    @knobs.last_turned(number) == (old @knobs).last_turned(number)
+      and @knobs.last_sent(number)
+        == if result is some(:knob(sent)) and sent.knob == number {
+          sent.position
+        } else {
+          (old @knobs).last_sent(number)
+        }
+  }
+
+  // A shutdown ends: each call that's due sends one of the messages that are left.
+  claim if @is_shutting_down and (old self).next_due() is some(due) and due <= now {
+    result is not none and 0 <= @messages_left() < (old self).messages_left()
+  }
 
   // Messages are at least the cable's message time apart.
   claim if result is none {
@@ -127,6 +158,8 @@ fn Mixer.is_knob_due(self, now: Duration) -> Bool { @knob_due() is some(due) and
 
 // Gives voices to the next chord that can sound, and drops those before it that can't.
 fn Mixer.begin_chord(edit self, now: Duration) {
+  claim @voices.sent == old @voices.sent
+
   while not @voices.has_command() {
     chord = @waiting.take_complete(@rig, now) else return
     plan = plan_chord(@rig, @voices, chord, now) else {
@@ -148,7 +181,9 @@ data Plan { voices: Voices, losses: List<Loss> = [] }
 // Tries the chord on a copy of the voices, so that one that would be late steals nothing.
 fn plan_chord(rig: Rig, voices: Voices, chord: Chord, now: Duration) -> Plan? {
   proved require fits(rig, voices.all)
-  claim if result is some(made) { fits(rig, made.voices.all) }
+  claim if result is some(made) {
+    fits(rig, made.voices.all) and made.voices.sent == voices.sent
+  }
 
   var plan = Plan { voices }
   for note in chord.by_importance() {
@@ -192,3 +227,5 @@ fn Mixer.release(edit self, release: Release) {
 fn Mixer.drop(edit self, dropped: [Note], reason: Reason, now: Duration) {
   for note in dropped { @losses.push(Loss { at: now, note, fate: :dropped(reason) }) }
 }
+
+spec fn Mixer.messages_left(self) -> Int { @voices.commands_to_silence() + @knobs.pending_count() }

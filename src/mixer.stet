@@ -138,6 +138,11 @@ pub fn Mixer.take_losses(edit self) -> List<Loss> { replace(edit @losses, []) }
 
 // The rest of a chord goes first, and then stops. After that, chords and due knobs alternate.
 fn Mixer.choose_message(edit self, now: Duration) -> Message? {
+  claim 0 <= @messages_left()
+  claim if @is_shutting_down and result is not none {
+    @messages_left() < (old self).messages_left()
+  }
+
   if not @voices.has_command() and (@knob_went_last or not @is_knob_due(now)) { @begin_chord(now) }
 
   if @voices.next_command(now) is some(command) { return :voice(command) }
@@ -159,6 +164,7 @@ fn Mixer.is_knob_due(self, now: Duration) -> Bool { @knob_due() is some(due) and
 // Gives voices to the next chord that can sound, and drops those before it that can't.
 fn Mixer.begin_chord(edit self, now: Duration) {
   claim @voices.sent == old @voices.sent
+  claim if @is_shutting_down { identical(@voices, old @voices) }
 
   while not @voices.has_command() {
     chord = @waiting.take_complete(@rig, now) else return

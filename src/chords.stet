@@ -35,10 +35,7 @@ pub fn Waiting.release(edit self, release: Release) {
   claim if (old self).is_empty() { @is_empty() }
 
   for edit queue in @queues {
-    spec size = queue.size
     for at in 0..queue.size {
-      invariant queue.size == size
-
       for edit note in queue[at].notes { note.hold = note.hold_after(release) }
     }
   }
@@ -50,9 +47,7 @@ pub fn Waiting.withdraw(edit self, is_withdrawn: fn(Note) -> Bool) -> List<Note>
 
   var withdrawn = List<Note>()
   for edit queue in @queues {
-    spec size = queue.size
     for at in 0..queue.size {
-      invariant queue.size == size
       invariant if every note: Note { is_withdrawn(note) } {
         every done in 0..at { queue[done].notes.is_empty() }
       }

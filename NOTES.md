@@ -17,5 +17,33 @@
 3. Nobody takes my guaranteed voices, and I get them back when I play.
 4. Wherever I leave a knob, that's where it ends up on the synthesizer.
 5. The cable is never given more messages than it can carry.
-6. My chord goes out in one piece and in time, or not at all.
+6. My chord is never split by other messages, and if it would be late, none of it sounds.
 7. Every stolen voice and every dropped note is in the record.
+
+## Other rules
+- Voices are taken in this order: unused, fading, sustained, held. Among equals the oldest goes.
+- A player who has their guarantee may lose a note to their own next one, but not within a chord.
+- A note that has faded for `--fade` is silent, so taking its voice isn't recorded.
+- A chord is a player's notes within `--chord-window` of the first, so each note waits up to that
+  long. A repeated pitch begins another chord.
+- A chord is sent from the outside in: the top, the bass, the next highest, and so on.
+- A chord is late if its last note would start more than `--max-delay` after its first was played.
+  It's then dropped whole, and steals nothing. A steal of a note that's on takes two messages.
+- A chord that has begun is finished, even if a late timer or a blocked output delays it.
+- If a player has more chords waiting than the cable could carry in time, the oldest is dropped.
+- The cable carries the rest of a chord first, then stops, and then chords, with players in turn.
+- A knob gives way to waiting notes for up to `--max-delay`, and then alternates with chords. So a
+  note may overtake a knob that was turned before it.
+- Knobs belong to the synthesizer, and the last player to turn one wins. At shutdown they ignore
+  `--knob-gap`.
+- A key that's lifted before its note is sent still sounds, briefly.
+- Striking a key again ends its earlier note, even under the pedal, and even if the new one is dropped.
+- A device that leaves has its notes stopped even under another device's pedal, and its waiting
+  notes dropped. Its knobs' positions are still sent.
+- A device is disconnected if it doesn't begin with a valid `join`, sends a line of over 4,096 bytes,
+  or is unreachable for about 5 s. A last line with no newline is ignored, since it may be cut off.
+- At shutdown, each device's knobs are still heard until it has been quiet for 100 ms, or for 2 s.
+  If the output is blocked, the worker gives up 5 s after the longest that a shutdown could need.
+- The record is added to, and each session begins with a `began` line that has the date. If it can't
+  be written, the music goes on.
+- A replay shuts down once its last event has played out. A score with a mistake plays nothing.

@@ -61,6 +61,88 @@ test "a rig that can't work is refused" {
   )
 }
 
+// What's printed for a score whose lines are separated by commas.
+fn replayed(options: Str, score: Str) -> Text {
+  result = run_command("-p ann=0 {options} replay -", input: score.replace(",", "\n"))
+  expect result.exit_code == 0
+  result.stdout
+}
+
+test "--voices is how many notes sound at once" {
+  chord = "0 ann on 1 9, 0 ann on 2 9, 0 ann on 3 9, 0 ann on 4 9, 0 ann on 5 9"
+  with_tool(
+    () => for (options, voices) in [("", 4), ("--voices 2", 2)] {
+      expect replayed(options, chord).count(" on ") == voices
+    }
+  )
+}
+
+test "--player gives each player their own guarantee" {
+  with_tool(
+    () => for (options, stolen) in [("-p bob=0", 1), ("-p bob=1", 0)] {
+      printed = replayed("--voices 1 {options}", "0 bob on 1 9, 50 ann on 2 9")
+      expect printed.count("stolen") == stolen
+    }
+  )
+}
+
+test "--rate spaces the messages" {
+  with_tool(
+    () => for (options, time) in [("", "10.000"), ("--rate 3", "333.334")] {
+      expect replayed(options, "0 ann knob 1 1, 0 ann knob 2 1").contains("\n{time} knob number=2")
+    }
+  )
+}
+
+test "--max-delay is the latest that a note may start" {
+  // The knob's message keeps the cable busy until 200.
+  with_tool(
+    () => for (options, delay) in [("", 100), ("--max-delay 70ms", 70)] {
+      for extra in [0, 1] {
+        printed = replayed("--rate 5 {options}", "0 ann knob 1 1, {200 - delay - extra} ann on 1 9")
+        expect printed.count("reason=late") == extra
+      }
+    }
+  )
+}
+
+test "--chord-window is how far apart a chord's notes may be" {
+  // A chord begins with its top note.
+  with_tool(
+    () => for (options, window) in [
+      ("", 10),
+      ("--chord-window 4ms", 4),
+      ("--chord-window 30ms", 30),
+    ] {
+      for (gap, first) in [(window, 64), (window + 1, 60)] {
+        expect replayed(options, "0 ann on 60 9, {gap} ann on 64 9")
+          .starts_with("{window}.000 on voice=0 player=ann pitch={first}")
+      }
+    }
+  )
+}
+
+test "--fade is how long a note that has been stopped can be stolen" {
+  // The first note is stopped at 100, and the second starts 10 ms after it's played.
+  with_tool(
+    () => for (options, fade) in [("", 300), ("--fade 80ms", 80), ("--fade 2s", 2000)] {
+      for (time, stolen) in [(fade + 89, 1), (fade + 90, 0)] {
+        printed = replayed("--voices 1 {options}", "0 ann on 1 9, 100 ann off 1, {time} ann on 2 9")
+        expect printed.count("stolen") == stolen
+      }
+    }
+  )
+}
+
+test "--knob-gap spaces one knob's messages" {
+  with_tool(
+    () => for (options, gap) in [("", 50), ("--knob-gap 170ms", 170)] {
+      expect replayed(options, "0 ann knob 7 1, 1 ann knob 7 2")
+        .ends_with("\n{gap}.000 knob number=7 position=2\n")
+    }
+  )
+}
+
 fn start_session(options: Str = "") -> HostProcess {
   session = start_command("-p ann=2 -p bob=1 {options} run --listen 127.0.0.1:8090 --record losses")
   wait(1s)

@@ -48,6 +48,20 @@ test "a note that has faded away isn't recorded as stolen" {
   expect replay(rig_of(1), "0 ann on 60 9\n100 ann off 60\n389 bob on 40 9").contains("stolen")
 }
 
+test "a note that fades away while the chord's earlier notes are sent isn't recorded as stolen" {
+  // Ann's notes are heard until 400 and 410, and Bob's start 10 and 20 ms after he plays them.
+  for (time, stolen) in [(389, 2), (390, 0)] {
+    printed = replay(rig_of(2), """
+      0 ann on 60 9
+      0 ann on 64 9
+      100 ann leave
+      {time} bob on 40 9
+      {time} bob on 44 9
+      """)
+    expect printed.count("stolen") == stolen
+  }
+}
+
 test "a chord that's too large keeps its top and its bass, and spares a guaranteed voice" {
   expect replay(rig_of(3, bob: 1), """
     0 bob on 30 9
@@ -142,6 +156,20 @@ test "a sequencer that floods the cable starves neither a keyboard nor a knob" {
     .filter(line => line.contains(" knob ") or line.contains("velocity") and line.contains("ann"))
     .map(line => line.cut('.').0.to_int() else panic("a line begins with its time"))
   expect when.size == 3 and when[0] <= 700 and when[2] <= 1100
+}
+
+test "knobs that flood the cable alternate with chords" {
+  var flood = ""
+  for knob in 0..100 { flood.add("0 bob knob {knob} 1\n") }
+  flood.add("500 ann on 60 9\n500 ann on 64 9\n520 ann on 67 9\n")
+  expect replay(rig_of(3), flood).contains("""
+    500.000 knob number=50 position=1
+    510.000 on voice=0 player=ann pitch=64 velocity=9
+    520.000 on voice=1 player=ann pitch=60 velocity=9
+    530.000 knob number=51 position=1
+    540.000 on voice=2 player=ann pitch=67 velocity=9
+    550.000 knob number=52 position=1
+    """)
 }
 
 test "a time thousands of years on is played like any other" {

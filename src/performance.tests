@@ -2,8 +2,8 @@
 // cues and the output, and call nothing of the mixer's.
 import random
 import ./knobs { Setting }
-import ./mixer { Event, Fate }
-import ./notes { Device, Note }
+import ./mixer { Event, Fate, Loss }
+import ./notes { Device, Hold, Note }
 import ./rig { Rig }
 import ./score { Cue, Output }
 
@@ -32,8 +32,26 @@ table Cable | rate: rig.Rate {
   fast      | 1000
 }
 
+// The choices for each setting of time. `slack` is how far --max-delay exceeds --chord-window.
+table Length | window: rig.Span | slack: rig.Span | fade: rig.Span | knob_gap: rig.Span {
+  usual      | 10ms             | 90ms            | 300ms          | 50ms
+  least      | 0ms              | 1us             | 0ms            | 0ms
+  short      | 3ms              | 30ms            | 25ms           | 15ms
+  long       | 28ms             | 500ms           | 2s             | 700ms
+}
+
 data Step { pause: Pause, device: Few, gesture: Gesture }
-data Setup { spare: Few, ann: Few, bob: Few, cable: Cable }
+
+data Setup {
+  spare: Few,
+  ann: Few,
+  bob: Few,
+  cable: Cable,
+  window: Length,
+  slack: Length,
+  fade: Length,
+  knob_gap: Length,
+}
 
 // Each note has a velocity of its own, by which the judges follow it.
 data Performance { rig: Rig, cues: List<Cue>, chords: List<List<Int>>, outputs: List<Output> }
@@ -43,6 +61,10 @@ fn perform(setup: Setup, steps: [Step]) -> Performance {
     voices: max(setup.ann + setup.bob + setup.spare, 1),
     guarantees: [setup.ann, setup.bob, 0],
     rate: setup.cable.rate,
+    max_delay: setup.window.window + setup.slack.slack,
+    chord_window: setup.window.window,
+    fade: setup.fade.fade,
+    knob_gap: setup.knob_gap.knob_gap,
   }
 
   var cues = List<Cue>(), chords = List<List<Int>>(), at = 0s, velocity = 0
@@ -122,6 +144,35 @@ fn Performance.let_go_at(self, played: Int) -> Duration? {
   none
 }
 
+fn Performance.cue_of(self, note: Note) -> Int {
+  @cues.find_where(cue => cue.event == :key_down(note.pitch, note.velocity))
+    else panic("note {note.velocity} was never played")
+}
+
+// What kept the note on at this time, going by the cues alone.
+fn Performance.hold_at(self, note: Note, time: Duration) -> Hold {
+  played = @cue_of(note)
+  if @let_go_at(played) is some(let_go) and let_go <= time { return :nothing }
+
+  is_lifted = @cues[played..].any(cue => {
+    cue.at <= time and cue.device == note.device and cue.event == :key_up(note.pitch)
+  })
+
+  if is_lifted { :pedal } else { :key }
+}
+
+fn Performance.theft_of(self, note: Note) -> Loss? {
+  for output in @outputs {
+    if output is :lost(loss)
+        and loss.note.velocity == note.velocity
+        and loss.fate is :stolen(_, _) {
+      return loss
+    }
+  }
+
+  none
+}
+
 fn Performance.judge_each_note(self) {
   end = @cues.last()?.at else 0s
   for played, cue in @cues {
@@ -158,6 +209,7 @@ fn Performance.judge_the_voices(self) {
           owner = note.device.player
           share = @rig.guarantees[owner] + Int(thief.device.player != owner)
           expect notes_of(owner, sounding) >= share
+          @judge_the_victim(note, thief, sounding)
         }
 
         sounding[voice] = none
@@ -172,6 +224,74 @@ fn Performance.judge_the_voices(self) {
   }
 
   expect owed.is_empty() and sounding.all(voice => voice is none)
+}
+
+// A note with a weaker hold is spared only if a guarantee protects it, or it's in the thief's
+// chord.
+fn Performance.judge_the_victim(self, victim: Note, thief: Note, sounding: [Note?]) {
+  theft = @theft_of(victim) else panic("the theft is in the record")
+  for spared in sounding.filter_map(voice => voice) {
+    if @started_at(spared.velocity)[0] >= theft.at { continue }
+    if Int(@hold_at(spared, theft.at)) >= Int(@hold_at(victim, theft.at)) { continue }
+
+    owner = spared.device.player
+    expect notes_of(owner, sounding) < @rig.guarantees[owner] + Int(thief.device.player != owner)
+  }
+}
+
+// The record has just the notes that could still be heard when their voice was taken.
+fn Performance.judge_the_thefts(self) {
+  var stopped: List<(Note, Duration)?> = List.filled(@rig.voices, none), thefts = 0
+  for output in @outputs {
+    :sent(at, :voice(command)) = output else continue
+    match command {
+      :stop(voice, note) => stopped[voice] = (note, at)
+      :start(voice, note) => if stopped[voice] is some((earlier, stopped_at)) {
+        is_fading = at < stopped_at + @rig.fade
+        theft = @theft_of(earlier) else {
+          expect not is_fading
+          continue
+        }
+
+        expect theft.fate == :stolen(voice, note)
+        expect theft.note.hold == @hold_at(earlier, theft.at)
+        expect is_fading or theft.note.hold != :nothing
+        thefts += 1
+      }
+    }
+  }
+
+  expect thefts == @outputs.count(output => output is :lost(loss) and loss.fate is :stolen(_, _))
+}
+
+// The cues in which the player strikes a key, between these two times.
+fn Performance.strikes(self, player: Int, from: Duration, to: Duration) -> List<Cue> {
+  @cues.filter(cue => {
+    cue.event is :key_down(_, _) and cue.device.player == player and from <= cue.at <= to
+  })
+}
+
+// A note is only dropped as late if the largest chord that it could be in would have been late, or
+// if its player had since played more than the cable could carry in time.
+fn Performance.judge_the_late(self) {
+  message_time = 1us * 1_000_000.ceil_div(@rig.rate)
+  var idle_voices = Int(@rig.voices)
+  for output in @outputs {
+    if output is :sent(_, :voice(command)) {
+      idle_voices += if command is :start(_, _) { -1 } else { 1 }
+    }
+
+    :lost(Loss { at, note, fate: :dropped(:late) }) = output else continue
+    played_at = @cues[@cue_of(note)].at
+    backlog = @strikes(note.device.player, played_at, at).size - 2
+    if message_time * backlog > @rig.max_delay { continue }
+
+    window = @rig.chord_window
+    chord = @strikes(note.device.player, played_at - window, min(played_at + window, at))
+    starts = min(chord.size, @rig.voices)
+    stops = max(starts - idle_voices, 0)
+    expect at + message_time * (starts + stops - 1) > chord[0].at + @rig.max_delay
+  }
 }
 
 fn Performance.judge_the_chords(self) {
@@ -213,11 +333,23 @@ fn Performance.judge_the_cable(self) {
   expect reached == turned
 }
 
+fn Performance.judge_the_knob_gap(self) {
+  var sent_at = Map<Int, Duration>()
+  for output in @outputs {
+    :sent(at, :knob(setting)) = output else continue
+    if sent_at.get(setting.knob) is some(previous) { expect at - previous >= @rig.knob_gap }
+    sent_at[setting.knob] = at
+  }
+}
+
 fn Performance.judge(self) {
   @judge_each_note()
   @judge_the_voices()
+  @judge_the_thefts()
+  @judge_the_late()
   @judge_the_chords()
   @judge_the_cable()
+  @judge_the_knob_gap()
 }
 
 test "any performance keeps the rules" (setup: Setup, steps: List<Step>) {

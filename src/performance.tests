@@ -1,8 +1,9 @@
 // Plays generated performances, and judges them by the rules in NOTES.md. The judges see only the
-// cues and the output, and call nothing of the mixer's.
+// cues and the output, and call nothing of the mixer's. Last, the output has to equal a model's.
 import random
 import ./knobs { Setting }
 import ./mixer { Event, Fate, Loss }
+import ./model
 import ./notes { Device, Hold, Note }
 import ./rig { Rig }
 import ./score { Cue, Output }
@@ -350,6 +351,7 @@ fn Performance.judge(self) {
   @judge_the_chords()
   @judge_the_cable()
   @judge_the_knob_gap()
+  expect @outputs == model.play(@rig, @cues)
 }
 
 test "any performance keeps the rules" (setup: Setup, steps: List<Step>) {

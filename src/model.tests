@@ -1,0 +1,223 @@
+// A slow, plain mixer that's written from NOTES.md, for comparing whole performances. It shares
+// only types with the real one.
+import ./knobs { Setting }
+import ./mixer { Fate, Loss, Message }
+import ./notes { Device, Hold, Level, Note }
+import ./rig { Rig }
+import ./score { Cue, Output }
+
+data Slot { note: Note? = none, is_on: Bool = false, since: Duration = 0s }
+data Group { player: Int, at: Duration, notes: List<Note> }
+data Dial { number: Level, position: Level, sent: Level? = none, due: Duration }
+
+data Model {
+  rig: Rig,
+  slots: List<Slot>,
+  groups: List<Group> = [],  // every player's waiting chords, oldest first
+  dials: List<Dial> = [],
+  pedals: List<Device> = [],
+  booked: List<Message> = [],  // the rest of a chord
+  turn: Int = 0,
+  was_knob: Bool = false,
+  now: Duration = 0s,
+  free_at: Duration = 0s,
+  outputs: List<Output> = [],
+}
+
+pub fn play(rig: Rig, cues: [Cue]) -> List<Output> {
+  var model = Model { rig, slots: List.filled(rig.voices, Slot {}) }
+  for cue in cues {
+    model.run_until(cue.at)
+    model.now = cue.at
+    model.hear(cue)
+  }
+
+  model.run_until(forever)
+  last_loss = model.outputs.filter_map(output => if output is :lost(loss) { loss.at } else { none })
+  model.now = max(cues.last()?.at else 0s, last_loss.max() else 0s)
+  model.weaken(:nothing, _ => true)
+  model.run_until(forever)
+  model.outputs
+}
+
+fn Model.tick(self) -> Duration { 1us * 1_000_000.ceil_div(@rig.rate) }
+
+// Tries the cable at each time when anything could have changed.
+fn Model.run_until(edit self, end: Duration) {
+  while @now < end {
+    if @now >= @free_at and @next_message() is some(message) {
+      @outputs.push(:sent(@now, message))
+      @free_at = @now + @tick()
+    }
+
+    var times = @groups.map(group => group.at + @rig.chord_window) + [@free_at]
+    for dial in @dials { times += [dial.due, dial.due + @rig.max_delay] }
+    @now = times.filter(time => time > @now).min() else return
+  }
+}
+
+fn Model.hear(edit self, cue: Cue) {
+  device = cue.device
+  match cue.event {
+    :key_down(pitch, velocity) => {
+      @weaken(:nothing, note => note.device == device and note.pitch == pitch)
+      @gather(Note { device, pitch, velocity })
+    }
+    :key_up(pitch) => @weaken(:pedal, note => note.device == device and note.pitch == pitch)
+    :pedal_down => @pedals.push(device)
+    :pedal_up => @pedals.retain(pedal => pedal != device)
+    :knob(setting) => @turn_dial(setting)
+    :leave => {
+      @lose(
+        @groups.flat_map(group => group.notes.filter(note => note.device == device)),
+        :dropped(:left),
+      )
+      for edit group in @groups { group.notes.retain(note => note.device != device) }
+      @groups.retain(group => not group.notes.is_empty())
+      @weaken(:nothing, note => note.device == device)
+      @pedals.retain(pedal => pedal != device)
+    }
+  }
+
+  if not @pedals.any(pedal => pedal.player == device.player) {
+    @weaken(:nothing, note => note.device.player == device.player and note.hold == :pedal)
+  }
+}
+
+fn Model.weaken(edit self, hold: Hold, is_chosen: fn(Note) -> Bool) {
+  for edit slot in @slots {
+    if edit slot.note is some(note) and note.hold != :nothing and is_chosen(note) {
+      note.hold = hold
+    }
+  }
+
+  for edit group in @groups {
+    for edit note in group.notes {
+      if note.hold != :nothing and is_chosen(note) { note.hold = hold }
+    }
+  }
+}
+
+fn Model.lose(edit self, lost: [Note], fate: Fate) {
+  for note in lost { @outputs.push(:lost(Loss { at: @now, note, fate })) }
+}
+
+fn Model.groups_of(self, player: Int) -> List<Int> {
+  List.filled_by(@groups.size, at => Int(at)).filter(at => @groups[at].player == player)
+}
+
+fn Model.gather(edit self, note: Note) {
+  own = @groups_of(note.device.player)
+  if own.last() is some(last)
+      and @now <= @groups[last].at + @rig.chord_window
+      and not @groups[last].notes.any(other => other.pitch == note.pitch) {
+    return @groups[last].notes.push(note)
+  }
+
+  @groups.push(Group { player: note.device.player, at: @now, notes: [note] })
+  if @tick() * (own.size - 1) > @rig.max_delay {
+    oldest = @groups.remove(own[0])
+    @lose(oldest.notes, :dropped(:late))
+  }
+}
+
+fn Model.turn_dial(edit self, setting: Setting) {
+  at = @dials.find_where(dial => dial.number == setting.knob)
+    else return @dials.push(Dial { number: setting.knob, position: setting.position, due: @now })
+
+  if @dials[at].sent == @dials[at].position { @dials[at].due = max(@dials[at].due, @now) }
+  @dials[at].position = setting.position
+}
+
+fn Model.due_dial(self) -> Int? {
+  patience = if @groups.is_empty() { 0s } else { @rig.max_delay }
+  List
+    .filled_by(@dials.size, at => Int(at))
+    .filter(at => @dials[at].sent != @dials[at].position and @dials[at].due + patience <= @now)
+    .min_by(at => @dials[at].due)
+}
+
+fn Model.next_message(edit self) -> Message? {
+  if not @booked.is_empty() { return @booked.remove(0) }
+
+  for at, slot in copy @slots {
+    if slot.is_on and slot.note is some(note) and note.hold == :nothing {
+      @slots[at] = Slot { note, since: @now }
+      return :voice(:stop(at, note))
+    }
+  }
+
+  if @was_knob or @due_dial() is none {
+    while @complete_group() is some(at) {
+      group = @groups.remove(at)
+      @book(group)
+      if @booked.is_empty() { continue }
+
+      @turn = group.player + 1
+      @was_knob = false
+      return @booked.remove(0)
+    }
+  }
+
+  at = try @due_dial()
+  dial = @dials[at]
+  @dials[at] = Dial { ..dial, sent: dial.position, due: @now + @rig.knob_gap }
+  @was_knob = true
+  :knob(Setting { knob: dial.number, position: dial.position })
+}
+
+fn Model.complete_group(self) -> Int? {
+  for offset in 0..@rig.guarantees.size {
+    own = @groups_of((@turn + offset) % @rig.guarantees.size)
+    if own.size > 1 or (own.size == 1 and @groups[own[0]].at + @rig.chord_window <= @now) {
+      return own[0]
+    }
+  }
+
+  none
+}
+
+fn Model.book(edit self, group: Group) {
+  before = copy self
+  var left = group.notes.sorted_by(note => note.pitch)
+  while left.pop() is some(note) {
+    left.reverse()  // The next note comes from the other end.
+    at = @slot_for(group.player) else {
+      @lose([note], :dropped(:no_voice))
+      continue
+    }
+
+    slot = @slots[at]
+    if slot.note is some(earlier) {
+      if slot.is_on { @booked.push(:voice(:stop(at, earlier))) }
+      if slot.is_on or @now + @tick() * @booked.size < slot.since + @rig.fade {
+        @lose([earlier], :stolen(at, note))
+      }
+    }
+
+    @booked.push(:voice(:start(at, note)))
+    @slots[at] = Slot { note, is_on: true, since: @now }
+  }
+
+  if not @booked.is_empty() and @now + @tick() * (@booked.size - 1) > group.at + @rig.max_delay {
+    self = before
+    @lose(group.notes, :dropped(:late))
+  }
+}
+
+fn Model.slot_for(self, player: Int) -> Int? {
+  var choices = List<(Int, Duration, Int)>()
+  for at, slot in @slots {
+    note = slot.note else return at
+    owner = note.device.player
+    spare = @slots.count(other => other.is_on and other.note?.device.player == owner)
+      - @rig.guarantees[owner]
+    if not slot.is_on {
+      choices.push((0, slot.since, at))
+    } else if (if owner == player { spare >= 0 and slot.since < @now } else { spare > 0 }) {
+      choices.push((if note.hold == :key { 2 } else { 1 }, slot.since, at))
+    }
+  }
+
+  choices.min()?.2
+}

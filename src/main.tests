@@ -209,6 +209,78 @@ test "a knob's position that arrives along with the signal still gets through" {
   })
 }
 
+test "notes stop at the signal, and a device that never goes quiet is heard for only 2 s more" {
+  with_tool(() => {
+    session = start_session()
+    _ = say("keys", "join ann\non 60 90\n")
+    session.signal(:term)
+    wait(50ms)
+    expect commands(session).last() == "off voice=0 player=ann pitch=60"
+
+    for position in 1..=22 { _ = write("keys", "knob 7 {position}\n", 80ms) }
+    expect commands(session).last() == "knob number=7 position=22"
+    for _ in 0..4 { _ = write("keys", "knob 7 22\n", 80ms) }
+    expect session.exit_code() == 0
+  })
+}
+
+test "a session with nothing left to send ends at once, in any order of its tasks" {
+  has_device = each(false, true)
+  with_tool(() => {
+    session = start_session()
+    if has_device { _ = say("keys", "join ann\n") }
+    simulate(only: [], () => {
+      session.signal(:term)
+      expect session.wait_for_exit(1s) == 0
+    })
+  })
+}
+
+test "the longest shutdown is given time to finish" {
+  var chord = "", knobs = ""
+  for number in 0..128 {
+    chord.add("on {number} 9\n")
+    knobs.add("knob {number} 1\n")
+  }
+
+  with_tool(() => {
+    session = start_session("--voices 128 --rate 5 --max-delay 1m --chord-window 100ms")
+    _ = say("sequencer", "join bob\n{chord}")
+    wait(30s)
+
+    // This chord has only begun to steal Bob's voices when the signal comes.
+    _ = say("keys", "join ann\n{chord}{knobs}")
+    session.signal(:term)
+    expect session.wait_for_exit(2m) == 0
+    for (kind, count) in [("on", 255), ("off", 255), ("knob", 128)] {
+      expect commands(session).count(line => line.starts_with(kind)) == count
+    }
+  })
+}
+
+test "the reset takes its time on the cable like any message" {
+  with_tool(() => {
+    session = start_command("-p ann=1 --rate 1 run --listen 127.0.0.1:8090 --record losses")
+    wait(100ms)
+    _ = say("keys", "join ann\nknob 7 1\n")
+    wait(600ms)
+    expect commands(session) == ["reset"]
+    wait(200ms)
+    expect commands(session) == ["reset", "knob number=7 position=1"]
+  })
+}
+
+test "a live note starts when its window ends, and blank lines and comments are ignored" {
+  with_tool(() => {
+    session = start_session("--chord-window 50ms")
+    expect say("keys", "join ann\n\n# {"x".repeat(4000)}\n") == ""
+    _ = write("keys", "on 60 90\n", 48ms)
+    expect commands(session).size == 1
+    wait(4ms)
+    expect commands(session).size == 2
+  })
+}
+
 test "a mistake is answered, and costs a player who has joined nothing else" {
   with_tool(() => {
     session = start_session()
@@ -290,6 +362,56 @@ test "losses are added to the record as they happen, and at shutdown" {
     expect recorded().size == 4
   })
 }
+
+table Source | label: Str | owner: Str {
+  keys       | "ann"      | "ann"
+  pads       | "ann/pads" | "ann"
+  bass       | "bob"      | "bob"
+}
+
+table Phrase | lines: Str {
+  low        | "on 60 9"
+  high       | "on 72 9"
+  chord      | "on 60 9, on 64 9, on 67 9"
+  lift       | "off 60"
+  pedal_down | "pedal down"
+  pedal_up   | "pedal up"
+  knob       | "knob 7 1, knob 8 1"
+  leave      | "on 48 9, leave"
+}
+
+type Phrases = List<(Source, Phrase)> where it.size <= 12
+
+// The replay is judged by the rules in performance.tests, so this carries those over to a session.
+test "a live session sends and records what a replay of its lines does" (phrases: Phrases) {
+  with_tool(() => {
+    // No line arrives just as a message is due, since then either could go first in a live session.
+    options = "--voices 3 --rate 70 --chord-window 33ms --fade 500ms"
+    session = start_session(options)
+    for source in Source.all { _ = say(source.label, "join {source.owner}\n") }
+
+    began = Clock.monotonic()
+    var score = ""
+    for (source, phrase) in phrases {
+      for line in phrase.lines.split(',') {
+        score.add("{(Clock.monotonic() - began).ms()} {source.label} {line}\n")
+        _ = write(source.label, "{line}\n", 1ms)
+      }
+
+      wait(200ms)
+    }
+
+    session.signal(:term)
+    expect session.wait_for_exit(5s) == 0
+
+    replay = run_command("-p ann=2 -p bob=1 {options} replay -", input: score)
+    expected = without_times(replay.stdout)
+    expect commands(session)[1..] == expected.filter(line => not is_loss(line))
+    expect recorded()[1..] == expected.filter(is_loss)
+  })
+}
+
+fn is_loss(line: Text) -> Bool { line.starts_with("stolen") or line.starts_with("dropped") }
 
 test "the music goes on while the record's disk is full or hung, and the exit code says so" {
   fault: scenarios.DiskFault = each(:full, :stalled("losses"))

@@ -13,3 +13,9 @@ awk 'BEGIN {
 started=$(grep -c ' on ' out)
 test "$started" -eq "$(grep -c ' off ' out)"
 test $((started + $(grep -c ' dropped ' out))) -eq 100000
+
+# Output that's lost isn't passed off as a whole performance.
+status=0
+"$PROGRAM" -p ann=1 -p bob=1 replay score > /dev/full 2> errors || status=$?
+test "$status" -eq 1
+grep -q 'the output is incomplete' errors

@@ -1,0 +1,38 @@
+#!/usr/bin/env python3
+"""Shuts down a session whose synthesizer has stopped reading. It has to give up, and say so."""
+import os
+import signal
+import socket
+import subprocess
+import time
+
+# The pipe is full before the worker starts, so even its first command is blocked.
+unread, output = os.pipe()
+os.set_blocking(output, False)
+try:
+    while True:
+        os.write(output, b"\n")
+except BlockingIOError:
+    os.set_blocking(output, True)
+
+session = f"-p keys=1 --rate 10000 run --listen 127.0.0.1:{os.environ['PORT']} --record record"
+worker = subprocess.Popen(
+    [os.environ["PROGRAM"], *session.split()], stdout=output, stderr=subprocess.PIPE, text=True)
+try:
+    assert "listening" in worker.stderr.readline()
+    keyboard = socket.create_connection(("127.0.0.1", int(os.environ["PORT"])), timeout=60)
+
+    # The answer to the mistake shows that the lines before it were heard.
+    keyboard.sendall(b"join keys\non 60 90\non 64 90\nmistake\n")
+    assert keyboard.recv(100).startswith(b"error: line 4")
+
+    signaled_at = time.monotonic()
+    worker.send_signal(signal.SIGTERM)
+    _, errors = worker.communicate(timeout=60)
+    assert time.monotonic() - signaled_at >= 5
+    assert worker.returncode == 1 and "notes may still be on" in errors, errors
+finally:
+    worker.kill()
+
+with open("record") as record:
+    assert record.read().count("reason=shutdown") == 2

@@ -1,6 +1,7 @@
 // The one mixer that all the tasks of a live session share, and the session's clock.
 import tasks
-import ./mixer { Event, Loss, Message, Mixer }
+import ./losses { Loss }
+import ./mixer { Event, Message, Mixer }
 import ./notes { Device }
 import ./rig { PlayerId, Rig }
 

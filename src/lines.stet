@@ -1,6 +1,7 @@
 // The lines of text that players send, and that the synthesizer and the record are given.
 import ./knobs { Setting }
-import ./mixer { Event, Loss, Message }
+import ./losses { Loss }
+import ./mixer { Event, Message }
 import ./notes { Level, Note }
 
 pub table Mistake | message: LogLine {

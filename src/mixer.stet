@@ -1,8 +1,10 @@
 // Merges every player's events into one paced stream of messages. It uses no ports: the caller
 // passes the time, as a Duration since the session began.
-import ./chords { Chord, Waiting }
+import ./chords { Waiting }
 import ./knobs { Knobs, Setting }
+import ./losses { Loss, Reason }
 import ./notes { Device, Level, Note, Release }
+import ./plans { plan_chord }
 import ./rig { Rig }
 import ./stealing { fits }
 import ./voices { Command, Voices, is_all_let_go, left_on }
@@ -16,11 +18,6 @@ pub type Event =
   | leave
 
 pub type Message = voice(Command) | knob(Setting)
-
-// A note that was sacrificed, and when that was decided.
-pub data Loss { at: Duration, note: Note, fate: Fate }
-pub type Fate = stolen(voice: Size, by: Note) | dropped(Reason)
-pub type Reason = late | no_voice | left | shutdown
 
 pub type Mixer {
   rig: Rig,
@@ -180,32 +177,6 @@ fn Mixer.begin_chord(edit self, now: Duration) {
       @knob_went_last = false
     }
   }
-}
-
-data Plan { voices: Voices, losses: List<Loss> = [] }
-
-// Tries the chord on a copy of the voices, so that one that would be late steals nothing.
-fn plan_chord(rig: Rig, voices: Voices, chord: Chord, now: Duration) -> Plan? {
-  proved require fits(rig, voices.all)
-  claim if result is some(made) {
-    fits(rig, made.voices.all) and made.voices.sent == voices.sent
-  }
-
-  var plan = Plan { voices }
-  for note in chord.by_importance() {
-    placement = plan.voices.play(rig, note, now) else {
-      plan.losses.push(Loss { at: now, note, fate: :dropped(:no_voice) })
-      continue
-    }
-
-    starts_at = now + rig.message_time() * (plan.voices.unsent.size - 1)
-    if starts_at > chord.played_at + rig.max_delay { return none }
-    if placement.before.audible_note(rig, starts_at) is some(stolen) {
-      plan.losses.push(Loss { at: now, note: stolen, fate: :stolen(placement.voice, note) })
-    }
-  }
-
-  plan
 }
 
 fn Mixer.strike(edit self, note: Note, now: Duration) {

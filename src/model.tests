@@ -1,7 +1,8 @@
 // A slow, plain mixer that's written from NOTES.md, for comparing whole performances. It shares
 // only types with the real one.
 import ./knobs { Setting }
-import ./mixer { Fate, Loss, Message }
+import ./losses { Fate, Loss }
+import ./mixer { Message }
 import ./notes { Device, Hold, Level, Note }
 import ./rig { Rig }
 import ./score { Cue, Output }

@@ -2,7 +2,8 @@
 // cues and the output, and call nothing of the mixer's. Last, the output has to equal a model's.
 import random
 import ./knobs { Setting }
-import ./mixer { Event, Fate, Loss }
+import ./losses { Fate, Loss }
+import ./mixer { Event }
 import ./model
 import ./notes { Device, Hold, Note }
 import ./rig { Rig }

@@ -1,6 +1,7 @@
 // Plays a written score through the mixer, in simulated time.
 import ./lines
-import ./mixer { Event, Loss, Message, Mixer }
+import ./losses { Loss }
+import ./mixer { Event, Message, Mixer }
 import ./notes { Device }
 import ./rig { Rig }
 

@@ -7,6 +7,9 @@ pub data Chord { played_at: Duration, notes: List<Note> }
 
 // Each player has a queue, so that a busy sequencer can't push a keyboard's notes back.
 pub type Waiting { queues: List<Deque<Chord>>, first_in_turn: PlayerId = 0 }
+  claim every player, queue in @queues {
+    every chord in queue { chord.is_by(player) }
+  }
 
 pub fn Waiting.new(rig: Rig) -> Waiting {
   Waiting { queues: rig.guarantees.map(_ => Deque<Chord>()) }
@@ -70,6 +73,7 @@ pub fn Waiting.next_due(self, rig: Rig) -> Duration? {
 // Removes and returns the oldest chord of the next player in turn who has a complete one.
 pub fn Waiting.take_complete(edit self, rig: Rig, now: Duration) -> Chord? {
   claim if (old self).is_empty() { result is none and @is_empty() }
+  claim if result is some(chord) { chord.notes.size > 0 and chord.is_by(chord.player()) }
 
   for offset in 0..@queues.size {
     edit queue = @queues[(@first_in_turn + offset) % @queues.size]
@@ -93,10 +97,21 @@ fn complete_at(rig: Rig, queue: Deque<Chord>) -> Duration? {
 // Orders the notes from the outside in: the top, the bass, the next highest, and so on. When voices
 // run out, the melody and the bass are what a listener would miss most.
 pub fn Chord.by_importance(self) -> List<Note> {
+  claim result.size == @notes.size
+  claim every note in result { @notes.has(note) }
+
   rising = @notes.sorted_by(note => note.pitch)
   List.filled_by(rising.size, rank => {
     if rank % 2 == 0 { rising[rising.size - 1 - rank / 2] } else { rising[rank / 2] }
   })
+}
+
+pub spec fn Chord.player(self) -> Int {
+  if @notes.size > 0 { @notes[0].device.player } else { -1 }
+}
+
+pub spec fn Chord.is_by(self, player: Int) -> Bool {
+  @notes.size > 0 and every note in @notes { note.device.player == player }
 }
 
 pub spec fn Waiting.is_empty(self) -> Bool {

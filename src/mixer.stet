@@ -6,7 +6,7 @@ import ./losses { Loss, Reason }
 import ./notes { Device, Level, Note, Release }
 import ./plans { plan_chord }
 import ./rig { Rig }
-import ./stealing { fits }
+import ./stealing { could_spare, fits, owner_of }
 import ./voices { Command, Voices, is_all_let_go, left_on }
 
 pub type Event =
@@ -48,6 +48,12 @@ pub fn Mixer.hear(edit self, device: Device, event: Event, now: Duration) {
         } else {
           (old @knobs).last_turned(number)
         }
+  }
+
+  // Hearing an event takes nobody's voice, and leaves other players' notes just as they were.
+  claim every at, voice in old @voices.all {
+    owner_of(@voices.all[at]) == owner_of(voice)
+      and (owner_of(voice) == device.player or @voices.all[at] == voice)
   }
 
   match event {
@@ -111,6 +117,8 @@ pub fn Mixer.send(edit self, now: Duration) -> Message? {
         }
   }
 
+  claim @steals_fairly(old self)
+
   // A shutdown ends: each call that's due sends one of the messages that are left.
   claim if @is_shutting_down and (old self).next_due() is some(due) and due <= now {
     result is not none and 0 <= @messages_left() < (old self).messages_left()
@@ -135,6 +143,7 @@ pub fn Mixer.take_losses(edit self) -> List<Loss> { replace(edit @losses, []) }
 
 // The rest of a chord goes first, and then stops. After that, chords and due knobs alternate.
 fn Mixer.choose_message(edit self, now: Duration) -> Message? {
+  claim @steals_fairly(old self)
   claim 0 <= @messages_left()
   claim if @is_shutting_down and result is not none {
     @messages_left() < (old self).messages_left()
@@ -162,8 +171,13 @@ fn Mixer.is_knob_due(self, now: Duration) -> Bool { @knob_due() is some(due) and
 fn Mixer.begin_chord(edit self, now: Duration) {
   claim @voices.sent == old @voices.sent
   claim if @is_shutting_down { identical(@voices, old @voices) }
+  claim @steals_fairly(old self)
+  claim @voices.all == old @voices.all or not @voices.unsent.is_empty()
 
   while not @voices.has_command() {
+    invariant @steals_fairly(old self)
+    invariant @voices.all == old @voices.all or not @voices.unsent.is_empty()
+
     chord = @waiting.take_complete(@rig, now) else return
     plan = plan_chord(@rig, @voices, chord, now) else {
       @drop(chord.notes, :late, now)
@@ -206,3 +220,18 @@ fn Mixer.drop(edit self, dropped: [Note], reason: Reason, now: Duration) {
 }
 
 spec fn Mixer.messages_left(self) -> Int { @voices.commands_to_silence() + @knobs.pending_count() }
+
+// Every note that a key or a pedal was keeping on is still on, unless its player could spare it.
+spec fn Mixer.steals_fairly(self, before: Mixer) -> Bool {
+  @voices.all.size == before.voices.all.size and every at, voice in before.voices.all {
+    if voice is :on(note, _) and note.hold != :nothing and @voices.all[at] != voice {
+      could_spare(
+        before.rig,
+        before.voices.all,
+        @voices.all,
+        note.device.player,
+        owner_of(@voices.all[at]),
+      )
+    }
+  }
+}

@@ -2,20 +2,50 @@
 import ./chords { Chord }
 import ./losses { Loss }
 import ./rig { Rig }
-import ./stealing { fits }
+import ./stealing { fits, is_fair, notes_on }
 import ./voices { Voices }
 
 pub data Plan { voices: Voices, losses: List<Loss> = [] }
 
 // Tries the chord on a copy of the voices, so that one that would be late steals nothing.
 pub fn plan_chord(rig: Rig, voices: Voices, chord: Chord, now: Duration) -> Plan? {
-  proved require fits(rig, voices.all)
+  proved require fits(rig, voices.all) and chord.is_by(chord.player())
   claim if result is some(made) {
     fits(rig, made.voices.all) and made.voices.sent == voices.sent
   }
 
+  claim if result is some(made) { is_fair(rig, voices.all, made.voices.all, chord.player()) }
+
+  claim if result is some(made) {
+    made.voices.all == voices.all or not made.voices.unsent.is_empty()
+  }
+
+  // A player gains a voice for each note, until they have their guarantee.
+  claim if result is some(made) {
+    every player, guarantee in rig.guarantees {
+      notes_on(made.voices.all, player) >= min(
+        notes_on(voices.all, player) + if player == chord.player() { chord.notes.size } else { 0 },
+        guarantee,
+      )
+    }
+  }
+
   var plan = Plan { voices }
-  for note in chord.by_importance() {
+  for done, note in chord.by_importance() {
+    invariant fits(rig, plan.voices.all) and plan.voices.sent == voices.sent
+    invariant plan.voices.all == voices.all or not plan.voices.unsent.is_empty()
+    invariant is_fair(rig, voices.all, plan.voices.all, chord.player())
+    invariant every player: Int {
+      player == chord.player() or notes_on(plan.voices.all, player) <= notes_on(voices.all, player)
+    }
+
+    invariant every player, guarantee in rig.guarantees {
+      notes_on(plan.voices.all, player) >= min(
+        notes_on(voices.all, player) + if player == chord.player() { done } else { 0 },
+        guarantee,
+      )
+    }
+
     placement = plan.voices.play(rig, note, now) else {
       plan.losses.push(Loss { at: now, note, fate: :dropped(:no_voice) })
       continue

@@ -93,6 +93,29 @@ pub spec fn fits(rig: Rig, voices: [Voice]) -> Bool {
   voices.size == rig.voices and every voice in voices { owner_of(voice) < rig.guarantees.size }
 }
 
+// Whether the voices that changed were all given to this player, and none was stolen unfairly.
+pub spec fn is_fair(rig: Rig, before: [Voice], after: [Voice], player: Int) -> Bool {
+  fits(rig, before) and fits(rig, after) and every at, voice in before {
+    if after[at] != voice {
+      owner_of(after[at]) == player
+        and (voice is not :on(_, _) or could_spare(rig, before, after, owner_of(voice), player))
+    }
+  }
+}
+
+// Whether it was fair for the thief to steal a note that the owner had on. No voice is left fading
+// or unused, the owner still has their guarantee, and they had more unless they're the thief.
+pub spec fn could_spare(rig: Rig, before: [Voice], after: [Voice], owner: Int, thief: Int) -> Bool {
+  0 <= owner < rig.guarantees.size
+    and is_full(after)
+    and notes_on(after, owner) >= rig.guarantees[owner]
+    and (thief == owner or notes_on(before, owner) > rig.guarantees[owner])
+}
+
+spec fn is_full(voices: [Voice]) -> Bool {
+  every voice in voices { voice is :on(_, _) }
+}
+
 // The guarantees add up to no more than the voices. So if every voice is on and one player is
 // short, another has more than their share.
 proof fn someone_has_borrowed(rig: Rig, voices: [Voice], player: PlayerId) {

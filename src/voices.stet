@@ -1,7 +1,7 @@
 // The synthesizer's voices, and the commands that turn them on and off.
 import ./notes { Note, Release }
 import ./rig { Rig }
-import ./stealing { Voice, fits, notes_on, owner_of }
+import ./stealing { Voice, fits, is_fair, notes_on, owner_of }
 
 pub type Command = start(voice: Size, Note) | stop(voice: Size, Note)
 
@@ -36,6 +36,16 @@ pub fn Voices.play(edit self, rig: Rig, note: Note, now: Duration) -> Placement?
   require note.device.player < rig.guarantees.size
   proved require fits(rig, @all)
   claim fits(rig, @all) and @sent == old @sent
+
+  claim if result is none { identical(self, old self) } else { not @unsent.is_empty() }
+  claim is_fair(rig, old @all, @all, note.device.player)
+  claim every player: Int {
+    if player == note.device.player {
+      notes_on(@all, player) >= notes_on(old @all, player)
+    } else {
+      notes_on(@all, player) <= notes_on(old @all, player)
+    }
+  }
 
   // No player is pushed below their guarantee.
   claim every player, guarantee in rig.guarantees {
@@ -73,6 +83,15 @@ pub fn Voices.release(edit self, release: Release) {
     }
   }
 
+  claim every at, voice in old @all {
+    @all[at]
+      == if voice is :on(note, since) {
+        :on(Note { ..note, hold: note.hold_after(release) }, since)
+      } else {
+        voice
+      }
+  }
+
   for edit voice in @all {
     if voice is :on(note, since) {
       voice = :on(Note { ..note, hold: note.hold_after(release) }, since)
@@ -87,6 +106,11 @@ pub fn Voices.next_command(edit self, now: Duration) -> Command? {
   claim @all.size == old @all.size
   claim every at, voice in @all { owner_of(voice) <= owner_of((old @all)[at]) }
   claim @sent == if result is some(command) { old @sent + [command] } else { old @sent }
+  claim every at, voice in old @all {
+    @all[at] == voice or (needs_stop(voice) and @all[at] is :off(_, _))
+  }
+
+  claim if not (old @unsent).is_empty() { @all == old @all }
   claim if is_all_let_go(old @all) { is_all_let_go(@all) }
   claim (result is not none) == (old self).has_command()
   claim @commands_to_silence() == (old self).commands_to_silence() - Int(result is not none)

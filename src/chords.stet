@@ -18,6 +18,10 @@ pub fn Waiting.new(rig: Rig) -> Waiting {
 // Adds the note to its player's latest chord, or begins another. If the player then has more
 // complete chords waiting than could all start in time, it removes and returns the oldest.
 pub fn Waiting.add(edit self, rig: Rig, note: Note, now: Duration) -> Chord? {
+  claim every other: Note {
+    if @has(other) { other == note or (old self).has(other) }
+  }
+
   edit queue = @queues[note.device.player]
   if edit queue.last() is some(chord) and chord.takes(rig, note, now) {
     chord.notes.push(note)
@@ -36,32 +40,79 @@ fn Chord.takes(self, rig: Rig, note: Note, now: Duration) -> Bool {
 // A note that's let go while it waits will still sound, however briefly.
 pub fn Waiting.release(edit self, release: Release) {
   claim if (old self).is_empty() { @is_empty() }
-
-  for edit queue in @queues {
-    for at in 0..queue.size {
-      for edit note in queue[at].notes { note.hold = note.hold_after(release) }
+  claim every note: Note {
+    if @has(note) {
+      any earlier: Note { (old self).has(earlier) and note == earlier.after(release) }
     }
   }
+
+  for edit queue in @queues { release_in(edit queue, release) }
+}
+
+fn release_in(edit queue: Deque<Chord>, release: Release) {
+  claim queue.size == old queue.size
+  claim every at, chord in queue { chord.is_after((old queue)[at], release) }
+
+  for at in 0..queue.size {
+    invariant queue.size == old queue.size
+    invariant every seen, chord in queue {
+      if seen < at {
+        chord.is_after((old queue)[seen], release)
+      } else {
+        chord == (old queue)[seen]
+      }
+    }
+
+    queue[at].release(release)
+  }
+}
+
+fn Chord.release(edit self, release: Release) {
+  claim @is_after(old self, release)
+
+  for edit note in @notes { note.hold = note.hold_after(release) }
+}
+
+spec fn Chord.is_after(self, before: Chord, release: Release) -> Bool {
+  @played_at == before.played_at
+    and @notes.size == before.notes.size
+    and every at, note in @notes { note == before.notes[at].after(release) }
 }
 
 // Removes and returns the notes that pass the test.
 pub fn Waiting.withdraw(edit self, is_withdrawn: fn(Note) -> Bool) -> List<Note> {
   claim if (old self).is_empty() or every note: Note { is_withdrawn(note) } { @is_empty() }
-
-  var withdrawn = List<Note>()
-  for edit queue in @queues {
-    for at in 0..queue.size {
-      invariant if every note: Note { is_withdrawn(note) } {
-        every done in 0..at { queue[done].notes.is_empty() }
-      }
-
-      withdrawn += queue[at].notes.filter(is_withdrawn)
-      queue[at].notes.retain(note => not is_withdrawn(note))
-    }
-
-    queue.retain(chord => not chord.notes.is_empty())
+  claim every note: Note {
+    if @has(note) { (old self).has(note) and not is_withdrawn(note) }
   }
 
+  var withdrawn = List<Note>()
+  for edit queue in @queues { withdrawn += withdraw_from(edit queue, is_withdrawn) }
+  withdrawn
+}
+
+fn withdraw_from(edit queue: Deque<Chord>, is_withdrawn: fn(Note) -> Bool) -> List<Note> {
+  claim every chord in queue {
+    chord.notes.size > 0
+      and every note in chord.notes { not is_withdrawn(note) and is_queued(old queue, note) }
+  }
+
+  var withdrawn = List<Note>()
+  for at in 0..queue.size {
+    invariant queue.size == old queue.size
+    invariant every seen, chord in queue {
+      if seen < at {
+        every note in chord.notes { not is_withdrawn(note) and is_queued(old queue, note) }
+      } else {
+        chord == (old queue)[seen]
+      }
+    }
+
+    withdrawn += queue[at].notes.filter(is_withdrawn)
+    queue[at].notes.retain(note => not is_withdrawn(note))
+  }
+
+  queue.retain(chord => not chord.notes.is_empty())
   withdrawn
 }
 
@@ -74,6 +125,9 @@ pub fn Waiting.next_due(self, rig: Rig) -> Duration? {
 pub fn Waiting.take_complete(edit self, rig: Rig, now: Duration) -> Chord? {
   claim if (old self).is_empty() { result is none and @is_empty() }
   claim if result is some(chord) { chord.notes.size > 0 and chord.is_by(chord.player()) }
+  claim every note: Note {
+    if @has(note) or (result is some(chord) and chord.notes.has(note)) { (old self).has(note) }
+  }
 
   for offset in 0..@queues.size {
     edit queue = @queues[(@first_in_turn + offset) % @queues.size]
@@ -116,4 +170,12 @@ pub spec fn Chord.is_by(self, player: Int) -> Bool {
 
 pub spec fn Waiting.is_empty(self) -> Bool {
   every queue in @queues { queue.size == 0 }
+}
+
+pub spec fn Waiting.has(self, note: Note) -> Bool {
+  any queue in @queues { is_queued(queue, note) }
+}
+
+spec fn is_queued(queue: Deque<Chord>, note: Note) -> Bool {
+  any chord in queue { chord.notes.has(note) }
 }

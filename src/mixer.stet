@@ -3,11 +3,11 @@
 import ./chords { Waiting }
 import ./knobs { Knobs, Setting }
 import ./losses { Loss, Reason }
-import ./notes { Device, Level, Note, Release }
+import ./notes { Device, Hold, Level, Note, Release }
 import ./plans { plan_chord }
 import ./rig { Rig }
 import ./stealing { could_spare, fits, owner_of }
-import ./voices { Command, Voices, is_all_let_go, left_on }
+import ./voices { Command, Voices, is_all_let_go, is_on, left_on }
 
 pub type Event =
   | key_down(pitch: Level, velocity: Level)
@@ -29,11 +29,19 @@ pub type Mixer {
   knob_went_last: Bool = false,
   is_shutting_down: Bool = false,
   losses: List<Loss> = [],
+  keys_down: ProofOnly<List<(Device, Level)>> = proof_only([]),
 }
   claim fits(@rig, @voices.all)
   claim if @is_shutting_down { is_all_let_go(@voices.all) and @waiting.is_empty() }
   // Of the commands that have been sent to a voice, no two in a row are starts, or stops.
   claim every voice: Int { 0 <= left_on(@voices.sent, voice) <= 1 }
+  // No note is stuck. Whether it's on or waiting, whatever keeps it on is really down.
+  claim every voice in @voices.all {
+    if voice is :on(note, _) { @is_hold_real(note) }
+  }
+  claim every note: Note {
+    if @waiting.has(note) { @is_hold_real(note) }
+  }
 
 pub fn Mixer.new(rig: Rig) -> Mixer { Mixer { rig, voices: Voices(rig), waiting: Waiting(rig) } }
 
@@ -56,9 +64,49 @@ pub fn Mixer.hear(edit self, device: Device, event: Event, now: Duration) {
       and (owner_of(voice) == device.player or @voices.all[at] == voice)
   }
 
+  // A key or a pedal is down from when it's pressed until it's lifted or its device leaves.
+  claim every other: Device {
+    @pedals_down.has(other)
+      == if other == device and event is :pedal_down | :pedal_up | :leave {
+        event is :pedal_down
+      } else {
+        (old @pedals_down).has(other)
+      }
+  }
+
+  claim every key: (Device, Level) {
+    @keys_down.has(key)
+      == if key.0 == device and event is :key_down(pitch, _) and pitch == key.1 {
+        true
+      } else {
+        (old @keys_down).has(key)
+          and not (key.0 == device and (event is :leave or event == :key_up(key.1)))
+      }
+  }
+
+  // A note that's on is let go by just the events that should let it go.
+  claim every at, voice in old @voices.all {
+    @voices.all[at]
+      == if voice is :on(note, since) {
+        :on(Note { ..note, hold: @hold_once_heard(note, device, event) }, since)
+      } else {
+        voice
+      }
+  }
+
+  // A device that has left has no note that could still be given a voice.
+  claim if event is :leave {
+    every note: Note {
+      if @waiting.has(note) { note.device != device }
+    }
+  }
+
   match event {
     :key_down(pitch, velocity) => @strike(Note { device, pitch, velocity }, now)
-    :key_up(pitch) => @release(:key_up(device, pitch, @is_sustaining(device)))
+    :key_up(pitch) => {
+      @release(:key_up(device, pitch, @is_sustaining(device)))
+      @keys_down = proof_only(@keys_down.filter(key => key != (device, pitch)))
+    }
     :pedal_down => { _ = @pedals_down.add(device) }
     :pedal_up => @lift_pedal(device)
     :knob(setting) => @knobs.turn(setting, now)
@@ -66,6 +114,7 @@ pub fn Mixer.hear(edit self, device: Device, event: Event, now: Duration) {
       @drop(@waiting.withdraw(note => note.device == device), :left, now)
       @release(:device_left(device))
       @lift_pedal(device)
+      @keys_down = proof_only(@keys_down.filter(key => key.0 != device))
     }
   }
 }
@@ -75,6 +124,7 @@ pub fn Mixer.hear(edit self, device: Device, event: Event, now: Duration) {
 pub fn Mixer.shut_down(edit self, now: Duration) {
   claim @voices.sent == old @voices.sent and @cable_free_at == old @cable_free_at
   claim @is_shutting_down and identical(@knobs, old @knobs)
+  claim @has_same_controls(old self)
 
   @drop(@waiting.withdraw(_ => true), :shutdown, now)
   @release(:shutdown)
@@ -91,6 +141,15 @@ pub fn Mixer.next_due(self) -> Duration? {
   // The mixer never rests while a knob's last position hasn't been sent.
   claim if result is none {
     every number: Level { @knobs.last_sent(number) == @knobs.last_turned(number) }
+  }
+
+  // A stop is due as soon as the cable is free. So when the mixer rests, the synthesizer has just
+  // those notes on that a key or a pedal is keeping on.
+  claim if @voices.commands_owed() > 0 { result == @cable_free_at }
+  claim if result is none {
+    every at, voice in @voices.all {
+      left_on(@voices.sent, at) == Int(voice is :on(note, _) and note.hold != :nothing)
+    }
   }
 
   claim if @is_shutting_down and result is some(time) { time == @cable_free_at }
@@ -117,7 +176,12 @@ pub fn Mixer.send(edit self, now: Duration) -> Message? {
         }
   }
 
-  claim @steals_fairly(old self)
+  claim @steals_fairly(old self) and @has_same_controls(old self)
+
+  // Nothing goes ahead of the rest of a chord, or of the stop for a note that has been let go.
+  claim if (old @voices).commands_owed() > 0 and now >= old @cable_free_at {
+    result is some(:voice(_)) and @voices.commands_owed() == (old @voices).commands_owed() - 1
+  }
 
   // A shutdown ends: each call that's due sends one of the messages that are left.
   claim if @is_shutting_down and (old self).next_due() is some(due) and due <= now {
@@ -144,6 +208,10 @@ pub fn Mixer.take_losses(edit self) -> List<Loss> { replace(edit @losses, []) }
 // The rest of a chord goes first, and then stops. After that, chords and due knobs alternate.
 fn Mixer.choose_message(edit self, now: Duration) -> Message? {
   claim @steals_fairly(old self)
+  claim if (old @voices).commands_owed() > 0 {
+    result is some(:voice(_)) and @voices.commands_owed() == (old @voices).commands_owed() - 1
+  }
+
   claim 0 <= @messages_left()
   claim if @is_shutting_down and result is not none {
     @messages_left() < (old self).messages_left()
@@ -194,6 +262,9 @@ fn Mixer.begin_chord(edit self, now: Duration) {
 }
 
 fn Mixer.strike(edit self, note: Note, now: Duration) {
+  proved require note.hold == :key
+
+  @keys_down = proof_only(@keys_down + [(note.device, note.pitch)])
   if @is_shutting_down { return @drop([note], :shutdown, now) }
 
   @release(:key_struck_again(note.device, note.pitch))
@@ -201,8 +272,9 @@ fn Mixer.strike(edit self, note: Note, now: Duration) {
 }
 
 fn Mixer.lift_pedal(edit self, device: Device) {
+  has_another = @pedals_down.any(pedal => pedal.player == device.player and pedal != device)
+  if not has_another { @release(:pedal_up(device.player)) }
   _ = @pedals_down.swap_remove(device)
-  if not @is_sustaining(device) { @release(:pedal_up(device.player)) }
 }
 
 // A pedal sustains the notes of all its player's devices.
@@ -211,6 +283,9 @@ fn Mixer.is_sustaining(self, device: Device) -> Bool {
 }
 
 fn Mixer.release(edit self, release: Release) {
+  proved require if release is :key_up(device, _, true) { @has_pedal_down(device.player) }
+  claim @has_same_controls(old self)
+
   @voices.release(release)
   @waiting.release(release)
 }
@@ -234,4 +309,30 @@ spec fn Mixer.steals_fairly(self, before: Mixer) -> Bool {
       )
     }
   }
+}
+
+spec fn Mixer.has_pedal_down(self, player: Int) -> Bool {
+  any pedal in @pedals_down { pedal.player == player }
+}
+
+spec fn Mixer.has_same_controls(self, before: Mixer) -> Bool {
+  @keys_down == before.keys_down and identical(@pedals_down, before.pedals_down)
+}
+
+spec fn Mixer.is_hold_real(self, note: Note) -> Bool {
+  match note.hold {
+    :key => @keys_down.has((note.device, note.pitch))
+    :pedal => @has_pedal_down(note.device.player)
+    :nothing => true
+  }
+}
+
+// What keeps an earlier note on, given the pedals as the device's event has left them.
+spec fn Mixer.hold_once_heard(self, note: Note, device: Device, event: Event) -> Hold {
+  is_ended = event is :leave or (event is :key_down(pitch, _) and pitch == note.pitch)
+  if note.hold == :nothing or (note.device == device and is_ended) { return :nothing }
+
+  is_lifted = note.device == device and event == :key_up(note.pitch)
+  if note.hold == :key and not is_lifted { return :key }
+  if @has_pedal_down(note.device.player) { :pedal } else { :nothing }
 }

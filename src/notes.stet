@@ -38,3 +38,7 @@ pub fn Note.hold_after(self, release: Release) -> Hold {
 fn Note.is_from(self, device: Device, pitch: Level) -> Bool {
   @device == device and @pitch == pitch
 }
+
+pub spec fn Note.after(self, release: Release) -> Note {
+  Note { ..self, hold: @hold_after(release) }
+}

@@ -20,6 +20,8 @@ pub fn plan_chord(rig: Rig, voices: Voices, chord: Chord, now: Duration) -> Plan
     made.voices.all == voices.all or not made.voices.unsent.is_empty()
   }
 
+  claim if result is some(made) { plays_only(chord, voices, made.voices) }
+
   // A player gains a voice for each note, until they have their guarantee.
   claim if result is some(made) {
     every player, guarantee in rig.guarantees {
@@ -34,6 +36,7 @@ pub fn plan_chord(rig: Rig, voices: Voices, chord: Chord, now: Duration) -> Plan
   for done, note in chord.by_importance() {
     invariant fits(rig, plan.voices.all) and plan.voices.sent == voices.sent
     invariant plan.voices.all == voices.all or not plan.voices.unsent.is_empty()
+    invariant plays_only(chord, voices, plan.voices)
     invariant is_fair(rig, voices.all, plan.voices.all, chord.player())
     invariant every player: Int {
       player == chord.player() or notes_on(plan.voices.all, player) <= notes_on(voices.all, player)
@@ -59,4 +62,10 @@ pub fn plan_chord(rig: Rig, voices: Voices, chord: Chord, now: Duration) -> Plan
   }
 
   plan
+}
+
+spec fn plays_only(chord: Chord, before: Voices, after: Voices) -> Bool {
+  after.all.size == before.all.size and every at, voice in after.all {
+    voice == before.all[at] or (voice is :on(note, _) and chord.notes.has(note))
+  }
 }

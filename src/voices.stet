@@ -38,6 +38,7 @@ pub fn Voices.play(edit self, rig: Rig, note: Note, now: Duration) -> Placement?
   claim fits(rig, @all) and @sent == old @sent
 
   claim if result is none { identical(self, old self) } else { not @unsent.is_empty() }
+  claim every at, voice in @all { voice == (old @all)[at] or voice == :on(note, now) }
   claim is_fair(rig, old @all, @all, note.device.player)
   claim every player: Int {
     if player == note.device.player {
@@ -84,12 +85,7 @@ pub fn Voices.release(edit self, release: Release) {
   }
 
   claim every at, voice in old @all {
-    @all[at]
-      == if voice is :on(note, since) {
-        :on(Note { ..note, hold: note.hold_after(release) }, since)
-      } else {
-        voice
-      }
+    @all[at] == if voice is :on(note, since) { :on(note.after(release), since) } else { voice }
   }
 
   for edit voice in @all {
@@ -113,6 +109,7 @@ pub fn Voices.next_command(edit self, now: Duration) -> Command? {
   claim if not (old @unsent).is_empty() { @all == old @all }
   claim if is_all_let_go(old @all) { is_all_let_go(@all) }
   claim (result is not none) == (old self).has_command()
+  claim @commands_owed() == (old self).commands_owed() - Int(result is not none)
   claim @commands_to_silence() == (old self).commands_to_silence() - Int(result is not none)
 
   if not @unsent.is_empty() {
@@ -142,7 +139,7 @@ pub spec fn left_on(commands: [Command], voice: Int) -> Int {
   })
 }
 
-spec fn is_on(voices: [Voice], at: Int) -> Bool {
+pub spec fn is_on(voices: [Voice], at: Int) -> Bool {
   0 <= at < voices.size and voices[at] is :on(_, _)
 }
 
@@ -154,4 +151,9 @@ pub spec fn is_all_let_go(voices: [Voice]) -> Bool {
 
 pub spec fn Voices.commands_to_silence(self) -> Int {
   @unsent.size + @all.count(voice => voice is :on(_, _))
+}
+
+// The rest of the chord that has begun, and a stop for each note that has been let go.
+pub spec fn Voices.commands_owed(self) -> Int {
+  @unsent.size + @all.count(voice => voice is :on(note, _) and note.hold == :nothing)
 }

@@ -1,5 +1,5 @@
 // Gathers each player's notes into chords, which wait here for their turn on the cable.
-import ./notes { Note, Release }
+import ./notes { Note, Release, times_in }
 import ./rig { PlayerId, Rig }
 
 // A single note is a chord too. `played_at` is the time of its first note.
@@ -22,13 +22,38 @@ pub fn Waiting.add(edit self, rig: Rig, note: Note, now: Duration) -> Chord? {
     if @has(other) { other == note or (old self).has(other) }
   }
 
-  edit queue = @queues[note.device.player]
+  claim every other: Note {
+    @times_in(other) + times_in(notes_of(result), other)
+      == (old self).times_in(other) + Int(note.is_like(other))
+  }
+
+  add_to(edit @queues[note.device.player], rig, note, now)
+}
+
+fn add_to(edit queue: Deque<Chord>, rig: Rig, note: Note, now: Duration) -> Chord? {
+  claim if every chord in old queue { chord.is_by(note.device.player) } {
+    every chord in queue { chord.is_by(note.device.player) }
+  }
+
+  claim every other: Note {
+    if is_queued(queue, other) { other == note or is_queued(old queue, other) }
+  }
+
+  claim every other: Note {
+    times_queued(queue, other) + times_in(notes_of(result), other)
+      == times_queued(old queue, other) + Int(note.is_like(other))
+  }
+
   if edit queue.last() is some(chord) and chord.takes(rig, note, now) {
     chord.notes.push(note)
     return none
   }
 
   queue.push_back(Chord { played_at: now, notes: [note] })
+  prove every other: Note {
+    times_queued(queue, other) == times_queued(old queue, other) + Int(note.is_like(other))
+  }
+
   most_in_time = rig.max_delay / rig.message_time() + 1
   if queue.size - 1 > most_in_time { queue.pop_front() } else { none }
 }
@@ -40,6 +65,7 @@ fn Chord.takes(self, rig: Rig, note: Note, now: Duration) -> Bool {
 // A note that's let go while it waits will still sound, however briefly.
 pub fn Waiting.release(edit self, release: Release) {
   claim if (old self).is_empty() { @is_empty() }
+  claim every note: Note { @times_in(note) == (old self).times_in(note) }
   claim every note: Note {
     if @has(note) {
       any earlier: Note { (old self).has(earlier) and note == earlier.after(release) }
@@ -52,6 +78,7 @@ pub fn Waiting.release(edit self, release: Release) {
 fn release_in(edit queue: Deque<Chord>, release: Release) {
   claim queue.size == old queue.size
   claim every at, chord in queue { chord.is_after((old queue)[at], release) }
+  claim every note: Note { times_queued(queue, note) == times_queued(old queue, note) }
 
   for at in 0..queue.size {
     invariant queue.size == old queue.size
@@ -63,12 +90,15 @@ fn release_in(edit queue: Deque<Chord>, release: Release) {
       }
     }
 
+    invariant every note: Note { times_queued(queue, note) == times_queued(old queue, note) }
+
     queue[at].release(release)
   }
 }
 
 fn Chord.release(edit self, release: Release) {
   claim @is_after(old self, release)
+  claim every note: Note { times_in(@notes, note) == times_in(old @notes, note) }
 
   for edit note in @notes { note.hold = note.hold_after(release) }
 }
@@ -86,6 +116,10 @@ pub fn Waiting.withdraw(edit self, is_withdrawn: fn(Note) -> Bool) -> List<Note>
     if @has(note) { (old self).has(note) and not is_withdrawn(note) }
   }
 
+  claim every note: Note {
+    @times_in(note) + times_in(result, note) == (old self).times_in(note)
+  }
+
   var withdrawn = List<Note>()
   for edit queue in @queues { withdrawn += withdraw_from(edit queue, is_withdrawn) }
   withdrawn
@@ -95,6 +129,10 @@ fn withdraw_from(edit queue: Deque<Chord>, is_withdrawn: fn(Note) -> Bool) -> Li
   claim every chord in queue {
     chord.notes.size > 0
       and every note in chord.notes { not is_withdrawn(note) and is_queued(old queue, note) }
+  }
+
+  claim every note: Note {
+    times_queued(queue, note) + times_in(result, note) == times_queued(old queue, note)
   }
 
   var withdrawn = List<Note>()
@@ -108,16 +146,32 @@ fn withdraw_from(edit queue: Deque<Chord>, is_withdrawn: fn(Note) -> Bool) -> Li
       }
     }
 
-    withdrawn += queue[at].notes.filter(is_withdrawn)
-    queue[at].notes.retain(note => not is_withdrawn(note))
+    invariant every note: Note {
+      times_queued(queue, note) + times_in(withdrawn, note) == times_queued(old queue, note)
+    }
+
+    withdrawn += queue[at].withdraw(is_withdrawn)
   }
 
   queue.retain(chord => not chord.notes.is_empty())
   withdrawn
 }
 
+fn Chord.withdraw(edit self, is_withdrawn: fn(Note) -> Bool) -> List<Note> {
+  claim every note in @notes { not is_withdrawn(note) and (old @notes).has(note) }
+  claim every note: Note {
+    times_in(@notes, note) + times_in(result, note) == times_in(old @notes, note)
+  }
+
+  withdrawn = @notes.filter(is_withdrawn)
+  @notes.retain(note => not is_withdrawn(note))
+  withdrawn
+}
+
 // Returns the earliest time that a chord is complete, or none if no note is waiting.
 pub fn Waiting.next_due(self, rig: Rig) -> Duration? {
+  claim (result is none) == @is_empty()
+
   @queues.filter_map(queue => complete_at(rig, queue)).min()
 }
 
@@ -127,6 +181,10 @@ pub fn Waiting.take_complete(edit self, rig: Rig, now: Duration) -> Chord? {
   claim if result is some(chord) { chord.notes.size > 0 and chord.is_by(chord.player()) }
   claim every note: Note {
     if @has(note) or (result is some(chord) and chord.notes.has(note)) { (old self).has(note) }
+  }
+
+  claim every note: Note {
+    @times_in(note) + times_in(notes_of(result), note) == (old self).times_in(note)
   }
 
   for offset in 0..@queues.size {
@@ -153,11 +211,27 @@ fn complete_at(rig: Rig, queue: Deque<Chord>) -> Duration? {
 pub fn Chord.by_importance(self) -> List<Note> {
   claim result.size == @notes.size
   claim every note in result { @notes.has(note) }
+  claim every note: Note { times_in(result, note) == times_in(@notes, note) }
 
   rising = @notes.sorted_by(note => note.pitch)
-  List.filled_by(rising.size, rank => {
-    if rank % 2 == 0 { rising[rising.size - 1 - rank / 2] } else { rising[rank / 2] }
-  })
+  var ordered = List<Note>(), low = 0, high = rising.size
+  while low < high {
+    invariant 0 <= low <= high <= rising.size and ordered.size + high - low == rising.size
+    invariant every note in ordered { rising.has(note) }
+    invariant every note: Note {
+      times_in(ordered, note) + times_in(rising[low..high], note) == times_in(rising, note)
+    }
+
+    if ordered.size % 2 == 0 {
+      high -= 1
+      ordered.push(rising[high])
+    } else {
+      ordered.push(rising[low])
+      low += 1
+    }
+  }
+
+  ordered
 }
 
 pub spec fn Chord.player(self) -> Int {
@@ -178,4 +252,16 @@ pub spec fn Waiting.has(self, note: Note) -> Bool {
 
 spec fn is_queued(queue: Deque<Chord>, note: Note) -> Bool {
   any chord in queue { chord.notes.has(note) }
+}
+
+pub spec fn Waiting.times_in(self, note: Note) -> Int {
+  @queues.sum(queue => times_queued(queue, note))
+}
+
+spec fn times_queued(queue: Deque<Chord>, note: Note) -> Int {
+  queue.items().sum(chord => times_in(chord.notes, note))
+}
+
+spec fn notes_of(chord: Chord?) -> [Note] {
+  if chord is some(found) { found.notes } else { [] }
 }

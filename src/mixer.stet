@@ -2,12 +2,12 @@
 // passes the time, as a Duration since the session began.
 import ./chords { Waiting }
 import ./knobs { Knobs, Setting }
-import ./losses { Loss, Reason }
-import ./notes { Device, Hold, Level, Note, Release }
+import ./losses { Loss, add_drops, times_dropped }
+import ./notes { Device, Hold, Level, Note, Release, times_in }
 import ./plans { plan_chord }
 import ./rig { Rig }
 import ./stealing { could_spare, fits, owner_of }
-import ./voices { Command, Voices, is_all_let_go, is_on, left_on }
+import ./voices { Command, Voices, is_all_let_go, left_on, times_started }
 
 pub type Event =
   | key_down(pitch: Level, velocity: Level)
@@ -30,6 +30,8 @@ pub type Mixer {
   is_shutting_down: Bool = false,
   losses: List<Loss> = [],
   keys_down: ProofOnly<List<(Device, Level)>> = proof_only([]),
+  played: ProofOnly<List<Note>> = proof_only([]),
+  taken_losses: ProofOnly<List<Loss>> = proof_only([]),
 }
   claim fits(@rig, @voices.all)
   claim if @is_shutting_down { is_all_let_go(@voices.all) and @waiting.is_empty() }
@@ -42,12 +44,24 @@ pub type Mixer {
   claim every note: Note {
     if @waiting.has(note) { @is_hold_real(note) }
   }
+  // Each note that was played has started, has been recorded as dropped, or is still on its way.
+  claim every note: Note {
+    times_in(@played, note)
+      == @times_settled(note) + times_started(@voices.unsent, note) + @waiting.times_in(note)
+  }
 
 pub fn Mixer.new(rig: Rig) -> Mixer { Mixer { rig, voices: Voices(rig), waiting: Waiting(rig) } }
 
 pub fn Mixer.hear(edit self, device: Device, event: Event, now: Duration) {
   claim @voices.sent == old @voices.sent and @cable_free_at == old @cable_free_at
-  claim @is_shutting_down == old @is_shutting_down
+  claim @is_shutting_down == old @is_shutting_down and @keeps_the_record(old self)
+  claim @played
+    == if event is :key_down(pitch, velocity) {
+      old @played + [Note { device, pitch, velocity }]
+    } else {
+      old @played
+    }
+
   claim every number: Level {
     @knobs.last_sent(number) == (old @knobs).last_sent(number)
       and @knobs.last_turned(number)
@@ -111,7 +125,7 @@ pub fn Mixer.hear(edit self, device: Device, event: Event, now: Duration) {
     :pedal_up => @lift_pedal(device)
     :knob(setting) => @knobs.turn(setting, now)
     :leave => {
-      @drop(@waiting.withdraw(note => note.device == device), :left, now)
+      add_drops(edit @losses, @waiting.withdraw(note => note.device == device), :left, now)
       @release(:device_left(device))
       @lift_pedal(device)
       @keys_down = proof_only(@keys_down.filter(key => key.0 != device))
@@ -124,9 +138,9 @@ pub fn Mixer.hear(edit self, device: Device, event: Event, now: Duration) {
 pub fn Mixer.shut_down(edit self, now: Duration) {
   claim @voices.sent == old @voices.sent and @cable_free_at == old @cable_free_at
   claim @is_shutting_down and identical(@knobs, old @knobs)
-  claim @has_same_controls(old self)
+  claim @has_same_controls(old self) and @played == old @played and @keeps_the_record(old self)
 
-  @drop(@waiting.withdraw(_ => true), :shutdown, now)
+  add_drops(edit @losses, @waiting.withdraw(_ => true), :shutdown, now)
   @release(:shutdown)
   @is_shutting_down = true
 }
@@ -150,6 +164,11 @@ pub fn Mixer.next_due(self) -> Duration? {
     every at, voice in @voices.all {
       left_on(@voices.sent, at) == Int(voice is :on(note, _) and note.hold != :nothing)
     }
+  }
+
+  // The mixer never rests until every note has either started or been recorded as dropped.
+  claim if result is none {
+    every note: Note { @times_settled(note) == times_in(@played, note) }
   }
 
   claim if @is_shutting_down and result is some(time) { time == @cable_free_at }
@@ -176,7 +195,8 @@ pub fn Mixer.send(edit self, now: Duration) -> Message? {
         }
   }
 
-  claim @steals_fairly(old self) and @has_same_controls(old self)
+  claim @has_same_controls(old self) and @played == old @played and @keeps_the_record(old self)
+  claim @steals_fairly(old self)
 
   // Nothing goes ahead of the rest of a chord, or of the stop for a note that has been let go.
   claim if (old @voices).commands_owed() > 0 and now >= old @cable_free_at {
@@ -203,7 +223,14 @@ pub fn Mixer.send(edit self, now: Duration) -> Message? {
 }
 
 // Returns the losses since the last call, oldest first.
-pub fn Mixer.take_losses(edit self) -> List<Loss> { replace(edit @losses, []) }
+pub fn Mixer.take_losses(edit self) -> List<Loss> {
+  claim result == old @losses
+  claim identical(self, Mixer { ..old self, losses: [], taken_losses: @taken_losses })
+  claim @taken_losses == old @taken_losses + result
+
+  @taken_losses = proof_only(@taken_losses + @losses)
+  replace(edit @losses, [])
+}
 
 // The rest of a chord goes first, and then stops. After that, chords and due knobs alternate.
 fn Mixer.choose_message(edit self, now: Duration) -> Message? {
@@ -212,6 +239,7 @@ fn Mixer.choose_message(edit self, now: Duration) -> Message? {
     result is some(:voice(_)) and @voices.commands_owed() == (old @voices).commands_owed() - 1
   }
 
+  claim @keeps_the_record(old self)
   claim 0 <= @messages_left()
   claim if @is_shutting_down and result is not none {
     @messages_left() < (old self).messages_left()
@@ -240,15 +268,16 @@ fn Mixer.begin_chord(edit self, now: Duration) {
   claim @voices.sent == old @voices.sent
   claim if @is_shutting_down { identical(@voices, old @voices) }
   claim @steals_fairly(old self)
+  claim @keeps_the_record(old self)
   claim @voices.all == old @voices.all or not @voices.unsent.is_empty()
 
   while not @voices.has_command() {
-    invariant @steals_fairly(old self)
+    invariant @steals_fairly(old self) and @keeps_the_record(old self)
     invariant @voices.all == old @voices.all or not @voices.unsent.is_empty()
 
     chord = @waiting.take_complete(@rig, now) else return
     plan = plan_chord(@rig, @voices, chord, now) else {
-      @drop(chord.notes, :late, now)
+      add_drops(edit @losses, chord.notes, :late, now)
       continue
     }
 
@@ -264,11 +293,13 @@ fn Mixer.begin_chord(edit self, now: Duration) {
 fn Mixer.strike(edit self, note: Note, now: Duration) {
   proved require note.hold == :key
 
-  @keys_down = proof_only(@keys_down + [(note.device, note.pitch)])
-  if @is_shutting_down { return @drop([note], :shutdown, now) }
-
   @release(:key_struck_again(note.device, note.pitch))
-  if @waiting.add(@rig, note, now) is some(oldest) { @drop(oldest.notes, :late, now) }
+  @keys_down = proof_only(@keys_down + [(note.device, note.pitch)])
+  @played = proof_only(@played + [note])
+  if @is_shutting_down { return add_drops(edit @losses, [note], :shutdown, now) }
+  if @waiting.add(@rig, note, now) is some(oldest) {
+    add_drops(edit @losses, oldest.notes, :late, now)
+  }
 }
 
 fn Mixer.lift_pedal(edit self, device: Device) {
@@ -288,10 +319,6 @@ fn Mixer.release(edit self, release: Release) {
 
   @voices.release(release)
   @waiting.release(release)
-}
-
-fn Mixer.drop(edit self, dropped: [Note], reason: Reason, now: Duration) {
-  for note in dropped { @losses.push(Loss { at: now, note, fate: :dropped(reason) }) }
 }
 
 spec fn Mixer.messages_left(self) -> Int { @voices.commands_to_silence() + @knobs.pending_count() }
@@ -335,4 +362,15 @@ spec fn Mixer.hold_once_heard(self, note: Note, device: Device, event: Event) ->
   is_lifted = note.device == device and event == :key_up(note.pitch)
   if note.hold == :key and not is_lifted { return :key }
   if @has_pedal_down(note.device.player) { :pedal } else { :nothing }
+}
+
+spec fn Mixer.times_settled(self, note: Note) -> Int {
+  times_started(@voices.sent, note)
+    + times_dropped(@taken_losses, note)
+    + times_dropped(@losses, note)
+}
+
+// No loss is forgotten before it's taken.
+spec fn Mixer.keeps_the_record(self, before: Mixer) -> Bool {
+  before.losses.is_prefix_of(@losses) and @taken_losses == before.taken_losses
 }

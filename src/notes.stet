@@ -42,3 +42,10 @@ fn Note.is_from(self, device: Device, pitch: Level) -> Bool {
 pub spec fn Note.after(self, release: Release) -> Note {
   Note { ..self, hold: @hold_after(release) }
 }
+
+// Whether these are the same note, whatever keeps each on.
+pub spec fn Note.is_like(self, other: Note) -> Bool {
+  @device == other.device and @pitch == other.pitch and @velocity == other.velocity
+}
+
+pub spec fn times_in(notes: [Note], note: Note) -> Int { notes.count(each => each.is_like(note)) }

@@ -39,6 +39,18 @@ pub fn Voices.play(edit self, rig: Rig, note: Note, now: Duration) -> Placement?
 
   claim if result is none { identical(self, old self) } else { not @unsent.is_empty() }
   claim every at, voice in @all { voice == (old @all)[at] or voice == :on(note, now) }
+  claim if result is some(Placement { voice, before }) {
+    0 <= voice < @all.size
+      and before == (old @all)[voice]
+      and @all == (old @all).with_item_at(voice, :on(note, now))
+      and @unsent
+        == if before is :on(stolen, _) {
+          old @unsent + [Command.stop(voice, stolen), Command.start(voice, note)]
+        } else {
+          old @unsent + [Command.start(voice, note)]
+        }
+  }
+
   claim is_fair(rig, old @all, @all, note.device.player)
   claim every player: Int {
     if player == note.device.player {
@@ -106,7 +118,12 @@ pub fn Voices.next_command(edit self, now: Duration) -> Command? {
     @all[at] == voice or (needs_stop(voice) and @all[at] is :off(_, _))
   }
 
-  claim if not (old @unsent).is_empty() { @all == old @all }
+  claim if (old @unsent).is_empty() {
+    @unsent.is_empty() and result is not some(:start(_, _))
+  } else {
+    result == (old @unsent)[0] and @unsent == (old @unsent)[1..] and @all == old @all
+  }
+
   claim if is_all_let_go(old @all) { is_all_let_go(@all) }
   claim (result is not none) == (old self).has_command()
   claim @commands_owed() == (old self).commands_owed() - Int(result is not none)
@@ -156,4 +173,8 @@ pub spec fn Voices.commands_to_silence(self) -> Int {
 // The rest of the chord that has begun, and a stop for each note that has been let go.
 pub spec fn Voices.commands_owed(self) -> Int {
   @unsent.size + @all.count(voice => voice is :on(note, _) and note.hold == :nothing)
+}
+
+pub spec fn times_started(commands: [Command], note: Note) -> Int {
+  commands.count(command => command is :start(_, started) and started.is_like(note))
 }

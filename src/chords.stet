@@ -187,6 +187,10 @@ pub fn Waiting.take_complete(edit self, rig: Rig, now: Duration) -> Chord? {
     @times_in(note) + times_in(notes_of(result), note) == (old self).times_in(note)
   }
 
+  claim every chord: Chord {
+    if @has_chord(chord) or result == chord { (old self).has_chord(chord) }
+  }
+
   for offset in 0..@queues.size {
     edit queue = @queues[(@first_in_turn + offset) % @queues.size]
     if complete_at(rig, queue) is some(time) and time <= now { return queue.pop_front() }
@@ -210,7 +214,7 @@ fn complete_at(rig: Rig, queue: Deque<Chord>) -> Duration? {
 // run out, the melody and the bass are what a listener would miss most.
 pub fn Chord.by_importance(self) -> List<Note> {
   claim result.size == @notes.size
-  claim every note in result { @notes.has(note) }
+  claim every note: Note { result.has(note) == @notes.has(note) }
   claim every note: Note { times_in(result, note) == times_in(@notes, note) }
 
   rising = @notes.sorted_by(note => note.pitch)
@@ -218,6 +222,7 @@ pub fn Chord.by_importance(self) -> List<Note> {
   while low < high {
     invariant 0 <= low <= high <= rising.size and ordered.size + high - low == rising.size
     invariant every note in ordered { rising.has(note) }
+    invariant every at, note in rising { low <= at < high or ordered.has(note) }
     invariant every note: Note {
       times_in(ordered, note) + times_in(rising[low..high], note) == times_in(rising, note)
     }
@@ -248,6 +253,10 @@ pub spec fn Waiting.is_empty(self) -> Bool {
 
 pub spec fn Waiting.has(self, note: Note) -> Bool {
   any queue in @queues { is_queued(queue, note) }
+}
+
+pub spec fn Waiting.has_chord(self, chord: Chord) -> Bool {
+  any queue in @queues { queue.items().has(chord) }
 }
 
 spec fn is_queued(queue: Deque<Chord>, note: Note) -> Bool {

@@ -1,13 +1,13 @@
 // Merges every player's events into one paced stream of messages. It uses no ports: the caller
 // passes the time, as a Duration since the session began.
-import ./chords { Waiting }
+import ./chords { Chord, Waiting }
 import ./knobs { Knobs, Setting }
 import ./losses { Loss, add_drops, times_dropped }
 import ./notes { Device, Hold, Level, Note, Release, times_in }
-import ./plans { plan_chord }
+import ./plans { is_in_time, is_whole, plan_chord, records_thefts }
 import ./rig { Rig }
 import ./stealing { could_spare, fits, owner_of }
-import ./voices { Command, Voices, is_all_let_go, left_on, times_started }
+import ./voices { Command, Voices, ends_let_go_note, is_all_let_go, left_on, times_started }
 
 pub type Event =
   | key_down(pitch: Level, velocity: Level)
@@ -54,6 +54,7 @@ pub fn Mixer.new(rig: Rig) -> Mixer { Mixer { rig, voices: Voices(rig), waiting:
 
 pub fn Mixer.hear(edit self, device: Device, event: Event, now: Duration) {
   claim @voices.sent == old @voices.sent and @cable_free_at == old @cable_free_at
+  claim @voices.unsent == old @voices.unsent
   claim @is_shutting_down == old @is_shutting_down and @keeps_the_record(old self)
   claim @played
     == if event is :key_down(pitch, velocity) {
@@ -137,7 +138,7 @@ pub fn Mixer.hear(edit self, device: Device, event: Event, now: Duration) {
 // `next_due` is none.
 pub fn Mixer.shut_down(edit self, now: Duration) {
   claim @voices.sent == old @voices.sent and @cable_free_at == old @cable_free_at
-  claim @is_shutting_down and identical(@knobs, old @knobs)
+  claim @is_shutting_down and identical(@knobs, old @knobs) and @voices.unsent == old @voices.unsent
   claim @has_same_controls(old self) and @played == old @played and @keeps_the_record(old self)
 
   add_drops(edit @losses, @waiting.withdraw(_ => true), :shutdown, now)
@@ -198,6 +199,9 @@ pub fn Mixer.send(edit self, now: Duration) -> Message? {
   claim @has_same_controls(old self) and @played == old @played and @keeps_the_record(old self)
   claim @steals_fairly(old self)
 
+  claim @keeps_chords_whole(old self)
+  claim @follows_from(old self, result, now)
+
   // Nothing goes ahead of the rest of a chord, or of the stop for a note that has been let go.
   claim if (old @voices).commands_owed() > 0 and now >= old @cable_free_at {
     result is some(:voice(_)) and @voices.commands_owed() == (old @voices).commands_owed() - 1
@@ -240,6 +244,8 @@ fn Mixer.choose_message(edit self, now: Duration) -> Message? {
   }
 
   claim @keeps_the_record(old self)
+  claim @keeps_chords_whole(old self)
+  claim @follows_from(old self, result, now)
   claim 0 <= @messages_left()
   claim if @is_shutting_down and result is not none {
     @messages_left() < (old self).messages_left()
@@ -265,15 +271,26 @@ fn Mixer.is_knob_due(self, now: Duration) -> Bool { @knob_due() is some(due) and
 
 // Gives voices to the next chord that can sound, and drops those before it that can't.
 fn Mixer.begin_chord(edit self, now: Duration) {
+  proved require not @voices.has_command()
   claim @voices.sent == old @voices.sent
   claim if @is_shutting_down { identical(@voices, old @voices) }
   claim @steals_fairly(old self)
   claim @keeps_the_record(old self)
-  claim @voices.all == old @voices.all or not @voices.unsent.is_empty()
+  claim @keeps_chords_whole(old self)
+  claim if @voices.unsent.is_empty() {
+    identical(@voices, old @voices)
+  } else {
+    @has_begun_chord(old self, @voices.unsent, now)
+  }
 
   while not @voices.has_command() {
     invariant @steals_fairly(old self) and @keeps_the_record(old self)
-    invariant @voices.all == old @voices.all or not @voices.unsent.is_empty()
+    invariant @keeps_chords_whole(old self)
+    invariant if @voices.unsent.is_empty() {
+      identical(@voices, old @voices)
+    } else {
+      @has_begun_chord(old self, @voices.unsent, now)
+    }
 
     chord = @waiting.take_complete(@rig, now) else return
     plan = plan_chord(@rig, @voices, chord, now) else {
@@ -373,4 +390,35 @@ spec fn Mixer.times_settled(self, note: Note) -> Int {
 // No loss is forgotten before it's taken.
 spec fn Mixer.keeps_the_record(self, before: Mixer) -> Bool {
   before.losses.is_prefix_of(@losses) and @taken_losses == before.taken_losses
+}
+
+// A chord leaves its queue whole, or not at all.
+spec fn Mixer.keeps_chords_whole(self, before: Mixer) -> Bool {
+  every chord: Chord {
+    if @waiting.has_chord(chord) { before.waiting.has_chord(chord) }
+  }
+}
+
+// A command to a voice is the next of the chord that has begun, or else the stop for a note that
+// was let go, or else the first of a new chord.
+spec fn Mixer.follows_from(self, before: Mixer, message: Message?, now: Duration) -> Bool {
+  some(:voice(command)) = message else return identical(@voices, before.voices)
+  if not before.voices.unsent.is_empty() {
+    [command] + @voices.unsent == before.voices.unsent and @voices.all == before.voices.all
+  } else if before.voices.commands_owed() > 0 {
+    ends_let_go_note(command, before.voices.all) and @voices.unsent.is_empty()
+  } else {
+    @has_begun_chord(before, [command] + @voices.unsent, now)
+  }
+}
+
+// The commands are all those of one chord that was waiting. It's in time, and its thefts are
+// recorded.
+spec fn Mixer.has_begun_chord(self, before: Mixer, commands: [Command], now: Duration) -> Bool {
+  records_thefts(before.rig, before.voices.all, @voices.all, commands, @losses, now)
+    and any chord: Chord {
+      before.waiting.has_chord(chord)
+        and is_whole(chord.notes, commands, @losses, now)
+        and is_in_time(before.rig, chord, commands, now)
+    }
 }

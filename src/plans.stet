@@ -3,8 +3,8 @@ import ./chords { Chord }
 import ./losses { Loss, times_dropped }
 import ./notes { Note, times_in }
 import ./rig { Rig }
-import ./stealing { fits, is_fair, notes_on }
-import ./voices { Voices, times_started }
+import ./stealing { Voice, fits, is_fair, notes_on }
+import ./voices { Command, Voices, times_started }
 
 pub data Plan { voices: Voices, losses: List<Loss> = [] }
 
@@ -21,9 +21,15 @@ pub fn plan_chord(rig: Rig, voices: Voices, chord: Chord, now: Duration) -> Plan
     made.voices.all == voices.all or not made.voices.unsent.is_empty()
   }
 
-  claim if result is some(made) { plays_only(chord, voices, made.voices) }
+  claim if result is some(made) { plays_only(chord, voices, made.voices, now) }
 
   claim if result is some(made) { made.accounts_for(chord.notes) }
+
+  claim if result is some(made) {
+    is_whole(chord.notes, made.voices.unsent, made.losses, now)
+      and is_in_time(rig, chord, made.voices.unsent, now)
+      and records_thefts(rig, voices.all, made.voices.all, made.voices.unsent, made.losses, now)
+  }
 
   // A player gains a voice for each note, until they have their guarantee.
   claim if result is some(made) {
@@ -41,7 +47,10 @@ pub fn plan_chord(rig: Rig, voices: Voices, chord: Chord, now: Duration) -> Plan
     invariant plan.accounts_for(ordered[..done])
     invariant fits(rig, plan.voices.all) and plan.voices.sent == voices.sent
     invariant plan.voices.all == voices.all or not plan.voices.unsent.is_empty()
-    invariant plays_only(chord, voices, plan.voices)
+    invariant plays_only(chord, voices, plan.voices, now)
+    invariant is_whole(ordered[..done], plan.voices.unsent, plan.losses, now)
+    invariant is_in_time(rig, chord, plan.voices.unsent, now)
+    invariant records_thefts(rig, voices.all, plan.voices.all, plan.voices.unsent, plan.losses, now)
     invariant is_fair(rig, voices.all, plan.voices.all, chord.player())
     invariant every player: Int {
       player == chord.player() or notes_on(plan.voices.all, player) <= notes_on(voices.all, player)
@@ -69,9 +78,10 @@ pub fn plan_chord(rig: Rig, voices: Voices, chord: Chord, now: Duration) -> Plan
   plan
 }
 
-spec fn plays_only(chord: Chord, before: Voices, after: Voices) -> Bool {
+spec fn plays_only(chord: Chord, before: Voices, after: Voices, now: Duration) -> Bool {
   after.all.size == before.all.size and every at, voice in after.all {
-    voice == before.all[at] or (voice is :on(note, _) and chord.notes.has(note))
+    voice == before.all[at]
+      or (voice is :on(note, since) and chord.notes.has(note) and since == now)
   }
 }
 
@@ -79,5 +89,54 @@ spec fn plays_only(chord: Chord, before: Voices, after: Voices) -> Bool {
 spec fn Plan.accounts_for(self, notes: [Note]) -> Bool {
   every note: Note {
     times_started(@voices.unsent, note) + times_dropped(@losses, note) == times_in(notes, note)
+  }
+}
+
+// The commands start these notes and no others, apart from any that are recorded as having no
+// voice.
+pub spec fn is_whole(notes: [Note], commands: [Command], losses: [Loss], now: Duration) -> Bool {
+  (every command in commands {
+    if command is :start(_, note) { notes.has(note) }
+  })
+    and every note in notes {
+      losses.has(Loss { at: now, note, fate: :dropped(:no_voice) })
+        or any command in commands { command is :start(_, started) and started == note }
+    }
+}
+
+// If the commands go out at the cable's pace from now, the last of them isn't late.
+pub spec fn is_in_time(rig: Rig, chord: Chord, commands: [Command], now: Duration) -> Bool {
+  commands.size == 0 or time_of(rig, commands.size - 1, now) <= chord.played_at + rig.max_delay
+}
+
+// When the message goes out that has this many ahead of it.
+pub spec fn time_of(rig: Rig, ahead: Int, now: Duration) -> Duration {
+  now + rig.message_time() * ahead
+}
+
+// The commands only take voices as `after` has them, and each note that they cut short is recorded.
+pub spec fn records_thefts(
+  rig: Rig,
+  before: [Voice],
+  after: [Voice],
+  commands: [Command],
+  losses: [Loss],
+  now: Duration,
+) -> Bool {
+  before.size == after.size and every ahead, command in commands {
+    match command {
+      :stop(voice, note) => voice < before.size
+        and after[voice] != before[voice]
+        and before[voice] is :on(stolen, _)
+        and stolen == note
+        and after[voice] is :on(thief, _)
+        and losses.has(Loss { at: now, note, fate: :stolen(voice, thief) })
+      :start(voice, note) => voice < before.size
+        and after[voice] == :on(note, now)
+        and if before[voice] is :off(fading, since)
+            and time_of(rig, ahead, now) < since + rig.fade {
+              losses.has(Loss { at: now, note: fading, fate: :stolen(voice, note) })
+            }
+    }
   }
 }

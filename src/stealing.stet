@@ -38,6 +38,11 @@ pub fn choose(rig: Rig, voices: [Voice], player: PlayerId, now: Duration) -> Int
     result is some(at) and owner_of(voices[at]) != player
   }
 
+  // A chord doesn't steal from itself.
+  claim if result is some(at) and voices[at] is :on(note, since) {
+    note.device.player != player or since != now
+  }
+
   proof someone_has_borrowed(rig, voices, player)
 
   var best: Int? = none

@@ -42,6 +42,9 @@ pub fn Voices.play(edit self, rig: Rig, note: Note, now: Duration) -> Placement?
   claim if result is some(Placement { voice, before }) {
     0 <= voice < @all.size
       and before == (old @all)[voice]
+      and not (before is :on(own, since)
+        and own.device.player == note.device.player
+        and since == now)
       and @all == (old @all).with_item_at(voice, :on(note, now))
       and @unsent
         == if before is :on(stolen, _) {
@@ -119,7 +122,12 @@ pub fn Voices.next_command(edit self, now: Duration) -> Command? {
   }
 
   claim if (old @unsent).is_empty() {
-    @unsent.is_empty() and result is not some(:start(_, _))
+    @unsent.is_empty()
+      and if result is some(command) {
+        ends_let_go_note(command, old @all)
+      } else {
+        identical(self, old self)
+      }
   } else {
     result == (old @unsent)[0] and @unsent == (old @unsent)[1..] and @all == old @all
   }
@@ -177,4 +185,11 @@ pub spec fn Voices.commands_owed(self) -> Int {
 
 pub spec fn times_started(commands: [Command], note: Note) -> Int {
   commands.count(command => command is :start(_, started) and started.is_like(note))
+}
+
+pub spec fn ends_let_go_note(command: Command, voices: [Voice]) -> Bool {
+  command is :stop(voice, note)
+    and note.hold == :nothing
+    and voices.get(voice) is some(:on(sounding, _))
+    and sounding == note
 }

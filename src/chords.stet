@@ -27,6 +27,8 @@ pub fn Waiting.add(edit self, rig: Rig, note: Note, now: Duration) -> Chord? {
       == (old self).times_in(other) + Int(note.is_like(other))
   }
 
+  claim @has(note)
+
   add_to(edit @queues[note.device.player], rig, note, now)
 }
 
@@ -43,6 +45,8 @@ fn add_to(edit queue: Deque<Chord>, rig: Rig, note: Note, now: Duration) -> Chor
     times_queued(queue, other) + times_in(notes_of(result), other)
       == times_queued(old queue, other) + Int(note.is_like(other))
   }
+
+  claim is_queued(queue, note)
 
   if edit queue.last() is some(chord) and chord.takes(rig, note, now) {
     chord.notes.push(note)
@@ -171,6 +175,11 @@ fn Chord.withdraw(edit self, is_withdrawn: fn(Note) -> Bool) -> List<Note> {
 // Returns the earliest time that a chord is complete, or none if no note is waiting.
 pub fn Waiting.next_due(self, rig: Rig) -> Duration? {
   claim (result is none) == @is_empty()
+  claim every chord: Chord {
+    if @is_next(chord) {
+      result is some(time) and time <= chord.played_at + rig.chord_window
+    }
+  }
 
   @queues.filter_map(queue => complete_at(rig, queue)).min()
 }
@@ -191,12 +200,42 @@ pub fn Waiting.take_complete(edit self, rig: Rig, now: Duration) -> Chord? {
     if @has_chord(chord) or result == chord { (old self).has_chord(chord) }
   }
 
+  // A chord whose window has ended is taken, unless another player's goes first.
+  claim every chord: Chord {
+    if (old self).is_next(chord) and chord.played_at + rig.chord_window <= now {
+      result is some(taken) and (taken == chord or @is_next(chord))
+    }
+  }
+
   for offset in 0..@queues.size {
+    invariant identical(self, old self)
+    invariant every player, queue in @queues {
+      if turns_before(player, @first_in_turn, @queues.size) < offset and queue.size > 0 {
+        now < queue[0].played_at + rig.chord_window
+      }
+    }
+
+    prove every player in 0..@queues.size {
+      (turns_before(player, @first_in_turn, @queues.size) == offset)
+        == (player == (@first_in_turn + offset) % @queues.size)
+    }
+
     edit queue = @queues[(@first_in_turn + offset) % @queues.size]
     if complete_at(rig, queue) is some(time) and time <= now { return queue.pop_front() }
   }
 
   none
+}
+
+// How many players have their turn before this one.
+spec fn turns_before(player: Int, first: Int, players: Int) -> Int {
+  if players <= 0 {
+    0
+  } else if player >= first % players {
+    player - first % players
+  } else {
+    player + players - first % players
+  }
 }
 
 // Sends a player who has used the cable to the back of the line.
@@ -257,6 +296,11 @@ pub spec fn Waiting.has(self, note: Note) -> Bool {
 
 pub spec fn Waiting.has_chord(self, chord: Chord) -> Bool {
   any queue in @queues { queue.items().has(chord) }
+}
+
+// Whether it's the oldest that its player has waiting.
+pub spec fn Waiting.is_next(self, chord: Chord) -> Bool {
+  any queue in @queues { queue.size > 0 and queue[0] == chord }
 }
 
 spec fn is_queued(queue: Deque<Chord>, note: Note) -> Bool {

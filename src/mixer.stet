@@ -4,9 +4,11 @@ import ./chords { Chord, Waiting }
 import ./knobs { Knobs, Setting }
 import ./losses { Loss, add_drops, times_dropped }
 import ./notes { Device, Hold, Level, Note, Release, times_in }
-import ./plans { is_in_time, is_whole, plan_chord, records_thefts }
+import ./plans {
+  guarantee_of, has_room, has_time, is_in_time, is_whole, plan_chord, records_thefts,
+}
 import ./rig { Rig }
-import ./stealing { could_spare, fits, owner_of }
+import ./stealing { could_spare, fits, notes_on, owner_of }
 import ./voices { Command, Voices, ends_let_go_note, is_all_let_go, left_on, times_started }
 
 pub type Event =
@@ -54,7 +56,7 @@ pub fn Mixer.new(rig: Rig) -> Mixer { Mixer { rig, voices: Voices(rig), waiting:
 
 pub fn Mixer.hear(edit self, device: Device, event: Event, now: Duration) {
   claim @voices.sent == old @voices.sent and @cable_free_at == old @cable_free_at
-  claim @voices.unsent == old @voices.unsent
+  claim @voices.unsent == old @voices.unsent and @knob_went_last == old @knob_went_last
   claim @is_shutting_down == old @is_shutting_down and @keeps_the_record(old self)
   claim @played
     == if event is :key_down(pitch, velocity) {
@@ -107,6 +109,11 @@ pub fn Mixer.hear(edit self, device: Device, event: Event, now: Duration) {
       } else {
         voice
       }
+  }
+
+  // A note that's played waits for its turn.
+  claim if event is :key_down(pitch, velocity) and not @is_shutting_down {
+    @waiting.has(Note { device, pitch, velocity })
   }
 
   // A device that has left has no note that could still be given a voice.
@@ -167,6 +174,13 @@ pub fn Mixer.next_due(self) -> Duration? {
     }
   }
 
+  // A chord is due by the end of its window.
+  claim every chord: Chord {
+    if @waiting.is_next(chord) {
+      result is some(time) and time <= max(chord.played_at + @rig.chord_window, @cable_free_at)
+    }
+  }
+
   // The mixer never rests until every note has either started or been recorded as dropped.
   claim if result is none {
     every note: Note { @times_settled(note) == times_in(@played, note) }
@@ -201,6 +215,12 @@ pub fn Mixer.send(edit self, now: Duration) -> Message? {
 
   claim @keeps_chords_whole(old self)
   claim @follows_from(old self, result, now)
+
+  claim if now >= old @cable_free_at {
+    @takes_turns(old self, result, now)
+  } else {
+    identical(self, old self)
+  }
 
   // Nothing goes ahead of the rest of a chord, or of the stop for a note that has been let go.
   claim if (old @voices).commands_owed() > 0 and now >= old @cable_free_at {
@@ -238,6 +258,7 @@ pub fn Mixer.take_losses(edit self) -> List<Loss> {
 
 // The rest of a chord goes first, and then stops. After that, chords and due knobs alternate.
 fn Mixer.choose_message(edit self, now: Duration) -> Message? {
+  proved require now >= @cable_free_at
   claim @steals_fairly(old self)
   claim if (old @voices).commands_owed() > 0 {
     result is some(:voice(_)) and @voices.commands_owed() == (old @voices).commands_owed() - 1
@@ -246,6 +267,7 @@ fn Mixer.choose_message(edit self, now: Duration) -> Message? {
   claim @keeps_the_record(old self)
   claim @keeps_chords_whole(old self)
   claim @follows_from(old self, result, now)
+  claim @takes_turns(old self, result, now)
   claim 0 <= @messages_left()
   claim if @is_shutting_down and result is not none {
     @messages_left() < (old self).messages_left()
@@ -283,7 +305,15 @@ fn Mixer.begin_chord(edit self, now: Duration) {
     @has_begun_chord(old self, @voices.unsent, now)
   }
 
+  claim if (old self).has_playable_chord(now) { not @voices.unsent.is_empty() }
+  claim @knob_went_last == (old @knob_went_last and @voices.unsent.is_empty())
+
   while not @voices.has_command() {
+    invariant @knob_went_last == (old @knob_went_last and @voices.unsent.is_empty())
+    invariant if (old self).has_playable_chord(now) and @voices.unsent.is_empty() {
+      @has_playable_chord(now)
+    }
+
     invariant @steals_fairly(old self) and @keeps_the_record(old self)
     invariant @keeps_chords_whole(old self)
     invariant if @voices.unsent.is_empty() {
@@ -415,10 +445,40 @@ spec fn Mixer.follows_from(self, before: Mixer, message: Message?, now: Duration
 // The commands are all those of one chord that was waiting. It's in time, and its thefts are
 // recorded.
 spec fn Mixer.has_begun_chord(self, before: Mixer, commands: [Command], now: Duration) -> Bool {
-  records_thefts(before.rig, before.voices.all, @voices.all, commands, @losses, now)
+  commands.last() is some(:start(_, _))
+    and records_thefts(before.rig, before.voices.all, @voices.all, commands, @losses, now)
     and any chord: Chord {
       before.waiting.has_chord(chord)
         and is_whole(chord.notes, commands, @losses, now)
         and is_in_time(before.rig, chord, commands, now)
+        and notes_on(@voices.all, chord.player()) >= min(
+          notes_on(before.voices.all, chord.player()) + chord.notes.size,
+          guarantee_of(before.rig, chord),
+        )
     }
+}
+
+spec fn Mixer.has_playable_chord(self, now: Duration) -> Bool {
+  any chord: Chord {
+    @waiting.is_next(chord)
+      and chord.played_at + @rig.chord_window <= now
+      and has_time(@rig, chord, now)
+      and has_room(@rig, @voices.all, chord)
+  }
+}
+
+// When no stop is owed, a chord that can be played waits for one knob at most, and a knob that has
+// waited for as long as a note may waits for one more chord at most.
+spec fn Mixer.takes_turns(self, before: Mixer, message: Message?, now: Duration) -> Bool {
+  if before.voices.commands_owed() > 0 { return @knob_went_last == before.knob_went_last }
+
+  is_knob_overdue = before.knobs.next_due() is some(due) and due + before.rig.max_delay <= now
+  match message {
+    some(:voice(_)) => not @knob_went_last and (before.knob_went_last or not is_knob_overdue)
+    some(:knob(_)) =>
+      @knob_went_last and not (before.knob_went_last and before.has_playable_chord(now))
+    none => @knob_went_last == before.knob_went_last
+      and not is_knob_overdue
+      and not before.has_playable_chord(now)
+  }
 }

@@ -3,7 +3,7 @@ import ./chords { Chord }
 import ./losses { Loss, times_dropped }
 import ./notes { Note, times_in }
 import ./rig { Rig }
-import ./stealing { Voice, fits, is_fair, notes_on }
+import ./stealing { Voice, fits, is_fair, is_full, notes_on }
 import ./voices { Command, Voices, times_started }
 
 pub data Plan { voices: Voices, losses: List<Loss> = [] }
@@ -31,6 +31,12 @@ pub fn plan_chord(rig: Rig, voices: Voices, chord: Chord, now: Duration) -> Plan
       and records_thefts(rig, voices.all, made.voices.all, made.voices.unsent, made.losses, now)
   }
 
+  claim if has_time(rig, chord, now) { result is not none }
+  claim if result is some(made) {
+    made.voices.unsent.last() is some(:start(_, _))
+      or (made.voices.unsent.is_empty() and not has_room(rig, voices.all, chord))
+  }
+
   // A player gains a voice for each note, until they have their guarantee.
   claim if result is some(made) {
     every player, guarantee in rig.guarantees {
@@ -51,6 +57,9 @@ pub fn plan_chord(rig: Rig, voices: Voices, chord: Chord, now: Duration) -> Plan
     invariant is_whole(ordered[..done], plan.voices.unsent, plan.losses, now)
     invariant is_in_time(rig, chord, plan.voices.unsent, now)
     invariant records_thefts(rig, voices.all, plan.voices.all, plan.voices.unsent, plan.losses, now)
+    invariant plan.voices.unsent.size <= 2 * done
+    invariant plan.voices.unsent.last() is some(:start(_, _))
+      or (plan.voices.unsent.is_empty() and (done == 0 or not has_room(rig, voices.all, chord)))
     invariant is_fair(rig, voices.all, plan.voices.all, chord.player())
     invariant every player: Int {
       player == chord.player() or notes_on(plan.voices.all, player) <= notes_on(voices.all, player)
@@ -139,4 +148,18 @@ pub spec fn records_thefts(
             }
     }
   }
+}
+
+// Whether the chord would be in time even if each of its notes had to stop another first.
+pub spec fn has_time(rig: Rig, chord: Chord, now: Duration) -> Bool {
+  time_of(rig, 2 * chord.notes.size - 1, now) <= chord.played_at + rig.max_delay
+}
+
+// Whether a voice is fading or unused, or the chord's player is short of their guarantee.
+pub spec fn has_room(rig: Rig, voices: [Voice], chord: Chord) -> Bool {
+  not is_full(voices) or notes_on(voices, chord.player()) < guarantee_of(rig, chord)
+}
+
+pub spec fn guarantee_of(rig: Rig, chord: Chord) -> Int {
+  rig.guarantees.get(chord.player()) else 0
 }

@@ -117,7 +117,7 @@ pub spec fn could_spare(rig: Rig, before: [Voice], after: [Voice], owner: Int, t
     and (thief == owner or notes_on(before, owner) > rig.guarantees[owner])
 }
 
-spec fn is_full(voices: [Voice]) -> Bool {
+pub spec fn is_full(voices: [Voice]) -> Bool {
   every voice in voices { voice is :on(_, _) }
 }
 

@@ -85,7 +85,6 @@ fn release_in(edit queue: Deque<Chord>, release: Release) {
   claim every note: Note { times_queued(queue, note) == times_queued(old queue, note) }
 
   for at in 0..queue.size {
-    invariant queue.size == old queue.size
     invariant every seen, chord in queue {
       if seen < at {
         chord.is_after((old queue)[seen], release)
@@ -260,7 +259,6 @@ pub fn Chord.by_importance(self) -> List<Note> {
   var ordered = List<Note>(), low = 0, high = rising.size
   while low < high {
     invariant 0 <= low <= high <= rising.size and ordered.size + high - low == rising.size
-    invariant every note in ordered { rising.has(note) }
     invariant every at, note in rising { low <= at < high or ordered.has(note) }
     invariant every note: Note {
       times_in(ordered, note) + times_in(rising[low..high], note) == times_in(rising, note)

@@ -1,5 +1,7 @@
 // Merges every player's events into one paced stream of messages. It uses no ports: the caller
 // passes the time, as a Duration since the session began.
+part mixer_terms
+
 import ./chords { Chord, Waiting }
 import ./knobs { Knobs, Setting }
 import ./losses { Loss, add_drops, times_dropped }
@@ -31,6 +33,8 @@ pub type Mixer {
   knob_went_last: Bool = false,
   is_shutting_down: Bool = false,
   losses: List<Loss> = [],
+
+  // What the players have done, and what the caller has been told.
   keys_down: ProofOnly<List<(Device, Level)>> = proof_only([]),
   played: ProofOnly<List<Note>> = proof_only([]),
   taken_losses: ProofOnly<List<Loss>> = proof_only([]),
@@ -57,6 +61,7 @@ pub fn Mixer.new(rig: Rig) -> Mixer { Mixer { rig, voices: Voices(rig), waiting:
 pub fn Mixer.hear(edit self, device: Device, event: Event, now: Duration) {
   claim @voices.sent == old @voices.sent and @cable_free_at == old @cable_free_at
   claim @voices.unsent == old @voices.unsent and @knob_went_last == old @knob_went_last
+  claim @rig == old @rig
   claim @is_shutting_down == old @is_shutting_down and @keeps_the_record(old self)
   claim @played
     == if event is :key_down(pitch, velocity) {
@@ -147,6 +152,7 @@ pub fn Mixer.shut_down(edit self, now: Duration) {
   claim @voices.sent == old @voices.sent and @cable_free_at == old @cable_free_at
   claim @is_shutting_down and identical(@knobs, old @knobs) and @voices.unsent == old @voices.unsent
   claim @has_same_controls(old self) and @played == old @played and @keeps_the_record(old self)
+  claim @rig == old @rig
 
   add_drops(edit @losses, @waiting.withdraw(_ => true), :shutdown, now)
   @release(:shutdown)
@@ -198,7 +204,7 @@ pub fn Mixer.next_due(self) -> Duration? {
 pub fn Mixer.send(edit self, now: Duration) -> Message? {
   claim @voices.sent
     == if result is some(:voice(command)) { old @voices.sent + [command] } else { old @voices.sent }
-  claim @is_shutting_down == old @is_shutting_down
+  claim @is_shutting_down == old @is_shutting_down and @rig == old @rig
 
   claim every number: Level {
     @knobs.last_turned(number) == (old @knobs).last_turned(number)
@@ -211,11 +217,14 @@ pub fn Mixer.send(edit self, now: Duration) -> Message? {
   }
 
   claim @has_same_controls(old self) and @played == old @played and @keeps_the_record(old self)
+
+  // Nobody loses a guaranteed note, or a held one while another is fading.
   claim @steals_fairly(old self)
 
-  claim @keeps_chords_whole(old self)
-  claim @follows_from(old self, result, now)
+  // A chord is never split or late, and no note is cut short unless it's recorded as stolen.
+  claim @keeps_chords_whole(old self) and @follows_from(old self, result, now)
 
+  // A chord that can be played is, and neither knobs nor chords keep the other off the cable.
   claim if now >= old @cable_free_at {
     @takes_turns(old self, result, now)
   } else {
@@ -259,15 +268,12 @@ pub fn Mixer.take_losses(edit self) -> List<Loss> {
 // The rest of a chord goes first, and then stops. After that, chords and due knobs alternate.
 fn Mixer.choose_message(edit self, now: Duration) -> Message? {
   proved require now >= @cable_free_at
-  claim @steals_fairly(old self)
   claim if (old @voices).commands_owed() > 0 {
     result is some(:voice(_)) and @voices.commands_owed() == (old @voices).commands_owed() - 1
   }
 
-  claim @keeps_the_record(old self)
-  claim @keeps_chords_whole(old self)
-  claim @follows_from(old self, result, now)
-  claim @takes_turns(old self, result, now)
+  claim @steals_fairly(old self) and @keeps_the_record(old self) and @keeps_chords_whole(old self)
+  claim @follows_from(old self, result, now) and @takes_turns(old self, result, now)
   claim 0 <= @messages_left()
   claim if @is_shutting_down and result is not none {
     @messages_left() < (old self).messages_left()
@@ -296,9 +302,7 @@ fn Mixer.begin_chord(edit self, now: Duration) {
   proved require not @voices.has_command()
   claim @voices.sent == old @voices.sent
   claim if @is_shutting_down { identical(@voices, old @voices) }
-  claim @steals_fairly(old self)
-  claim @keeps_the_record(old self)
-  claim @keeps_chords_whole(old self)
+  claim @steals_fairly(old self) and @keeps_the_record(old self) and @keeps_chords_whole(old self)
   claim if @voices.unsent.is_empty() {
     identical(@voices, old @voices)
   } else {
@@ -366,119 +370,4 @@ fn Mixer.release(edit self, release: Release) {
 
   @voices.release(release)
   @waiting.release(release)
-}
-
-spec fn Mixer.messages_left(self) -> Int { @voices.commands_to_silence() + @knobs.pending_count() }
-
-// Every note that a key or a pedal was keeping on is still on, unless its player could spare it.
-spec fn Mixer.steals_fairly(self, before: Mixer) -> Bool {
-  @voices.all.size == before.voices.all.size and every at, voice in before.voices.all {
-    if voice is :on(note, _) and note.hold != :nothing and @voices.all[at] != voice {
-      could_spare(
-        before.rig,
-        before.voices.all,
-        @voices.all,
-        note.device.player,
-        owner_of(@voices.all[at]),
-      )
-    }
-  }
-}
-
-spec fn Mixer.has_pedal_down(self, player: Int) -> Bool {
-  any pedal in @pedals_down { pedal.player == player }
-}
-
-spec fn Mixer.has_same_controls(self, before: Mixer) -> Bool {
-  @keys_down == before.keys_down and identical(@pedals_down, before.pedals_down)
-}
-
-spec fn Mixer.is_hold_real(self, note: Note) -> Bool {
-  match note.hold {
-    :key => @keys_down.has((note.device, note.pitch))
-    :pedal => @has_pedal_down(note.device.player)
-    :nothing => true
-  }
-}
-
-// What keeps an earlier note on, given the pedals as the device's event has left them.
-spec fn Mixer.hold_once_heard(self, note: Note, device: Device, event: Event) -> Hold {
-  is_ended = event is :leave or (event is :key_down(pitch, _) and pitch == note.pitch)
-  if note.hold == :nothing or (note.device == device and is_ended) { return :nothing }
-
-  is_lifted = note.device == device and event == :key_up(note.pitch)
-  if note.hold == :key and not is_lifted { return :key }
-  if @has_pedal_down(note.device.player) { :pedal } else { :nothing }
-}
-
-spec fn Mixer.times_settled(self, note: Note) -> Int {
-  times_started(@voices.sent, note)
-    + times_dropped(@taken_losses, note)
-    + times_dropped(@losses, note)
-}
-
-// No loss is forgotten before it's taken.
-spec fn Mixer.keeps_the_record(self, before: Mixer) -> Bool {
-  before.losses.is_prefix_of(@losses) and @taken_losses == before.taken_losses
-}
-
-// A chord leaves its queue whole, or not at all.
-spec fn Mixer.keeps_chords_whole(self, before: Mixer) -> Bool {
-  every chord: Chord {
-    if @waiting.has_chord(chord) { before.waiting.has_chord(chord) }
-  }
-}
-
-// A command to a voice is the next of the chord that has begun, or else the stop for a note that
-// was let go, or else the first of a new chord.
-spec fn Mixer.follows_from(self, before: Mixer, message: Message?, now: Duration) -> Bool {
-  some(:voice(command)) = message else return identical(@voices, before.voices)
-  if not before.voices.unsent.is_empty() {
-    [command] + @voices.unsent == before.voices.unsent and @voices.all == before.voices.all
-  } else if before.voices.commands_owed() > 0 {
-    ends_let_go_note(command, before.voices.all) and @voices.unsent.is_empty()
-  } else {
-    @has_begun_chord(before, [command] + @voices.unsent, now)
-  }
-}
-
-// The commands are all those of one chord that was waiting. It's in time, and its thefts are
-// recorded.
-spec fn Mixer.has_begun_chord(self, before: Mixer, commands: [Command], now: Duration) -> Bool {
-  commands.last() is some(:start(_, _))
-    and records_thefts(before.rig, before.voices.all, @voices.all, commands, @losses, now)
-    and any chord: Chord {
-      before.waiting.has_chord(chord)
-        and is_whole(chord.notes, commands, @losses, now)
-        and is_in_time(before.rig, chord, commands, now)
-        and notes_on(@voices.all, chord.player()) >= min(
-          notes_on(before.voices.all, chord.player()) + chord.notes.size,
-          guarantee_of(before.rig, chord),
-        )
-    }
-}
-
-spec fn Mixer.has_playable_chord(self, now: Duration) -> Bool {
-  any chord: Chord {
-    @waiting.is_next(chord)
-      and chord.played_at + @rig.chord_window <= now
-      and has_time(@rig, chord, now)
-      and has_room(@rig, @voices.all, chord)
-  }
-}
-
-// When no stop is owed, a chord that can be played waits for one knob at most, and a knob that has
-// waited for as long as a note may waits for one more chord at most.
-spec fn Mixer.takes_turns(self, before: Mixer, message: Message?, now: Duration) -> Bool {
-  if before.voices.commands_owed() > 0 { return @knob_went_last == before.knob_went_last }
-
-  is_knob_overdue = before.knobs.next_due() is some(due) and due + before.rig.max_delay <= now
-  match message {
-    some(:voice(_)) => not @knob_went_last and (before.knob_went_last or not is_knob_overdue)
-    some(:knob(_)) =>
-      @knob_went_last and not (before.knob_went_last and before.has_playable_chord(now))
-    none => @knob_went_last == before.knob_went_last
-      and not is_knob_overdue
-      and not before.has_playable_chord(now)
-  }
 }

@@ -1,0 +1,117 @@
+// The terms that the mixer's claims use. None of this is built into the program.
+part of mixer
+
+spec fn Mixer.messages_left(self) -> Int { @voices.commands_to_silence() + @knobs.pending_count() }
+
+// Every note that a key or a pedal was keeping on is still on, unless its player could spare it.
+spec fn Mixer.steals_fairly(self, before: Mixer) -> Bool {
+  @voices.all.size == before.voices.all.size and every at, voice in before.voices.all {
+    if voice is :on(note, _) and note.hold != :nothing and @voices.all[at] != voice {
+      could_spare(
+        before.rig,
+        before.voices.all,
+        @voices.all,
+        note.device.player,
+        owner_of(@voices.all[at]),
+      )
+    }
+  }
+}
+
+spec fn Mixer.has_pedal_down(self, player: Int) -> Bool {
+  any pedal in @pedals_down { pedal.player == player }
+}
+
+spec fn Mixer.has_same_controls(self, before: Mixer) -> Bool {
+  @keys_down == before.keys_down and identical(@pedals_down, before.pedals_down)
+}
+
+spec fn Mixer.is_hold_real(self, note: Note) -> Bool {
+  match note.hold {
+    :key => @keys_down.has((note.device, note.pitch))
+    :pedal => @has_pedal_down(note.device.player)
+    :nothing => true
+  }
+}
+
+// What keeps an earlier note on, given the pedals as the device's event has left them.
+spec fn Mixer.hold_once_heard(self, note: Note, device: Device, event: Event) -> Hold {
+  is_ended = event is :leave or (event is :key_down(pitch, _) and pitch == note.pitch)
+  if note.hold == :nothing or (note.device == device and is_ended) { return :nothing }
+
+  is_lifted = note.device == device and event == :key_up(note.pitch)
+  if note.hold == :key and not is_lifted { return :key }
+  if @has_pedal_down(note.device.player) { :pedal } else { :nothing }
+}
+
+spec fn Mixer.times_settled(self, note: Note) -> Int {
+  times_started(@voices.sent, note)
+    + times_dropped(@taken_losses, note)
+    + times_dropped(@losses, note)
+}
+
+// No loss is forgotten before it's taken.
+spec fn Mixer.keeps_the_record(self, before: Mixer) -> Bool {
+  before.losses.is_prefix_of(@losses) and @taken_losses == before.taken_losses
+}
+
+// A chord leaves its queue whole, or not at all.
+spec fn Mixer.keeps_chords_whole(self, before: Mixer) -> Bool {
+  every chord: Chord {
+    if @waiting.has_chord(chord) { before.waiting.has_chord(chord) }
+  }
+}
+
+// A command to a voice is the next of the chord that has begun, or else the stop for a note that
+// was let go, or else the first of a new chord.
+spec fn Mixer.follows_from(self, before: Mixer, message: Message?, now: Duration) -> Bool {
+  some(:voice(command)) = message else return identical(@voices, before.voices)
+  if not before.voices.unsent.is_empty() {
+    [command] + @voices.unsent == before.voices.unsent and @voices.all == before.voices.all
+  } else if before.voices.commands_owed() > 0 {
+    ends_let_go_note(command, before.voices.all) and @voices.unsent.is_empty()
+  } else {
+    @has_begun_chord(before, [command] + @voices.unsent, now)
+  }
+}
+
+// The commands are all those of one chord that was waiting. It's in time, and its thefts are
+// recorded.
+spec fn Mixer.has_begun_chord(self, before: Mixer, commands: [Command], now: Duration) -> Bool {
+  commands.last() is some(:start(_, _))
+    and records_thefts(before.rig, before.voices.all, @voices.all, commands, @losses, now)
+    and any chord: Chord {
+      before.waiting.has_chord(chord)
+        and is_whole(chord.notes, commands, @losses, now)
+        and is_in_time(before.rig, chord, commands, now)
+        and notes_on(@voices.all, chord.player()) >= min(
+          notes_on(before.voices.all, chord.player()) + chord.notes.size,
+          guarantee_of(before.rig, chord),
+        )
+    }
+}
+
+spec fn Mixer.has_playable_chord(self, now: Duration) -> Bool {
+  any chord: Chord {
+    @waiting.is_next(chord)
+      and chord.played_at + @rig.chord_window <= now
+      and has_time(@rig, chord, now)
+      and has_room(@rig, @voices.all, chord)
+  }
+}
+
+// When no stop is owed, a chord that can be played waits for one knob at most, and a knob that has
+// waited for as long as a note may waits for one more chord at most.
+spec fn Mixer.takes_turns(self, before: Mixer, message: Message?, now: Duration) -> Bool {
+  if before.voices.commands_owed() > 0 { return @knob_went_last == before.knob_went_last }
+
+  is_knob_overdue = before.knobs.next_due() is some(due) and due + before.rig.max_delay <= now
+  match message {
+    some(:voice(_)) => not @knob_went_last and (before.knob_went_last or not is_knob_overdue)
+    some(:knob(_)) =>
+      @knob_went_last and not (before.knob_went_last and before.has_playable_chord(now))
+    none => @knob_went_last == before.knob_went_last
+      and not is_knob_overdue
+      and not before.has_playable_chord(now)
+  }
+}

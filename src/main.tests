@@ -177,6 +177,16 @@ test "a player who disconnects, even halfway through a line, has their notes sto
   })
 }
 
+test "a silent device is probed, so that one that's unplugged is noticed in 5 s" {
+  with_tool(() => {
+    _ = start_session()
+    _ = say("keys", "join ann\n")
+    expect Sockets.set_option(_, :keepalive_idle, :time(1s)) called
+    expect Sockets.set_option(_, :keepalive_interval, :time(1s)) called
+    expect Sockets.set_option(_, :keepalive_probes, :number(4)) called
+  })
+}
+
 test "each signal stops every note and sends every knob, even if it's repeated" {
   signal: unix.SignalKind = each(:int, :term, :hup, :quit)
   with_tool(() => {

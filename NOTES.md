@@ -46,4 +46,6 @@
   If the output is blocked, the worker gives up 5 s after the longest that a shutdown could need.
 - The record is added to, and each session begins with a `began` line that has the date. If it can't
   be written, the music goes on.
+- A replay hears all the lines that share a time before it sends anything. A live session may send
+  between lines that arrive together.
 - A replay shuts down once its last event has played out. A score with a mistake plays nothing.

@@ -54,19 +54,51 @@ The exit code is 2 if it couldn't begin, and 1 if commands or lines of the recor
 
 ## What's proved
 
-These are about the mixer, which both commands use, for any events at any times:
+These are about the mixer, which both commands use, for any rig and any events at any times. The
+numbers are those of the rules in NOTES.md.
 
-- Each voice's starts and stops alternate. A shutdown isn't over until every note that started has
-  been stopped, and each message that it sends brings it closer to its end.
-- When a note is given a voice, no held or sustained note is stolen while a voice is fading or
-  unused, no player is pushed below their guarantee, and a player who's short of theirs gains one.
-- The mixer never rests while a knob's last position is unsent.
-- Its messages are never closer together than the cable's rate allows.
+1. **Notes stop.** Each voice's starts and stops alternate. A note that's on is let go by just the
+   events that should let it go, and no note is ever kept on by a key or a pedal that isn't down.
+   Only the rest of a chord and other stops go ahead of its stop. A shutdown isn't over until every
+   note has been stopped, and each message that it sends brings it closer to its end.
+2. **Fading notes go first.** No held or sustained note is stolen while a voice is fading or unused.
+3. **Guarantees hold.** Another player only steals your held or sustained note if you have more than
+   your guarantee, and no theft leaves you below it. Nothing that they do lets go of your notes that
+   are on. When your chord is sent, each note gains you a voice until you have your guarantee.
+4. **Knobs get through.** The mixer never rests while a knob's last position is unsent.
+5. **The cable isn't overrun.** Messages are never closer together than its rate allows.
+6. **Chords are whole and in time.** All the notes of a chord that get a voice are sent with no
+   other message between them. A chord is only begun if, at the cable's pace, its last note will
+   start within `--max-delay`.
+7. **Losses are reported.** The mixer never rests until each note that was played has either started
+   or been reported as dropped, and not both. A note that's on or still fading is reported as stolen
+   when its voice is taken.
 
-The rest is only tested: pedals, stopping a note when it's let go or its device leaves, chords,
-lateness, thinning, taking turns under a flood, the record, the text formats, and all that touches
-sockets, signals and the clock. Indexes are checked at run time. Noticing an unplugged device relies
-on TCP's keepalive probes, and no test pulls a plug.
+The mixer can't keep these by refusing to play. If a player's next chord is complete, has a voice
+that's free or owed to them, and would be in time even if every note had to steal, then once the
+stops are sent, some chord is begun after one knob at most. Likewise, while a knob is overdue by
+`--max-delay`, two chords never go in a row.
 
-src/performance.tests judges generated performances by the rules in NOTES.md, src/main.tests runs
-the program on a simulated machine, and test/ floods the built one.
+The proofs cover calls that return, and indexes are checked at run time. They take it that the
+caller sends each message when it's due, so a late timer or a blocked output can still delay a chord
+that has begun.
+
+## What's only tested
+
+- Which notes make up a chord, the time that it counts as played, and the order of its notes.
+- That a sustained note is stolen before a held one, and the oldest among equals.
+- That a chord dropped as late would have been late, the reason that's given for a drop, and that a
+  note that had faded away isn't reported as stolen.
+- Whose turn it is, which knob goes next, and `--knob-gap`.
+- That a note that's still waiting isn't let go too soon, and is ended if its key is struck again.
+- All that's outside the mixer: options, the text formats, writing the record, noticing that a
+  device has left, signals and the clock.
+
+Noticing an unplugged device relies on TCP's keepalive probes. A test sees that they're asked for,
+but none pulls a plug. Under a flood, test/live.py checks that a keyboard loses no chord, but not
+how promptly each is sent.
+
+src/performance.tests plays generated performances on rigs with every setting varied, judges them by
+the rules, and compares them with the plain mixer in src/model.tests. src/main.tests runs the
+program on a simulated machine, where it tries each option and compares live sessions with replays.
+The scripts in test/ flood the built program and block its output.

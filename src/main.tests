@@ -219,6 +219,32 @@ test "a knob's position that arrives along with the signal still gets through" {
   })
 }
 
+// A device's last word. It comes `pause` milliseconds after the signal, or after the previous one.
+data Straggler { has_joined: Bool, pause: Pause, hangs_up: Bool }
+type Pause = Int where 1 <= it <= 90
+type Stragglers = List<Straggler> where it.size <= 8
+
+test "a shutdown hears every knob until the devices go quiet" (stragglers: Stragglers) {
+  with_tool(() => {
+    session = start_session()
+    for number, straggler in stragglers {
+      if straggler.has_joined { _ = say("device {number}", "join ann\n") }
+    }
+
+    session.signal(:term)
+    for number, straggler in stragglers {
+      wait(1ms * straggler.pause)
+      greeting = if straggler.has_joined { "" } else { "join ann\n" }
+      _ = write("device {number}", "{greeting}knob {number} 99\n", 1ms)
+      if straggler.hangs_up { close("device {number}") }
+    }
+
+    expect session.wait_for_exit(5s) == 0
+    expect commands(session)[1..]
+      == List.filled_by(stragglers.size, number => "knob number={number} position=99")
+  })
+}
+
 test "notes stop at the signal, and a device that never goes quiet is heard for only 2 s more" {
   with_tool(() => {
     session = start_session()

@@ -42,8 +42,8 @@
   notes dropped. Its knobs' positions are still sent.
 - A device is disconnected if it doesn't begin with a valid `join`, sends a line of over 4,096 bytes,
   or is unreachable for about 5 s. A last line with no newline is ignored, since it may be cut off.
-- At shutdown, each device's knobs are still heard until it has been quiet for 100 ms, or for 2 s.
-  If the output is blocked, the worker gives up 5 s after the longest that a shutdown could need.
+- At shutdown, devices may still connect and turn knobs until all have been quiet for 100 ms, or for
+  2 s. If the output is blocked, the worker gives up 5 s after the longest a shutdown could need.
 - The record is added to, and each session begins with a `began` line that has the date. If it can't
   be written, the music goes on.
 - A replay hears all the lines that share a time before it sends anything. A live session may send

@@ -44,13 +44,15 @@ fn perform(rig: Rig, names: [Text], listener: net.Conn, signals: sockets.SignalQ
   0
 }
 
-// The notes are let go as soon as the signal comes, while the players' last lines are still read.
+// The notes are let go as soon as the signal comes. Devices are served for a little longer, since a
+// knob's final position may be in a line, or on a connection, that hasn't been taken yet.
 fn hear_players(names: [Text], listener: net.Conn, signals: sockets.SignalQueue) {
   tasks.cancel_when(
     () => players.serve(listener, names),
     () => {
       _ = signals.next()
       Desk.shut_down()
+      players.wait_for_quiet()
     },
   )
 

@@ -14,9 +14,11 @@ table Mistake    | message: LogLine {
   unknown_player | "no --player has that name"
 }
 
-// At shutdown, a device is heard until it has been quiet this long, or for `last_call` in all.
 const quiet_time = 100ms
 const last_call = 2s
+
+// Woken by each line from any device.
+const heard = tasks.Notify.new()
 
 const probes: List<(sockets.SocketOption, sockets.OptionValue)> = [
   (:keepalive_idle, :time(1s)),
@@ -29,18 +31,15 @@ pub fn serve(listener: net.Conn, names: [Text]) {
   tasks.workers(() => listener.next_client(), connection => serve_device(connection, names))
 }
 
+// Returns once no device has sent a line for `quiet_time`, or else after `last_call`.
+pub fn wait_for_quiet() {
+  tasks.limit_waits(last_call, () => while heard.wait(quiet_time) is :woke {})
+}
+
 fn serve_device(connection: net.Conn, names: [Text]) {
   probe_when_silent(connection)
-  var reader = streams.LineReader.new_fail_fast(max_line_bytes), device: Device? = none
-  hear_lines(connection, edit reader, edit device, names, patience: forever)
-
-  // A knob's final position may be among the lines that have arrived but haven't been read.
-  if tasks.is_canceled() {
-    tasks.uncanceled(last_call, () => {
-      hear_lines(connection, edit reader, edit device, names, patience: quiet_time)
-    })
-  }
-
+  var device: Device? = none
+  hear_lines(connection, edit device, names)
   if device is some(joined) { Desk.hear(joined, :leave) }
 }
 
@@ -55,14 +54,10 @@ fn probe_when_silent(connection: net.Conn) {
 }
 
 // Returns however the connection ends, even by a reset or halfway through a line.
-fn hear_lines(
-  connection: net.Conn,
-  edit reader: streams.LineReader,
-  edit device: Device?,
-  names: [Text],
-  patience: Duration,
-) {
-  while (tasks.limit_waits(patience, () => connection.next_line(edit reader)) catch _ { false }) {
+fn hear_lines(connection: net.Conn, edit device: Device?, names: [Text]) {
+  var reader = streams.LineReader.new_fail_fast(max_line_bytes)
+  while (connection.next_line(edit reader) catch _ { false }) {
+    heard.wake_all()
     hear_line(edit device, names, reader.line()) catch e {
       complain(connection, reader.number, match e {
         Mistake(mistake) => mistake.message

@@ -1,10 +1,15 @@
 #!/usr/bin/env python3
 """Tries the ways that a real TCP connection can begin and end, which a simulation doesn't have."""
 import contextlib
+import ctypes
 import os
+import select
 import signal
 import socket
+import struct
 import subprocess
+import sys
+import time
 
 PORT = int(os.environ["PORT"])
 
@@ -30,6 +35,19 @@ def join():
     return device
 
 
+def unplug(device):
+    """Makes the device deaf, by a Linux socket filter whose one instruction drops each packet."""
+    so_attach_filter, return_constant = 26, 6
+    drop_all = ctypes.create_string_buffer(struct.pack("HBBI", return_constant, 0, 0, 0))
+    program = struct.pack("HP", 1, ctypes.addressof(drop_all))
+    device.setsockopt(socket.SOL_SOCKET, so_attach_filter, program)
+
+
+def next_command(worker):
+    assert select.select([worker.stdout], [], [], 30)[0], "no command came in 30 s"
+    return worker.stdout.readline().split(maxsplit=1)[1].strip()
+
+
 def last_commands(worker):
     """Waits for the session to end, and returns its commands without their times."""
     assert worker.wait(timeout=60) == 0
@@ -52,4 +70,30 @@ def devices_that_connected_before_the_signal_are_heard():
         assert sorted(commands) == sorted(expected), f"{len(commands)} of 100 knobs got through"
 
 
+def a_device_that_errs_and_never_reads_leaves_its_knob_where_it_put_it():
+    with session() as worker:
+        with join() as device:
+            device.sendall(b"bend 3\n")
+            time.sleep(0.02)
+            for position in range(1, 31):
+                device.sendall(f"knob 74 {position}\n".encode())
+
+        worker.send_signal(signal.SIGTERM)
+        commands = last_commands(worker)
+        assert commands[-1] == "knob number=74 position=30", commands
+
+
+def an_unplugged_device_has_its_note_stopped(last_words):
+    with session() as worker, join() as device:
+        device.sendall(b"on 60 90\n")
+        assert next_command(worker) == "on voice=0 player=keys pitch=60 velocity=90"
+        unplug(device)
+        device.sendall(last_words)
+        assert next_command(worker) == "off voice=0 player=keys pitch=60"
+
+
 devices_that_connected_before_the_signal_are_heard()
+a_device_that_errs_and_never_reads_leaves_its_knob_where_it_put_it()
+if sys.platform == "linux":
+    an_unplugged_device_has_its_note_stopped(b"")
+    an_unplugged_device_has_its_note_stopped(b"bend 3\n")

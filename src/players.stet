@@ -37,6 +37,11 @@ pub fn wait_for_quiet() {
 }
 
 fn serve_device(connection: net.Conn, names: [Text]) {
+  // Nothing is written to a device that has joined. If it closed with an answer unread, its last
+  // lines would be lost, and if it were unplugged with one on the way, it wouldn't be probed.
+  claim before Net.write_some(_, _) { Desk.plug_in never called }
+  claim never uses Net.write except [Net.write_some]
+
   probe_when_silent(connection)
   var device: Device? = none
   hear_lines(connection, edit device, names)

@@ -43,8 +43,9 @@ note, sends every knob and exits. Each device makes a TCP connection, as this do
 | `knob NUMBER POSITION` | turn one of the synthesizer's knobs |
 | `leave` | let go of its notes and its pedal, as disconnecting does |
 
-Numbers are from 0 to 127, and only a mistake is answered. There are no passwords, so listen only
-where everyone is trusted.
+Numbers are from 0 to 127. Only a bad `join` is answered, so a device never has to read. A later line
+with a mistake is skipped, and listed in the record as `ignored`. There are no passwords, so listen
+only where everyone is trusted.
 
 The synthesizer gets `on`, `off` and `knob` as above, with times in milliseconds since the start. An
 `on` cuts short whatever is fading on its voice. A live session begins with `reset`, which means
@@ -94,9 +95,8 @@ that has begun.
 - All that's outside the mixer: options, the text formats, writing the record, noticing that a
   device has left, signals and the clock.
 
-Noticing an unplugged device relies on TCP's keepalive probes. A test sees that they're asked for,
-but none pulls a plug. Under a flood, test/live.py checks that a keyboard loses no chord, but not
-how promptly each is sent.
+Noticing an unplugged device relies on TCP's keepalive probes, which test/devices.py tries. Under a
+flood, test/live.py checks that a keyboard loses no chord, but not how promptly each is sent.
 
 src/performance.tests plays generated performances on rigs with every setting varied, judges them by
 the rules, and compares them with the plain mixer in src/model.tests. src/main.tests runs the

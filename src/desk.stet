@@ -1,5 +1,6 @@
 // The one mixer that all the tasks of a live session share, and the session's clock.
 import tasks
+import ./lines { Mistake }
 import ./losses { Loss }
 import ./mixer { Event, Message, Mixer }
 import ./notes { Device }
@@ -8,22 +9,27 @@ import ./rig { PlayerId, Rig }
 pub shared port Desk = Session {
   plug_in,
   hear,
+  ignore,
   shut_down,
   close,
   send,
   time_to_wait,
   is_closed,
-  take_losses,
+  take_entries,
 }
 
 // Woken whenever the cable may have something new to do.
 pub const changed = tasks.Notify.new()
+
+// What a session adds to the record.
+pub type Entry = lost(Loss) | ignored(at: Duration, Device, line_number: Int, Mistake)
 
 pub type Session {
   mixer: Mixer,
   began: MonotonicTime,
   device_count: Int = 0,
   has_closed: Bool = false,
+  entries: List<Entry> = [],
 }
 
 pub fn Session.new(rig: Rig) -> Session { Session { mixer: Mixer(rig), began: Clock.monotonic() } }
@@ -36,6 +42,11 @@ pub fn Session.plug_in(edit self, player: PlayerId) -> Device {
 pub fn Session.hear(edit self, device: Device, event: Event) {
   @mixer.hear(device, event, @now())
   changed.wake_all()
+}
+
+pub fn Session.ignore(edit self, device: Device, line_number: Int, mistake: Mistake) {
+  @enter_losses()  // These came first.
+  @entries.push(:ignored(@now(), device, line_number, mistake))
 }
 
 pub fn Session.shut_down(edit self) {
@@ -59,6 +70,14 @@ pub fn Session.send(edit self) -> (Duration, Message)? {
 // Returns none if there's nothing to send until another event is heard.
 pub fn Session.time_to_wait(self) -> Duration? { max((try @mixer.next_due()) - @now(), 0s) }
 
-pub fn Session.take_losses(edit self) -> List<Loss> { @mixer.take_losses() }
+// Returns the entries since the last call, oldest first.
+pub fn Session.take_entries(edit self) -> List<Entry> {
+  @enter_losses()
+  replace(edit @entries, [])
+}
+
+fn Session.enter_losses(edit self) {
+  for loss in @mixer.take_losses() { @entries.push(:lost(loss)) }
+}
 
 fn Session.now(self) -> Duration { Clock.monotonic() - @began }

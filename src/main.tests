@@ -317,15 +317,21 @@ test "a live note starts when its window ends, and blank lines and comments are 
   })
 }
 
-test "a mistake is answered, and costs a player who has joined nothing else" {
+test "a bad join is answered, and a later mistake is only recorded" {
   with_tool(() => {
     session = start_session()
     expect say("web", "GET / HTTP/1.1\njoin ann\non 1 1\n")
       == "error: line 1: begin with: join PLAYER\n"
     expect say("typo", "join anne\n") == "error: line 1: no --player has that name\n"
-    expect say("keys", "join ann\non 600 90\non 60 90\n")
-      == "error: line 2: expected a number from 0 to 127\n"
+    expect say("keys", "# hello\njoin ann\non 600 90\non 60 90\n") == ""
     expect commands(session) == ["reset", "on voice=0 player=ann pitch=60 velocity=90"]
+
+    expect say("bass", "join bob\non 36 9\nleave\nbend 3\n") == ""
+    expect recorded()[1..] == [
+      "ignored player=ann line=3 reason=bad_level",
+      "dropped player=bob pitch=36 reason=left",
+      "ignored player=bob line=4 reason=unknown_event",
+    ]
 
     _ = say("keys", "x".repeat(5000))
     expect commands(session).last() == "off voice=0 player=ann pitch=60"

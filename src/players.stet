@@ -6,6 +6,7 @@ import tasks
 import ./desk { Desk }
 import ./lines
 import ./notes { Device }
+import ./rig { PlayerId }
 
 const max_line_bytes = 4096
 
@@ -43,9 +44,20 @@ fn serve_device(connection: net.Conn, names: [Text]) {
   claim never uses Net.write except [Net.write_some]
 
   probe_when_silent(connection)
-  var device: Device? = none
-  hear_lines(connection, edit device, names)
-  if device is some(joined) { Desk.hear(joined, :leave) }
+  var reader = streams.LineReader.new_fail_fast(max_line_bytes)
+  player = read_join(connection, edit reader, names) catch e {
+    return refuse(connection, reader.number, match e {
+      Mistake(mistake) => mistake.message
+      lines.Mistake(mistake) => mistake.message
+    })
+  }
+
+  device = Desk.plug_in(player else return)
+  while next_line(connection, edit reader) {
+    hear_line(device, reader.line()) catch mistake { Desk.ignore(device, reader.number, mistake) }
+  }
+
+  Desk.hear(device, :leave)
 }
 
 // A device that's unplugged never closes its connection. By default the system takes minutes to
@@ -58,36 +70,35 @@ fn probe_when_silent(connection: net.Conn) {
   }
 }
 
-// Returns however the connection ends, even by a reset or halfway through a line.
-fn hear_lines(connection: net.Conn, edit device: Device?, names: [Text]) {
-  var reader = streams.LineReader.new_fail_fast(max_line_bytes)
-  while (connection.next_line(edit reader) catch _ { false }) {
-    heard.wake_all()
-    hear_line(edit device, names, reader.line()) catch e {
-      complain(connection, reader.number, match e {
-        Mistake(mistake) => mistake.message
-        lines.Mistake(mistake) => mistake.message
-      })
+// Returns false however the connection ends, even by a reset or halfway through a line.
+fn next_line(connection: net.Conn, edit reader: streams.LineReader) -> Bool {
+  // Lines that have already arrived need no wait, so a flood could hold up the cable's task.
+  if not tasks.yield_now() { return false }
 
-      if device is none { return }
-    }
+  has_line = connection.next_line(edit reader) catch _ { false }
+  if has_line { heard.wake_all() }
+  has_line
+}
 
-    // Lines that have already arrived need no wait, so a flood could hold up the cable's task.
-    if not tasks.yield_now() { return }
+// Returns none if the connection ends first.
+fn read_join(connection: net.Conn, edit reader: streams.LineReader, names: [Text]) -> PlayerId? {
+  while next_line(connection, edit reader) {
+    words = lines.words_of(reader.line())
+    if words.is_empty() { continue }
+
+    ["join", name] = words else fail Mistake.not_joined
+    player = names.find_where(known => known == name) else fail Mistake.unknown_player
+    return player
   }
+
+  none
 }
 
-fn hear_line(edit device: Device?, names: [Text], line: [u8]) {
-  words = lines.words_of(line)
-  if words.is_empty() { return }
-  if device is some(joined) { return Desk.hear(joined, lines.parse_event(words)) }
-
-  ["join", name] = words else fail Mistake.not_joined
-  player = names.find_where(known => known == name) else fail Mistake.unknown_player
-  device = Desk.plug_in(player)
-}
-
-// This never waits. A device that doesn't read misses the complaint, but its keys are still heard.
-fn complain(connection: net.Conn, line_number: Int, message: LogLine) {
+fn refuse(connection: net.Conn, line_number: Int, message: LogLine) {
   _ = Net.write_some(connection, "error: line {line_number}: {message}\n")
+}
+
+fn hear_line(device: Device, line: [u8]) {
+  words = lines.words_of(line)
+  if not words.is_empty() { Desk.hear(device, lines.parse_event(words)) }
 }

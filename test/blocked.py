@@ -6,6 +6,12 @@ import socket
 import subprocess
 import time
 
+
+def record():
+    with open("record") as file:
+        return file.read()
+
+
 # The pipe is full before the worker starts, so even its first command is blocked.
 unread, output = os.pipe()
 os.set_blocking(output, False)
@@ -22,9 +28,12 @@ try:
     assert "listening" in worker.stderr.readline()
     keyboard = socket.create_connection(("127.0.0.1", int(os.environ["PORT"])), timeout=60)
 
-    # The answer to the mistake shows that the lines before it were heard.
+    # The mistake's line in the record shows that the lines before it were heard.
     keyboard.sendall(b"join keys\non 60 90\non 64 90\nmistake\n")
-    assert keyboard.recv(100).startswith(b"error: line 4")
+    deadline = time.monotonic() + 60
+    while "ignored player=keys line=4" not in record():
+        assert time.monotonic() < deadline
+        time.sleep(0.05)
 
     signaled_at = time.monotonic()
     worker.send_signal(signal.SIGTERM)
@@ -34,5 +43,4 @@ try:
 finally:
     worker.kill()
 
-with open("record") as record:
-    assert record.read().count("reason=shutdown") == 2
+assert record().count("reason=shutdown") == 2

@@ -61,6 +61,16 @@ test "a rig that can't work is refused" {
   )
 }
 
+test "a cable that's too slow to give a lent voice back in time is refused" {
+  // Ann's note needs a stop and then a start, which are 100 ms apart. It would always be dropped.
+  score = "0 bob on 30 9\n5000 ann on 60 9\n"
+  with_tool(() => {
+    result = run_command("--voices 1 -p ann=1 -p bob=0 --rate 10 replay -", input: score)
+    expect result.stdout == "" and result.exit_code == 2
+    expect result.stderr.contains("--max-delay of 111ms")
+  })
+}
+
 // What's printed for a score whose lines are separated by commas.
 fn replayed(options: Str, score: Str) -> Text {
   result = run_command("-p ann=0 {options} replay -", input: score.replace(",", "\n"))

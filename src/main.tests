@@ -71,6 +71,45 @@ test "a cable that's too slow to give a lent voice back in time is refused" {
   })
 }
 
+data Loan { owed: Few, spare: Few, rate: Pace, window: Millis, slack: Millis }
+type Few = Int where 1 <= it <= 8
+type Pace = Int where 1 <= it <= 300
+type Millis = Int where 1 <= it <= 200
+
+// Bob borrows every voice, a note at a time. A minute on, Ann plays as many notes as she's owed.
+fn Loan.replay(self, max_delay: Str) -> CommandResult {
+  voices = @owed + @spare - 1
+  var score = ""
+  for pitch in 0..voices { score.add("{pitch * 2000} bob on {pitch} 9\n") }
+  for pitch in 0..@owed { score.add("60000 ann on {pitch} 9\n") }
+
+  timing = "--rate {@rate} --chord-window {@window}ms --max-delay {max_delay}"
+  run_command("--voices {voices} -p bob=0 -p ann={@owed} {timing} replay -", input: score)
+}
+
+fn starts_of(player: Str, printed: Str) -> List<F64> {
+  printed.lines()
+    .filter(line => line.contains(" on ") and line.contains("player={player}"))
+    .map(line => line.cut(' ').0.to_float() else panic("a line begins with its time"))
+}
+
+test "on any rig that's accepted, an idle cable gives a player their voices back" (loan: Loan) {
+  with_tool(() => {
+    result = loan.replay("{loan.window + loan.slack}ms")
+    if result.exit_code == 0 {
+      expect starts_of("ann", result.stdout).size == loan.owed
+      return
+    }
+
+    // A refusal names a delay that works, and that has just a millisecond or two to spare.
+    advice = result.stderr.cut_text("--max-delay of ").1 else panic("a delay is named")
+    needed = advice.cut_text("ms").0.to_int() else panic("it's in milliseconds")
+    starts = starts_of("ann", loan.replay("{needed}ms").stdout)
+    expect result.exit_code == 2 and needed > loan.window + loan.slack
+    expect starts.size == loan.owed and 1.0 <= F64(60_000 + needed) - starts[starts.size - 1] < 2.0
+  })
+}
+
 // What's printed for a score whose lines are separated by commas.
 fn replayed(options: Str, score: Str) -> Text {
   result = run_command("-p ann=0 {options} replay -", input: score.replace(",", "\n"))

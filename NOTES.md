@@ -22,6 +22,8 @@
 
 ## Other rules
 - Voices are taken in this order: unused, fading, sustained, held. Among equals the oldest goes.
+- With two or more players, `--max-delay` has to cover `--chord-window`, a stop and a start for each
+  voice of the largest guarantee, and 1 ms to spare. At the defaults, that allows a guarantee of 4.
 - A player who has their guarantee may lose a note to their own next one, but not within a chord.
 - A note that has faded for `--fade` is silent, so taking its voice isn't recorded.
 - A chord is a player's notes within `--chord-window` of the first, so each note waits up to that

@@ -7,7 +7,8 @@ voice that it stole and each note that it dropped. `stet build` builds it as tmp
 ## Try a rig on a written score
 
 Each `-p` names a player and how many voices they're guaranteed. `--help` lists the other settings,
-such as the cable's `--rate` and the `--max-delay` after which a note is dropped.
+such as the cable's `--rate` and the `--max-delay` after which a note is dropped. A rig is refused if
+its cable is too slow for a player to take back their guaranteed voices within that delay.
 
     $ tmp/main --voices 3 -p keys=2 -p bass=1 replay examples/duet.score
     10.000 on voice=0 player=keys pitch=67 velocity=90

@@ -57,6 +57,12 @@ fn Options.rig(self) -> Rig {
   }
 }
 
+fn refuse_slow_cable(rig: Rig) -> u8 {
+  needed = rig.time_to_take_back().micros().ceil_div(1000)
+  cure: LogLine = "a --max-delay of {needed}ms, a higher --rate or smaller guarantees"
+  io.report(2, "voices: guaranteed voices can't be taken back in time without {cure}")
+}
+
 fn run(rig: Rig, names: [Text], address: net.Address, record_path: Path) -> u8 {
   // The signals are queued to the end, so that a second Ctrl-C can't cut the last stops short.
   sockets.receive_signals([:int, :term, :hup, :quit], signals => {
@@ -84,9 +90,12 @@ fn replay(rig: Rig, names: [Text], path: Path?) -> u8 {
 
 fn main() -> u8 {
   options = cli.read<Options>("voices") catch e { return cli.report(e) }
+  rig = options.rig()
+  if rig.max_delay < rig.time_to_take_back() { return refuse_slow_cable(rig) }
+
   names: List<Text> = options.players.map(player => Text(player.0))
   match options.command {
-    :run(session) => run(options.rig(), names, session.listen, session.record.path())
-    :replay(file) => replay(options.rig(), names, file.path())
+    :run(session) => run(rig, names, session.listen, session.record.path())
+    :replay(file) => replay(rig, names, file.path())
   }
 }

@@ -27,3 +27,18 @@ pub fn Rig.message_time(self) -> Duration {
 
 expect Rig { voices: 1, guarantees: [], rate: 100 }.message_time() == 10ms
 expect Rig { voices: 1, guarantees: [], rate: 3 }.message_time() == 333_334us
+
+// A live session begins each chord a little after it's due.
+const timer_allowance = 1ms
+
+// The least `max_delay` with which a player can take back all their guaranteed voices in one chord,
+// on an idle cable. Each takes a stop and then a start. A player who's alone lends nothing.
+pub fn Rig.time_to_take_back(self) -> Duration {
+  largest = @guarantees.max() else 0
+  if @guarantees.size < 2 or largest == 0 { return 0s }
+  @chord_window + @message_time() * (2 * largest - 1) + timer_allowance
+}
+
+expect Rig { voices: 4, guarantees: [1, 3] }.time_to_take_back() == 61ms
+expect Rig { voices: 4, guarantees: [4], rate: 1 }.time_to_take_back() == 0s
+expect Rig { voices: 4, guarantees: [0, 0], rate: 1 }.time_to_take_back() == 0s

@@ -12,6 +12,8 @@ import ./rig { Rig }
 // How long the synthesizer may refuse its last commands before the session ends without it.
 const patience = 5s
 
+const tick = 1ms
+
 // Returns the exit code.
 pub fn run(
   rig: Rig,
@@ -72,8 +74,21 @@ fn drive_cable(rig: Rig, names: [Text]) {
 
     time = Desk.time_to_wait()
     if time is none and Desk.is_closed() { return }
-    if desk.changed.wait(time else forever) is :canceled { fail NoAnswer {} }
+    wait_for_work(time else forever)
   }
+}
+
+// Waits until the desk changes, or for `time` at most. A wait on a Notify may run a whole tick
+// over, which would add up along a chord. So the last tick is left to the exact timer, and is never
+// woken.
+fn wait_for_work(time: Duration) {
+  is_canceled = if time > tick {
+    desk.changed.wait(time - tick) is :canceled
+  } else {
+    Timer.sleep(time) is :canceled
+  }
+
+  if is_canceled { fail NoAnswer {} }
 }
 
 // Each voice may need a stop, a start and another stop for a chord that has begun, and each knob a

@@ -69,7 +69,7 @@ spec fn Mixer.follows_from(self, before: Mixer, message: Message?, now: Duration
   if not before.voices.unsent.is_empty() {
     [command] + @voices.unsent == before.voices.unsent and @voices.all == before.voices.all
   } else if before.voices.commands_owed() > 0 {
-    ends_let_go_note(command, before.voices.all) and @voices.unsent.is_empty()
+    ends_let_go_note(command, before.voices.all, @voices.all, now) and @voices.unsent.is_empty()
   } else {
     @has_begun_chord(before, [command] + @voices.unsent, now)
   }

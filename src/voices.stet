@@ -124,7 +124,7 @@ pub fn Voices.next_command(edit self, now: Duration) -> Command? {
   claim if (old @unsent).is_empty() {
     @unsent.is_empty()
       and if result is some(command) {
-        ends_let_go_note(command, old @all)
+        ends_let_go_note(command, old @all, @all, now)
       } else {
         identical(self, old self)
       }
@@ -187,9 +187,16 @@ pub spec fn times_started(commands: [Command], note: Note) -> Int {
   commands.count(command => command is :start(_, started) and started.is_like(note))
 }
 
-pub spec fn ends_let_go_note(command: Command, voices: [Voice]) -> Bool {
+// The command stops a note that was let go, which fades from now. No other voice changes.
+pub spec fn ends_let_go_note(
+  command: Command,
+  before: [Voice],
+  after: [Voice],
+  now: Duration,
+) -> Bool {
   command is :stop(voice, note)
     and note.hold == :nothing
-    and voices.get(voice) is some(:on(sounding, _))
+    and before.get(voice) is some(:on(sounding, _))
     and sounding == note
+    and after == before.with_item_at(voice, :off(note, now))
 }

@@ -511,10 +511,11 @@ test "the music goes on while the record's disk is full or hung, and the exit co
     set_disk_fault(fault)
     for pitch in [67, 72] { _ = say("keys", "on {pitch} 9\n") }
     expect commands(session).last() == "on voice=2 player=ann pitch=72 velocity=9"
+    _ = say("keys", "bend 1\nbend 2\nbend 3\n")  // These three share one write.
 
     session.signal(:term)
     expect session.wait_for_exit(20s) == 1
-    expect session.stderr().ends_with("the record may be missing 2 of its lines\n")
+    expect session.stderr().ends_with("the record may be missing 5 of its lines\n")
     expect commands(session).last_items(3).all(line => line.starts_with("off"))
   })
 }

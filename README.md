@@ -28,11 +28,17 @@ its cable is too slow for a player to take back their guaranteed voices within t
 
 ## Play live
 
-    tmp/main -p keys=2 -p bass=1 run --listen 127.0.0.1:7400 --record losses.txt
+    tmp/main -p keys=2 -p bass=1 run --listen 127.0.0.1:7400 --record losses.txt |
+      (trap '' INT TERM HUP QUIT; exec DRIVER)
 
-Each command is written to standard output at its time, so pipe that to the synthesizer's driver.
-The `stolen` and `dropped` lines go to the record. Ctrl-C, SIGTERM, SIGHUP or SIGQUIT stops every
-note, sends every knob and exits. Each device makes a TCP connection, as this does from bash:
+Each command is written to standard output at its time, for the synthesizer's driver. The `stolen`
+and `dropped` lines go to the record. Ctrl-C, SIGTERM, SIGHUP or SIGQUIT stops every note, sends
+every knob and exits.
+
+**The driver has to keep reading until its input ends.** Ctrl-C goes to the whole pipeline, so
+without the `trap` the driver would die before the last stops reached it, and notes would stay on.
+
+Each device makes a TCP connection, as this does from bash:
 
     { printf 'join keys\non 60 100\non 64 100\nknob 74 30\n'; sleep 1; } > /dev/tcp/127.0.0.1/7400
 

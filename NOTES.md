@@ -5,11 +5,24 @@
   a fading one was left, which the spec forbids. So it doesn't. A guarantee covers the notes that
   are kept on by a key or a pedal, and a voice that's lent out is taken back when it's needed.
 - **Is a note that only the pedal keeps on "fading"?** Here it isn't. It counts toward its player's
-  guarantee, and is stolen after fading notes but before held ones.
+  guarantee, and is stolen after fading notes but before held ones. So a held note may be stolen
+  while a guarantee protects an old sustained one.
 - **Does a guarantee cover the cable?** Here it covers voices only. Players take turns on the cable,
-  but any note is dropped if it would be too late.
+  but any chord is dropped if it would be too late. At the defaults, a sequencer that's guaranteed
+  nothing and plays four notes every 100 ms can cost a keyboard with three voices over a third of
+  its triads. The alternative is to keep part of the cable for each guarantee.
+- **Should a rig be refused if a guarantee can't be taken back in one chord?** Here it is, even
+  though a player of single notes might never notice. The alternative is a warning, or a
+  synthesizer that can take a voice with one message.
 - **What if a chord is larger than the voices that its player can get?** Dropping all of it would
   cost the player their guaranteed voices, so its outer notes are played and the rest are dropped.
+  But one that's too large for the cable is dropped whole, though its guaranteed notes would fit.
+- **Is a chord a player's, or a device's?** Here it's a player's. So a note just before it, or the
+  same pitch from their other device, can cut it in two, and the halves are sent or dropped apart.
+- **Is a cut-off knob movement "final"?** Here it isn't. A last line with no newline is ignored, and
+  so is a knob that's turned over 2 s after a shutdown began. Neither is reported.
+- **Should a stalled driver cost notes?** Here it doesn't. The worker can't see what waits in the
+  pipe, so when the driver reads again, those commands come late and all at once.
 
 ## Rules that must always hold
 1. Every note that starts is stopped: when I let go, when I disconnect, or at shutdown.
@@ -42,12 +55,13 @@
 - Striking a key again ends its earlier note, even under the pedal, and even if the new one is dropped.
 - A device that leaves has its notes stopped even under another device's pedal, and its waiting
   notes dropped. Its knobs' positions are still sent.
-- A device is disconnected if it doesn't begin with a valid `join`, sends a line of over 4,096 bytes,
-  or is unreachable for about 5 s. A last line with no newline is ignored, since it may be cut off.
+- A device is disconnected if it doesn't begin with a valid `join`, sends a line of over 4,096 bytes
+  with its ending, or is unreachable for about 5 s.
 - At shutdown, devices may still connect and turn knobs until all have been quiet for 100 ms, or for
   2 s. If the output is blocked, the worker gives up 5 s after the longest a shutdown could need.
 - The record is added to, and each session begins with a `began` line that has the date. If it can't
   be written, the music goes on.
 - A replay hears all the lines that share a time before it sends anything. A live session may send
   between lines that arrive together.
+- A live chord begins just after it's due, so one that a replay plays with no time to spare is dropped.
 - A replay shuts down once its last event has played out. A score with a mistake plays nothing.

@@ -87,9 +87,12 @@ that's free or owed to them, and would be in time even if every note had to stea
 stops are sent, some chord is begun after one knob at most. Likewise, while a knob is overdue by
 `--max-delay`, two chords never go in a row.
 
-The proofs cover calls that return, and indexes are checked at run time. They take it that the
-caller sends each message when it's due, so a late timer or a blocked output can still delay a chord
-that has begun.
+Outside the mixer, one thing is proved: nothing is written to a device once it has joined. An unread
+answer could cost it its last lines, or hide that it was unplugged.
+
+The proofs cover calls that return, and indexes are checked at run time. They take it that each
+message is sent just when it's due. Live, each is about 0.1 ms late, or more on a busy machine. That
+adds up, so a long chord can end a little after `--max-delay`.
 
 ## What's only tested
 
@@ -97,9 +100,12 @@ that has begun.
 - That a sustained note is stolen before a held one, and the oldest among equals.
 - That a chord dropped as late would have been late, the reason that's given for a drop, and that a
   note that had faded away isn't reported as stolen.
+- That on an idle cable there's time for a chord to take back its player's guaranteed voices. On a
+  busy one there may not be: see the open questions in NOTES.md.
 - Whose turn it is, which knob goes next, and `--knob-gap`.
-- That a note that's still waiting isn't let go too soon, and is ended if its key is struck again.
-- All that's outside the mixer: options, the text formats, writing the record, noticing that a
+- That a note that's still waiting isn't let go too soon or dropped without cause, and is ended if
+  its key is struck again.
+- All else that's outside the mixer: options, the text formats, writing the record, noticing that a
   device has left, signals and the clock.
 
 Noticing an unplugged device relies on TCP's keepalive probes, which test/devices.py tries. Under a
@@ -108,4 +114,4 @@ flood, test/live.py checks that a keyboard loses no chord, but not how promptly 
 src/performance.tests plays generated performances on rigs with every setting varied, judges them by
 the rules, and compares them with the plain mixer in src/model.tests. src/main.tests runs the
 program on a simulated machine, where it tries each option and compares live sessions with replays.
-The scripts in test/ flood the built program and block its output.
+The scripts in test/ flood the built program, block its output, unplug its devices and time a chord.

@@ -71,6 +71,101 @@ test "a cable that's too slow to give a lent voice back in time is refused" {
   })
 }
 
+fn chord_at(time: Int, player: Str, pitches: [Int]) -> Text {
+  pitches.map(pitch => "{time} {player} on {pitch} 90\n").join("")
+}
+
+// A sequencer takes every voice, and then plays a chord that needs the cable for 80 ms.
+fn triad_against_sequencer(time: Int) -> Text {
+  chord_at(0, "seq", [72, 74, 76, 78])
+    + chord_at(100, "seq", [73, 75, 77, 79])
+    + chord_at(time, "keys", [48, 55, 64])
+}
+
+const sequencer_opening = """
+  10.000 on voice=0 player=seq pitch=78 velocity=90
+  20.000 on voice=1 player=seq pitch=72 velocity=90
+  30.000 on voice=2 player=seq pitch=76 velocity=90
+  40.000 on voice=3 player=seq pitch=74 velocity=90
+  """
+
+const sequencer_second_chord = """
+  110.000 stolen voice=0 player=seq pitch=78 was=held by=seq for=79
+  110.000 stolen voice=1 player=seq pitch=72 was=held by=seq for=73
+  110.000 stolen voice=2 player=seq pitch=76 was=held by=seq for=77
+  110.000 stolen voice=3 player=seq pitch=74 was=held by=seq for=75
+  110.000 off voice=0 player=seq pitch=78
+  120.000 on voice=0 player=seq pitch=79 velocity=90
+  130.000 off voice=1 player=seq pitch=72
+  140.000 on voice=1 player=seq pitch=73 velocity=90
+  150.000 off voice=2 player=seq pitch=76
+  160.000 on voice=2 player=seq pitch=77 velocity=90
+  170.000 off voice=3 player=seq pitch=74
+  180.000 on voice=3 player=seq pitch=75 velocity=90
+  """
+
+test "a guaranteed chord that would be late keeps its top and its bass, if they're in time" {
+  stdout = """
+    {sequencer_opening}
+    {sequencer_second_chord}
+    190.000 stolen voice=0 player=seq pitch=79 was=held by=keys for=64
+    190.000 stolen voice=1 player=seq pitch=73 was=held by=keys for=48
+    190.000 dropped player=keys pitch=55 reason=late
+    190.000 off voice=0 player=seq pitch=79
+    200.000 on voice=0 player=keys pitch=64 velocity=90
+    210.000 off voice=1 player=seq pitch=73
+    220.000 on voice=1 player=keys pitch=48 velocity=90
+    230.000 off voice=0 player=keys pitch=64
+    240.000 off voice=1 player=keys pitch=48
+    250.000 off voice=2 player=seq pitch=77
+    260.000 off voice=3 player=seq pitch=75
+
+    """
+  with_tool(() => {
+    expect run_command("-p keys=3 -p seq=0 replay -", input: triad_against_sequencer(125))
+      == CommandResult { stdout }
+  })
+}
+
+test "a chord that waits for another guaranteed player's keeps the one note that's in time" {
+  stdout = """
+    {sequencer_opening}
+    {sequencer_second_chord}
+    190.000 stolen voice=0 player=seq pitch=79 was=held by=keys for=64
+    190.000 dropped player=keys pitch=48 reason=late
+    190.000 dropped player=keys pitch=55 reason=late
+    190.000 off voice=0 player=seq pitch=79
+    200.000 on voice=0 player=keys pitch=64 velocity=90
+    210.000 off voice=0 player=keys pitch=64
+    220.000 off voice=1 player=seq pitch=73
+    230.000 off voice=2 player=seq pitch=77
+    240.000 off voice=3 player=seq pitch=75
+
+    """
+  with_tool(() => {
+    expect run_command("-p keys=3 -p seq=1 replay -", input: triad_against_sequencer(105))
+      == CommandResult { stdout }
+  })
+}
+
+test "a thinned chord keeps no more than its guarantee, and drops the rest in the order played" {
+  score = chord_at(0, "keys", [64, 48, 72, 67, 60])
+  stdout = """
+    10.000 dropped player=keys pitch=64 reason=late
+    10.000 dropped player=keys pitch=67 reason=late
+    10.000 dropped player=keys pitch=60 reason=late
+    10.000 on voice=0 player=keys pitch=72 velocity=90
+    43.334 on voice=1 player=keys pitch=48 velocity=90
+    76.668 off voice=0 player=keys pitch=72
+    110.002 off voice=1 player=keys pitch=48
+
+    """
+  with_tool(() => {
+    expect run_command("--voices 5 --rate 30 -p keys=2 replay -", input: score)
+      == CommandResult { stdout }
+  })
+}
+
 data Loan { owed: Few, spare: Few, rate: Pace, window: Millis, slack: Millis }
 type Few = Int where 1 <= it <= 8
 type Pace = Int where 1 <= it <= 300

@@ -7,7 +7,8 @@ import ./knobs { Knobs, Setting }
 import ./losses { Loss, add_drops, times_dropped }
 import ./notes { Device, Hold, Level, Note, Release, times_in }
 import ./plans {
-  guarantee_of, has_room, has_time, is_in_time, is_whole, plan_chord, records_thefts,
+  guarantee_of, has_room, has_time, is_in_time, is_whole, keeps_guaranteed_notes, plan_chord,
+  records_thefts,
 }
 import ./rig { Rig }
 import ./stealing { could_spare, fits, notes_on, owner_of }
@@ -223,6 +224,9 @@ pub fn Mixer.send(edit self, now: Duration) -> Message? {
 
   // A chord is never split or late, and no note is cut short unless it's recorded as stolen.
   claim @keeps_chords_whole(old self) and @follows_from(old self, result, now)
+
+  // When a chord's turn comes, it keeps as many of its guaranteed notes as can start in time.
+  claim @honors_guarantees(old self, @commands_from(result), now)
 
   // A chord that can be played is, and neither knobs nor chords keep the other off the cable.
   claim if now >= old @cable_free_at {

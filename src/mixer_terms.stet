@@ -91,6 +91,20 @@ spec fn Mixer.has_begun_chord(self, before: Mixer, commands: [Command], now: Dur
     }
 }
 
+// Each chord that has had its turn keeps as many of its guaranteed notes as can start in time.
+spec fn Mixer.honors_guarantees(self, before: Mixer, commands: [Command], now: Duration) -> Bool {
+  every chord: Chord {
+    if before.waiting.has_chord(chord) and not @waiting.has_chord(chord) {
+      keeps_guaranteed_notes(before.rig, before.voices.all, chord, commands, now)
+    }
+  }
+}
+
+// The message's command to a voice, if it has one, and the rest of that chord.
+spec fn Mixer.commands_from(self, message: Message?) -> [Command] {
+  if message is some(:voice(command)) { [command] + @voices.unsent } else { [] }
+}
+
 spec fn Mixer.has_playable_chord(self, now: Duration) -> Bool {
   any chord: Chord {
     @waiting.is_next(chord)

@@ -274,7 +274,8 @@ fn Performance.strikes(self, player: Int, from: Duration, to: Duration) -> List<
 }
 
 // A note is only dropped as late if the largest chord that it could be in would have been late, or
-// if its player had since played more than the cable could carry in time.
+// if its player had since played more than the cable could carry in time. And unless that chord
+// kept as many notes as its player is guaranteed, even one more would have been late.
 fn Performance.judge_the_late(self) {
   message_time = 1us * 1_000_000.ceil_div(@rig.rate)
   var idle_voices = Int(@rig.voices)
@@ -290,7 +291,9 @@ fn Performance.judge_the_late(self) {
 
     window = @rig.chord_window
     chord = @strikes(note.device.player, played_at - window, min(played_at + window, at))
-    starts = min(chord.size, @rig.voices)
+    kept = chord.count(cue => cue.event is :key_down(_, id) and not @started_at(id).is_empty())
+    wanted = if kept < @rig.guarantees[note.device.player] { kept + 1 } else { chord.size }
+    starts = min(wanted, @rig.voices)
     stops = max(starts - idle_voices, 0)
     expect at + message_time * (starts + stops - 1) > chord[0].at + @rig.max_delay
   }

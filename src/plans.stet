@@ -33,6 +33,12 @@ pub fn plan_chord(rig: Rig, voices: Voices, chord: Chord, now: Duration) -> Plan
 
   claim if has_time(rig, chord, now) { result is not none }
   claim if result is some(made) {
+    keeps_guaranteed_notes(rig, voices.all, chord, made.voices.unsent, now)
+  } else {
+    keeps_guaranteed_notes(rig, voices.all, chord, [], now)
+  }
+
+  claim if result is some(made) {
     made.voices.unsent.last() is some(:start(_, _))
       or (made.voices.unsent.is_empty() and not has_room(rig, voices.all, chord))
   }
@@ -104,13 +110,10 @@ spec fn Plan.accounts_for(self, notes: [Note]) -> Bool {
 // The commands start these notes and no others, apart from any that are recorded as having no
 // voice.
 pub spec fn is_whole(notes: [Note], commands: [Command], losses: [Loss], now: Duration) -> Bool {
-  (every command in commands {
-    if command is :start(_, note) { notes.has(note) }
-  })
-    and every note in notes {
-      losses.has(Loss { at: now, note, fate: :dropped(:no_voice) })
-        or any command in commands { command is :start(_, started) and started == note }
-    }
+  starts_only(notes, commands) and every note in notes {
+    losses.has(Loss { at: now, note, fate: :dropped(:no_voice) })
+      or any command in commands { command is :start(_, started) and started == note }
+  }
 }
 
 // If the commands go out at the cable's pace from now, the last of them isn't late.
@@ -153,6 +156,45 @@ pub spec fn records_thefts(
 // Whether the chord would be in time even if each of its notes had to stop another first.
 pub spec fn has_time(rig: Rig, chord: Chord, now: Duration) -> Bool {
   time_of(rig, 2 * chord.notes.size - 1, now) <= chord.played_at + rig.max_delay
+}
+
+// Whether this many of the chord's notes can start in time. Each takes a message, and once the
+// fading and unused voices are gone, each has to stop another note first.
+pub spec fn can_start(rig: Rig, voices: [Voice], chord: Chord, count: Int, now: Duration) -> Bool {
+  stops = max(count - idle_count(voices), 0)
+  time_of(rig, count + stops - 1, now) <= chord.played_at + rig.max_delay
+}
+
+// The commands start as many of the chord's guaranteed notes as can start in time. This supposes
+// that no other chord was begun at this very moment, which the cable's pace rules out.
+pub spec fn keeps_guaranteed_notes(
+  rig: Rig,
+  voices: [Voice],
+  chord: Chord,
+  commands: [Command],
+  now: Duration,
+) -> Bool {
+  every count in 1..=min(chord.notes.size, guarantee_of(rig, chord)) {
+    if can_start(rig, voices, chord, count, now) and begun_count(voices, now) == 0 {
+      starts_only(chord.notes, commands) and start_count(commands) >= count
+    }
+  }
+}
+
+spec fn idle_count(voices: [Voice]) -> Int { voices.count(voice => voice is not :on(_, _)) }
+
+spec fn begun_count(voices: [Voice], now: Duration) -> Int {
+  voices.count(voice => voice is :on(_, since) and since == now)
+}
+
+spec fn start_count(commands: [Command]) -> Int {
+  commands.count(command => command is :start(_, _))
+}
+
+spec fn starts_only(notes: [Note], commands: [Command]) -> Bool {
+  every command in commands {
+    if command is :start(_, note) { notes.has(note) }
+  }
 }
 
 // Whether a voice is fading or unused, or the chord's player is short of their guarantee.

@@ -16,7 +16,6 @@
   synthesizer that can take a voice with one message.
 - **What if a chord is larger than the voices that its player can get?** Dropping all of it would
   cost the player their guaranteed voices, so its outer notes are played and the rest are dropped.
-  But one that's too large for the cable is dropped whole, though its guaranteed notes would fit.
 - **Is a chord a player's, or a device's?** Here it's a player's. So a note just before it, or the
   same pitch from their other device, can cut it in two, and the halves are sent or dropped apart.
 - **Is a cut-off knob movement "final"?** Here it isn't. A last line with no newline is ignored, and
@@ -30,8 +29,10 @@
 3. Nobody takes my guaranteed voices, and I get them back when I play.
 4. Wherever I leave a knob, that's where it ends up on the synthesizer.
 5. The cable is never given more messages than it can carry.
-6. My chord is never split by other messages, and if it would be late, none of it sounds.
-7. Every stolen voice and every dropped note is in the record.
+6. My chord is never split once it has begun, and none of its notes is planned to start late. When
+   its turn comes, it keeps as many of my guaranteed notes as can start in time.
+7. Every note that I play either starts or is in the record as dropped, and every stolen voice is in
+   the record too.
 
 ## Other rules
 - Voices are taken in this order: unused, fading, sustained, held. Among equals the oldest goes.
@@ -43,9 +44,13 @@
   long. A repeated pitch begins another chord.
 - A chord is sent from the outside in: the top, the bass, the next highest, and so on.
 - A chord is late if its last note would start more than `--max-delay` after its first was played.
-  It's then dropped whole, and steals nothing. A steal of a note that's on takes two messages.
+  A steal of a note that's on takes two messages.
+- A late chord is thinned. It keeps as many notes as can start in time, from the outside in, but no
+  more than its player's guarantee, which may leave none. The rest steal nothing, and are recorded
+  as `late`, in the order played, after the chord's `stolen` lines.
 - A chord that has begun is finished, even if a late timer or a blocked output delays it.
-- If a player has more chords waiting than the cable could carry in time, the oldest is dropped.
+- If a player has more chords waiting than the cable could carry in time, the oldest is dropped
+  whole, whatever their guarantee.
 - The cable carries the rest of a chord first, then stops, and then chords, with players in turn.
 - A knob gives way to waiting notes for up to `--max-delay`, and then alternates with chords. So a
   note may overtake a knob that was turned before it.
@@ -63,5 +68,5 @@
   be written, the music goes on.
 - A replay hears all the lines that share a time before it sends anything. A live session may send
   between lines that arrive together.
-- A live chord begins just after it's due, so one that a replay plays with no time to spare is dropped.
+- A live chord begins just after it's due, so one that a replay plays with no time to spare is late.
 - A replay shuts down once its last event has played out. A score with a mistake plays nothing.

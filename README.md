@@ -72,34 +72,38 @@ numbers are those of the rules in NOTES.md.
 2. **Fading notes go first.** No held or sustained note is stolen while a voice is fading or unused.
 3. **Guarantees hold.** Another player only steals your held or sustained note if you have more than
    your guarantee, and no theft leaves you below it. Nothing that they do lets go of your notes that
-   are on. When your chord is sent, each note gains you a voice until you have your guarantee.
+   are on. Each note that your chord keeps gains you a voice until you have your guarantee.
 4. **Knobs get through.** The mixer never rests while a knob's last position is unsent.
 5. **The cable isn't overrun.** Messages are never closer together than its rate allows.
-6. **Chords are whole and in time.** All the notes of a chord that get a voice are sent with no
-   other message between them. A chord is only begun if, at the cable's pace, its last note will
-   start within `--max-delay`.
+6. **Chords are unsplit and in time.** All the notes of a chord that get a voice are sent with no
+   other message between them, and at the cable's pace the last will start within `--max-delay`.
+   When your chord's turn comes, it starts as many of your guaranteed notes as can start in time.
+   It's only thinned if there's no time for all its notes, and then to no more than your guarantee.
 7. **Losses are reported.** The mixer never rests until each note that was played has either started
    or been reported as dropped, and not both. A note that's on or still fading is reported as stolen
    when its voice is taken.
 
 The mixer can't keep these by refusing to play. If a player's next chord is complete, has a voice
-that's free or owed to them, and would be in time even if every note had to steal, then once the
-stops are sent, some chord is begun after one knob at most. Likewise, while a knob is overdue by
-`--max-delay`, two chords never go in a row.
+that's free or owed to them, and has time for all its notes, then once the stops are sent, some
+chord is begun after one knob at most. Likewise, while a knob is overdue by `--max-delay`, two
+chords never go in a row.
 
 Outside the mixer, one thing is proved: nothing is written to a device once it has joined. An unread
 answer could cost it its last lines, or hide that it was unplugged.
 
 The proofs cover calls that return, and indexes are checked at run time. They take it that each
 message is sent just when it's due. Live, each is about 0.1 ms late, or more on a busy machine. That
-adds up, so a long chord can end a little after `--max-delay`.
+adds up, so a long chord can end a little after `--max-delay`. The proof that a chord keeps its
+guaranteed notes also takes it that no other chord began at the same instant, as rule 5 implies.
 
 ## What's only tested
 
-- Which notes make up a chord, the time that it counts as played, and the order of its notes.
+- Which notes make up a chord, the time that it counts as played, and the order of its notes. So
+  it's only tested that a thinned chord keeps its outer notes.
 - That a sustained note is stolen before a held one, and the oldest among equals.
-- That a chord dropped as late would have been late, the reason that's given for a drop, and that a
-  note that had faded away isn't reported as stolen.
+- That a chord that's dropped whole would have been late, that one with more notes than voices is
+  judged by those that get a voice, the reason that's given for a drop, the order of the record's
+  lines, and that a note that had faded away isn't reported as stolen.
 - That on an idle cable there's time for a chord to take back its player's guaranteed voices. On a
   busy one there may not be: see the open questions in NOTES.md.
 - Whose turn it is, which knob goes next, and `--knob-gap`.

@@ -199,6 +199,10 @@ pub fn Waiting.take_complete(edit self, rig: Rig, now: Duration) -> Chord? {
     if @has_chord(chord) or result == chord { (old self).has_chord(chord) }
   }
 
+  claim every chord: Chord {
+    @copies_of(chord) + Int(result == chord) == (old self).copies_of(chord)
+  }
+
   // A chord whose window has ended is taken, unless another player's goes first.
   claim every chord: Chord {
     if (old self).is_next(chord) and chord.played_at + rig.chord_window <= now {
@@ -276,6 +280,24 @@ pub fn Chord.by_importance(self) -> List<Note> {
   ordered
 }
 
+// Keeps the `count` most important notes, and returns the rest in the order that they were played.
+pub fn Chord.thin(edit self, count: Int) -> List<Note> {
+  require 0 <= count <= @notes.size
+  claim @notes.size == count and @played_at == old @played_at
+  claim every note in @notes { (old @notes).has(note) }
+  claim every note: Note {
+    times_in(@notes, note) + times_in(result, note) == times_in(old @notes, note)
+  }
+
+  kept = copy @by_importance()[..count]
+  var rest = replace(edit @notes, kept)
+  for note in @notes {
+    _ = rest.remove(rest.find(note) else panic("a kept note was played"))
+  }
+
+  rest
+}
+
 pub spec fn Chord.player(self) -> Int {
   if @notes.size > 0 { @notes[0].device.player } else { -1 }
 }
@@ -294,6 +316,11 @@ pub spec fn Waiting.has(self, note: Note) -> Bool {
 
 pub spec fn Waiting.has_chord(self, chord: Chord) -> Bool {
   any queue in @queues { queue.items().has(chord) }
+}
+
+// A key that's struck several times in one instant makes chords that are equal.
+pub spec fn Waiting.copies_of(self, chord: Chord) -> Int {
+  @queues.sum(queue => queue.items().count(each => each == chord))
 }
 
 // Whether it's the oldest that its player has waiting.

@@ -7,11 +7,10 @@ import ./knobs { Knobs, Setting }
 import ./losses { Loss, add_drops, times_dropped }
 import ./notes { Device, Hold, Level, Note, Release, times_in }
 import ./plans {
-  guarantee_of, has_room, has_time, is_in_time, is_whole, keeps_guaranteed_notes, plan_chord,
-  records_thefts,
+  can_start, has_room, is_in_time, is_played, keeps_guaranteed_notes, plan_chord, records_thefts,
 }
 import ./rig { Rig }
-import ./stealing { could_spare, fits, notes_on, owner_of }
+import ./stealing { could_spare, fits, owner_of }
 import ./voices { Command, Voices, ends_let_go_note, is_all_let_go, left_on, times_started }
 
 pub type Event =
@@ -278,6 +277,7 @@ fn Mixer.choose_message(edit self, now: Duration) -> Message? {
 
   claim @steals_fairly(old self) and @keeps_the_record(old self) and @keeps_chords_whole(old self)
   claim @follows_from(old self, result, now) and @takes_turns(old self, result, now)
+  claim @honors_guarantees(old self, @commands_from(result), now)
   claim 0 <= @messages_left()
   claim if @is_shutting_down and result is not none {
     @messages_left() < (old self).messages_left()
@@ -313,6 +313,7 @@ fn Mixer.begin_chord(edit self, now: Duration) {
     @has_begun_chord(old self, @voices.unsent, now)
   }
 
+  claim @honors_guarantees(old self, @voices.unsent, now)
   claim if (old self).has_playable_chord(now) { not @voices.unsent.is_empty() }
   claim @knob_went_last == (old @knob_went_last and @voices.unsent.is_empty())
 
@@ -323,7 +324,7 @@ fn Mixer.begin_chord(edit self, now: Duration) {
     }
 
     invariant @steals_fairly(old self) and @keeps_the_record(old self)
-    invariant @keeps_chords_whole(old self)
+    invariant @keeps_chords_whole(old self) and @honors_guarantees(old self, @voices.unsent, now)
     invariant if @voices.unsent.is_empty() {
       identical(@voices, old @voices)
     } else {

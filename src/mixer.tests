@@ -14,7 +14,7 @@ test "a chord waits for its window, and then goes out at the cable's pace" {
   expect mixer.next_due() is none and mixer.take_losses().is_empty()
 }
 
-test "a chord whose last note would be late is dropped whole" {
+test "with no guarantee, a chord whose last note would be late is dropped whole" {
   var mixer = Mixer(solo)
   for pitch in [60, 64] { mixer.hear(keyboard, :key_down(pitch, 100), 0ms) }
   var in_time = copy mixer

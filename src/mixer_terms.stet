@@ -82,19 +82,15 @@ spec fn Mixer.has_begun_chord(self, before: Mixer, commands: [Command], now: Dur
     and records_thefts(before.rig, before.voices.all, @voices.all, commands, @losses, now)
     and any chord: Chord {
       before.waiting.has_chord(chord)
-        and is_whole(chord.notes, commands, @losses, now)
+        and is_played(before.rig, before.voices.all, @voices.all, chord, commands, @losses, now)
         and is_in_time(before.rig, chord, commands, now)
-        and notes_on(@voices.all, chord.player()) >= min(
-          notes_on(before.voices.all, chord.player()) + chord.notes.size,
-          guarantee_of(before.rig, chord),
-        )
     }
 }
 
 // Each chord that has had its turn keeps as many of its guaranteed notes as can start in time.
 spec fn Mixer.honors_guarantees(self, before: Mixer, commands: [Command], now: Duration) -> Bool {
   every chord: Chord {
-    if before.waiting.has_chord(chord) and not @waiting.has_chord(chord) {
+    if @waiting.copies_of(chord) < before.waiting.copies_of(chord) {
       keeps_guaranteed_notes(before.rig, before.voices.all, chord, commands, now)
     }
   }
@@ -109,7 +105,7 @@ spec fn Mixer.has_playable_chord(self, now: Duration) -> Bool {
   any chord: Chord {
     @waiting.is_next(chord)
       and chord.played_at + @rig.chord_window <= now
-      and has_time(@rig, chord, now)
+      and can_start(@rig, @voices.all, chord, chord.notes.size, now)
       and has_room(@rig, @voices.all, chord)
   }
 }

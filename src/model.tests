@@ -178,11 +178,25 @@ fn Model.complete_group(self) -> Int? {
   none
 }
 
+// Tries the whole chord, and then ever fewer of its guaranteed notes.
 fn Model.book(edit self, group: Group) {
-  before = copy self
-  var left = group.notes.sorted_by(note => note.pitch)
+  var left = group.notes.sorted_by(note => note.pitch), ranked = List<Note>()
   while left.pop() is some(note) {
+    ranked.push(note)
     left.reverse()  // The next note comes from the other end.
+  }
+
+  while not @try_to_book(group, ranked) {
+    ranked.truncate(min(ranked.size - 1, @rig.guarantees[group.player]))
+  }
+
+  @lose(group.notes.filter(note => not ranked.has(note)), :dropped(:late))
+}
+
+// Returns false, and changes nothing, if the last of the notes would be late.
+fn Model.try_to_book(edit self, group: Group, notes: [Note]) -> Bool {
+  before = copy self
+  for note in notes {
     at = @slot_for(group.player) else {
       @lose([note], :dropped(:no_voice))
       continue
@@ -202,8 +216,10 @@ fn Model.book(edit self, group: Group) {
 
   if not @booked.is_empty() and @now + @tick() * (@booked.size - 1) > group.at + @rig.max_delay {
     self = before
-    @lose(group.notes, :dropped(:late))
+    return false
   }
+
+  true
 }
 
 fn Model.slot_for(self, player: Int) -> Int? {

@@ -301,14 +301,15 @@ fn Performance.judge_the_late(self) {
 
 fn Performance.judge_the_chords(self) {
   for chord in @chords {
-    late = chord.count(id => @fates(id).has(:dropped(:late)))
-    expect late == 0 or late == chord.size
-
     starts = chord.flat_map(id => @started_at(id))
     first = starts.min() else continue
     last = starts.max() else continue
     expect last - first <= (1s / @rig.rate + 1us) * 2 * chord.size
     player = @outputs.filter_map(output => starter(output, first, first))
+    if chord.any(id => @fates(id).has(:dropped(:late))) {
+      expect starts.size <= @rig.guarantees[player[0]]
+    }
+
     expect @outputs.filter_map(output => starter(output, first, last)).all(p => p == player[0])
     expect not @outputs.any(output => output is :sent(at, :knob(_)) and first <= at <= last)
   }

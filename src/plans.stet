@@ -1,56 +1,73 @@
 // Works out which voices a chord gets and what that costs, before any of it is sent.
 import ./chords { Chord }
-import ./losses { Loss, times_dropped }
+import ./losses { Loss, add_drops, times_dropped }
 import ./notes { Note, times_in }
 import ./rig { Rig }
-import ./stealing { Voice, fits, is_fair, is_full, notes_on }
+import ./stealing { Voice, begun_count, fits, idle_count, is_fair, is_full, notes_on }
 import ./voices { Command, Voices, times_started }
 
 pub data Plan { voices: Voices, losses: List<Loss> = [] }
 
-// Tries the chord on a copy of the voices, so that one that would be late steals nothing.
+// If a chord is late, `in_time` of its most important notes aren't.
+type Attempt = planned(Plan) | late(in_time: Size)
+
+// A chord that would be late is thinned to the guaranteed notes that can start in time. Returns
+// none if that leaves no note.
 pub fn plan_chord(rig: Rig, voices: Voices, chord: Chord, now: Duration) -> Plan? {
   proved require fits(rig, voices.all) and chord.is_by(chord.player()) and voices.unsent.is_empty()
+  claim if can_start(rig, voices.all, chord, chord.notes.size, now) { result is not none }
+  claim if result is some(made) { made.is_sound(rig, voices, chord, now) }
   claim if result is some(made) {
-    fits(rig, made.voices.all) and made.voices.sent == voices.sent
+    is_played(rig, voices.all, made.voices.all, chord, made.voices.unsent, made.losses, now)
   }
 
-  claim if result is some(made) { is_fair(rig, voices.all, made.voices.all, chord.player()) }
-
-  claim if result is some(made) {
-    made.voices.all == voices.all or not made.voices.unsent.is_empty()
-  }
-
-  claim if result is some(made) { plays_only(chord, voices, made.voices, now) }
-
-  claim if result is some(made) { made.accounts_for(chord.notes) }
-
-  claim if result is some(made) {
-    is_whole(chord.notes, made.voices.unsent, made.losses, now)
-      and is_in_time(rig, chord, made.voices.unsent, now)
-      and records_thefts(rig, voices.all, made.voices.all, made.voices.unsent, made.losses, now)
-  }
-
-  claim if has_time(rig, chord, now) { result is not none }
   claim if result is some(made) {
     keeps_guaranteed_notes(rig, voices.all, chord, made.voices.unsent, now)
   } else {
     keeps_guaranteed_notes(rig, voices.all, chord, [], now)
   }
 
-  claim if result is some(made) {
-    made.voices.unsent.last() is some(:start(_, _))
-      or (made.voices.unsent.is_empty() and not has_room(rig, voices.all, chord))
+  in_time = match take attempt(rig, voices, chord, now) {
+    :planned(plan) => return plan
+    :late(in_time) => in_time
   }
 
-  // A player gains a voice for each note, until they have their guarantee.
-  claim if result is some(made) {
-    every player, guarantee in rig.guarantees {
-      notes_on(made.voices.all, player) >= min(
-        notes_on(voices.all, player) + if player == chord.player() { chord.notes.size } else { 0 },
-        guarantee,
-      )
-    }
+  count = min(in_time, rig.guarantees[chord.notes[0].device.player])
+  if count == 0 { return none }
+
+  var kept = copy chord
+  late = kept.thin(count)
+  var plan = match take attempt(rig, voices, kept, now) {
+    :planned(thinned) => thinned
+    :late(_) => return none  // The claims rule this out.
+  }
+
+  add_drops(edit plan.losses, late, :late, now)
+  plan
+}
+
+// Tries the chord on a copy of the voices, so that one that would be late steals nothing.
+fn attempt(rig: Rig, voices: Voices, chord: Chord, now: Duration) -> Attempt {
+  proved require fits(rig, voices.all) and chord.is_by(chord.player()) and voices.unsent.is_empty()
+  claim if result is :late(in_time) {
+    in_time < chord.notes.size and not can_start(rig, voices.all, chord, in_time + 1, now)
+  }
+
+  claim if result is :late(in_time) and in_time > 0 {
+    can_start(rig, voices.all, chord, in_time, now)
+  }
+
+  claim if result is :planned(made) {
+    made.is_sound(rig, voices, chord, now)
+      and is_whole(chord.notes, made.voices.unsent, made.losses, now)
+      and gains(rig, voices.all, made.voices.all, chord, chord.notes.size)
+  }
+
+  claim if result is :planned(made) {
+    start_count(made.voices.unsent) <= chord.notes.size
+      and if begun_count(voices.all, now) == 0 {
+        start_count(made.voices.unsent) >= min(chord.notes.size, guarantee_of(rig, chord))
+      }
   }
 
   var plan = Plan { voices }
@@ -63,7 +80,16 @@ pub fn plan_chord(rig: Rig, voices: Voices, chord: Chord, now: Duration) -> Plan
     invariant is_whole(ordered[..done], plan.voices.unsent, plan.losses, now)
     invariant is_in_time(rig, chord, plan.voices.unsent, now)
     invariant records_thefts(rig, voices.all, plan.voices.all, plan.voices.unsent, plan.losses, now)
-    invariant plan.voices.unsent.size <= 2 * done
+    invariant idle_count(plan.voices.all)
+      == max(idle_count(voices.all) - start_count(plan.voices.unsent), 0)
+    invariant plan.voices.unsent.size == messages_for(voices.all, start_count(plan.voices.unsent))
+    invariant begun_count(plan.voices.all, now) - begun_count(voices.all, now)
+      <= start_count(plan.voices.unsent)
+    invariant start_count(plan.voices.unsent) <= done
+    invariant if begun_count(voices.all, now) == 0 {
+      start_count(plan.voices.unsent) >= min(done, guarantee_of(rig, chord))
+    }
+
     invariant plan.voices.unsent.last() is some(:start(_, _))
       or (plan.voices.unsent.is_empty() and (done == 0 or not has_room(rig, voices.all, chord)))
     invariant is_fair(rig, voices.all, plan.voices.all, chord.player())
@@ -71,26 +97,69 @@ pub fn plan_chord(rig: Rig, voices: Voices, chord: Chord, now: Duration) -> Plan
       player == chord.player() or notes_on(plan.voices.all, player) <= notes_on(voices.all, player)
     }
 
-    invariant every player, guarantee in rig.guarantees {
-      notes_on(plan.voices.all, player) >= min(
-        notes_on(voices.all, player) + if player == chord.player() { done } else { 0 },
-        guarantee,
-      )
-    }
+    invariant gains(rig, voices.all, plan.voices.all, chord, done)
 
     placement = plan.voices.play(rig, note, now) else {
       plan.losses.push(Loss { at: now, note, fate: :dropped(:no_voice) })
       continue
     }
 
+    // No earlier note of the chord has had this voice.
+    prove placement.before == voices.all[placement.voice]
+    prove plan.voices.all[placement.voice] != voices.all[placement.voice]
+
     starts_at = now + rig.message_time() * (plan.voices.unsent.size - 1)
-    if starts_at > chord.played_at + rig.max_delay { return none }
+    if starts_at > chord.played_at + rig.max_delay {
+      return :late(plan.voices.unsent.count(command => command is :start(_, _)) - 1)
+    }
+
     if placement.before.audible_note(rig, starts_at) is some(stolen) {
       plan.losses.push(Loss { at: now, note: stolen, fate: :stolen(placement.voice, note) })
     }
   }
 
-  plan
+  :planned(plan)
+}
+
+// What's true of any plan, whether its chord is whole or thinned.
+spec fn Plan.is_sound(self, rig: Rig, before: Voices, chord: Chord, now: Duration) -> Bool {
+  fits(rig, @voices.all)
+    and @voices.sent == before.sent
+    and is_fair(rig, before.all, @voices.all, chord.player())
+    and (@voices.all == before.all or not @voices.unsent.is_empty())
+    and plays_only(chord, before, @voices, now)
+    and @accounts_for(chord.notes)
+    and is_in_time(rig, chord, @voices.unsent, now)
+    and records_thefts(rig, before.all, @voices.all, @voices.unsent, @losses, now)
+    and (@voices.unsent.last() is some(:start(_, _))
+      or (@voices.unsent.is_empty() and not has_room(rig, before.all, chord)))
+}
+
+// The chord is whole, or else it had no time for that, and is thinned to within its guarantee.
+pub spec fn is_played(
+  rig: Rig,
+  before: [Voice],
+  after: [Voice],
+  chord: Chord,
+  commands: [Command],
+  losses: [Loss],
+  now: Duration,
+) -> Bool {
+  (is_whole(chord.notes, commands, losses, now)
+      and gains(rig, before, after, chord, chord.notes.size))
+    or (not can_start(rig, before, chord, chord.notes.size, now)
+      and starts_only(chord.notes, commands)
+      and start_count(commands) <= guarantee_of(rig, chord)
+      and gains(rig, before, after, chord, start_count(commands)))
+}
+
+// The chord's player gains a voice for each of `count` notes, until they have their guarantee. No
+// other player is pushed below theirs.
+spec fn gains(rig: Rig, before: [Voice], after: [Voice], chord: Chord, count: Int) -> Bool {
+  every player, guarantee in rig.guarantees {
+    notes_on(after, player)
+      >= min(notes_on(before, player) + if player == chord.player() { count } else { 0 }, guarantee)
+  }
 }
 
 spec fn plays_only(chord: Chord, before: Voices, after: Voices, now: Duration) -> Bool {
@@ -109,7 +178,7 @@ spec fn Plan.accounts_for(self, notes: [Note]) -> Bool {
 
 // The commands start these notes and no others, apart from any that are recorded as having no
 // voice.
-pub spec fn is_whole(notes: [Note], commands: [Command], losses: [Loss], now: Duration) -> Bool {
+spec fn is_whole(notes: [Note], commands: [Command], losses: [Loss], now: Duration) -> Bool {
   starts_only(notes, commands) and every note in notes {
     losses.has(Loss { at: now, note, fate: :dropped(:no_voice) })
       or any command in commands { command is :start(_, started) and started == note }
@@ -153,16 +222,15 @@ pub spec fn records_thefts(
   }
 }
 
-// Whether the chord would be in time even if each of its notes had to stop another first.
-pub spec fn has_time(rig: Rig, chord: Chord, now: Duration) -> Bool {
-  time_of(rig, 2 * chord.notes.size - 1, now) <= chord.played_at + rig.max_delay
+// Each note takes a message, and once the fading and unused voices are gone, each has to stop
+// another note first.
+spec fn messages_for(voices: [Voice], notes: Int) -> Int {
+  notes + max(notes - idle_count(voices), 0)
 }
 
-// Whether this many of the chord's notes can start in time. Each takes a message, and once the
-// fading and unused voices are gone, each has to stop another note first.
+// Whether this many of the chord's notes can start in time.
 pub spec fn can_start(rig: Rig, voices: [Voice], chord: Chord, count: Int, now: Duration) -> Bool {
-  stops = max(count - idle_count(voices), 0)
-  time_of(rig, count + stops - 1, now) <= chord.played_at + rig.max_delay
+  time_of(rig, messages_for(voices, count) - 1, now) <= chord.played_at + rig.max_delay
 }
 
 // The commands start as many of the chord's guaranteed notes as can start in time. This supposes
@@ -179,12 +247,6 @@ pub spec fn keeps_guaranteed_notes(
       starts_only(chord.notes, commands) and start_count(commands) >= count
     }
   }
-}
-
-spec fn idle_count(voices: [Voice]) -> Int { voices.count(voice => voice is not :on(_, _)) }
-
-spec fn begun_count(voices: [Voice], now: Duration) -> Int {
-  voices.count(voice => voice is :on(_, since) and since == now)
 }
 
 spec fn start_count(commands: [Command]) -> Int {

@@ -38,6 +38,9 @@ pub fn choose(rig: Rig, voices: [Voice], player: PlayerId, now: Duration) -> Int
     result is some(at) and owner_of(voices[at]) != player
   }
 
+  // A player is only refused once their chord has as many voices as they're guaranteed.
+  claim if result is none { begun_count(voices, now) >= rig.guarantees[player] }
+
   // A chord doesn't steal from itself.
   claim if result is some(at) and voices[at] is :on(note, since) {
     note.device.player != player or since != now
@@ -92,6 +95,13 @@ pub spec fn owner_of(voice: Voice) -> Int {
 
 pub spec fn notes_on(voices: [Voice], player: Int) -> Int {
   voices.count(voice => owner_of(voice) == player)
+}
+
+pub spec fn idle_count(voices: [Voice]) -> Int { voices.count(voice => voice is not :on(_, _)) }
+
+// How many voices were given to a chord at this very moment.
+pub spec fn begun_count(voices: [Voice], now: Duration) -> Int {
+  voices.count(voice => voice is :on(_, since) and since == now)
 }
 
 pub spec fn fits(rig: Rig, voices: [Voice]) -> Bool {

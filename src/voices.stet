@@ -1,7 +1,7 @@
 // The synthesizer's voices, and the commands that turn them on and off.
 import ./notes { Note, Release }
 import ./rig { Rig }
-import ./stealing { Voice, fits, is_fair, notes_on, owner_of }
+import ./stealing { Voice, begun_count, fits, idle_count, is_fair, notes_on, owner_of }
 
 pub type Command = start(voice: Size, Note) | stop(voice: Size, Note)
 
@@ -72,6 +72,15 @@ pub fn Voices.play(edit self, rig: Rig, note: Note, now: Duration) -> Placement?
   claim if notes_on(old @all, note.device.player) < rig.guarantees[note.device.player] {
     result is not none
       and notes_on(@all, note.device.player) == notes_on(old @all, note.device.player) + 1
+  }
+
+  // A note is only refused once its chord has as many voices as its player is guaranteed.
+  claim if result is none { begun_count(@all, now) >= rig.guarantees[note.device.player] }
+
+  // A note costs a stop only once the fading and unused voices are gone.
+  claim if result is some(placement) {
+    (placement.before is :on(_, _)) == (idle_count(old @all) == 0)
+      and idle_count(@all) == max(idle_count(old @all) - 1, 0)
   }
 
   // While any voice is fading or unused, the note gets a voice and no note that's on is touched.

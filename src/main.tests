@@ -166,6 +166,36 @@ test "a thinned chord keeps no more than its guarantee, and drops the rest in th
   })
 }
 
+test "a chord with no guarantee waits for a guaranteed one that's still inside its window" {
+  stdout = """
+    {sequencer_opening}
+    115.000 stolen voice=0 player=seq pitch=78 was=held by=keys for=64
+    115.000 stolen voice=1 player=seq pitch=72 was=held by=keys for=48
+    115.000 stolen voice=2 player=seq pitch=76 was=held by=keys for=55
+    115.000 off voice=0 player=seq pitch=78
+    125.000 on voice=0 player=keys pitch=64 velocity=90
+    135.000 off voice=1 player=seq pitch=72
+    145.000 on voice=1 player=keys pitch=48 velocity=90
+    155.000 off voice=2 player=seq pitch=76
+    165.000 on voice=2 player=keys pitch=55 velocity=90
+    175.000 stolen voice=3 player=seq pitch=74 was=held by=seq for=79
+    175.000 dropped player=seq pitch=73 reason=no_voice
+    175.000 dropped player=seq pitch=77 reason=no_voice
+    175.000 dropped player=seq pitch=75 reason=no_voice
+    175.000 off voice=3 player=seq pitch=74
+    185.000 on voice=3 player=seq pitch=79 velocity=90
+    195.000 off voice=0 player=keys pitch=64
+    205.000 off voice=1 player=keys pitch=48
+    215.000 off voice=2 player=keys pitch=55
+    225.000 off voice=3 player=seq pitch=79
+
+    """
+  with_tool(() => {
+    expect run_command("-p keys=3 -p seq=0 replay -", input: triad_against_sequencer(105))
+      == CommandResult { stdout }
+  })
+}
+
 data Loan { owed: Few, spare: Few, rate: Pace, window: Millis, slack: Millis }
 type Few = Int where 1 <= it <= 8
 type Pace = Int where 1 <= it <= 300

@@ -328,6 +328,16 @@ pub spec fn Waiting.is_next(self, chord: Chord) -> Bool {
   any queue in @queues { queue.size > 0 and queue[0] == chord }
 }
 
+// Whether the chord's player has no guarantee, and one who has is waiting to play.
+pub spec fn Waiting.holds_back(self, rig: Rig, chord: Chord) -> Bool {
+  guarantee_of(rig, chord) == 0
+    and any player, queue in @queues { queue.size > 0 and (rig.guarantees.get(player) else 0) > 0 }
+}
+
+pub spec fn guarantee_of(rig: Rig, chord: Chord) -> Int {
+  rig.guarantees.get(chord.player()) else 0
+}
+
 spec fn is_queued(queue: Deque<Chord>, note: Note) -> Bool {
   any chord in queue { chord.notes.has(note) }
 }

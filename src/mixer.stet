@@ -225,6 +225,7 @@ pub fn Mixer.send(edit self, now: Duration) -> Message? {
   claim @keeps_chords_whole(old self) and @follows_from(old self, result, now)
 
   // When a chord's turn comes, it keeps as many of its guaranteed notes as can start in time.
+  // No chord that's guaranteed nothing is begun or judged while a guaranteed player's note waits.
   claim @honors_guarantees(old self, @commands_from(result), now)
 
   // A chord that can be played is, and neither knobs nor chords keep the other off the cable.

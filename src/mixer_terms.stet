@@ -87,11 +87,13 @@ spec fn Mixer.has_begun_chord(self, before: Mixer, commands: [Command], now: Dur
     }
 }
 
-// Each chord that has had its turn keeps as many of its guaranteed notes as can start in time.
+// Each chord that has had its turn keeps as many of its guaranteed notes as can start in time. One
+// with no guarantee hasn't had its turn ahead of a player who has one.
 spec fn Mixer.honors_guarantees(self, before: Mixer, commands: [Command], now: Duration) -> Bool {
   every chord: Chord {
     if @waiting.copies_of(chord) < before.waiting.copies_of(chord) {
       keeps_guaranteed_notes(before.rig, before.voices.all, chord, commands, now)
+        and not @waiting.holds_back(before.rig, chord)
     }
   }
 }

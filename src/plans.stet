@@ -1,5 +1,5 @@
 // Works out which voices a chord gets and what that costs, before any of it is sent.
-import ./chords { Chord }
+import ./chords { Chord, guarantee_of }
 import ./losses { Loss, add_drops, times_dropped }
 import ./notes { Note, times_in }
 import ./rig { Rig }
@@ -262,8 +262,4 @@ spec fn starts_only(notes: [Note], commands: [Command]) -> Bool {
 // Whether a voice is fading or unused, or the chord's player is short of their guarantee.
 pub spec fn has_room(rig: Rig, voices: [Voice], chord: Chord) -> Bool {
   not is_full(voices) or notes_on(voices, chord.player()) < guarantee_of(rig, chord)
-}
-
-pub spec fn guarantee_of(rig: Rig, chord: Chord) -> Int {
-  rig.guarantees.get(chord.player()) else 0
 }

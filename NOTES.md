@@ -7,10 +7,6 @@
 - **Is a note that only the pedal keeps on "fading"?** Here it isn't. It counts toward its player's
   guarantee, and is stolen after fading notes but before held ones. So a held note may be stolen
   while a guarantee protects an old sustained one.
-- **Does a guarantee cover the cable?** Here it covers voices only. Players take turns on the cable,
-  but any chord is dropped if it would be too late. At the defaults, a sequencer that's guaranteed
-  nothing and plays four notes every 100 ms can cost a keyboard with three voices over a third of
-  its triads. The alternative is to keep part of the cable for each guarantee.
 - **Should a rig be refused if a guarantee can't be taken back in one chord?** Here it is, even
   though a player of single notes might never notice. The alternative is a warning, or a
   synthesizer that can take a voice with one message.
@@ -52,6 +48,10 @@
 - If a player has more chords waiting than the cable could carry in time, the oldest is dropped
   whole, whatever their guarantee.
 - The cable carries the rest of a chord first, then stops, and then chords, with players in turn.
+- While any player with a guarantee has a note waiting, even inside its chord window, the chords of
+  players who are guaranteed 0 wait. They're judged when their turn comes.
+- The turn passes to the next player after the one who last began a chord, in the order of `-p`. But
+  players who wait for a guaranteed chord keep their places among themselves.
 - A knob gives way to waiting notes for up to `--max-delay`, and then alternates with chords. So a
   note may overtake a knob that was turned before it.
 - Knobs belong to the synthesizer, and the last player to turn one wins. At shutdown they ignore

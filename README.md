@@ -60,6 +60,13 @@ The synthesizer gets `on`, `off` and `knob` as above, with times in milliseconds
 
 The exit code is 2 if it couldn't begin, and 1 if commands or lines of the record were lost.
 
+## Limits
+
+- **A busy cable can still cost you guaranteed notes.** Your chord goes ahead of those of players
+  with no guarantee. But it waits for a chord that has begun, whoever's it is, for stops, for an
+  overdue knob and for other guaranteed players' turns. It then keeps only the notes that can still
+  start within `--max-delay`, which may be none.
+
 ## What's proved
 
 These are about the mixer, which both commands use, for any rig and any events at any times. The
@@ -73,6 +80,7 @@ numbers are those of the rules in NOTES.md.
 3. **Guarantees hold.** Another player only steals your held or sustained note if you have more than
    your guarantee, and no theft leaves you below it. Nothing that they do lets go of your notes that
    are on. Each note that your chord keeps gains you a voice until you have your guarantee.
+   While you have a guarantee and a note waiting, no chord of a player who has none is begun.
 4. **Knobs get through.** The mixer never rests while a knob's last position is unsent.
 5. **The cable isn't overrun.** Messages are never closer together than its rate allows.
 6. **Chords are unsplit and in time.** All the notes of a chord that get a voice are sent with no
@@ -83,10 +91,10 @@ numbers are those of the rules in NOTES.md.
    or been reported as dropped, and not both. A note that's on or still fading is reported as stolen
    when its voice is taken.
 
-The mixer can't keep these by refusing to play. If a player's next chord is complete, has a voice
-that's free or owed to them, and has time for all its notes, then once the stops are sent, some
-chord is begun after one knob at most. Likewise, while a knob is overdue by `--max-delay`, two
-chords never go in a row.
+The mixer can't keep these by refusing to play. If a player's next chord is complete, isn't waiting
+for a guaranteed one, has a voice that's free or owed to them, and has time for all its notes, then
+once the stops are sent, some chord is begun after one knob at most. Likewise, while a knob is
+overdue by `--max-delay`, two chords never go in a row.
 
 Outside the mixer, one thing is proved: nothing is written to a device once it has joined. An unread
 answer could cost it its last lines, or hide that it was unplugged.
@@ -105,8 +113,8 @@ guaranteed notes also takes it that no other chord began at the same instant, as
   judged by those that get a voice, the reason that's given for a drop, the order of the record's
   lines, and that a note that had faded away isn't reported as stolen.
 - That on an idle cable there's time for a chord to take back its player's guaranteed voices. On a
-  busy one there may not be: see the open questions in NOTES.md.
-- Whose turn it is, which knob goes next, and `--knob-gap`.
+  busy one there may not be.
+- Whose turn it is among equals, which knob goes next, and `--knob-gap`.
 - That a note that's still waiting isn't let go too soon or dropped without cause, and is ended if
   its key is struck again.
 - All else that's outside the mixer: options, the text formats, writing the record, noticing that a

@@ -6,7 +6,11 @@ import ./rig { PlayerId, Rig }
 pub data Chord { played_at: Duration, notes: List<Note> }
 
 // Each player has a queue, so that a busy sequencer can't push a keyboard's notes back.
-pub type Waiting { queues: List<Deque<Chord>>, first_in_turn: PlayerId = 0 }
+pub type Waiting {
+  queues: List<Deque<Chord>>,
+  first_guaranteed: PlayerId = 0,    // where the turns begin among the players with a guarantee
+  first_unguaranteed: PlayerId = 0,  // and among those without
+}
   claim every player, queue in @queues {
     every chord in queue { chord.is_by(player) }
   }
@@ -171,19 +175,50 @@ fn Chord.withdraw(edit self, is_withdrawn: fn(Note) -> Bool) -> List<Note> {
   withdrawn
 }
 
-// Returns the earliest time that a chord is complete, or none if no note is waiting.
+// Whether any note is waiting from a player who has a guarantee, or else from one who has none.
+fn Waiting.has_notes(self, rig: Rig, guaranteed: Bool) -> Bool {
+  claim result
+    == any player, queue in @queues { queue.size > 0 and rig.has_guarantee(player) == guaranteed }
+
+  for player, queue in @queues {
+    if queue.size > 0 and rig.has_guarantee(player) == guaranteed { return true }
+  }
+
+  false
+}
+
+// Returns the earliest time that `take_complete` has a chord, or none if no note is waiting.
 pub fn Waiting.next_due(self, rig: Rig) -> Duration? {
   claim (result is none) == @is_empty()
   claim every chord: Chord {
-    if @is_next(chord) {
+    if @is_next(chord) and not @holds_back(rig, chord) {
       result is some(time) and time <= chord.played_at + rig.chord_window
     }
   }
 
-  @queues.filter_map(queue => complete_at(rig, queue)).min()
+  guaranteed = @has_notes(rig, guaranteed: true)
+  var earliest: Duration? = none
+  for player, queue in @queues {
+    invariant (earliest is none) == every seen in 0..player {
+      rig.has_guarantee(seen) != guaranteed or @queues[seen].size == 0
+    }
+
+    invariant every seen in 0..player {
+      if rig.has_guarantee(seen) == guaranteed and @queues[seen].size > 0 {
+        earliest is some(time) and time <= @queues[seen][0].played_at + rig.chord_window
+      }
+    }
+
+    if rig.has_guarantee(player) == guaranteed and complete_at(rig, queue) is some(time) {
+      earliest = min(earliest else time, time)
+    }
+  }
+
+  earliest
 }
 
-// Removes and returns the oldest chord of the next player in turn who has a complete one.
+// Removes and returns the oldest chord of the next player in turn who has a complete one. While
+// any player with a guarantee has a note waiting, those without have no turn.
 pub fn Waiting.take_complete(edit self, rig: Rig, now: Duration) -> Chord? {
   claim if (old self).is_empty() { result is none and @is_empty() }
   claim if result is some(chord) { chord.notes.size > 0 and chord.is_by(chord.player()) }
@@ -203,27 +238,39 @@ pub fn Waiting.take_complete(edit self, rig: Rig, now: Duration) -> Chord? {
     @copies_of(chord) + Int(result == chord) == (old self).copies_of(chord)
   }
 
+  claim if result is some(chord) { not (old self).holds_back(rig, chord) }
+  claim every chord: Chord {
+    if @holds_back(rig, chord) { (old self).holds_back(rig, chord) }
+  }
+
   // A chord whose window has ended is taken, unless another player's goes first.
   claim every chord: Chord {
-    if (old self).is_next(chord) and chord.played_at + rig.chord_window <= now {
+    if (old self).is_next(chord)
+        and not (old self).holds_back(rig, chord)
+        and chord.played_at + rig.chord_window <= now {
       result is some(taken) and (taken == chord or @is_next(chord))
     }
   }
 
+  guaranteed = @has_notes(rig, guaranteed: true)
+  first = if guaranteed { @first_guaranteed } else { @first_unguaranteed }
   for offset in 0..@queues.size {
     invariant identical(self, old self)
     invariant every player, queue in @queues {
-      if turns_before(player, @first_in_turn, @queues.size) < offset and queue.size > 0 {
-        now < queue[0].played_at + rig.chord_window
+      if turns_before(player, first, @queues.size) < offset and queue.size > 0 {
+        rig.has_guarantee(player) != guaranteed or now < queue[0].played_at + rig.chord_window
       }
     }
 
     prove every player in 0..@queues.size {
-      (turns_before(player, @first_in_turn, @queues.size) == offset)
-        == (player == (@first_in_turn + offset) % @queues.size)
+      (turns_before(player, first, @queues.size) == offset)
+        == (player == (first + offset) % @queues.size)
     }
 
-    edit queue = @queues[(@first_in_turn + offset) % @queues.size]
+    player = (first + offset) % @queues.size
+    if rig.has_guarantee(player) != guaranteed { continue }
+
+    edit queue = @queues[player]
     if complete_at(rig, queue) is some(time) and time <= now { return queue.pop_front() }
   }
 
@@ -241,9 +288,13 @@ spec fn turns_before(player: Int, first: Int, players: Int) -> Int {
   }
 }
 
-// Sends a player who has used the cable to the back of the line.
-pub fn Waiting.end_turn(edit self, player: PlayerId) {
-  @first_in_turn = (player + 1) % @queues.size
+// Sends a player who has used the cable to the back of the line. Those who were held back for them
+// keep their places, or the same one would go first after every guaranteed chord.
+pub fn Waiting.end_turn(edit self, rig: Rig, player: PlayerId) {
+  next = (player + 1) % @queues.size
+  is_anyone_held_back = rig.has_guarantee(player) and @has_notes(rig, guaranteed: false)
+  @first_guaranteed = next
+  if not is_anyone_held_back { @first_unguaranteed = next }
 }
 
 // A chord is complete when its window ends, or when its player begins another.

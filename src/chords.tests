@@ -31,8 +31,44 @@ test "players take turns, however many chords one has waiting" {
   for _ in 0..5 { _ = waiting.add(duo, note(36), 0ms) }
   _ = waiting.add(duo, note(72, player: 1), 1ms)
   expect pitches(waiting.take_complete(duo, 20ms)) == [36]
-  waiting.end_turn(0)
+  waiting.end_turn(duo, 0)
   expect pitches(waiting.take_complete(duo, 30ms)) == [72]
+}
+
+const band = Rig { voices: 4, guarantees: [1, 0, 0, 1] }
+
+// Takes the next chord as the mixer does, and returns its player.
+fn Waiting.take_turn(edit self) -> PlayerId {
+  player = (@take_complete(band, 1s) else panic("a chord is complete")).notes[0].device.player
+  @end_turn(band, player)
+  player
+}
+
+test "a chord with no guarantee isn't due until the last guaranteed note has gone" {
+  var waiting = Waiting(band)
+  _ = waiting.add(band, note(36, player: 1), 0ms)
+  _ = waiting.add(band, note(72, player: 3), 9ms)
+  expect waiting.next_due(band) == 19ms and waiting.take_complete(band, 18ms) is none
+
+  _ = waiting.withdraw(each => each.device.player == 3)
+  expect waiting.next_due(band) == 10ms and pitches(waiting.take_complete(band, 18ms)) == [36]
+}
+
+test "players with guarantees take turns, and then those without" {
+  var waiting = Waiting(band)
+  for player in [0, 0, 1, 1, 2, 2, 3, 3] { _ = waiting.add(band, note(36, player), 0ms) }
+  for player in [0, 3, 0, 3, 1, 2, 1, 2] { expect waiting.take_turn() == player }
+}
+
+test "a guaranteed chord costs nobody who waits for it their place" {
+  guaranteed = each(0, 3)
+  var waiting = Waiting(band)
+  for player in [1, 1, 2, 2] { _ = waiting.add(band, note(36, player), 0ms) }
+  for player in [1, 2, 1, 2] {
+    _ = waiting.add(band, note(72, guaranteed), 0ms)
+    expect waiting.take_turn() == guaranteed
+    expect waiting.take_turn() == player
+  }
 }
 
 test "no more chords wait than the cable could carry in time" {

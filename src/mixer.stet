@@ -180,9 +180,9 @@ pub fn Mixer.next_due(self) -> Duration? {
     }
   }
 
-  // A chord is due by the end of its window.
+  // A chord is due by the end of its window, unless it's held back for a guaranteed one.
   claim every chord: Chord {
-    if @waiting.is_next(chord) {
+    if @waiting.is_next(chord) and not @waiting.holds_back(@rig, chord) {
       result is some(time) and time <= max(chord.played_at + @rig.chord_window, @cable_free_at)
     }
   }
@@ -341,7 +341,7 @@ fn Mixer.begin_chord(edit self, now: Duration) {
     @voices = plan.voices
     @losses += plan.losses
     if @voices.has_command() {
-      @waiting.end_turn(chord.notes[0].device.player)
+      @waiting.end_turn(@rig, chord.notes[0].device.player)
       @knob_went_last = false
     }
   }

@@ -19,6 +19,7 @@ data Model {
   pedals: List<Device> = [],
   booked: List<Message> = [],  // the rest of a chord
   turn: Int = 0,
+  held_turn: Int? = none,  // where the turns stood for the players who are being held back
   was_knob: Bool = false,
   now: Duration = 0s,
   free_at: Duration = 0s,
@@ -154,7 +155,7 @@ fn Model.next_message(edit self) -> Message? {
       @book(group)
       if @booked.is_empty() { continue }
 
-      @turn = group.player + 1
+      @pass_turn(group.player)
       @was_knob = false
       return @booked.remove(0)
     }
@@ -167,9 +168,21 @@ fn Model.next_message(edit self) -> Message? {
   :knob(Setting { knob: dial.number, position: dial.position })
 }
 
+fn Model.pass_turn(edit self, player: Int) {
+  is_holding =
+    @rig.guarantees[player] > 0 and @groups.any(group => @rig.guarantees[group.player] == 0)
+  @held_turn = if is_holding { @held_turn else @turn } else { none }
+  @turn = player + 1
+}
+
 fn Model.complete_group(self) -> Int? {
+  is_reserved = @groups.any(group => @rig.guarantees[group.player] > 0)
+  first = if is_reserved { @turn } else { @held_turn else @turn }
   for offset in 0..@rig.guarantees.size {
-    own = @groups_of((@turn + offset) % @rig.guarantees.size)
+    player = (first + offset) % @rig.guarantees.size
+    if is_reserved and @rig.guarantees[player] == 0 { continue }
+
+    own = @groups_of(player)
     if own.size > 1 or (own.size == 1 and @groups[own[0]].at + @rig.chord_window <= @now) {
       return own[0]
     }

@@ -18,6 +18,8 @@ pub data Rig {
   knob_gap: Span = 50ms,      // the least time between two messages for one knob
 } where guarantees.sum() <= voices, "more voices are guaranteed than the synthesizer has"
 
+pub fn Rig.has_guarantee(self, player: PlayerId) -> Bool { @guarantees[player] > 0 }
+
 // The time that one message takes on the cable.
 pub fn Rig.message_time(self) -> Duration {
   claim result.micros() * @rate >= 1_000_000

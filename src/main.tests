@@ -196,6 +196,77 @@ test "a chord with no guarantee waits for a guaranteed one that's still inside i
   })
 }
 
+test "a rig that can take back some of a guarantee in time runs, with one line of warning" {
+  with_tool(() => {
+    result = run_command("--voices 8 -p keys=6 -p bass=1 replay -", input: "0 keys on 60 90\n")
+    expect result.exit_code == 0 and result.stdout.starts_with("10.000 on voice=0 player=keys")
+    expect result.stderr.lines().size == 1 and result.stderr.contains("--max-delay of 121ms")
+  })
+}
+
+test "on such a rig, a chord takes back the voices that it has time for" {
+  score =
+    chord_at(0, "seq", [80, 81, 82, 83, 84, 85]) + chord_at(500, "keys", [48, 55, 60, 64, 67, 72])
+  stdout = """
+    10.000 on voice=0 player=seq pitch=85 velocity=90
+    20.000 on voice=1 player=seq pitch=80 velocity=90
+    30.000 on voice=2 player=seq pitch=84 velocity=90
+    40.000 on voice=3 player=seq pitch=81 velocity=90
+    50.000 on voice=4 player=seq pitch=83 velocity=90
+    60.000 on voice=5 player=seq pitch=82 velocity=90
+    510.000 stolen voice=0 player=seq pitch=85 was=held by=keys for=72
+    510.000 stolen voice=1 player=seq pitch=80 was=held by=keys for=48
+    510.000 stolen voice=2 player=seq pitch=84 was=held by=keys for=67
+    510.000 stolen voice=3 player=seq pitch=81 was=held by=keys for=55
+    510.000 stolen voice=4 player=seq pitch=83 was=held by=keys for=64
+    510.000 dropped player=keys pitch=60 reason=late
+    510.000 off voice=0 player=seq pitch=85
+    520.000 on voice=0 player=keys pitch=72 velocity=90
+    530.000 off voice=1 player=seq pitch=80
+    540.000 on voice=1 player=keys pitch=48 velocity=90
+    550.000 off voice=2 player=seq pitch=84
+    560.000 on voice=2 player=keys pitch=67 velocity=90
+    570.000 off voice=3 player=seq pitch=81
+    580.000 on voice=3 player=keys pitch=55 velocity=90
+    590.000 off voice=4 player=seq pitch=83
+    600.000 on voice=4 player=keys pitch=64 velocity=90
+    610.000 off voice=0 player=keys pitch=72
+    620.000 off voice=1 player=keys pitch=48
+    630.000 off voice=2 player=keys pitch=67
+    640.000 off voice=3 player=keys pitch=55
+    650.000 off voice=4 player=keys pitch=64
+    660.000 off voice=5 player=seq pitch=82
+
+    """
+  with_tool(() => {
+    result = run_command("--voices 6 -p keys=6 -p seq=0 replay -", input: score)
+    expect result.exit_code == 0 and result.stdout == stdout and result.stderr.contains("121ms")
+  })
+}
+
+test "a rig runs with just the time to take back one voice, and is refused with less" {
+  options = "--voices 2 --rate 10 -p keys=2 -p seq=0 replay -"
+  score = chord_at(0, "seq", [80, 81]) + chord_at(500, "keys", [48, 64])
+  stdout = """
+    10.000 on voice=0 player=seq pitch=81 velocity=90
+    110.000 on voice=1 player=seq pitch=80 velocity=90
+    510.000 stolen voice=0 player=seq pitch=81 was=held by=keys for=64
+    510.000 dropped player=keys pitch=48 reason=late
+    510.000 off voice=0 player=seq pitch=81
+    610.000 on voice=0 player=keys pitch=64 velocity=90
+    710.000 off voice=0 player=keys pitch=64
+    810.000 off voice=1 player=seq pitch=80
+
+    """
+  with_tool(() => {
+    result = run_command("--max-delay 111ms {options}", input: score)
+    expect result.exit_code == 0 and result.stdout == stdout and result.stderr.contains("311ms")
+
+    refused = run_command("--max-delay 110ms {options}", input: "0 keys on 60 90\n")
+    expect refused.exit_code == 2 and refused.stdout == "" and refused.stderr.contains("111ms")
+  })
+}
+
 data Loan { owed: Few, spare: Few, rate: Pace, window: Millis, slack: Millis }
 type Few = Int where 1 <= it <= 8
 type Pace = Int where 1 <= it <= 300

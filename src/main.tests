@@ -289,20 +289,34 @@ fn starts_of(player: Str, printed: Str) -> List<F64> {
     .map(line => line.cut(' ').0.to_float() else panic("a line begins with its time"))
 }
 
-test "on any rig that's accepted, an idle cable gives a player their voices back" (loan: Loan) {
+// The result names a longer delay that gives Ann `count` voices, with just a millisecond or two to
+// spare. Returns what that delay gives.
+fn Loan.follow_advice(self, result: CommandResult, count: Int) -> CommandResult {
+  advice = result.stderr.cut_text("--max-delay of ").1 else panic("a delay is named")
+  needed = advice.cut_text("ms").0.to_int() else panic("it's in milliseconds")
+  expect result.stderr.lines().size == 1 and needed > @window + @slack
+
+  advised = @replay("{needed}ms")
+  starts = starts_of("ann", advised.stdout)
+  expect advised.exit_code == 0 and starts.size == count
+  expect 1.0 <= F64(60_000 + needed) - starts[count - 1] < 2.0
+  advised
+}
+
+test "an idle cable gives a player all their voices back, or some after a warning" (loan: Loan) {
   with_tool(() => {
     result = loan.replay("{loan.window + loan.slack}ms")
-    if result.exit_code == 0 {
-      expect starts_of("ann", result.stdout).size == loan.owed
-      return
+    returned = starts_of("ann", result.stdout).size
+    if result.exit_code != 0 {
+      // A rig is only refused if it has no time for even one voice.
+      expect result.exit_code == 2
+      _ = loan.follow_advice(result, 1)
+    } else if result.stderr.is_empty() {
+      expect returned == loan.owed
+    } else {
+      expect returned >= 1
+      expect loan.follow_advice(result, loan.owed).stderr == ""
     }
-
-    // A refusal names a delay that works, and that has just a millisecond or two to spare.
-    advice = result.stderr.cut_text("--max-delay of ").1 else panic("a delay is named")
-    needed = advice.cut_text("ms").0.to_int() else panic("it's in milliseconds")
-    starts = starts_of("ann", loan.replay("{needed}ms").stdout)
-    expect result.exit_code == 2 and needed > loan.window + loan.slack
-    expect starts.size == loan.owed and 1.0 <= F64(60_000 + needed) - starts[starts.size - 1] < 2.0
   })
 }
 

@@ -7,9 +7,6 @@
 - **Is a note that only the pedal keeps on "fading"?** Here it isn't. It counts toward its player's
   guarantee, and is stolen after fading notes but before held ones. So a held note may be stolen
   while a guarantee protects an old sustained one.
-- **Should a rig be refused if a guarantee can't be taken back in one chord?** Here it is, even
-  though a player of single notes might never notice. The alternative is a warning, or a
-  synthesizer that can take a voice with one message.
 - **What if a chord is larger than the voices that its player can get?** Dropping all of it would
   cost the player their guaranteed voices, so its outer notes are played and the rest are dropped.
 - **Is a chord a player's, or a device's?** Here it's a player's. So a note just before it, or the
@@ -32,8 +29,10 @@
 
 ## Other rules
 - Voices are taken in this order: unused, fading, sustained, held. Among equals the oldest goes.
-- With two or more players, `--max-delay` has to cover `--chord-window`, a stop and a start for each
-  voice of the largest guarantee, and 1 ms to spare. At the defaults, that allows a guarantee of 4.
+- With two or more players and any guarantee, a rig is refused unless `--max-delay` covers taking
+  back one voice: `--chord-window`, one message's time and 1 ms. It runs with a warning unless that
+  also covers two more messages for each further voice of the largest guarantee. At the defaults,
+  that's a guarantee above 4.
 - A player who has their guarantee may lose a note to their own next one, but not within a chord.
 - A note that has faded for `--fade` is silent, so taking its voice isn't recorded.
 - A chord is a player's notes within `--chord-window` of the first, so each note waits up to that

@@ -8,7 +8,9 @@ voice that it stole and each note that it dropped. `stet build` builds it as tmp
 
 Each `-p` names a player and how many voices they're guaranteed. `--help` lists the other settings,
 such as the cable's `--rate` and the `--max-delay` after which a note is dropped. A rig is refused if
-its cable is too slow for a player to take back their guaranteed voices within that delay.
+its cable is too slow for a player to take back even one guaranteed voice within that delay. If it's
+too slow to take back a whole guarantee in one chord, the rig runs after a warning. Both name the
+`--max-delay` that would do.
 
     $ tmp/main --voices 3 -p keys=2 -p bass=1 replay examples/duet.score
     10.000 on voice=0 player=keys pitch=67 velocity=90
@@ -112,8 +114,8 @@ guaranteed notes also takes it that no other chord began at the same instant, as
 - That a chord that's dropped whole would have been late, that one with more notes than voices is
   judged by those that get a voice, the reason that's given for a drop, the order of the record's
   lines, and that a note that had faded away isn't reported as stolen.
-- That on an idle cable there's time for a chord to take back its player's guaranteed voices. On a
-  busy one there may not be.
+- That on an idle cable there's time for a chord to take back its player's guaranteed voices, or at
+  least one of them if the rig was warned about.
 - Whose turn it is among equals, which knob goes next, and `--knob-gap`.
 - That a note that's still waiting isn't let go too soon or dropped without cause, and is ended if
   its key is struck again.

@@ -57,10 +57,11 @@ fn Options.rig(self) -> Rig {
   }
 }
 
-fn refuse_slow_cable(rig: Rig) -> u8 {
-  needed = rig.time_to_take_back().micros().ceil_div(1000)
-  cure: LogLine = "a --max-delay of {needed}ms, a higher --rate or smaller guarantees"
-  io.report(2, "voices: guaranteed voices can't be taken back in time without {cure}")
+// Returns the --max-delay in milliseconds that it takes to get this many voices back, or none if
+// the rig's is enough.
+fn delay_needed(rig: Rig, count: Guarantee) -> Int? {
+  time = rig.time_to_take_back(count)
+  if rig.max_delay < time { time.micros().ceil_div(1000) } else { none }
 }
 
 fn run(rig: Rig, names: [Text], address: net.Address, record_path: Path) -> u8 {
@@ -91,7 +92,15 @@ fn replay(rig: Rig, names: [Text], path: Path?) -> u8 {
 fn main() -> u8 {
   options = cli.read<Options>("voices") catch e { return cli.report(e) }
   rig = options.rig()
-  if rig.max_delay < rig.time_to_take_back() { return refuse_slow_cable(rig) }
+  if rig.most_owed() > 0 and delay_needed(rig, 1) is some(needed) {
+    cure: LogLine = "a --max-delay of {needed}ms or a higher --rate"
+    return io.report(2, "voices: no guaranteed voice can be taken back in time without {cure}")
+  }
+
+  if delay_needed(rig, rig.most_owed()) is some(needed) {
+    cure: LogLine = "a --max-delay of {needed}ms"
+    Log.line("voices: warning: one chord can't take back the largest guarantee without {cure}")
+  }
 
   names: List<Text> = options.players.map(player => Text(player.0))
   match options.command {

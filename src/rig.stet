@@ -33,14 +33,20 @@ expect Rig { voices: 1, guarantees: [], rate: 3 }.message_time() == 333_334us
 // A live session begins each chord a little after it's due.
 const timer_allowance = 1ms
 
-// The least `max_delay` with which a player can take back all their guaranteed voices in one chord,
-// on an idle cable. Each takes a stop and then a start. A player who's alone lends nothing.
-pub fn Rig.time_to_take_back(self) -> Duration {
-  largest = @guarantees.max() else 0
-  if @guarantees.size < 2 or largest == 0 { return 0s }
-  @chord_window + @message_time() * (2 * largest - 1) + timer_allowance
+// The most voices that any player may have to take back. One who's alone lends nothing.
+pub fn Rig.most_owed(self) -> Guarantee {
+  if @guarantees.size < 2 { 0 } else { @guarantees.max() else 0 }
 }
 
-expect Rig { voices: 4, guarantees: [1, 3] }.time_to_take_back() == 61ms
-expect Rig { voices: 4, guarantees: [4], rate: 1 }.time_to_take_back() == 0s
-expect Rig { voices: 4, guarantees: [0, 0], rate: 1 }.time_to_take_back() == 0s
+expect Rig { voices: 4, guarantees: [1, 3] }.most_owed() == 3
+expect Rig { voices: 4, guarantees: [4] }.most_owed() == 0
+
+// The least `max_delay` with which one chord can take back this many voices, on an idle cable. Each
+// takes a stop and then a start.
+pub fn Rig.time_to_take_back(self, count: Guarantee) -> Duration {
+  if count == 0 { return 0s }
+  @chord_window + @message_time() * (2 * count - 1) + timer_allowance
+}
+
+expect Rig { voices: 4, guarantees: [1, 3] }.time_to_take_back(3) == 61ms
+expect Rig { voices: 4, guarantees: [0, 0], rate: 1 }.time_to_take_back(0) == 0s

@@ -436,6 +436,18 @@ test "a player who disconnects, even halfway through a line, has their notes sto
   })
 }
 
+test "a last line with no newline isn't acted on, and is recorded as cut off" {
+  with_tool(() => {
+    session = start_command("-p keys=1 run --listen 127.0.0.1:8090 --record losses")
+    wait(1s)
+    _ = say("keys", "join keys\nknob 74 10\nknob 74 30")
+    close("keys")
+    wait(1s)
+    expect commands(session) == ["reset", "knob number=74 position=10"]
+    expect recorded()[1..] == ["ignored player=keys line=3 reason=cut_off"]
+  })
+}
+
 test "a silent device is probed, so that one that's unplugged is noticed in 5 s" {
   with_tool(() => {
     _ = start_session()
@@ -594,6 +606,7 @@ test "a bad join is answered, and a later mistake is only recorded" {
 
     _ = say("keys", "x".repeat(5000))
     expect commands(session).last() == "off voice=0 player=ann pitch=60"
+    expect recorded()[4..] == ["ignored player=ann line=5 reason=too_long"]
   })
 }
 

@@ -448,6 +448,48 @@ test "a last line with no newline isn't acted on, and is recorded as cut off" {
   })
 }
 
+// The size of a line, with its newline if it has one.
+table LineSize | bytes: Int {
+  short        | 12
+  longest      | 4096
+  too_long     | 4097
+  huge         | 70_000
+}
+
+// How a device's input ends. `earlier` is how many whole lines come after its join.
+data LastLine {
+  earlier: Few,
+  size: LineSize,
+  has_newline: Bool,
+  in_two_parts: Bool,
+  hangs_up: Bool,
+}
+
+test "however a joined device's input ends, its last line is heard or recorded" (last: LastLine) {
+  ending = if last.has_newline { "\n" } else { "" }
+  line = "knob 7 2".pad_end(last.size.bytes - ending.size) + ending
+  is_too_long = last.size.bytes > 4096
+  with_tool(() => {
+    session = start_session()
+    _ = say("keys", "join ann\n" + "knob 7 1\n".repeat(last.earlier))
+    for part in if last.in_two_parts { [line[..6], line[6..]] } else { [line[..], ""] } {
+      if not part.is_empty() { _ = say("keys", part) }
+    }
+
+    if last.hangs_up { close("keys") }
+    session.signal(:term)
+    expect session.wait_for_exit(5s) == 0
+
+    if last.has_newline and not is_too_long {
+      expect commands(session).last() == "knob number=7 position=2" and recorded().size == 1
+    } else {
+      reason = if is_too_long { "too_long" } else { "cut_off" }
+      expect commands(session).last() == "knob number=7 position=1"
+      expect recorded()[1..] == ["ignored player=ann line={last.earlier + 2} reason={reason}"]
+    }
+  })
+}
+
 test "a silent device is probed, so that one that's unplugged is noticed in 5 s" {
   with_tool(() => {
     _ = start_session()

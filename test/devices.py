@@ -16,6 +16,7 @@ PORT = int(os.environ["PORT"])
 
 @contextlib.contextmanager
 def session():
+    open("record", "w").close()
     arguments = f"-p keys=1 --rate 1000 run --listen 127.0.0.1:{PORT} --record record"
     worker = subprocess.Popen(
         [os.environ["PROGRAM"], *arguments.split()],
@@ -92,8 +93,30 @@ def an_unplugged_device_has_its_note_stopped(last_words):
         assert next_command(worker) == "off voice=0 player=keys pitch=60"
 
 
+def reset(device):
+    device.setsockopt(socket.SOL_SOCKET, socket.SO_LINGER, struct.pack("ii", 1, 0))
+    device.close()
+
+
+def a_connection_that_breaks_has_just_its_unfinished_line_recorded(end, last_words):
+    with session() as worker, join() as device:
+        device.sendall(b"on 60 90\n" + last_words)
+        assert next_command(worker) == "on voice=0 player=keys pitch=60 velocity=90"
+        end(device)
+        assert next_command(worker) == "off voice=0 player=keys pitch=60"
+        worker.send_signal(signal.SIGTERM)
+        assert last_commands(worker) == []
+
+    with open("record") as record:
+        entries = [line.split(maxsplit=1)[1] for line in record.read().splitlines()[1:]]
+    assert entries == (["ignored player=keys line=3 reason=cut_off"] if last_words else []), entries
+
+
 devices_that_connected_before_the_signal_are_heard()
 a_device_that_errs_and_never_reads_leaves_its_knob_where_it_put_it()
+a_connection_that_breaks_has_just_its_unfinished_line_recorded(reset, b"")
+a_connection_that_breaks_has_just_its_unfinished_line_recorded(reset, b"knob 74 3")
 if sys.platform == "linux":
+    a_connection_that_breaks_has_just_its_unfinished_line_recorded(unplug, b"knob 74 3")
     an_unplugged_device_has_its_note_stopped(b"")
     an_unplugged_device_has_its_note_stopped(b"bend 3\n")

@@ -11,8 +11,8 @@
   cost the player their guaranteed voices, so its outer notes are played and the rest are dropped.
 - **Is a chord a player's, or a device's?** Here it's a player's. So a note just before it, or the
   same pitch from their other device, can cut it in two, and the halves are sent or dropped apart.
-- **Is a cut-off knob movement "final"?** Here it isn't. A last line with no newline is ignored, and
-  so is a knob that's turned over 2 s after a shutdown began. Neither is reported.
+- **Is a cut-off knob movement "final"?** Here it isn't. A knob that's turned over 2 s after a
+  shutdown began is ignored, and isn't reported.
 - **Should a stalled driver cost notes?** Here it doesn't. The worker can't see what waits in the
   pipe, so when the driver reads again, those commands come late and all at once.
 
@@ -61,6 +61,9 @@
   notes dropped. Its knobs' positions are still sent.
 - A device is disconnected if it doesn't begin with a valid `join`, sends a line of over 4,096 bytes
   with its ending, or is unreachable for about 5 s.
+- A joined device's last line isn't acted on if it has no newline, whatever it holds, and whether a
+  close, a reset, a pulled plug or a shutdown ends the connection. It's recorded as `ignored` with
+  `reason=cut_off`, or with `too_long` if it's over the limit. Nothing is recorded before a `join`.
 - At shutdown, devices may still connect and turn knobs until all have been quiet for 100 ms, or for
   2 s. If the output is blocked, the worker gives up 5 s after the longest a shutdown could need.
 - The record is added to, and each session begins with a `began` line that has the date. If it can't

@@ -53,8 +53,9 @@ Each device makes a TCP connection, as this does from bash:
 | `leave` | let go of its notes and its pedal, as disconnecting does |
 
 Numbers are from 0 to 127. Only a bad `join` is answered, so a device never has to read. A later line
-with a mistake is skipped, and listed in the record as `ignored`. There are no passwords, so listen
-only where everyone is trusted.
+with a mistake is skipped, and listed in the record as `ignored`. So is a last line with no newline,
+which may have been cut short, and a line of over 4,096 bytes, which also ends the connection. There
+are no passwords, so listen only where everyone is trusted.
 
 The synthesizer gets `on`, `off` and `knob` as above, with times in milliseconds since the start. An
 `on` cuts short whatever is fading on its voice. A live session begins with `reset`, which means

@@ -8,6 +8,8 @@ pub table Mistake | message: LogLine {
   not_text        | "the line isn't UTF-8"
   unknown_event   | "expected on PITCH VELOCITY, off PITCH, pedal down, pedal up, knob NUMBER POSITION or leave"
   bad_level       | "expected a number from 0 to 127"
+  cut_off         | "the line has no newline"
+  too_long        | "the line is too long"
 }
 
 // Returns a line's words. A comment begins with #.

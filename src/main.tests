@@ -648,6 +648,7 @@ test "a bad join is answered, and a later mistake is only recorded" {
 
     _ = say("keys", "x".repeat(5000))
     expect commands(session).last() == "off voice=0 player=ann pitch=60"
+    wait(1s)
     expect recorded()[4..] == ["ignored player=ann line=5 reason=too_long"]
   })
 }

@@ -57,7 +57,27 @@ fn serve_device(connection: net.Conn, names: [Text]) {
     hear_line(device, reader.line()) catch mistake { Desk.ignore(device, reader.number, mistake) }
   }
 
+  record_last_line(device, edit reader)
   Desk.hear(device, :leave)
+}
+
+// Records the line that the connection ended in, if any. It isn't acted on, since "knob 74 3" may
+// be what's left of "knob 74 30".
+fn record_last_line(device: Device, edit reader: streams.LineReader) {
+  // Only a clean close yields that line. After a reset or a cancel, the reader still holds it, and
+  // after a line that's too long, it fails again.
+  if not is_cut_off(reader) {
+    var no_more = List<u8>()
+    _ = reader.next_from_buffer(edit no_more, ended: true) catch _ {
+      return Desk.ignore(device, reader.number + 1, :too_long)
+    }
+  }
+
+  if is_cut_off(reader) { Desk.ignore(device, reader.number, :cut_off) }
+}
+
+fn is_cut_off(reader: streams.LineReader) -> Bool {
+  reader.line_with_ending().last() is some(byte) and byte != '\n'
 }
 
 // A device that's unplugged never closes its connection. By default the system takes minutes to
@@ -75,9 +95,11 @@ fn next_line(connection: net.Conn, edit reader: streams.LineReader) -> Bool {
   // Lines that have already arrived need no wait, so a flood could hold up the cable's task.
   if not tasks.yield_now() { return false }
 
-  has_line = connection.next_line(edit reader) catch _ { false }
-  if has_line { heard.wake_all() }
-  has_line
+  has_line = connection.next_line(edit reader, allow_unfinished_line: true) catch _ { false }
+  if not has_line or is_cut_off(reader) { return false }
+
+  heard.wake_all()
+  true
 }
 
 // Returns none if the connection ends first.

@@ -124,7 +124,8 @@ guaranteed notes also takes it that no other chord began at the same instant, as
   device has left, signals and the clock.
 
 Noticing an unplugged device relies on TCP's keepalive probes, which test/devices.py tries. Under a
-flood, test/live.py checks that a keyboard loses no chord, but not how promptly each is sent.
+flood, test/live.py checks that a keyboard loses no chord, and src/main.tests that each is sent
+promptly. It does that in simulated time, so a busy machine can't change its answer.
 
 src/performance.tests plays generated performances on rigs with every setting varied, judges them by
 the rules, and compares them with the plain mixer in src/model.tests. src/main.tests runs the

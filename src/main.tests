@@ -792,3 +792,49 @@ test "a session doesn't begin without its record" {
     expect result.exit_code == 2 and result.stdout == ""
   })
 }
+
+// Simulated work takes no time, so no flood could delay anything. With this clock, each reading
+// keeps the one core busy for a millisecond, and the worker reads it for each line that it hears.
+type CostlyClock {}
+
+CostlyClock is Clock {
+  forward now, monotonic_micros
+
+  fn monotonic(self) -> MonotonicTime {
+    Timer.block_core(1ms)
+    Clock.monotonic()
+  }
+}
+
+fn main_on_slow_machine() -> u8 {
+  with Clock = CostlyClock {} { main() }
+}
+
+test "a keyboard's chords are sent promptly while 32 devices flood the worker with knobs" {
+  flood = List.filled_by(128, position => "knob 7 {position}\n").join("")
+  scenarios.run(main_on_slow_machine, autostart: false, () => {
+    began = Clock.monotonic()
+    session = start_session("--voices 12 --max-delay 1s")
+    _ = say("keys", "join ann\n")
+    for number in 0..32 { _ = say("device {number}", "join bob\n") }
+
+    // The times are fixed first, since a worker that hogs the core would hold up this test too.
+    times = List.filled_by(4, chord => Clock.monotonic() - began + 100ms + 700ms * chord)
+    tasks.all(
+      () => tasks.each_index(32, number => { _ = write("device {number}", flood, 1ms) }),
+      () => for chord, time in times {
+        _ = tasks.sleep(time - (Clock.monotonic() - began))
+        _ = write("keys", "on 4{chord} 9\non 5{chord} 9\non 6{chord} 9\n", 1ms)
+      },
+    )
+    wait(10s)
+
+    // Each message may wait for one line from every device, and not for a flood that takes seconds.
+    starts = starts_of("ann", session.stdout())
+    expect starts.size == 12
+    for at, start in starts { expect 0.0 < start - F64(times[at / 3].ms()) < 250.0 }
+
+    // The flood was heard, and it outlasted the chords.
+    expect commands(session).last() == "knob number=7 position=127"
+  })
+}

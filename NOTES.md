@@ -1,20 +1,9 @@
 # Notes
 
 ## Open questions
-- **Does a guarantee protect a fading note?** If it did, a held note would sometimes be stolen while
-  a fading one was left, which the spec forbids. So it doesn't. A guarantee covers the notes that
-  are kept on by a key or a pedal, and a voice that's lent out is taken back when it's needed.
-- **Is a note that only the pedal keeps on "fading"?** Here it isn't. It counts toward its player's
-  guarantee, and is stolen after fading notes but before held ones. So a held note may be stolen
-  while a guarantee protects an old sustained one.
-- **What if a chord is larger than the voices that its player can get?** Dropping all of it would
-  cost the player their guaranteed voices, so its outer notes are played and the rest are dropped.
-- **Is a chord a player's, or a device's?** Here it's a player's. So a note just before it, or the
-  same pitch from their other device, can cut it in two, and the halves are sent or dropped apart.
-- **Is a cut-off knob movement "final"?** Here it isn't. A knob that's turned over 2 s after a
-  shutdown began is ignored, and isn't reported.
-- **Should a stalled driver cost notes?** Here it doesn't. The worker can't see what waits in the
-  pipe, so when the driver reads again, those commands come late and all at once.
+- **Do players with and without guarantees share one order of turns?** Here they do, except that
+  those who wait for a guaranteed chord keep their places. Without that, the same sequencer would
+  follow every guaranteed chord. The alternative is two orders that never affect each other.
 
 ## Rules that must always hold
 1. Every note that starts is stopped: when I let go, when I disconnect, or at shutdown.
@@ -29,6 +18,10 @@
 
 ## Other rules
 - Voices are taken in this order: unused, fading, sustained, held. Among equals the oldest goes.
+- A guarantee doesn't protect a fading note. It covers the notes that a key or a pedal keeps on, and
+  a voice that's lent out is taken back when it's needed.
+- A sustained note isn't fading. It counts toward its player's guarantee and is protected by it, so
+  a held note may be stolen while an old sustained one is spared.
 - With two or more players and any guarantee, a rig is refused unless `--max-delay` covers taking
   back one voice: `--chord-window`, one message's time and 1 ms. It runs with a warning unless that
   also covers two more messages for each further voice of the largest guarantee. At the defaults,
@@ -37,13 +30,18 @@
 - A note that has faded for `--fade` is silent, so taking its voice isn't recorded.
 - A chord is a player's notes within `--chord-window` of the first, so each note waits up to that
   long. A repeated pitch begins another chord.
+- A chord is a player's, and not a device's. So a note just before it, or the same pitch from their
+  other device, can cut it in two, and the halves are sent or dropped apart.
 - A chord is sent from the outside in: the top, the bass, the next highest, and so on.
+- A chord that's larger than the voices that its player can get keeps its outer notes.
 - A chord is late if its last note would start more than `--max-delay` after its first was played.
   A steal of a note that's on takes two messages.
 - A late chord is thinned. It keeps as many notes as can start in time, from the outside in, but no
   more than its player's guarantee, which may leave none. The rest steal nothing, and are recorded
   as `late`, in the order played, after the chord's `stolen` lines.
 - A chord that has begun is finished, even if a late timer or a blocked output delays it.
+- A stalled driver gets its commands late. The worker can't see what waits in the pipe, so when the
+  driver reads again, those come all at once.
 - If a player has more chords waiting than the cable could carry in time, the oldest is dropped
   whole, whatever their guarantee.
 - The cable carries the rest of a chord first, then stops, and then chords, with players in turn.
@@ -65,7 +63,8 @@
   close, a reset, a pulled plug or a shutdown ends the connection. It's recorded as `ignored` with
   `reason=cut_off`, or with `too_long` if it's over the limit. Nothing is recorded before a `join`.
 - At shutdown, devices may still connect and turn knobs until all have been quiet for 100 ms, or for
-  2 s. If the output is blocked, the worker gives up 5 s after the longest a shutdown could need.
+  2 s. A knob that's turned later is lost, and like any line that's unread by then, isn't recorded.
+- If the output is blocked at shutdown, the worker gives up 5 s after the longest that could take.
 - The record is added to, and each session begins with a `began` line that has the date. If it can't
   be written, the music goes on.
 - A replay hears all the lines that share a time before it sends anything. A live session may send

@@ -69,6 +69,12 @@ The exit code is 2 if it couldn't begin, and 1 if commands or lines of the recor
   with no guarantee. But it waits for a chord that has begun, whoever's it is, for stops, for an
   overdue knob and for other guaranteed players' turns. It then keeps only the notes that can still
   start within `--max-delay`, which may be none.
+- **A chord is a player's, and not a device's.** A note just before it, or the same pitch from your
+  other device, can cut it in two, and the halves are sent or dropped apart.
+- **A knob that's turned over 2 s into a shutdown is lost.** Lines that are unread by then aren't
+  recorded.
+- **A stalled driver gets its commands late.** The worker can't see what waits in the pipe, so those
+  come all at once when the driver reads again.
 
 ## What's proved
 

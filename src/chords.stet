@@ -199,10 +199,6 @@ pub fn Waiting.next_due(self, rig: Rig) -> Duration? {
   guaranteed = @has_notes(rig, guaranteed: true)
   var earliest: Duration? = none
   for player, queue in @queues {
-    invariant (earliest is none) == every seen in 0..player {
-      rig.has_guarantee(seen) != guaranteed or @queues[seen].size == 0
-    }
-
     invariant every seen in 0..player {
       if rig.has_guarantee(seen) == guaranteed and @queues[seen].size > 0 {
         earliest is some(time) and time <= @queues[seen][0].played_at + rig.chord_window

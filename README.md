@@ -66,7 +66,7 @@ The exit code is 2 if it couldn't begin, and 1 if commands or lines of the recor
 ## Limits
 
 - **A busy cable can still cost you guaranteed notes.** Your chord goes ahead of those of players
-  with no guarantee. But it waits for a chord that has begun, whoever's it is, for stops, for an
+  with no guarantee. But it waits for a chord that has begun, whoever played it, for stops, for an
   overdue knob and for other guaranteed players' turns. It then keeps only the notes that can still
   start within `--max-delay`, which may be none.
 - **A chord is a player's, and not a device's.** A note just before it, or the same pitch from your
@@ -101,9 +101,9 @@ numbers are those of the rules in NOTES.md.
    when its voice is taken.
 
 The mixer can't keep these by refusing to play. If a player's next chord is complete, isn't waiting
-for a guaranteed one, has a voice that's free or owed to them, and has time for all its notes, then
-once the stops are sent, some chord is begun after one knob at most. Likewise, while a knob is
-overdue by `--max-delay`, two chords never go in a row.
+for a guaranteed one, has a voice that's free or owed to them, and has time for all its notes or
+for one that's guaranteed, then once the stops are sent, some chord is begun after one knob at most.
+Likewise, while a knob is overdue by `--max-delay`, two chords never go in a row.
 
 Outside the mixer, one thing is proved: nothing is written to a device once it has joined. An unread
 answer could cost it its last lines, or hide that it was unplugged.
@@ -118,9 +118,10 @@ guaranteed notes also takes it that no other chord began at the same instant, as
 - Which notes make up a chord, the time that it counts as played, and the order of its notes. So
   it's only tested that a thinned chord keeps its outer notes.
 - That a sustained note is stolen before a held one, and the oldest among equals.
-- That a chord that's dropped whole would have been late, that one with more notes than voices is
-  judged by those that get a voice, the reason that's given for a drop, the order of the record's
-  lines, and that a note that had faded away isn't reported as stolen.
+- That a chord with no guarantee is only dropped if it would have been late, and that one with more
+  notes than voices is judged by those that get a voice.
+- The reason that's given for a drop, the order of the record's lines, and that a note that had
+  faded away isn't reported as stolen.
 - That on an idle cable there's time for a chord to take back its player's guaranteed voices, or at
   least one of them if the rig was warned about.
 - Whose turn it is among equals, which knob goes next, and `--knob-gap`.

@@ -7,7 +7,7 @@ import ./knobs { Knobs, Setting }
 import ./losses { Loss, add_drops, times_dropped }
 import ./notes { Device, Hold, Level, Note, Release, times_in }
 import ./plans {
-  can_start, has_room, is_in_time, is_played, keeps_guaranteed_notes, plan_chord, records_thefts,
+  has_room, has_time, is_in_time, is_played, keeps_guaranteed_notes, plan_chord, records_thefts,
 }
 import ./rig { Rig }
 import ./stealing { could_spare, fits, owner_of }

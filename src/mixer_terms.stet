@@ -108,7 +108,7 @@ spec fn Mixer.has_playable_chord(self, now: Duration) -> Bool {
     @waiting.is_next(chord)
       and not @waiting.holds_back(@rig, chord)
       and chord.played_at + @rig.chord_window <= now
-      and can_start(@rig, @voices.all, chord, chord.notes.size, now)
+      and has_time(@rig, @voices.all, chord, now)
       and has_room(@rig, @voices.all, chord)
   }
 }

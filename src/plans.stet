@@ -15,7 +15,7 @@ type Attempt = planned(Plan) | late(in_time: Size)
 // none if that leaves no note.
 pub fn plan_chord(rig: Rig, voices: Voices, chord: Chord, now: Duration) -> Plan? {
   proved require fits(rig, voices.all) and chord.is_by(chord.player()) and voices.unsent.is_empty()
-  claim if can_start(rig, voices.all, chord, chord.notes.size, now) { result is not none }
+  claim if has_time(rig, voices.all, chord, now) { result is not none }
   claim if result is some(made) { made.is_sound(rig, voices, chord, now) }
   claim if result is some(made) {
     is_played(rig, voices.all, made.voices.all, chord, made.voices.unsent, made.losses, now)
@@ -229,8 +229,14 @@ spec fn messages_for(voices: [Voice], notes: Int) -> Int {
 }
 
 // Whether this many of the chord's notes can start in time.
-pub spec fn can_start(rig: Rig, voices: [Voice], chord: Chord, count: Int, now: Duration) -> Bool {
+spec fn can_start(rig: Rig, voices: [Voice], chord: Chord, count: Int, now: Duration) -> Bool {
   time_of(rig, messages_for(voices, count) - 1, now) <= chord.played_at + rig.max_delay
+}
+
+// Whether there's time for the whole chord, or for one note of a guaranteed one.
+pub spec fn has_time(rig: Rig, voices: [Voice], chord: Chord, now: Duration) -> Bool {
+  fewest = if guarantee_of(rig, chord) > 0 { 1 } else { chord.notes.size }
+  can_start(rig, voices, chord, fewest, now)
 }
 
 // The commands start as many of the chord's guaranteed notes as can start in time. This supposes

@@ -1,13 +1,15 @@
 # Notes
 
 ## Open questions
-- **Do players with and without guarantees share one order of turns?** Here they do, except that
-  those who wait for a guaranteed chord keep their places. Without that, the same sequencer would
-  follow every guaranteed chord. The alternative is two orders that never affect each other.
+- **Does rule 9 cover time on the cable?** Here it's only about who gets a voice. A player at their
+  limit stops their own note where they'd have had an unused voice, and that extra message can make
+  their chord late, or the next player's. Limits play no part in refusing a rig or warning of it, so
+  on a cable with no time for a stop and a start, a lone mono line drops each overlapping note.
 
 ## Rules that must always hold
 1. Every note that starts is stopped: when I let go, when I disconnect, or at shutdown.
-2. A note that I'm holding down is never stolen while a fading one could be.
+2. A note that I'm holding down is never stolen while a fading one could be. For a player at their
+   limit, that speaks of their own voices only.
 3. Nobody takes my guaranteed voices, and I get them back when I play.
 4. Wherever I leave a knob, that's where it ends up on the synthesizer.
 5. The cable is never given more messages than it can carry.
@@ -15,6 +17,10 @@
    its turn comes, it keeps as many of my guaranteed notes as can start in time.
 7. Every note that I play either starts or is in the record as dropped, and every stolen voice is in
    the record too.
+8. I never have more voices than my limit, counting those that are still fading.
+9. A limit never keeps me from getting my guaranteed voices, or costs anyone else theirs.
+10. Only a key that's still down when its turn comes is brought back, and its note stops as any
+    other does.
 
 ## Other rules
 - Voices are taken in this order: unused, fading, sustained, held. Among equals the oldest goes.
@@ -27,6 +33,11 @@
   also covers two more messages for each further voice of the largest guarantee. At the defaults,
   that's a guarantee above 4.
 - A player who has their guarantee may lose a note to their own next one, but not within a chord.
+- A `--limit` names a player, once. It's from 1 to `--voices`, and no less than their guarantee.
+- A voice counts toward a player's limit from when their note is given it until another player's is,
+  even after the note has stopped and faded.
+- A player at their limit takes only their own voices, in the usual order, and never from the same
+  chord. That's decided note by note, so a chord may reach the limit partway.
 - A note that has faded for `--fade` is silent, so taking its voice isn't recorded.
 - A chord is a player's notes within `--chord-window` of the first, so each note waits up to that
   long. A repeated pitch begins another chord.
@@ -34,6 +45,9 @@
   other device, can cut it in two, and the halves are sent or dropped apart.
 - A chord is sent from the outside in: the top, the bass, the next highest, and so on.
 - A chord that's larger than the voices that its player can get keeps its outer notes.
+- When its turn comes, a chord with more notes than its player's limit keeps that many, from the
+  outside in. The rest are recorded as `limit`, in the order played, before the chord's other lines.
+  What's left is judged as any chord is. One that's dropped before its turn has no `limit` lines.
 - A chord is late if its last note would start more than `--max-delay` after its first was played.
   A steal of a note that's on takes two messages.
 - A late chord is thinned. It keeps as many notes as can start in time, from the outside in, but no
@@ -53,10 +67,19 @@
   note may overtake a knob that was turned before it.
 - Knobs belong to the synthesizer, and the last player to turn one wins. At shutdown they ignore
   `--knob-gap`.
-- A key that's lifted before its note is sent still sounds, briefly.
+- A key that's lifted before its note is sent still sounds, briefly, unless it was coming back.
 - Striking a key again ends its earlier note, even under the pedal, and even if the new one is dropped.
 - A device that leaves has its notes stopped even under another device's pedal, and its waiting
   notes dropped. Its knobs' positions are still sent.
+- A limit of 1 is a mono line. When the `off` is sent for that player's note that was let go, and
+  they have no note waiting, the last pressed of their keys that are down comes back, with the
+  velocity that it had. It may be on any of their devices, and its note stolen or dropped.
+- A key that comes back is a note that's played at that `off`, so it waits for its window and its
+  turn, and may be dropped. Nothing comes back after a steal's `off`, after a note is dropped at its
+  turn, or once a shutdown has begun.
+- Until its turn, a key that's coming back is dropped as `cancelled` if its player strikes any key.
+  It's also `cancelled` if it's lifted, even under the pedal, and `left` if its device leaves. In
+  those two cases, the last pressed of the keys that are still down comes back, as played then.
 - A device is disconnected if it doesn't begin with a valid `join`, sends a line of over 4,096 bytes
   with its ending, or is unreachable for about 5 s.
 - A joined device's last line isn't acted on if it has no newline, whatever it holds, and whether a

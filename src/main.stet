@@ -12,6 +12,7 @@ import ./score
 // Merges several players' notes into one synthesizer with few voices and a slow cable.
 data Options {
   players: Players,           // a player, and how many voices they're guaranteed
+  limits: Limits,             // the most voices that a player may have
   voices: VoiceCount = 4,     // how many notes the synthesizer can sound
   rate: Rate = 100,           // how many messages the cable carries each second
   max_delay: Span = 100ms,    // drop a note that would start later than this
@@ -21,7 +22,12 @@ data Options {
   command: Command,
 }
   where players.sum(player => player.1) <= voices, "more voices are guaranteed than --voices gives",
-    chord_window < max_delay, "--chord-window has to be less than --max-delay"
+    chord_window < max_delay, "--chord-window has to be less than --max-delay",
+    limits.all(limit => players.any(player => player.0 == limit.0)),
+    "--limit names someone who isn't a --player",
+    limits.all(limit => limit.1 <= voices), "a --limit is more than --voices",
+    limits.all(limit => players.all(player => player.0 != limit.0 or player.1 <= limit.1)),
+    "a --limit is less than its player's guarantee"
 
 type Command =
   | run(Run)  // take players' connections, and print the synthesizer's commands
@@ -36,9 +42,15 @@ type Players = List<(Name, Guarantee)>
   where it.size > 0, "is needed at least once",
     Set.of(it.map(player => player.0)).size == it.size, "has a name twice"
 
+type Limits = List<(Name, VoiceCount)>
+  where Set.of(it.map(limit => limit.0)).size == it.size, "has a name twice"
+
 type Name = Text where is_name(it), "takes a name of letters, digits, - and _"
 
-Options is cli.Cli { players as "-p --player NAME=VOICES", command as "COMMAND" }
+Options is cli.Cli {
+  players as "-p --player NAME=VOICES", limits as "--limit NAME=VOICES", command as "COMMAND"
+}
+
 Run is cli.Cli { listen as "--listen HOST:PORT" }
 
 fn is_name(text: Str) -> Bool {
@@ -49,6 +61,7 @@ fn Options.rig(self) -> Rig {
   Rig {
     voices: @voices,
     guarantees: @players.map(player => player.1),
+    limits: @players.map(player => @limits.first_where(limit => limit.0 == player.0)?.1),
     rate: @rate,
     max_delay: @max_delay,
     chord_window: @chord_window,

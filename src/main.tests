@@ -61,6 +61,28 @@ test "a rig that can't work is refused" {
   )
 }
 
+test "a limit that can't work is refused by both commands" {
+  limit =
+    each("bob=1", "ann=3 --limit ann=3", "ann=1", "ann=5", "ann=200", "seq=0", "seq", "seq=x", "=1")
+  with_tool(
+    () => for command in ["replay -", "run --listen 127.0.0.1:8090 --record losses"] {
+      result = run_command("-p ann=2 -p seq=0 --limit {limit} {command}")
+      expect result.exit_code == 2 and result.stdout == "" and result.stderr.contains("--limit")
+    }
+  )
+}
+
+test "a limit is from its player's guarantee to --voices, and --help lists it" {
+  with_tool(() => {
+    expect run_command("-p keys=3 -p bass=1 replay - --limit bass=4 --limit keys=3")
+      == CommandResult {}
+
+    result = run_command("-p keys=3 -p bass=1 --limit keys=2 replay -", input: "0 keys on 60 90\n")
+    expect result.exit_code == 2 and result.stdout == "" and result.stderr.contains("--limit")
+    expect run_command("--help").stdout.contains("--limit NAME=VOICES")
+  })
+}
+
 test "a cable that's too slow to give a lent voice back in time is refused" {
   // Ann's note needs a stop and then a start, which are 100 ms apart. It would always be dropped.
   score = "0 bob on 30 9\n5000 ann on 60 9\n"
@@ -264,6 +286,82 @@ test "a rig runs with just the time to take back one voice, and is refused with 
 
     refused = run_command("--max-delay 110ms {options}", input: "0 keys on 60 90\n")
     expect refused.exit_code == 2 and refused.stdout == "" and refused.stderr.contains("111ms")
+  })
+}
+
+test "a player at their limit takes their own stopped, sustained and held notes in turn" {
+  score = """
+    0 keys on 60 90
+    50 keys on 62 90
+    100 keys on 64 90
+    150 keys off 64
+    160 keys pedal down
+    170 keys off 62
+    200 keys on 65 90
+    250 keys on 67 90
+    300 keys on 69 90
+    400 keys off 69
+    450 keys pedal up
+
+    """
+  stdout = """
+    10.000 on voice=0 player=keys pitch=60 velocity=90
+    60.000 on voice=1 player=keys pitch=62 velocity=90
+    110.000 on voice=2 player=keys pitch=64 velocity=90
+    150.000 off voice=2 player=keys pitch=64
+    210.000 stolen voice=2 player=keys pitch=64 was=fading by=keys for=65
+    210.000 on voice=2 player=keys pitch=65 velocity=90
+    260.000 stolen voice=1 player=keys pitch=62 was=sustained by=keys for=67
+    260.000 off voice=1 player=keys pitch=62
+    270.000 on voice=1 player=keys pitch=67 velocity=90
+    310.000 stolen voice=0 player=keys pitch=60 was=held by=keys for=69
+    310.000 off voice=0 player=keys pitch=60
+    320.000 on voice=0 player=keys pitch=69 velocity=90
+    450.000 off voice=0 player=keys pitch=69
+    460.000 off voice=1 player=keys pitch=67
+    470.000 off voice=2 player=keys pitch=65
+
+    """
+  with_tool(() => {
+    expect run_command("--voices 6 -p keys=0 --limit keys=3 replay -", input: score)
+      == CommandResult { stdout }
+  })
+}
+
+test "a chord may reach its limit partway, and a voice that's taken no longer counts" {
+  score = """
+    0 seq on 72 70
+    0 seq on 76 70
+    0 seq on 79 70
+    100 keys on 60 90
+    200 keys on 64 90
+    200 keys on 67 90
+    300 keys leave
+    700 seq on 84 70
+
+    """
+  stdout = """
+    10.000 on voice=0 player=seq pitch=79 velocity=70
+    20.000 on voice=1 player=seq pitch=72 velocity=70
+    30.000 on voice=2 player=seq pitch=76 velocity=70
+    110.000 on voice=3 player=keys pitch=60 velocity=90
+    210.000 stolen voice=0 player=seq pitch=79 was=held by=keys for=67
+    210.000 stolen voice=3 player=keys pitch=60 was=held by=keys for=64
+    210.000 off voice=0 player=seq pitch=79
+    220.000 on voice=0 player=keys pitch=67 velocity=90
+    230.000 off voice=3 player=keys pitch=60
+    240.000 on voice=3 player=keys pitch=64 velocity=90
+    300.000 off voice=0 player=keys pitch=67
+    310.000 off voice=3 player=keys pitch=64
+    710.000 on voice=0 player=seq pitch=84 velocity=70
+    720.000 off voice=0 player=seq pitch=84
+    730.000 off voice=1 player=seq pitch=72
+    740.000 off voice=2 player=seq pitch=76
+
+    """
+  with_tool(() => {
+    expect run_command("-p keys=2 -p seq=0 --limit keys=2 --limit seq=3 replay -", input: score)
+      == CommandResult { stdout }
   })
 }
 

@@ -235,9 +235,16 @@ fn Model.try_to_book(edit self, group: Group, notes: [Note]) -> Bool {
   true
 }
 
+fn Model.limit_of(self, player: Int) -> Int? {
+  if player < @rig.limits.size { @rig.limits[player] } else { none }
+}
+
 fn Model.slot_for(self, player: Int) -> Int? {
+  is_at_limit = @limit_of(player) == @slots.count(slot => slot.note?.device.player == player)
   var choices = List<(Int, Duration, Int)>()
   for at, slot in @slots {
+    if is_at_limit and slot.note?.device.player != player { continue }
+
     note = slot.note else return at
     owner = note.device.player
     spare = @slots.count(other => other.is_on and other.note?.device.player == owner)

@@ -55,20 +55,41 @@ data Setup {
   knob_gap: Length,
 }
 
+// How far each player's limit is above the lowest that they could have, if they have one.
+data Headroom { ann: Few? = none, bob: Few? = none, cat: Few? = none }
+
+// None of these limits makes a mono line.
+fn Headroom.limits(self, voices: Int, guarantees: [rig.Guarantee]) -> List<rig.VoiceCount?> {
+  var limits = List<rig.VoiceCount?>()
+  for player, room in [@ann, @bob, @cat] {
+    lowest = max(guarantees[player], 2)
+    limits.push(
+      if room is some(more) and lowest <= voices { min(lowest + more, voices) } else { none }
+    )
+  }
+
+  limits
+}
+
 // Each note has a velocity of its own, by which the judges follow it.
 data Performance { rig: Rig, cues: List<Cue>, chords: List<List<Int>>, outputs: List<Output> }
 
-fn perform(setup: Setup, steps: [Step]) -> Performance {
-  rig = Rig {
-    voices: max(setup.ann + setup.bob + setup.spare, 1),
-    guarantees: [setup.ann, setup.bob, 0],
-    rate: setup.cable.rate,
-    max_delay: setup.window.window + setup.slack.slack,
-    chord_window: setup.window.window,
-    fade: setup.fade.fade,
-    knob_gap: setup.knob_gap.knob_gap,
+fn Setup.rig(self, headroom: Headroom = Headroom {}) -> Rig {
+  voices = max(@ann + @bob + @spare, 1)
+  guarantees: List<rig.Guarantee> = [@ann, @bob, 0]
+  Rig {
+    voices,
+    guarantees,
+    limits: headroom.limits(voices, guarantees),
+    rate: @cable.rate,
+    max_delay: @window.window + @slack.slack,
+    chord_window: @window.window,
+    fade: @fade.fade,
+    knob_gap: @knob_gap.knob_gap,
   }
+}
 
+fn perform(rig: Rig, steps: [Step]) -> Performance {
   var cues = List<Cue>(), chords = List<List<Int>>(), at = 0s, velocity = 0
   for step in steps {
     if velocity > 120 { break }  // There are no velocities left to tell notes apart.
@@ -207,11 +228,15 @@ fn Performance.judge_the_voices(self) {
       :sent(_, :voice(:stop(voice, note))) => {
         expect sounding[voice]?.velocity == note.velocity
         if @fates(note.velocity) is [:stolen(_, thief)] and note.hold != :nothing {
-          expect not sounding.has(none)
           owner = note.device.player
           share = @rig.guarantees[owner] + Int(thief.device.player != owner)
           expect notes_of(owner, sounding) >= share
-          @judge_the_victim(note, thief, sounding)
+          if @rig.limits[owner] == notes_of(owner, sounding) and thief.device.player == owner {
+            @judge_the_victim(note, thief, sounding.filter(other => other?.device.player == owner))
+          } else {
+            expect not sounding.has(none)
+            @judge_the_victim(note, thief, sounding)
+          }
         }
 
         sounding[voice] = none
@@ -238,6 +263,17 @@ fn Performance.judge_the_victim(self, victim: Note, thief: Note, sounding: [Note
 
     owner = spared.device.player
     expect notes_of(owner, sounding) < @rig.guarantees[owner] + Int(thief.device.player != owner)
+  }
+}
+
+// A voice is a player's from the start of their note until the start of someone else's.
+fn Performance.judge_the_limits(self) {
+  var owners: List<Int?> = List.filled(@rig.voices, none)
+  for output in @outputs {
+    :sent(_, :voice(:start(voice, note))) = output else continue
+    player = note.device.player
+    owners[voice] = player
+    if @rig.limits[player] is some(limit) { expect owners.count(owner => owner == player) <= limit }
   }
 }
 
@@ -278,11 +314,10 @@ fn Performance.strikes(self, player: Int, from: Duration, to: Duration) -> List<
 // kept as many notes as its player is guaranteed, even one more would have been late.
 fn Performance.judge_the_late(self) {
   message_time = 1us * 1_000_000.ceil_div(@rig.rate)
-  var idle_voices = Int(@rig.voices)
+  var notes_on = List.filled(@rig.guarantees.size, 0)
   for output in @outputs {
-    if output is :sent(_, :voice(command)) {
-      idle_voices += if command is :start(_, _) { -1 } else { 1 }
-    }
+    if output is :sent(_, :voice(:start(_, note))) { notes_on[note.device.player] += 1 }
+    if output is :sent(_, :voice(:stop(_, note))) { notes_on[note.device.player] -= 1 }
 
     :lost(Loss { at, note, fate: :dropped(:late) }) = output else continue
     played_at = @cues[@cue_of(note)].at
@@ -293,7 +328,9 @@ fn Performance.judge_the_late(self) {
     chord = @strikes(note.device.player, played_at - window, min(played_at + window, at))
     kept = chord.count(cue => cue.event is :key_down(_, id) and not @started_at(id).is_empty())
     wanted = if kept < @rig.guarantees[note.device.player] { kept + 1 } else { chord.size }
-    starts = min(wanted, @rig.voices)
+    most = @rig.limits[note.device.player] else @rig.voices
+    idle_voices = min(@rig.voices - notes_on.sum(), most - notes_on[note.device.player])
+    starts = min(wanted, most)
     stops = max(starts - idle_voices, 0)
     expect at + message_time * (starts + stops - 1) > chord[0].at + @rig.max_delay
   }
@@ -351,6 +388,7 @@ fn Performance.judge_the_knob_gap(self) {
 fn Performance.judge(self) {
   @judge_each_note()
   @judge_the_voices()
+  @judge_the_limits()
   @judge_the_thefts()
   @judge_the_late()
   @judge_the_chords()
@@ -360,12 +398,12 @@ fn Performance.judge(self) {
 }
 
 test "any performance keeps the rules" (setup: Setup, steps: List<Step>) {
-  perform(setup, steps).judge()
+  perform(setup.rig(), steps).judge()
 }
 
-test "a long, crowded performance keeps the rules" (setup: Setup, seed: u32) {
+fn crowded_steps(seed: u32) -> List<Step> {
   var dice = random.new(seed)
-  steps = List.filled_by(150, _ => {
+  List.filled_by(150, _ => {
     key = dice.below(4)
     gestures: List<Gesture> = [
       :press(key),
@@ -384,6 +422,12 @@ test "a long, crowded performance keeps the rules" (setup: Setup, seed: u32) {
       gesture: gestures[dice.below(9)],
     }
   })
+}
 
-  perform(setup, steps).judge()
+test "a long, crowded performance keeps the rules" (setup: Setup, seed: u32) {
+  perform(setup.rig(), crowded_steps(seed)).judge()
+}
+
+test "players with limits keep the rules" (setup: Setup, headroom: Headroom, seed: u32) {
+  perform(setup.rig(headroom), crowded_steps(seed)).judge()
 }

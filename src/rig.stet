@@ -10,15 +10,23 @@ pub type PlayerId = Size
 
 pub data Rig {
   voices: VoiceCount,
-  guarantees: List<Guarantee>,  // one for each player
+  guarantees: List<Guarantee>,     // one for each player
+  limits: List<VoiceCount?> = [],  // in the same order. Players past its end have none
   rate: Rate = 100,
   max_delay: Span = 100ms,    // how long after it's played a note may still start
   chord_window: Span = 10ms,  // notes that are played within this time make one chord
   fade: Span = 300ms,         // how long a note can be heard after it's stopped
   knob_gap: Span = 50ms,      // the least time between two messages for one knob
-} where guarantees.sum() <= voices, "more voices are guaranteed than the synthesizer has"
+}
+  where guarantees.sum() <= voices, "more voices are guaranteed than the synthesizer has",
+    every player, limit in limits {
+      if limit is some(most) { player < guarantees.size and guarantees[player] <= most }
+    }, "a player's limit is below their guarantee"
 
 pub fn Rig.has_guarantee(self, player: PlayerId) -> Bool { @guarantees[player] > 0 }
+
+// The most voices that the player may have, if they're limited.
+pub fn Rig.limit(self, player: Int) -> VoiceCount? { try @limits.get(player) }
 
 // The time that one message takes on the cable.
 pub fn Rig.message_time(self) -> Duration {

@@ -9,6 +9,11 @@ fn Voice.is_kept_by(self, player: PlayerId) -> Bool {
   self is :on(note, _) and note.device.player == player
 }
 
+// A voice stays a player's until another player's note is given it, even once it's silent.
+fn Voice.belongs_to(self, player: PlayerId) -> Bool {
+  self is :on(note, _) | :off(note, _) and note.device.player == player
+}
+
 pub fn Voice.audible_note(self, rig: Rig, now: Duration) -> Note? {
   match self {
     :unused => none
@@ -48,6 +53,7 @@ pub fn choose(rig: Rig, voices: [Voice], player: PlayerId, now: Duration) -> Int
 
   proof someone_has_borrowed(rig, voices, player)
 
+  only_own = is_at_limit(rig, voices, player)
   var best: Int? = none
   for at, voice in voices {
     invariant if best is some(found) {
@@ -60,12 +66,17 @@ pub fn choose(rig: Rig, voices: [Voice], player: PlayerId, now: Duration) -> Int
       }
     }
 
+    if only_own and not voice.belongs_to(player) { continue }
     if not may_take(rig, voices, voice, player, now) { continue }
     if best is some(other) and voices[other].worth() <= voice.worth() { continue }
     best = at
   }
 
   best
+}
+
+fn is_at_limit(rig: Rig, voices: [Voice], player: PlayerId) -> Bool {
+  rig.limit(player) is some(limit) and voices.count(voice => voice.belongs_to(player)) >= limit
 }
 
 fn may_take(rig: Rig, voices: [Voice], voice: Voice, player: PlayerId, now: Duration) -> Bool {

@@ -43,3 +43,20 @@ test "a player who has their share may replace their own note" {
 }
 
 test "a chord doesn't steal from itself" { expect for_bob([held(bob, 1m)]) is none }
+
+fn for_limited_bob(voices: [Voice], limit: rig.VoiceCount) -> Int? {
+  choose(Rig { voices: voices.size, guarantees: [0, 0], limits: [none, limit] }, voices, bob, 1m)
+}
+
+test "a player at their limit takes only their own voices, in the usual order" {
+  others: List<Voice> = [:unused, fading(ann, 0s)]
+  expect for_limited_bob(others + [held(bob, 1s), sustained(bob, 2s), fading(bob, 3s)], 3) == 4
+  expect for_limited_bob(others + [held(bob, 1s), sustained(bob, 2s)], 2) == 3
+  expect for_limited_bob(others + [held(bob, 2s), held(bob, 1s)], 2) == 3
+  expect for_limited_bob(others + [held(bob, 1m)], 1) is none
+}
+
+test "a voice that has faded away still counts toward a limit" {
+  expect for_limited_bob([:unused, fading(bob, 0s)], 1) == 1
+  expect for_limited_bob([:unused, fading(bob, 0s)], 2) == 0
+}

@@ -327,7 +327,13 @@ pub fn Chord.by_importance(self) -> List<Note> {
   ordered
 }
 
-// Keeps the `count` most important notes, and returns the rest in the order that they were played.
+// Keeps as many notes as its player may have voices, and returns the rest.
+pub fn Chord.cut_to_limit(edit self, rig: Rig) -> List<Note> {
+  limit = rig.limit(@notes[0].device.player) else return []
+  if @notes.size > limit { @thin(limit) } else { [] }
+}
+
+// Keeps the `count` most important notes, and returns the rest. Both stay in the order played.
 pub fn Chord.thin(edit self, count: Int) -> List<Note> {
   require 0 <= count <= @notes.size
   claim @notes.size == count and @played_at == old @played_at
@@ -336,10 +342,16 @@ pub fn Chord.thin(edit self, count: Int) -> List<Note> {
     times_in(@notes, note) + times_in(result, note) == times_in(old @notes, note)
   }
 
-  kept = copy @by_importance()[..count]
-  var rest = replace(edit @notes, kept)
-  for note in @notes {
-    _ = rest.remove(rest.find(note) else panic("a kept note was played"))
+  ranked = @by_importance()
+  rest = without(@notes, ranked[..count])
+  @notes = without(@notes, ranked[count..])
+  rest
+}
+
+fn without(notes: [Note], removed: [Note]) -> List<Note> {
+  var rest = copy notes
+  for note in removed {
+    _ = rest.remove(rest.find(note) else panic("a removed note was played"))
   }
 
   rest

@@ -365,6 +365,113 @@ test "a chord may reach its limit partway, and a voice that's taken no longer co
   })
 }
 
+test "a sequencer's chord is cut to its limit, which leaves time for a keyboard's" {
+  score = """
+    0 seq on 72 70
+    0 seq on 74 70
+    0 seq on 76 70
+    0 seq on 78 70
+    0 seq on 80 70
+    0 seq on 82 70
+    0 seq on 84 70
+    0 seq on 86 70
+    15 keys on 48 90
+    15 keys on 55 90
+    15 keys on 64 90
+    80 seq off 72
+    80 seq off 74
+    80 seq off 76
+    80 seq off 78
+    80 seq off 80
+    80 seq off 82
+    80 seq off 84
+    80 seq off 86
+    300 keys leave
+
+    """
+  stdout = """
+    10.000 dropped player=seq pitch=74 reason=limit
+    10.000 dropped player=seq pitch=76 reason=limit
+    10.000 dropped player=seq pitch=78 reason=limit
+    10.000 dropped player=seq pitch=80 reason=limit
+    10.000 dropped player=seq pitch=82 reason=limit
+    10.000 on voice=0 player=seq pitch=86 velocity=70
+    20.000 on voice=1 player=seq pitch=72 velocity=70
+    30.000 on voice=2 player=seq pitch=84 velocity=70
+    40.000 on voice=3 player=keys pitch=64 velocity=90
+    50.000 on voice=4 player=keys pitch=48 velocity=90
+    60.000 on voice=5 player=keys pitch=55 velocity=90
+    80.000 off voice=0 player=seq pitch=86
+    90.000 off voice=1 player=seq pitch=72
+    100.000 off voice=2 player=seq pitch=84
+    300.000 off voice=3 player=keys pitch=64
+    310.000 off voice=4 player=keys pitch=48
+    320.000 off voice=5 player=keys pitch=55
+
+    """
+  with_tool(() => {
+    expect run_command("--voices 8 -p keys=3 -p seq=0 --limit seq=3 replay -", input: score)
+      == CommandResult { stdout }
+  })
+}
+
+test "a chord that's cut to its limit may still be thinned" {
+  score = """
+    0 keys on 48 90
+    0 keys on 52 90
+    0 keys on 55 90
+    100 keys on 64 80
+    100 keys on 60 80
+    100 keys on 72 80
+    100 keys on 62 80
+    100 keys on 67 80
+
+    """
+  stdout = """
+    10.000 on voice=0 player=keys pitch=55 velocity=90
+    20.000 on voice=1 player=keys pitch=48 velocity=90
+    30.000 on voice=2 player=keys pitch=52 velocity=90
+    110.000 dropped player=keys pitch=64 reason=limit
+    110.000 dropped player=keys pitch=62 reason=limit
+    110.000 stolen voice=0 player=keys pitch=55 was=held by=keys for=72
+    110.000 stolen voice=1 player=keys pitch=48 was=held by=keys for=60
+    110.000 dropped player=keys pitch=67 reason=late
+    110.000 off voice=0 player=keys pitch=55
+    120.000 on voice=0 player=keys pitch=72 velocity=80
+    130.000 off voice=1 player=keys pitch=48
+    140.000 on voice=1 player=keys pitch=60 velocity=80
+    150.000 off voice=0 player=keys pitch=72
+    160.000 off voice=1 player=keys pitch=60
+    170.000 off voice=2 player=keys pitch=52
+
+    """
+  with_tool(() => {
+    expect run_command("--max-delay 40ms -p keys=2 --limit keys=3 replay -", input: score)
+      == CommandResult { stdout }
+  })
+}
+
+test "a keyboard keeps all its triads beside a limited sequencer" {
+  var score = ""
+  for time in 0..20_000 {
+    if time % 200 == 0 {
+      score.add(chord_at(time, "seq", [72, 74, 76, 78, 80, 82, 84, 86]))
+    }
+
+    if time % 200 == 80 { score.add("{time} seq leave\n") }
+    if time % 613 == 0 { score.add(chord_at(time, "keys", [48, 55, 64])) }
+    if time % 613 == 300 { score.add("{time} keys leave\n") }
+  }
+
+  options = "--voices 8 -p keys=3 -p seq=0 replay -"
+  with_tool(() => {
+    expect run_command(options, input: score).stdout.contains("dropped player=keys")
+
+    limited = run_command("--limit seq=3 {options}", input: score)
+    expect starts_of("keys", limited.stdout).size == score.count("keys on")
+  })
+}
+
 data Loan { owed: Few, spare: Few, rate: Pace, window: Millis, slack: Millis }
 type Few = Int where 1 <= it <= 8
 type Pace = Int where 1 <= it <= 300

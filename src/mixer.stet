@@ -332,7 +332,8 @@ fn Mixer.begin_chord(edit self, now: Duration) {
       @has_begun_chord(old self, @voices.unsent, now)
     }
 
-    chord = @waiting.take_complete(@rig, now) else return
+    var chord = @waiting.take_complete(@rig, now) else return
+    add_drops(edit @losses, chord.cut_to_limit(@rig), :limit, now)
     plan = plan_chord(@rig, @voices, chord, now) else {
       add_drops(edit @losses, chord.notes, :late, now)
       continue

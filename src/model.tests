@@ -191,7 +191,7 @@ fn Model.complete_group(self) -> Int? {
   none
 }
 
-// Tries the whole chord, and then ever fewer of its guaranteed notes.
+// Tries all that the chord's limit allows, and then ever fewer of its guaranteed notes.
 fn Model.book(edit self, group: Group) {
   var left = group.notes.sorted_by(note => note.pitch), ranked = List<Note>()
   while left.pop() is some(note) {
@@ -199,11 +199,15 @@ fn Model.book(edit self, group: Group) {
     left.reverse()  // The next note comes from the other end.
   }
 
+  ranked.truncate(@limit_of(group.player) else ranked.size)
+  allowed = group.notes.filter(note => ranked.has(note))
+  @lose(group.notes.filter(note => not ranked.has(note)), :dropped(:limit))
+
   while not @try_to_book(group, ranked) {
     ranked.truncate(min(ranked.size - 1, @rig.guarantees[group.player]))
   }
 
-  @lose(group.notes.filter(note => not ranked.has(note)), :dropped(:late))
+  @lose(allowed.filter(note => not ranked.has(note)), :dropped(:late))
 }
 
 // Returns false, and changes nothing, if the last of the notes would be late.

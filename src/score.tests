@@ -96,6 +96,29 @@ test "a late chord steals nothing" {
       """
 }
 
+test "what's left of a chord that's cut to its limit is dropped in the order played" {
+  expect replay(Rig { ..rig_of(4), limits: [3], rate: 10 }, """
+    0 ann on 48 9
+    0 ann on 55 9
+    0 ann on 64 9
+    0 ann on 72 9
+    """)
+    == """
+      10.000 dropped player=ann pitch=55 reason=limit
+      10.000 dropped player=ann pitch=48 reason=late
+      10.000 dropped player=ann pitch=64 reason=late
+      10.000 dropped player=ann pitch=72 reason=late
+      """
+}
+
+test "a chord that's dropped before its turn isn't cut to its limit" {
+  expect replay(Rig { ..rig_of(4), limits: [1] }, "0 ann on 60 9\n0 ann on 64 9\n5 ann leave")
+    == """
+      5.000 dropped player=ann pitch=60 reason=left
+      5.000 dropped player=ann pitch=64 reason=left
+      """
+}
+
 test "a pedal on a device of its own sustains the keyboard, until the last pedal is up or gone" {
   expect replay(rig_of(2), """
     0 ann/left pedal down

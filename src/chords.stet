@@ -175,6 +175,8 @@ fn Chord.withdraw(edit self, is_withdrawn: fn(Note) -> Bool) -> List<Note> {
   withdrawn
 }
 
+pub fn Waiting.has_note_by(self, player: PlayerId) -> Bool { @queues[player].size > 0 }
+
 // Whether any note is waiting from a player who has a guarantee, or else from one who has none.
 fn Waiting.has_notes(self, rig: Rig, guaranteed: Bool) -> Bool {
   claim result

@@ -4,7 +4,7 @@ import ./notes { Note, times_in }
 // A note that was sacrificed, and when that was decided.
 pub data Loss { at: Duration, note: Note, fate: Fate }
 pub type Fate = stolen(voice: Size, by: Note) | dropped(Reason)
-pub type Reason = late | no_voice | limit | left | shutdown
+pub type Reason = late | no_voice | limit | cancelled | left | shutdown
 
 pub fn add_drops(edit losses: List<Loss>, dropped: [Note], reason: Reason, now: Duration) {
   claim (old losses).is_prefix_of(losses)

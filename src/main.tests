@@ -472,6 +472,116 @@ test "a keyboard keeps all its triads beside a limited sequencer" {
   })
 }
 
+test "a mono line's keys come back, the last pressed first" {
+  score = """
+    0 bass on 36 100
+    100 bass on 43 80
+    200 bass on 38 90
+    300 bass off 38
+    400 bass off 43
+    500 bass off 36
+
+    """
+  stdout = """
+    10.000 on voice=0 player=bass pitch=36 velocity=100
+    110.000 stolen voice=0 player=bass pitch=36 was=held by=bass for=43
+    110.000 off voice=0 player=bass pitch=36
+    120.000 on voice=0 player=bass pitch=43 velocity=80
+    210.000 stolen voice=0 player=bass pitch=43 was=held by=bass for=38
+    210.000 off voice=0 player=bass pitch=43
+    220.000 on voice=0 player=bass pitch=38 velocity=90
+    300.000 off voice=0 player=bass pitch=38
+    310.000 stolen voice=0 player=bass pitch=38 was=fading by=bass for=43
+    310.000 on voice=0 player=bass pitch=43 velocity=80
+    400.000 off voice=0 player=bass pitch=43
+    410.000 stolen voice=0 player=bass pitch=43 was=fading by=bass for=36
+    410.000 on voice=0 player=bass pitch=36 velocity=100
+    500.000 off voice=0 player=bass pitch=36
+
+    """
+  with_tool(() => {
+    expect run_command("-p bass=1 --limit bass=1 replay -", input: score)
+      == CommandResult { stdout }
+  })
+}
+
+test "a key that's coming back is cancelled if it's lifted, or if another is struck" {
+  score = """
+    0 bass on 36 100
+    100 bass on 38 90
+    200 bass on 48 80
+    300 bass on 50 70
+    400 bass off 50
+    404 bass off 48
+    500 bass on 55 60
+    600 bass off 55
+    605 bass on 31 110
+    700 bass leave
+
+    """
+  stdout = """
+    10.000 on voice=0 player=bass pitch=36 velocity=100
+    110.000 stolen voice=0 player=bass pitch=36 was=held by=bass for=38
+    110.000 off voice=0 player=bass pitch=36
+    120.000 on voice=0 player=bass pitch=38 velocity=90
+    210.000 stolen voice=0 player=bass pitch=38 was=held by=bass for=48
+    210.000 off voice=0 player=bass pitch=38
+    220.000 on voice=0 player=bass pitch=48 velocity=80
+    310.000 stolen voice=0 player=bass pitch=48 was=held by=bass for=50
+    310.000 off voice=0 player=bass pitch=48
+    320.000 on voice=0 player=bass pitch=50 velocity=70
+    400.000 off voice=0 player=bass pitch=50
+    404.000 dropped player=bass pitch=48 reason=cancelled
+    414.000 stolen voice=0 player=bass pitch=50 was=fading by=bass for=38
+    414.000 on voice=0 player=bass pitch=38 velocity=90
+    510.000 stolen voice=0 player=bass pitch=38 was=held by=bass for=55
+    510.000 off voice=0 player=bass pitch=38
+    520.000 on voice=0 player=bass pitch=55 velocity=60
+    600.000 off voice=0 player=bass pitch=55
+    605.000 dropped player=bass pitch=38 reason=cancelled
+    615.000 stolen voice=0 player=bass pitch=55 was=fading by=bass for=31
+    615.000 on voice=0 player=bass pitch=31 velocity=110
+    700.000 off voice=0 player=bass pitch=31
+
+    """
+  with_tool(() => {
+    expect run_command("-p bass=1 --limit bass=1 replay -", input: score)
+      == CommandResult { stdout }
+  })
+}
+
+test "a dropped key comes back, and so does another device's, but not under the pedal" {
+  score = """
+    0 bass/feet on 24 100
+    100 bass on 40 90
+    100 bass on 43 80
+    150 bass pedal down
+    200 bass off 43
+    300 bass pedal up
+    400 bass leave
+
+    """
+  stdout = """
+    10.000 on voice=0 player=bass pitch=24 velocity=100
+    110.000 dropped player=bass pitch=40 reason=limit
+    110.000 stolen voice=0 player=bass pitch=24 was=held by=bass for=43
+    110.000 off voice=0 player=bass pitch=24
+    120.000 on voice=0 player=bass pitch=43 velocity=80
+    300.000 off voice=0 player=bass pitch=43
+    310.000 stolen voice=0 player=bass pitch=43 was=fading by=bass for=40
+    310.000 on voice=0 player=bass pitch=40 velocity=90
+    400.000 off voice=0 player=bass pitch=40
+    410.000 stolen voice=0 player=bass pitch=40 was=fading by=bass for=24
+    410.000 on voice=0 player=bass pitch=24 velocity=100
+    420.000 off voice=0 player=bass pitch=24
+
+    """
+  with_tool(() => {
+    expect run_command("-p bass=1 --limit bass=1 replay -", input: score)
+      == CommandResult { stdout }
+  })
+}
+
 data Loan { owed: Few, spare: Few, rate: Pace, window: Millis, slack: Millis }
 type Few = Int where 1 <= it <= 8
 type Pace = Int where 1 <= it <= 300

@@ -4,12 +4,12 @@ part mixer_terms
 
 import ./chords { Chord, Waiting }
 import ./knobs { Knobs, Setting }
-import ./losses { Loss, add_drops, times_dropped }
+import ./losses { Loss, Reason, add_drops, times_dropped }
 import ./notes { Device, Hold, Level, Note, Release, times_in }
 import ./plans {
   has_room, has_time, is_in_time, is_played, keeps_guaranteed_notes, plan_chord, records_thefts,
 }
-import ./rig { Rig }
+import ./rig { PlayerId, Rig }
 import ./stealing { could_spare, fits, owner_of }
 import ./voices { Command, Voices, ends_let_go_note, is_all_let_go, left_on, times_started }
 
@@ -29,6 +29,7 @@ pub type Mixer {
   waiting: Waiting,
   knobs: Knobs = Knobs(),
   pedals_down: Set<Device> = Set(),
+  mono_keys: List<Note> = [],  // the keys that mono lines have down, in the order pressed
   cable_free_at: Duration = 0s,
   knob_went_last: Bool = false,
   is_shutting_down: Bool = false,
@@ -131,6 +132,7 @@ pub fn Mixer.hear(edit self, device: Device, event: Event, now: Duration) {
   match event {
     :key_down(pitch, velocity) => @strike(Note { device, pitch, velocity }, now)
     :key_up(pitch) => {
+      @lift_mono_keys(device.player, key => key.is_from(device, pitch), :cancelled, now)
       @release(:key_up(device, pitch, @is_sustaining(device)))
       @keys_down = proof_only(@keys_down.filter(key => key != (device, pitch)))
     }
@@ -138,6 +140,7 @@ pub fn Mixer.hear(edit self, device: Device, event: Event, now: Duration) {
     :pedal_up => @lift_pedal(device)
     :knob(setting) => @knobs.turn(setting, now)
     :leave => {
+      @lift_mono_keys(device.player, key => key.device == device, :left, now)
       add_drops(edit @losses, @waiting.withdraw(note => note.device == device), :left, now)
       @release(:device_left(device))
       @lift_pedal(device)
@@ -256,6 +259,12 @@ pub fn Mixer.send(edit self, now: Duration) -> Message? {
 
   message = try @choose_message(now)
   @cable_free_at = now + @rig.message_time()
+
+  // A steal's stop brings nothing back. It still has the thief's start to follow it.
+  if message is :voice(:stop(_, note)) and @voices.unsent.is_empty() {
+    @bring_back(note.device.player, now)
+  }
+
   message
 }
 
@@ -355,9 +364,45 @@ fn Mixer.strike(edit self, note: Note, now: Duration) {
   @keys_down = proof_only(@keys_down + [(note.device, note.pitch)])
   @played = proof_only(@played + [note])
   if @is_shutting_down { return add_drops(edit @losses, [note], :shutdown, now) }
+  if @rig.is_mono(note.device.player) { @press_mono_key(note, now) }
   if @waiting.add(@rig, note, now) is some(oldest) {
     add_drops(edit @losses, oldest.notes, :late, now)
   }
+}
+
+// Any key that's struck cancels the one that was coming back, which so never joins a chord.
+fn Mixer.press_mono_key(edit self, key: Note, now: Duration) {
+  cancelled =
+    @waiting.withdraw(note => note.is_comeback and note.device.player == key.device.player)
+  add_drops(edit @losses, cancelled, :cancelled, now)
+  @mono_keys.retain(other => not other.is_from(key.device, key.pitch))
+  @mono_keys.push(key)
+}
+
+// If one of the keys was coming back, it's dropped, and another comes back in its place.
+fn Mixer.lift_mono_keys(
+  edit self,
+  player: PlayerId,
+  is_lifted: fn(Note) -> Bool,
+  reason: Reason,
+  now: Duration,
+) {
+  if not @rig.is_mono(player) { return }
+
+  @mono_keys.retain(key => not is_lifted(key))
+  dropped = @waiting.withdraw(note => note.is_comeback and is_lifted(note))
+  add_drops(edit @losses, dropped, reason, now)
+  if not dropped.is_empty() { @bring_back(player, now) }
+}
+
+// Plays the last pressed of a mono line's keys again, unless it has a note waiting.
+fn Mixer.bring_back(edit self, player: PlayerId, now: Duration) {
+  if @is_shutting_down or not @rig.is_mono(player) or @waiting.has_note_by(player) { return }
+
+  key = @mono_keys.last_where(down => down.device.player == player) else return
+  note = Note { ..key, is_comeback: true }
+  @played = proof_only(@played + [note])
+  _ = @waiting.add(@rig, note, now)  // The queue was empty, so no chord is pushed out.
 }
 
 fn Mixer.lift_pedal(edit self, device: Device) {

@@ -1,3 +1,5 @@
+import ./losses { Fate }
+
 const solo = Rig { voices: 2, guarantees: [0] }
 const keyboard = Device { player: 0, number: 0 }
 
@@ -37,4 +39,21 @@ test "shutdown stops what's on, drops what's waiting and sends the knobs" {
   expect mixer.send(30ms) == :knob(Setting { knob: 7, position: 9 })
   expect mixer.next_due() is none
   expect mixer.take_losses().map(loss => loss.fate) == [:dropped(:shutdown), :dropped(:shutdown)]
+}
+
+test "nothing comes back once a shutdown has begun" {
+  is_coming_back = each(false, true)
+  var mixer = Mixer(Rig { ..solo, limits: [1] })
+  for pitch in [60, 62, 64] { mixer.hear(keyboard, :key_down(pitch, 100), 0ms) }
+  _ = mixer.send(10ms)
+  _ = mixer.take_losses()
+  mixer.hear(keyboard, :key_up(64), 20ms)
+  if is_coming_back { _ = mixer.send(20ms) }
+
+  mixer.shut_down(25ms)
+  _ = mixer.send(30ms)
+  mixer.hear(keyboard, :key_up(62), 35ms)
+  expect mixer.next_due() is none
+  expect mixer.take_losses().map(loss => loss.fate)
+    == List.filled(Int(is_coming_back), Fate.dropped(:shutdown))
 }

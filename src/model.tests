@@ -2,7 +2,7 @@
 // only types with the real one.
 import ./knobs { Setting }
 import ./losses { Fate, Loss }
-import ./mixer { Message }
+import ./mixer { Event, Message }
 import ./notes { Device, Hold, Level, Note }
 import ./rig { Rig }
 import ./score { Cue, Output }
@@ -17,6 +17,8 @@ data Model {
   groups: List<Group> = [],  // every player's waiting chords, oldest first
   dials: List<Dial> = [],
   pedals: List<Device> = [],
+  keys: List<Note> = [],  // every key that's down, in the order pressed
+  is_ending: Bool = false,
   booked: List<Message> = [],  // the rest of a chord
   turn: Int = 0,
   held_turn: Int? = none,  // where the turns stood for the players who are being held back
@@ -37,6 +39,7 @@ pub fn play(rig: Rig, cues: [Cue]) -> List<Output> {
   model.run_until(forever)
   last_loss = model.outputs.filter_map(output => if output is :lost(loss) { loss.at } else { none })
   model.now = max(cues.last()?.at else 0s, last_loss.max() else 0s)
+  model.is_ending = true
   model.weaken(:nothing, _ => true)
   model.run_until(forever)
   model.outputs
@@ -60,6 +63,7 @@ fn Model.run_until(edit self, end: Duration) {
 
 fn Model.hear(edit self, cue: Cue) {
   device = cue.device
+  @follow_keys(device, cue.event)
   match cue.event {
     :key_down(pitch, velocity) => {
       @weaken(:nothing, note => note.device == device and note.pitch == pitch)
@@ -83,6 +87,33 @@ fn Model.hear(edit self, cue: Cue) {
 
   if not @pedals.any(pedal => pedal.player == device.player) {
     @weaken(:nothing, note => note.device.player == device.player and note.hold == :pedal)
+  }
+}
+
+fn Model.follow_keys(edit self, device: Device, event: Event) {
+  match event {
+    :key_down(pitch, _) | :key_up(pitch) =>
+      @keys.retain(key => key.device != device or key.pitch != pitch)
+    :leave => @keys.retain(key => key.device != device)
+    else => return
+  }
+
+  if event is :key_down(pitch, velocity) { @keys.push(Note { device, pitch, velocity }) }
+
+  at = @groups.find_where(group => group.player == device.player and group.notes[0].is_comeback)
+    else return
+  is_still_down = @keys.has(Note { ..@groups[at].notes[0], is_comeback: false })
+  if is_still_down and event is not :key_down(_, _) { return }
+
+  group = @groups.remove(at)
+  @lose(group.notes, :dropped(if event is :leave { :left } else { :cancelled }))
+  if event is not :key_down(_, _) { @come_back(device.player) }
+}
+
+fn Model.come_back(edit self, player: Int) {
+  if @is_ending or @limit_of(player) != 1 or not @groups_of(player).is_empty() { return }
+  if @keys.filter(key => key.device.player == player).last() is some(key) {
+    @gather(Note { ..key, is_comeback: true })
   }
 }
 
@@ -145,6 +176,7 @@ fn Model.next_message(edit self) -> Message? {
   for at, slot in copy @slots {
     if slot.is_on and slot.note is some(note) and note.hold == :nothing {
       @slots[at] = Slot { note, since: @now }
+      @come_back(note.device.player)
       return :voice(:stop(at, note))
     }
   }

@@ -10,7 +10,13 @@ pub data Device { player: PlayerId, number: Int }
 // What keeps a note on, from the weakest to the strongest.
 pub type Hold = nothing | pedal | key
 
-pub data Note { device: Device, pitch: Level, velocity: Level, hold: Hold = :key }
+pub data Note {
+  device: Device,
+  pitch: Level,
+  velocity: Level,
+  hold: Hold = :key,
+  is_comeback: Bool = false,  // A mono line brought it back, for a key that was still down.
+}
 
 // Something that weakens the hold on notes that were played earlier.
 pub type Release =
@@ -35,7 +41,7 @@ pub fn Note.hold_after(self, release: Release) -> Hold {
   }
 }
 
-fn Note.is_from(self, device: Device, pitch: Level) -> Bool {
+pub fn Note.is_from(self, device: Device, pitch: Level) -> Bool {
   @device == device and @pitch == pitch
 }
 

@@ -28,6 +28,8 @@ pub fn Rig.has_guarantee(self, player: PlayerId) -> Bool { @guarantees[player] >
 // The most voices that the player may have, if they're limited.
 pub fn Rig.limit(self, player: Int) -> VoiceCount? { try @limits.get(player) }
 
+pub fn Rig.is_mono(self, player: Int) -> Bool { @limit(player) == 1 }
+
 // The time that one message takes on the cable.
 pub fn Rig.message_time(self) -> Duration {
   claim result.micros() * @rate >= 1_000_000

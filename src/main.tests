@@ -1,4 +1,5 @@
 // These tests run the real main on a simulated machine.
+import sim
 import tasks
 import unix
 import server/scenarios {
@@ -717,8 +718,8 @@ test "--knob-gap spaces one knob's messages" {
   )
 }
 
-fn start_session(options: Str = "") -> HostProcess {
-  session = start_command("-p ann=2 -p bob=1 {options} run --listen 127.0.0.1:8090 --record losses")
+fn start_session(options: Str = "", players: Str = "-p ann=2 -p bob=1") -> HostProcess {
+  session = start_command("{players} {options} run --listen 127.0.0.1:8090 --record losses")
   wait(1s)
   session
 }
@@ -996,6 +997,31 @@ test "devices that play at once leave no note on and no knob behind, in any orde
   })
 }
 
+test "a mono line's devices that play at once share one voice, and the key left down comes back" {
+  with_tool(() => {
+    session = start_session("--limit bob=1")
+    _ = say("feet", "join bob\non 24 7\n")
+
+    // Otherwise the simulator may freeze the whole worker for seconds, and any note would be late.
+    sim.set_max_delay(5ms)
+    simulate(only: [], () => tasks.each_index(3, number => {
+      device = "device {number}"
+      _ = say(device, "join bob\non 6{number} 9\n")
+      if number == 0 { close(device) } else { _ = say(device, "off 6{number}\n") }
+    }))
+
+    wait(1s)
+    expect commands(session).last() == "on voice=0 player=bob pitch=24 velocity=7"
+
+    session.signal(:term)
+    expect session.wait_for_exit(5s) == 0
+    expect commands(session).last() == "off voice=0 player=bob pitch=24"
+    for at, line in commands(session)[1..] {
+      expect line.starts_with(if at % 2 == 0 { "on voice=0" } else { "off voice=0" })
+    }
+  })
+}
+
 test "a session ends with 1 if the synthesizer goes, and with 2 if it can't listen" {
   with_tool(() => {
     session = start_session()
@@ -1056,10 +1082,18 @@ type Phrases = List<(Source, Phrase)> where it.size <= 12
 
 // The replay is judged by the rules in performance.tests, so this carries those over to a session.
 test "a live session sends and records what a replay of its lines does" (phrases: Phrases) {
+  compare_with_replay("-p ann=2 -p bob=1", phrases)
+}
+
+test "so does a session with a mono line on two devices" (phrases: Phrases) {
+  compare_with_replay("-p ann=1 -p bob=1 --limit ann=1", phrases)
+}
+
+fn compare_with_replay(players: Str, phrases: Phrases) {
   with_tool(() => {
     // No line arrives just as a message is due, since then either could go first in a live session.
     options = "--voices 3 --rate 70 --chord-window 33ms --fade 500ms"
-    session = start_session(options)
+    session = start_session(options, players)
     for source in Source.all { _ = say(source.label, "join {source.owner}\n") }
 
     began = Clock.monotonic()
@@ -1076,7 +1110,7 @@ test "a live session sends and records what a replay of its lines does" (phrases
     session.signal(:term)
     expect session.wait_for_exit(5s) == 0
 
-    replay = run_command("-p ann=2 -p bob=1 {options} replay -", input: score)
+    replay = run_command("{players} {options} replay -", input: score)
     expected = without_times(replay.stdout)
     expect commands(session)[1..] == expected.filter(line => not is_loss(line))
     expect recorded()[1..] == expected.filter(is_loss)

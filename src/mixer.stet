@@ -360,20 +360,22 @@ fn Mixer.begin_chord(edit self, now: Duration) {
 fn Mixer.strike(edit self, note: Note, now: Duration) {
   proved require note.hold == :key
 
-  @release(:key_struck_again(note.device, note.pitch))
   @keys_down = proof_only(@keys_down + [(note.device, note.pitch)])
+  @press_mono_key(note, now)
+  @release(:key_struck_again(note.device, note.pitch))
   @played = proof_only(@played + [note])
   if @is_shutting_down { return add_drops(edit @losses, [note], :shutdown, now) }
-  if @rig.is_mono(note.device.player) { @press_mono_key(note, now) }
   if @waiting.add(@rig, note, now) is some(oldest) {
     add_drops(edit @losses, oldest.notes, :late, now)
   }
 }
 
-// Any key that's struck cancels the one that was coming back, which so never joins a chord.
+// Any key that's struck cancels the one that was coming back, so that never joins a chord.
 fn Mixer.press_mono_key(edit self, key: Note, now: Duration) {
-  cancelled =
-    @waiting.withdraw(note => note.is_comeback and note.device.player == key.device.player)
+  player = key.device.player
+  if not @rig.is_mono(player) { return }
+
+  cancelled = @waiting.withdraw(note => note.is_comeback and note.device.player == player)
   add_drops(edit @losses, cancelled, :cancelled, now)
   @mono_keys.retain(other => not other.is_from(key.device, key.pitch))
   @mono_keys.push(key)

@@ -431,3 +431,72 @@ test "a long, crowded performance keeps the rules" (setup: Setup, seed: u32) {
 test "players with limits keep the rules" (setup: Setup, headroom: Headroom, seed: u32) {
   perform(setup.rig(headroom), crowded_steps(seed)).judge()
 }
+
+// The player's keys that are down once the cues up to this time are heard, in the order pressed.
+fn Performance.keys_down_at(self, player: Int, time: Duration) -> List<Int> {
+  var keys = List<Note>()
+  for cue in @cues.filter(cue => cue.device.player == player and cue.at <= time) {
+    if cue.event is :leave { keys.retain(key => key.device != cue.device) }
+    if cue.event is :key_up(pitch) | :key_down(pitch, _) {
+      keys.retain(key => key.device != cue.device or key.pitch != pitch)
+    }
+
+    if cue.event is :key_down(pitch, velocity) {
+      keys.push(Note { device: cue.device, pitch, velocity })
+    }
+  }
+
+  keys.map(key => Int(key.velocity))
+}
+
+// A note that starts again is a mono line's last key that's down at its turn. It's on until that
+// key is let go or its voice is stolen, and no longer.
+fn Performance.judge_the_comebacks(self) {
+  sent = @outputs.filter_map(output => {
+    if output is :sent(at, :voice(command)) { (at, command) } else { none }
+  })
+
+  for index, (start, command) in sent {
+    :start(voice, note) = command else continue
+    (stop, ending) = sent[index + 1..].first_where(((_, later)) => {
+      later is :start(other, _) | :stop(other, _) and other == voice
+    }) else panic("note {note.velocity} is never stopped")
+
+    :stop(_, stopped) = ending else panic("voice {voice} is started twice")
+    expect stopped.velocity == note.velocity
+    if not note.is_comeback { continue }
+
+    // A steal's stop is sent at the turn, just ahead of the start.
+    turn = if sent[index - 1].1 is :stop(_, victim) and victim.hold != :nothing {
+      sent[index - 1].0
+    } else {
+      start
+    }
+
+    expect @rig.limits[note.device.player] == 1
+    expect @keys_down_at(note.device.player, turn).last() == Int(note.velocity)
+
+    let_go = @let_go_at(@cue_of(note))
+    longest_wait = @rig.max_delay + (1s / @rig.rate + 1us) * (@rig.voices + 1)
+    if let_go is some(time) { expect stop <= time + longest_wait }
+    if stop < (let_go else @cues[@cues.size - 1].at) { expect stopped.hold != :nothing }
+  }
+}
+
+// The other judges follow a note by its velocity, which a key keeps when it comes back. So here
+// the model alone checks the thefts and the drops.
+test "mono lines keep the rules" (setup: Setup, others: [Bool; 2], seed: u32) {
+  var rig = setup.rig()
+  for player in 0..3 {
+    if player == 0 or others[player - 1] {
+      rig.guarantees[player] = min(rig.guarantees[player], 1)
+      rig.limits[player] = 1
+    }
+  }
+
+  performance = perform(rig, crowded_steps(seed))
+  performance.judge_the_comebacks()
+  performance.judge_the_limits()
+  performance.judge_the_cable()
+  expect performance.outputs == model.play(rig, performance.cues)
+}

@@ -14,6 +14,14 @@ started=$(grep -c ' on ' out)
 test "$started" -eq "$(grep -c ' off ' out)"
 test $((started + $(grep -c ' dropped ' out))) -eq 100000
 
+# With limits, the players never reach more voices than those add up to.
+"$PROGRAM" --voices 128 --rate 10000 -p ann=64 -p bob=1 --limit ann=64 --limit bob=1 replay score > out
+
+started=$(grep -c ' on ' out)
+test "$started" -eq "$(grep -c ' off ' out)"
+test $((started + $(grep -c ' dropped ' out))) -eq 100000
+test "$(grep ' on ' out | cut -d ' ' -f 3 | sort -u | wc -l)" -eq 65
+
 # Output that's lost isn't passed off as a whole performance.
 status=0
 "$PROGRAM" -p ann=1 -p bob=1 replay score > /dev/full 2> errors || status=$?

@@ -66,6 +66,30 @@ fn add_to(edit queue: Deque<Chord>, rig: Rig, note: Note, now: Duration) -> Chor
   if queue.size - 1 > most_in_time { queue.pop_front() } else { none }
 }
 
+// Begins a chord with the note. Returns false instead if its player already has one waiting.
+pub fn Waiting.add_if_idle(edit self, note: Note, now: Duration) -> Bool {
+  claim result == not (old self).has_note_by(note.device.player)
+  claim if result { @has(note) } else { identical(self, old self) }
+  claim every other: Note {
+    if @has(other) { other == note or (old self).has(other) }
+  }
+
+  claim every other: Note {
+    @times_in(other) == (old self).times_in(other) + Int(result and note.is_like(other))
+  }
+
+  claim every chord: Chord { @copies_of(chord) >= (old self).copies_of(chord) }
+  claim every chord: Chord {
+    if @has_chord(chord) { (old self).has_chord(chord) or chord.notes == [note] }
+  }
+
+  edit queue = @queues[note.device.player]
+  if queue.size > 0 { return false }
+
+  queue.push_back(Chord { played_at: now, notes: [note] })
+  true
+}
+
 fn Chord.takes(self, rig: Rig, note: Note, now: Duration) -> Bool {
   now - @played_at <= rig.chord_window and @notes.all(other => other.pitch != note.pitch)
 }
@@ -174,8 +198,6 @@ fn Chord.withdraw(edit self, is_withdrawn: fn(Note) -> Bool) -> List<Note> {
   @notes.retain(note => not is_withdrawn(note))
   withdrawn
 }
-
-pub fn Waiting.has_note_by(self, player: PlayerId) -> Bool { @queues[player].size > 0 }
 
 // Whether any note is waiting from a player who has a guarantee, or else from one who has none.
 fn Waiting.has_notes(self, rig: Rig, guaranteed: Bool) -> Bool {
@@ -331,6 +353,11 @@ pub fn Chord.by_importance(self) -> List<Note> {
 
 // Keeps as many notes as its player may have voices, and returns the rest.
 pub fn Chord.cut_to_limit(edit self, rig: Rig) -> List<Note> {
+  claim @is_cut_from(old self, rig)
+  claim every note: Note {
+    times_in(@notes, note) + times_in(result, note) == times_in(old @notes, note)
+  }
+
   limit = rig.limit(@notes[0].device.player) else return []
   if @notes.size > limit { @thin(limit) } else { [] }
 }
@@ -351,6 +378,12 @@ pub fn Chord.thin(edit self, count: Int) -> List<Note> {
 }
 
 fn without(notes: [Note], removed: [Note]) -> List<Note> {
+  claim result.size == notes.size - removed.size
+  claim every note in result { notes.has(note) }
+  claim every note: Note {
+    times_in(result, note) + times_in(removed, note) == times_in(notes, note)
+  }
+
   var rest = copy notes
   for note in removed {
     _ = rest.remove(rest.find(note) else panic("a removed note was played"))
@@ -365,6 +398,28 @@ pub spec fn Chord.player(self) -> Int {
 
 pub spec fn Chord.is_by(self, player: Int) -> Bool {
   @notes.size > 0 and every note in @notes { note.device.player == player }
+}
+
+// How many of the chord's notes its player's limit allows.
+pub spec fn allowed_size(rig: Rig, chord: Chord) -> Int {
+  if rig.limit(chord.player()) is some(limit) {
+    min(chord.notes.size, limit)
+  } else {
+    chord.notes.size
+  }
+}
+
+// Whether it's the whole chord, or else as many of its notes as are allowed.
+pub spec fn Chord.is_cut_from(self, whole: Chord, rig: Rig) -> Bool {
+  if allowed_size(rig, whole) == whole.notes.size { return self == whole }
+
+  @played_at == whole.played_at
+    and @notes.size == allowed_size(rig, whole)
+    and every note in @notes { whole.notes.has(note) }
+}
+
+pub spec fn Waiting.has_note_by(self, player: Int) -> Bool {
+  0 <= player < @queues.size and @queues[player].size > 0
 }
 
 pub spec fn Waiting.is_empty(self) -> Bool {

@@ -4,7 +4,7 @@ part mixer_terms
 
 import ./chords { Chord, Waiting }
 import ./knobs { Knobs, Setting }
-import ./losses { Loss, Reason, add_drops, times_dropped }
+import ./losses { Loss, add_drops, times_dropped }
 import ./notes { Device, Hold, Level, Note, Release, times_in }
 import ./plans {
   has_room, has_time, is_in_time, is_played, keeps_guaranteed_notes, plan_chord, records_thefts,
@@ -40,7 +40,8 @@ pub type Mixer {
   played: ProofOnly<List<Note>> = proof_only([]),
   taken_losses: ProofOnly<List<Loss>> = proof_only([]),
 }
-  claim fits(@rig, @voices.all)
+  claim fits(@rig, @voices.all)  // Among other things, nobody has more voices than their limit.
+  claim @voices.unsent.is_empty() or @voices.unsent.last() is some(:start(_, _))
   claim if @is_shutting_down { is_all_let_go(@voices.all) and @waiting.is_empty() }
   // Of the commands that have been sent to a voice, no two in a row are starts, or stops.
   claim every voice: Int { 0 <= left_on(@voices.sent, voice) <= 1 }
@@ -50,6 +51,21 @@ pub type Mixer {
   }
   claim every note: Note {
     if @waiting.has(note) { @is_hold_real(note) }
+  }
+  // A comeback only waits on a mono line, and only while its key is down.
+  claim every note: Note {
+    if @waiting.has(note) and note.is_comeback {
+      note.hold == :key and @rig.is_mono(note.device.player)
+    }
+  }
+  // `mono_keys` has just the keys that mono lines have down.
+  claim every key in @mono_keys {
+    key.hold == :key and @rig.is_mono(key.device.player) and @keys_down.has((key.device, key.pitch))
+  }
+  claim every down in @keys_down {
+    if @rig.is_mono(down.0.player) {
+      any key in @mono_keys { key.device == down.0 and key.pitch == down.1 }
+    }
   }
   // Each note that was played has started, has been recorded as dropped, or is still on its way.
   claim every note: Note {
@@ -64,12 +80,12 @@ pub fn Mixer.hear(edit self, device: Device, event: Event, now: Duration) {
   claim @voices.unsent == old @voices.unsent and @knob_went_last == old @knob_went_last
   claim @rig == old @rig
   claim @is_shutting_down == old @is_shutting_down and @keeps_the_record(old self)
-  claim @played
-    == if event is :key_down(pitch, velocity) {
-      old @played + [Note { device, pitch, velocity }]
-    } else {
-      old @played
-    }
+  claim if event is :key_down(pitch, velocity) {
+    @played == old @played + [Note { device, pitch, velocity }]
+  } else {
+    @played == old @played
+      or (event is :key_up(_) | :leave and @has_brought_back(old self, device.player))
+  }
 
   claim every number: Level {
     @knobs.last_sent(number) == (old @knobs).last_sent(number)
@@ -122,6 +138,13 @@ pub fn Mixer.hear(edit self, device: Device, event: Event, now: Duration) {
     @waiting.has(Note { device, pitch, velocity })
   }
 
+  // It never joins a comeback in a chord.
+  claim if event is :key_down(_, _) {
+    every note: Note {
+      if @waiting.has(note) and note.device.player == device.player { not note.is_comeback }
+    }
+  }
+
   // A device that has left has no note that could still be given a voice.
   claim if event is :leave {
     every note: Note {
@@ -131,21 +154,11 @@ pub fn Mixer.hear(edit self, device: Device, event: Event, now: Duration) {
 
   match event {
     :key_down(pitch, velocity) => @strike(Note { device, pitch, velocity }, now)
-    :key_up(pitch) => {
-      @lift_mono_keys(device.player, key => key.is_from(device, pitch), :cancelled, now)
-      @release(:key_up(device, pitch, @is_sustaining(device)))
-      @keys_down = proof_only(@keys_down.filter(key => key != (device, pitch)))
-    }
+    :key_up(pitch) => @lift_key(device, pitch, now)
     :pedal_down => { _ = @pedals_down.add(device) }
     :pedal_up => @lift_pedal(device)
     :knob(setting) => @knobs.turn(setting, now)
-    :leave => {
-      @lift_mono_keys(device.player, key => key.device == device, :left, now)
-      add_drops(edit @losses, @waiting.withdraw(note => note.device == device), :left, now)
-      @release(:device_left(device))
-      @lift_pedal(device)
-      @keys_down = proof_only(@keys_down.filter(key => key.0 != device))
-    }
+    :leave => @unplug(device, now)
   }
 }
 
@@ -219,13 +232,28 @@ pub fn Mixer.send(edit self, now: Duration) -> Message? {
         }
   }
 
-  claim @has_same_controls(old self) and @played == old @played and @keeps_the_record(old self)
+  claim @has_same_controls(old self) and @keeps_the_record(old self)
+
+  // A key comes back just when a mono line's note that was let go is stopped, and none is waiting.
+  claim if result is some(:voice(:stop(_, note)))
+      and (old @voices.unsent).is_empty()
+      and (old @voices).commands_owed() > 0
+      and not (old @waiting).has_note_by(note.device.player)
+      and @has_key_to_bring_back(note.device.player) {
+    @has_brought_back(old self, note.device.player)
+  } else {
+    @played == old @played
+  }
 
   // Nobody loses a guaranteed note, or a held one while another is fading.
   claim @steals_fairly(old self)
 
   // A chord is never split or late, and no note is cut short unless it's recorded as stolen.
-  claim @keeps_chords_whole(old self) and @follows_from(old self, result, now)
+  claim @follows_from(old self, result, now) and every chord: Chord {
+    if @waiting.has_chord(chord) {
+      (old @waiting).has_chord(chord) or @played == old @played + chord.notes
+    }
+  }
 
   // When a chord's turn comes, it keeps as many of its guaranteed notes as can start in time.
   // No chord that's guaranteed nothing is begun or judged while a guaranteed player's note waits.
@@ -288,6 +316,7 @@ fn Mixer.choose_message(edit self, now: Duration) -> Message? {
   claim @steals_fairly(old self) and @keeps_the_record(old self) and @keeps_chords_whole(old self)
   claim @follows_from(old self, result, now) and @takes_turns(old self, result, now)
   claim @honors_guarantees(old self, @commands_from(result), now)
+  claim if (old @voices).commands_owed() > 0 { identical(@waiting, old @waiting) }
   claim 0 <= @messages_left()
   claim if @is_shutting_down and result is not none {
     @messages_left() < (old self).messages_left()
@@ -358,11 +387,16 @@ fn Mixer.begin_chord(edit self, now: Duration) {
 }
 
 fn Mixer.strike(edit self, note: Note, now: Duration) {
-  proved require note.hold == :key
+  proved require note.hold == :key and not note.is_comeback
 
-  @keys_down = proof_only(@keys_down + [(note.device, note.pitch)])
-  @press_mono_key(note, now)
+  _ = @cancel_comeback(note.device.player, _ => true, now)  // So it never joins a chord.
   @release(:key_struck_again(note.device, note.pitch))
+  @keys_down = proof_only(@keys_down + [(note.device, note.pitch)])
+  if @rig.is_mono(note.device.player) {
+    @mono_keys.retain(key => not key.is_from(note.device, note.pitch))
+    @mono_keys.push(note)
+  }
+
   @played = proof_only(@played + [note])
   if @is_shutting_down { return add_drops(edit @losses, [note], :shutdown, now) }
   if @waiting.add(@rig, note, now) is some(oldest) {
@@ -370,41 +404,59 @@ fn Mixer.strike(edit self, note: Note, now: Duration) {
   }
 }
 
-// Any key that's struck cancels the one that was coming back, so that never joins a chord.
-fn Mixer.press_mono_key(edit self, key: Note, now: Duration) {
-  player = key.device.player
-  if not @rig.is_mono(player) { return }
+fn Mixer.lift_key(edit self, device: Device, pitch: Level, now: Duration) {
+  was_coming_back = @cancel_comeback(device.player, note => note.is_from(device, pitch), now)
+  @release(:key_up(device, pitch, @is_sustaining(device)))
+  prove every voice in @voices.all {
+    if voice is :on(note, _) and note.hold == :key { (note.device, note.pitch) != (device, pitch) }
+  }
 
-  cancelled = @waiting.withdraw(note => note.is_comeback and note.device.player == player)
-  add_drops(edit @losses, cancelled, :cancelled, now)
-  @mono_keys.retain(other => not other.is_from(key.device, key.pitch))
-  @mono_keys.push(key)
+  @keys_down = proof_only(@keys_down.filter(key => key != (device, pitch)))
+  @mono_keys.retain(key => not key.is_from(device, pitch))
+  if was_coming_back { @bring_back(device.player, now) }
 }
 
-// If one of the keys was coming back, it's dropped, and another comes back in its place.
-fn Mixer.lift_mono_keys(
+fn Mixer.unplug(edit self, device: Device, now: Duration) {
+  dropped = @waiting.withdraw(note => note.device == device)
+  add_drops(edit @losses, dropped, :left, now)
+  @release(:device_left(device))
+  prove every voice in @voices.all {
+    if voice is :on(note, _) and note.hold == :key { note.device != device }
+  }
+
+  prove every note: Note {
+    if @waiting.has(note) { note.device != device }
+  }
+
+  @keys_down = proof_only(@keys_down.filter(key => key.0 != device))
+  @mono_keys.retain(key => key.device != device)
+  @lift_pedal(device)
+  if dropped.any(note => note.is_comeback) { @bring_back(device.player, now) }
+}
+
+// Drops the player's comeback, if one is waiting and passes the test. Returns whether it did.
+fn Mixer.cancel_comeback(
   edit self,
   player: PlayerId,
-  is_lifted: fn(Note) -> Bool,
-  reason: Reason,
+  is_cancelled: fn(Note) -> Bool,
   now: Duration,
-) {
-  if not @rig.is_mono(player) { return }
+) -> Bool {
+  if not @rig.is_mono(player) { return false }
 
-  @mono_keys.retain(key => not is_lifted(key))
-  dropped = @waiting.withdraw(note => note.is_comeback and is_lifted(note))
-  add_drops(edit @losses, dropped, reason, now)
-  if not dropped.is_empty() { @bring_back(player, now) }
+  dropped = @waiting.withdraw(
+    note => note.is_comeback and note.device.player == player and is_cancelled(note)
+  )
+  add_drops(edit @losses, dropped, :cancelled, now)
+  not dropped.is_empty()
 }
 
 // Plays the last pressed of a mono line's keys again, unless it has a note waiting.
 fn Mixer.bring_back(edit self, player: PlayerId, now: Duration) {
-  if @is_shutting_down or not @rig.is_mono(player) or @waiting.has_note_by(player) { return }
+  if @is_shutting_down or not @rig.is_mono(player) { return }
 
   key = @mono_keys.last_where(down => down.device.player == player) else return
   note = Note { ..key, is_comeback: true }
-  @played = proof_only(@played + [note])
-  _ = @waiting.add(@rig, note, now)  // The queue was empty, so no chord is pushed out.
+  if @waiting.add_if_idle(note, now) { @played = proof_only(@played + [note]) }
 }
 
 fn Mixer.lift_pedal(edit self, device: Device) {
@@ -420,6 +472,10 @@ fn Mixer.is_sustaining(self, device: Device) -> Bool {
 
 fn Mixer.release(edit self, release: Release) {
   proved require if release is :key_up(device, _, true) { @has_pedal_down(device.player) }
+  proved require every note: Note {
+    if @waiting.has(note) and note.is_comeback { note.hold_after(release) == :key }
+  }
+
   claim @has_same_controls(old self)
 
   @voices.release(release)

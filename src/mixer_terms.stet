@@ -44,6 +44,22 @@ spec fn Mixer.hold_once_heard(self, note: Note, device: Device, event: Event) ->
   if @has_pedal_down(note.device.player) { :pedal } else { :nothing }
 }
 
+// Whether the player has a mono line with a key down, and no shutdown has begun.
+spec fn Mixer.has_key_to_bring_back(self, player: Int) -> Bool {
+  @rig.is_mono(player)
+    and not @is_shutting_down
+    and any key in @keys_down { key.0.player == player }
+}
+
+// Just one more note counts as played. It's a comeback of this player's, which waits for its turn.
+spec fn Mixer.has_brought_back(self, before: Mixer, player: Int) -> Bool {
+  @played.last() is some(note)
+    and @played == before.played + [note]
+    and note.is_comeback
+    and note.device.player == player
+    and @waiting.has(note)
+}
+
 spec fn Mixer.times_settled(self, note: Note) -> Int {
   times_started(@voices.sent, note)
     + times_dropped(@taken_losses, note)
@@ -75,15 +91,18 @@ spec fn Mixer.follows_from(self, before: Mixer, message: Message?, now: Duration
   }
 }
 
-// The commands are all those of one chord that was waiting. It's in time, and its thefts are
-// recorded.
+// The commands are all those of one chord that was waiting, cut to its player's limit. It's in
+// time, and its thefts are recorded.
 spec fn Mixer.has_begun_chord(self, before: Mixer, commands: [Command], now: Duration) -> Bool {
   commands.last() is some(:start(_, _))
     and records_thefts(before.rig, before.voices.all, @voices.all, commands, @losses, now)
     and any chord: Chord {
       before.waiting.has_chord(chord)
-        and is_played(before.rig, before.voices.all, @voices.all, chord, commands, @losses, now)
         and is_in_time(before.rig, chord, commands, now)
+        and any kept: Chord {
+          kept.is_cut_from(chord, before.rig)
+            and is_played(before.rig, before.voices.all, @voices.all, kept, commands, @losses, now)
+        }
     }
 }
 
@@ -109,7 +128,7 @@ spec fn Mixer.has_playable_chord(self, now: Duration) -> Bool {
       and not @waiting.holds_back(@rig, chord)
       and chord.played_at + @rig.chord_window <= now
       and has_time(@rig, @voices.all, chord, now)
-      and has_room(@rig, @voices.all, chord)
+      and has_room(@rig, @voices.all, chord, now)
   }
 }
 

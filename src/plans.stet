@@ -1,9 +1,9 @@
 // Works out which voices a chord gets and what that costs, before any of it is sent.
-import ./chords { Chord, guarantee_of }
+import ./chords { Chord, allowed_size, guarantee_of }
 import ./losses { Loss, add_drops, times_dropped }
 import ./notes { Note, times_in }
 import ./rig { Rig }
-import ./stealing { Voice, begun_count, fits, idle_count, is_fair, is_full, notes_on }
+import ./stealing { Voice, begun_count, fits, free_count, idle_count, is_fair, is_full, notes_on }
 import ./voices { Command, Voices, times_started }
 
 pub data Plan { voices: Voices, losses: List<Loss> = [] }
@@ -15,6 +15,7 @@ type Attempt = planned(Plan) | late(in_time: Size)
 // none if that leaves no note.
 pub fn plan_chord(rig: Rig, voices: Voices, chord: Chord, now: Duration) -> Plan? {
   proved require fits(rig, voices.all) and chord.is_by(chord.player()) and voices.unsent.is_empty()
+  proved require allowed_size(rig, chord) == chord.notes.size
   claim if has_time(rig, voices.all, chord, now) { result is not none }
   claim if result is some(made) { made.is_sound(rig, voices, chord, now) }
   claim if result is some(made) {
@@ -80,9 +81,10 @@ fn attempt(rig: Rig, voices: Voices, chord: Chord, now: Duration) -> Attempt {
     invariant is_whole(ordered[..done], plan.voices.unsent, plan.losses, now)
     invariant is_in_time(rig, chord, plan.voices.unsent, now)
     invariant records_thefts(rig, voices.all, plan.voices.all, plan.voices.unsent, plan.losses, now)
-    invariant idle_count(plan.voices.all)
-      == max(idle_count(voices.all) - start_count(plan.voices.unsent), 0)
-    invariant plan.voices.unsent.size == messages_for(voices.all, start_count(plan.voices.unsent))
+    invariant free_count(rig, plan.voices.all, chord.player())
+      == max(free_count(rig, voices.all, chord.player()) - start_count(plan.voices.unsent), 0)
+    invariant plan.voices.unsent.size
+      == messages_for(rig, voices.all, chord.player(), start_count(plan.voices.unsent))
     invariant begun_count(plan.voices.all, now) - begun_count(voices.all, now)
       <= start_count(plan.voices.unsent)
     invariant start_count(plan.voices.unsent) <= done
@@ -91,7 +93,8 @@ fn attempt(rig: Rig, voices: Voices, chord: Chord, now: Duration) -> Attempt {
     }
 
     invariant plan.voices.unsent.last() is some(:start(_, _))
-      or (plan.voices.unsent.is_empty() and (done == 0 or not has_room(rig, voices.all, chord)))
+      or (plan.voices.unsent.is_empty()
+        and (done == 0 or not has_room(rig, voices.all, chord, now)))
     invariant is_fair(rig, voices.all, plan.voices.all, chord.player())
     invariant every player: Int {
       player == chord.player() or notes_on(plan.voices.all, player) <= notes_on(voices.all, player)
@@ -132,7 +135,7 @@ spec fn Plan.is_sound(self, rig: Rig, before: Voices, chord: Chord, now: Duratio
     and is_in_time(rig, chord, @voices.unsent, now)
     and records_thefts(rig, before.all, @voices.all, @voices.unsent, @losses, now)
     and (@voices.unsent.last() is some(:start(_, _))
-      or (@voices.unsent.is_empty() and not has_room(rig, before.all, chord)))
+      or (@voices.unsent.is_empty() and not has_room(rig, before.all, chord, now)))
 }
 
 // The chord is whole, or else it had no time for that, and is thinned to within its guarantee.
@@ -223,19 +226,25 @@ pub spec fn records_thefts(
 }
 
 // Each note takes a message, and once the fading and unused voices are gone, each has to stop
-// another note first.
-spec fn messages_for(voices: [Voice], notes: Int) -> Int {
-  notes + max(notes - idle_count(voices), 0)
+// another note first. So does each that would take its player past their limit.
+spec fn messages_for(rig: Rig, voices: [Voice], player: Int, notes: Int) -> Int {
+  // A limit costs no time until its player has all their guaranteed voices.
+  claim if notes_on(voices, player) + notes <= (rig.guarantees.get(player) else 0) {
+    result == notes + max(notes - idle_count(voices), 0)
+  }
+
+  notes + max(notes - free_count(rig, voices, player), 0)
 }
 
 // Whether this many of the chord's notes can start in time.
 spec fn can_start(rig: Rig, voices: [Voice], chord: Chord, count: Int, now: Duration) -> Bool {
-  time_of(rig, messages_for(voices, count) - 1, now) <= chord.played_at + rig.max_delay
+  time_of(rig, messages_for(rig, voices, chord.player(), count) - 1, now)
+    <= chord.played_at + rig.max_delay
 }
 
-// Whether there's time for the whole chord, or for one note of a guaranteed one.
+// Whether there's time for all of the chord that its limit allows, or for one guaranteed note.
 pub spec fn has_time(rig: Rig, voices: [Voice], chord: Chord, now: Duration) -> Bool {
-  fewest = if guarantee_of(rig, chord) > 0 { 1 } else { chord.notes.size }
+  fewest = if guarantee_of(rig, chord) > 0 { 1 } else { allowed_size(rig, chord) }
   can_start(rig, voices, chord, fewest, now)
 }
 
@@ -265,7 +274,12 @@ spec fn starts_only(notes: [Note], commands: [Command]) -> Bool {
   }
 }
 
-// Whether a voice is fading or unused, or the chord's player is short of their guarantee.
-pub spec fn has_room(rig: Rig, voices: [Voice], chord: Chord) -> Bool {
-  not is_full(voices) or notes_on(voices, chord.player()) < guarantee_of(rig, chord)
+// Whether a voice is fading or unused, or the chord's player is short of their guarantee. If all
+// that their limit allows are on, they replace one, unless a chord was begun at this very moment.
+pub spec fn has_room(rig: Rig, voices: [Voice], chord: Chord, now: Duration) -> Bool {
+  if rig.limit(chord.player()) is some(limit) and notes_on(voices, chord.player()) >= limit {
+    begun_count(voices, now) == 0
+  } else {
+    not is_full(voices) or notes_on(voices, chord.player()) < guarantee_of(rig, chord)
+  }
 }

@@ -28,9 +28,23 @@ pub fn choose(rig: Rig, voices: [Voice], player: PlayerId, now: Duration) -> Int
   proved require fits(rig, voices)
   claim if result is some(at) { 0 <= at < voices.size }
 
-  // A note that's still on is only stolen when no voice is fading or unused.
-  claim if any voice in voices { voice is not :on(_, _) } {
+  // A note that's still on is only stolen when no voice is fading or unused. For a player at their
+  // limit, only their own count.
+  claim if any voice in voices {
+    voice is not :on(_, _) and is_in_reach(rig, voices, voice, player)
+  } {
     result is some(at) and voices[at] is not :on(_, _)
+  }
+
+  claim if result is some(at) { is_in_reach(rig, voices, voices[at], player) }
+  claim (result is some(at) and voices[at] is not :on(_, _))
+    == (free_count(rig, voices, player) > 0)
+
+  // A player at their limit always gets a voice, unless their chord already has them all.
+  claim if rig.limit(player) is some(limit)
+      and voices_of(voices, player) == limit
+      and result is none {
+    begun_count(voices, now) >= voices_of(voices, player)
   }
 
   // Nobody takes a voice from a player who has no more than their guarantee.
@@ -52,16 +66,20 @@ pub fn choose(rig: Rig, voices: [Voice], player: PlayerId, now: Duration) -> Int
   }
 
   proof someone_has_borrowed(rig, voices, player)
+  proof each_is_on_or_stopped(voices, player)
 
   only_own = is_at_limit(rig, voices, player)
   var best: Int? = none
   for at, voice in voices {
     invariant if best is some(found) {
-      0 <= found < at and may_take(rig, voices, voices[found], player, now)
+      0 <= found < at
+        and may_take(rig, voices, voices[found], player, now)
+        and is_in_reach(rig, voices, voices[found], player)
     }
 
     invariant every seen in 0..at {
-      if may_take(rig, voices, voices[seen], player, now) {
+      if may_take(rig, voices, voices[seen], player, now)
+          and is_in_reach(rig, voices, voices[seen], player) {
         best is some(found) and (voices[seen] is :on(_, _) or voices[found] is not :on(_, _))
       }
     }
@@ -110,13 +128,47 @@ pub spec fn notes_on(voices: [Voice], player: Int) -> Int {
 
 pub spec fn idle_count(voices: [Voice]) -> Int { voices.count(voice => voice is not :on(_, _)) }
 
+// The player whose note was last given the voice, or -1.
+pub spec fn last_owner_of(voice: Voice) -> Int {
+  if voice is :on(note, _) | :off(note, _) { note.device.player } else { -1 }
+}
+
+// How many voices count toward the player's limit.
+pub spec fn voices_of(voices: [Voice], player: Int) -> Int {
+  voices.count(voice => last_owner_of(voice) == player)
+}
+
+// Whether the player's limit lets them take the voice.
+pub spec fn is_in_reach(rig: Rig, voices: [Voice], voice: Voice, player: Int) -> Bool {
+  last_owner_of(voice) == player
+    or if rig.limit(player) is some(limit) { voices_of(voices, player) < limit }
+}
+
+// How many notes the player can start without stopping any.
+pub spec fn free_count(rig: Rig, voices: [Voice], player: Int) -> Int {
+  if rig.limit(player) is some(limit) {
+    min(idle_count(voices), max(limit - notes_on(voices, player), 0))
+  } else {
+    idle_count(voices)
+  }
+}
+
 // How many voices were given to a chord at this very moment.
 pub spec fn begun_count(voices: [Voice], now: Duration) -> Int {
   voices.count(voice => voice is :on(_, since) and since == now)
 }
 
 pub spec fn fits(rig: Rig, voices: [Voice]) -> Bool {
-  voices.size == rig.voices and every voice in voices { owner_of(voice) < rig.guarantees.size }
+  voices.size == rig.voices
+    and is_within_limits(rig, voices)
+    and every voice in voices { owner_of(voice) < rig.guarantees.size }
+}
+
+// No player has more voices than their limit, counting those that have stopped.
+pub spec fn is_within_limits(rig: Rig, voices: [Voice]) -> Bool {
+  every player, limit in rig.limits {
+    if limit is some(most) { voices_of(voices, player) <= most }
+  }
 }
 
 // Whether the voices that changed were all given to this player, and none was stolen unfairly.
@@ -130,16 +182,24 @@ pub spec fn is_fair(rig: Rig, before: [Voice], after: [Voice], player: Int) -> B
 }
 
 // Whether it was fair for the thief to steal a note that the owner had on. No voice is left fading
-// or unused, the owner still has their guarantee, and they had more unless they're the thief.
+// or unused, or else the owner is the thief and has a note on for every voice of their limit. The
+// owner still has their guarantee, and they had more unless they're the thief.
 pub spec fn could_spare(rig: Rig, before: [Voice], after: [Voice], owner: Int, thief: Int) -> Bool {
   0 <= owner < rig.guarantees.size
-    and is_full(after)
+    and (is_full(after)
+      or (thief == owner and rig.limit(owner) is some(limit) and notes_on(after, owner) >= limit))
     and notes_on(after, owner) >= rig.guarantees[owner]
     and (thief == owner or notes_on(before, owner) > rig.guarantees[owner])
 }
 
 pub spec fn is_full(voices: [Voice]) -> Bool {
   every voice in voices { voice is :on(_, _) }
+}
+
+proof fn each_is_on_or_stopped(voices: [Voice], player: PlayerId) {
+  claim voices_of(voices, player)
+    == notes_on(voices, player)
+      + voices.count(voice => voice is :off(note, _) and note.device.player == player)
 }
 
 // The guarantees add up to no more than the voices. So if every voice is on and one player is

@@ -1,7 +1,9 @@
 // The synthesizer's voices, and the commands that turn them on and off.
 import ./notes { Note, Release }
 import ./rig { Rig }
-import ./stealing { Voice, begun_count, fits, idle_count, is_fair, notes_on, owner_of }
+import ./stealing {
+  Voice, begun_count, fits, free_count, is_fair, is_in_reach, notes_on, owner_of, voices_of,
+}
 
 pub type Command = start(voice: Size, Note) | stop(voice: Size, Note)
 
@@ -77,14 +79,26 @@ pub fn Voices.play(edit self, rig: Rig, note: Note, now: Duration) -> Placement?
   // A note is only refused once its chord has as many voices as its player is guaranteed.
   claim if result is none { begun_count(@all, now) >= rig.guarantees[note.device.player] }
 
-  // A note costs a stop only once the fading and unused voices are gone.
-  claim if result is some(placement) {
-    (placement.before is :on(_, _)) == (idle_count(old @all) == 0)
-      and idle_count(@all) == max(idle_count(old @all) - 1, 0)
+  // A player at their limit can always replace a note of an earlier chord.
+  claim if result is none
+      and rig.limit(note.device.player) is some(limit)
+      and notes_on(@all, note.device.player) >= limit {
+    begun_count(@all, now) > 0
   }
 
-  // While any voice is fading or unused, the note gets a voice and no note that's on is touched.
-  claim if any voice in old @all { voice is not :on(_, _) } {
+  // A note costs a stop only once the fading and unused voices are gone, or out of its reach.
+  spec free = free_count(rig, old @all, note.device.player)
+  claim if result is some(placement) {
+    (placement.before is :on(_, _)) == (free == 0)
+      and free_count(rig, @all, note.device.player) == max(free - 1, 0)
+  } else {
+    free == 0
+  }
+
+  // While such a voice is in reach, the note gets a voice and no note that's on is touched.
+  claim if any voice in old @all {
+    voice is not :on(_, _) and is_in_reach(rig, old @all, voice, note.device.player)
+  } {
     result is not none and every at, voice in old @all {
       if voice is :on(_, _) { @all[at] == voice }
     }
@@ -101,6 +115,7 @@ pub fn Voices.play(edit self, rig: Rig, note: Note, now: Duration) -> Placement?
 // A note that loses its hold keeps its voice until `next_command` stops it.
 pub fn Voices.release(edit self, release: Release) {
   claim has_same_owners(old @all, @all) and @sent == old @sent and @unsent == old @unsent
+  claim every player: Int { voices_of(@all, player) == voices_of(old @all, player) }
   claim if release is :shutdown or is_all_let_go(old @all) { is_all_let_go(@all) }
   claim if release is :device_left(device) {
     every voice in @all {
@@ -124,6 +139,7 @@ pub fn Voices.has_command(self) -> Bool { not @unsent.is_empty() or @all.any(nee
 // Returns the command to send now. A chord that has begun is finished before anything is stopped.
 pub fn Voices.next_command(edit self, now: Duration) -> Command? {
   claim @all.size == old @all.size
+  claim every player: Int { voices_of(@all, player) == voices_of(old @all, player) }
   claim every at, voice in @all { owner_of(voice) <= owner_of((old @all)[at]) }
   claim @sent == if result is some(command) { old @sent + [command] } else { old @sent }
   claim every at, voice in old @all {

@@ -229,13 +229,5 @@ proof fn shares_leave_room(rig: Rig, voices: [Voice], short: PlayerId, players: 
   claim voices.count(voice => owner_of(voice) < players) + Int(short < players)
     <= rig.guarantees[..players].sum()
 
-  if players > 0 {
-    shares_leave_room(rig, voices, short, players - 1)
-    count_one_more_player(voices, players - 1)
-  }
-}
-
-proof fn count_one_more_player(voices: [Voice], player: Int) {
-  claim voices.count(voice => owner_of(voice) < player + 1)
-    == voices.count(voice => owner_of(voice) < player) + notes_on(voices, player)
+  if players > 0 { shares_leave_room(rig, voices, short, players - 1) }
 }

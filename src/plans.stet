@@ -102,10 +102,15 @@ fn attempt(rig: Rig, voices: Voices, chord: Chord, now: Duration) -> Attempt {
 
     invariant gains(rig, voices.all, plan.voices.all, chord, done)
 
+    prove note.device.player == chord.player()
+    spec started = start_count(plan.voices.unsent)
     placement = plan.voices.play(rig, note, now) else {
       plan.losses.push(Loss { at: now, note, fate: :dropped(:no_voice) })
       continue
     }
+
+    // This saves the invariant on `free_count` a long search.
+    prove start_count(plan.voices.unsent) == started + 1
 
     // No earlier note of the chord has had this voice.
     prove placement.before == voices.all[placement.voice]

@@ -28,6 +28,38 @@ too slow to take back a whole guarantee in one chord, the rig runs after a warni
     630.000 off voice=1 player=keys pitch=60
     640.000 off voice=2 player=keys pitch=72
 
+## Limit a player's voices
+
+A guarantee is a floor, and `--limit NAME=VOICES` is a ceiling, for either command. It's from 1 to
+`--voices`, and no less than the player's guarantee. A larger chord keeps its outer notes, so a
+sequencer can't fill the cable with one. A voice counts as theirs until another player takes it, and
+at the limit they take only their own.
+
+    $ tmp/main -p keys=2 -p seq=0 --limit seq=2 replay examples/crowd.score
+    10.000 dropped player=seq pitch=74 reason=limit
+    10.000 dropped player=seq pitch=76 reason=limit
+    10.000 dropped player=seq pitch=78 reason=limit
+    10.000 on voice=0 player=seq pitch=80 velocity=70
+    20.000 on voice=1 player=seq pitch=72 velocity=70
+    30.000 on voice=2 player=keys pitch=48 velocity=90
+    40.000 off voice=0 player=seq pitch=80
+    50.000 off voice=1 player=seq pitch=72
+    60.000 off voice=2 player=keys pitch=48
+
+A limit of 1 is a mono line. Hold one key and tap another, and the first comes back. Of several keys
+that are down, the one pressed last does. It's `cancelled` if you lift it or strike a key before its
+turn comes.
+
+    $ tmp/main -p bass=1 --limit bass=1 replay examples/mono.score
+    10.000 on voice=0 player=bass pitch=36 velocity=100
+    110.000 stolen voice=0 player=bass pitch=36 was=held by=bass for=43
+    110.000 off voice=0 player=bass pitch=36
+    120.000 on voice=0 player=bass pitch=43 velocity=80
+    200.000 off voice=0 player=bass pitch=43
+    210.000 stolen voice=0 player=bass pitch=43 was=fading by=bass for=36
+    210.000 on voice=0 player=bass pitch=36 velocity=100
+    300.000 off voice=0 player=bass pitch=36
+
 ## Play live
 
     tmp/main -p keys=2 -p bass=1 run --listen 127.0.0.1:7400 --record losses.txt |
@@ -69,6 +101,10 @@ The exit code is 2 if it couldn't begin, and 1 if commands or lines of the recor
   with no guarantee. But it waits for a chord that has begun, whoever played it, for stops, for an
   overdue knob and for other guaranteed players' turns. It then keeps only the notes that can still
   start within `--max-delay`, which may be none.
+- **At your limit, replacing a note that's on takes two messages,** even if other voices are unused.
+  Rigs aren't checked for that, so a cable with no time for both drops the new note as late.
+- **A mono line can fall silent with a key down.** Nothing comes back after another player steals
+  its voice, or after the note that was waiting is dropped as late.
 - **A chord is a player's, and not a device's.** A note just before it, or the same pitch from your
   other device, can cut it in two, and the halves are sent or dropped apart.
 - **A knob that's turned over 2 s into a shutdown is lost.** Lines that are unread by then aren't
@@ -86,6 +122,7 @@ numbers are those of the rules in NOTES.md.
    Only the rest of a chord and other stops go ahead of its stop. A shutdown isn't over until every
    note has been stopped, and each message that it sends brings it closer to its end.
 2. **Fading notes go first.** No held or sustained note is stolen while a voice is fading or unused.
+   A player at their limit may steal their own, but only if none of their own voices is fading.
 3. **Guarantees hold.** Another player only steals your held or sustained note if you have more than
    your guarantee, and no theft leaves you below it. Nothing that they do lets go of your notes that
    are on. Each note that your chord keeps gains you a voice until you have your guarantee.
@@ -94,29 +131,41 @@ numbers are those of the rules in NOTES.md.
 5. **The cable isn't overrun.** Messages are never closer together than its rate allows.
 6. **Chords are unsplit and in time.** All the notes of a chord that get a voice are sent with no
    other message between them, and at the cable's pace the last will start within `--max-delay`.
+   A chord that's over your limit is first cut to that many notes, and counts as those.
    When your chord's turn comes, it starts as many of your guaranteed notes as can start in time.
    It's only thinned if there's no time for all its notes, and then to no more than your guarantee.
 7. **Losses are reported.** The mixer never rests until each note that was played has either started
    or been reported as dropped, and not both. A note that's on or still fading is reported as stolen
    when its voice is taken.
+8. **Limits hold.** You never have more voices than your limit, counting those that have stopped.
+9. **Limits leave guarantees alone.** Rule 3 holds whatever the limits are, and your limit never
+   adds a message to the notes that bring you up to your guarantee.
+10. **Only keys that are down come back.** A note that's coming back only waits on a mono line,
+    while its key is down and you've struck no other. Rules 1 and 7 cover it like any note. A stop
+    brings a key back just when it's for your note that was let go, you have a key down and no note
+    waiting, and no shutdown has begun.
 
 The mixer can't keep these by refusing to play. If a player's next chord is complete, isn't waiting
-for a guaranteed one, has a voice that's free or owed to them, and has time for all its notes or
-for one that's guaranteed, then once the stops are sent, some chord is begun after one knob at most.
-Likewise, while a knob is overdue by `--max-delay`, two chords never go in a row.
+for a guaranteed one, has a voice that's free or owed to them (or, at their limit, an earlier note
+to replace), and has time for all its notes or for one that's guaranteed, then once the stops are
+sent, some chord is begun after one knob at most. Likewise, while a knob is overdue by
+`--max-delay`, two chords never go in a row.
 
 Outside the mixer, one thing is proved: nothing is written to a device once it has joined. An unread
 answer could cost it its last lines, or hide that it was unplugged.
 
 The proofs cover calls that return, and indexes are checked at run time. They take it that each
 message is sent just when it's due. Live, each is about 0.1 ms late, or more on a busy machine. That
-adds up, so a long chord can end a little after `--max-delay`. The proof that a chord keeps its
-guaranteed notes also takes it that no other chord began at the same instant, as rule 5 implies.
+adds up, so a long chord can end a little after `--max-delay`. The proofs that a chord keeps its
+guaranteed notes, and that a player at their limit gets to play, also take it that no other chord
+began at the same instant, as rule 5 implies.
 
 ## What's only tested
 
 - Which notes make up a chord, the time that it counts as played, and the order of its notes. So
-  it's only tested that a thinned chord keeps its outer notes.
+  it's only tested that a chord that's thinned or cut to its limit keeps its outer notes.
+- Which key comes back, its velocity and the time that it counts as played, and that another takes
+  its place if it's lifted or its device leaves.
 - That a sustained note is stolen before a held one, and the oldest among equals.
 - That a chord with no guarantee is only dropped if it would have been late, and that one with more
   notes than voices is judged by those that get a voice.
@@ -135,6 +184,7 @@ flood, test/live.py checks that a keyboard loses no chord, and src/main.tests th
 promptly. It does that in simulated time, so a busy machine can't change its answer.
 
 src/performance.tests plays generated performances on rigs with every setting varied, judges them by
-the rules, and compares them with the plain mixer in src/model.tests. src/main.tests runs the
-program on a simulated machine, where it tries each option and compares live sessions with replays.
+the rules, and compares them with the plain mixer in src/model.tests. On rigs with a mono line, only
+that comparison checks the thefts and the drops. src/main.tests runs the program on a simulated
+machine, where it tries each option and compares live sessions with replays.
 The scripts in test/ flood the built program, block its output, unplug its devices and time a chord.

@@ -12,7 +12,7 @@ import ./score
 // Merges several players' notes into one synthesizer with few voices and a slow cable.
 data Options {
   players: Players,           // a player, and how many voices they're guaranteed
-  limits: Limits,             // the most voices that a player may have
+  limits: Limits,             // the most voices that a player may have, or 1 for a mono line
   voices: VoiceCount = 4,     // how many notes the synthesizer can sound
   rate: Rate = 100,           // how many messages the cable carries each second
   max_delay: Span = 100ms,    // drop a note that would start later than this

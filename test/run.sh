@@ -15,7 +15,8 @@ test "$started" -eq "$(grep -c ' off ' out)"
 test $((started + $(grep -c ' dropped ' out))) -eq 100000
 
 # With limits, the players never reach more voices than those add up to.
-"$PROGRAM" --voices 128 --rate 10000 -p ann=64 -p bob=1 --limit ann=64 --limit bob=1 replay score > out
+"$PROGRAM" --voices 128 --rate 10000 -p ann=64 -p bob=1 --limit ann=64 --limit bob=1 \
+  replay score > out
 
 started=$(grep -c ' on ' out)
 test "$started" -eq "$(grep -c ' off ' out)"

@@ -1,26 +1,30 @@
 # Notes
 
 ## Open questions
-- **Does rule 9 cover time on the cable?** Here it's only about who gets a voice. A player at their
-  limit stops their own note where they'd have had an unused voice, and that extra message can make
-  their chord late, or the next player's. Limits play no part in refusing a rig or warning of it, so
-  on a cable with no time for a stop and a start, a lone mono line drops each overlapping note.
+- **When has a knob been left?** The ticket for `--knob-step` skips every small movement, so a knob
+  that's left less than a step from its last message would never get there. That breaks SPEC.md and
+  rule 4, which it doesn't name. So here that position is still sent, once the knob has been still
+  for 500 ms, or at shutdown. Is 500 ms right? With less, a slow tremble would get through, and with
+  more, a fine adjustment would be heard later.
 
 ## Rules that must always hold
 1. Every note that starts is stopped: when I let go, when I disconnect, or at shutdown.
 2. A note that I'm holding down is never stolen while a fading one could be. For a player at their
    limit, that speaks of their own voices only.
 3. Nobody takes my guaranteed voices, and I get them back when I play.
-4. Wherever I leave a knob, that's where it ends up on the synthesizer.
+4. Wherever I leave a knob, that's where it ends up on the synthesizer, whatever `--knob-step` is.
 5. The cable is never given more messages than it can carry.
 6. My chord is never split once it has begun, and none of its notes is planned to start late. When
    its turn comes, it keeps as many of my guaranteed notes as can start in time.
 7. Every note that I play either starts or is in the record as dropped, and every stolen voice is in
    the record too.
 8. I never have more voices than my limit, counting those that are still fading.
-9. A limit never keeps me from getting my guaranteed voices, or costs anyone else theirs.
+9. A limit never keeps me from getting my guaranteed voices, or costs anyone else theirs. That's
+   about who gets a voice, and not about time on the cable.
 10. Only a key that's still down when its turn comes is brought back, and its note stops as any
     other does.
+11. A knob that keeps trembling within the step doesn't keep the cable busy, until a shutdown begins.
+12. When I turn a knob a full step or more and it stays that far away, it's sent.
 
 ## Other rules
 - Voices are taken in this order: unused, fading, sustained, held. Among equals the oldest goes.
@@ -34,6 +38,7 @@
   that's a guarantee above 4.
 - A player who has their guarantee may lose a note to their own next one, but not within a chord.
 - A `--limit` names a player, once. It's from 1 to `--voices`, and no less than their guarantee.
+  Limits play no part in refusing a rig or warning of it.
 - A voice counts toward a player's limit from when their note is given it until another player's is,
   even after the note has stopped and faded.
 - A player at their limit takes only their own voices, in the usual order, and never from the same
@@ -66,7 +71,13 @@
 - A knob gives way to waiting notes for up to `--max-delay`, and then alternates with chords. So a
   note may overtake a knob that was turned before it.
 - Knobs belong to the synthesizer, and the last player to turn one wins. At shutdown they ignore
-  `--knob-gap`.
+  `--knob-gap` and `--knob-step`, since any movement may be the last that's heard.
+- A knob's first position is never skipped. A later movement is, and isn't recorded, if it ends less
+  than `--knob-step` from the position that was last sent, whoever made it.
+- A knob begins to wait for the cable at the movement that takes it a step or more away, and its
+  latest position is sent. If it comes back within the step first, it loses its place.
+- A knob that's within the step, but not where it was last sent, begins to wait once it has been
+  still for 500 ms. Moving it again loses that place, but repeating its position isn't a movement.
 - A key that's lifted before its note is sent still sounds, briefly, unless it was coming back.
 - Striking a key again ends its earlier note, even under the pedal, and even if the new one is dropped.
 - A device that leaves has its notes stopped even under another device's pedal, and its waiting
@@ -93,4 +104,5 @@
 - A replay hears all the lines that share a time before it sends anything. A live session may send
   between lines that arrive together.
 - A live chord begins just after it's due, so one that a replay plays with no time to spare is late.
-- A replay shuts down once its last event has played out. A score with a mistake plays nothing.
+- A replay shuts down once its last event has played out, even if that's a knob that has to be still
+  first. A score with a mistake plays nothing.

@@ -23,7 +23,8 @@
    about who gets a voice, and not about time on the cable.
 10. Only a key that's still down when its turn comes is brought back, and its note stops as any
     other does.
-11. A knob that keeps trembling within the step doesn't keep the cable busy, until a shutdown begins.
+11. A knob that keeps trembling within the step doesn't keep the cable busy, unless a shutdown has
+    begun.
 12. When I turn a knob a full step or more and it stays that far away, it's sent.
 
 ## Other rules

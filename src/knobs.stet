@@ -1,19 +1,30 @@
 // Thins knob movements. Only a knob's latest position waits for the cable, so none has to queue.
 import ./notes { Level }
+import ./rig { KnobStep }
 
-pub type Knobs { all: Map<Level, Knob> = Map() }
+// A knob that has been still for this long has been left, so even a small change is sent.
+const rest_time = 500ms
+
+pub type Knobs { step: KnobStep, all: Map<Level, Knob> = Map() }
 
 type Knob {
   position: Level,
   sent_position: Level? = none,
-  due: Duration,  // the earliest time for its next message
+  gap_ends: Duration,  // when its last message stops holding it back
+  due: Duration,       // the earliest time for its next message
 }
 
 pub data Setting { knob: Level, position: Level }
 
-pub fn Knobs.new() -> Knobs { Knobs {} }
+pub fn Knobs.new(step: KnobStep) -> Knobs { Knobs { step } }
 
 fn Knob.is_pending(self) -> Bool { @sent_position != @position }
+
+// A knob that has never been sent is a step away, wherever it is.
+fn Knob.is_a_step_away(self, step: KnobStep) -> Bool {
+  sent = @sent_position else return true
+  (@position - sent).abs() >= step
+}
 
 pub fn Knobs.turn(edit self, setting: Setting, now: Duration) {
   claim every number: Level {
@@ -24,13 +35,21 @@ pub fn Knobs.turn(edit self, setting: Setting, now: Duration) {
   claim every number: Level { @last_sent(number) == (old self).last_sent(number) }
 
   edit knob = @all.get(setting.knob) else {
-    @all[setting.knob] = Knob { position: setting.position, due: now }
+    @all[setting.knob] = Knob { position: setting.position, gap_ends: now, due: now }
     return
   }
 
-  // A knob that's already waiting keeps its place, or one that never rests would never be sent.
-  if not knob.is_pending() { knob.due = max(knob.due, now) }
+  // A device that keeps repeating a position mustn't keep the knob from coming to rest.
+  if setting.position == knob.position { return }
+
+  was_waiting = knob.is_a_step_away(@step)
   knob.position = setting.position
+  if not knob.is_a_step_away(@step) {
+    knob.due = max(knob.gap_ends, now + rest_time)
+  } else if not was_waiting {
+    // A knob that's already waiting keeps its place, or one that never rests would never be sent.
+    knob.due = max(knob.gap_ends, now)
+  }
 }
 
 // Returns the earliest time that a knob may be sent, or none if the synthesizer has every position.
@@ -61,6 +80,7 @@ pub fn Knobs.send(edit self, next_due: Duration) -> Setting? {
   number = try @next_knob()
   edit knob = @all[number]
   knob.sent_position = knob.position
+  knob.gap_ends = next_due
   knob.due = next_due
   Setting { knob: number, position: knob.position }
 }

@@ -6,7 +6,7 @@ import net
 import sockets
 import ./live
 import ./record
-import ./rig { Guarantee, Rate, Rig, Span, VoiceCount }
+import ./rig { Guarantee, KnobStep, Rate, Rig, Span, VoiceCount }
 import ./score
 
 // Merges several players' notes into one synthesizer with few voices and a slow cable.
@@ -19,6 +19,7 @@ data Options {
   chord_window: Span = 10ms,  // a player's notes within this time make one chord
   fade: Span = 300ms,         // how long a note fades after it's stopped
   knob_gap: Span = 50ms,      // the least time between two messages for one knob
+  knob_step: KnobStep = 1,    // skip a knob's movements of less than this, until it rests
   command: Command,
 }
   where players.sum(player => player.1) <= voices, "more voices are guaranteed than --voices gives",
@@ -67,6 +68,7 @@ fn Options.rig(self) -> Rig {
     chord_window: @chord_window,
     fade: @fade,
     knob_gap: @knob_gap,
+    knob_step: @knob_step,
   }
 }
 

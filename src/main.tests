@@ -718,6 +718,186 @@ test "--knob-gap spaces one knob's messages" {
   )
 }
 
+test "a slow sweep's small movements add up to steps" {
+  score = List.filled_by(17, n => "{10 * n} keys knob 74 {40 + n}\n").join("")
+  stdout = """
+    0.000 knob number=74 position=40
+    80.000 knob number=74 position=48
+    160.000 knob number=74 position=56
+
+    """
+  with_tool(() => {
+    expect run_command("-p keys=2 --knob-step 8 replay -", input: score) == CommandResult { stdout }
+  })
+}
+
+test "a knob that trembles within the step leaves the cable to the notes" {
+  score = """
+    0 keys knob 74 64
+    20 keys knob 74 65
+    40 keys knob 74 61
+    60 keys knob 74 67
+    62 keys on 60 90
+    80 keys knob 74 63
+    100 keys knob 74 66
+    105 keys off 60
+    120 keys knob 74 64
+
+    """
+  stdout = """
+    0.000 knob number=74 position=64
+    72.000 on voice=0 player=keys pitch=60 velocity=90
+    105.000 off voice=0 player=keys pitch=60
+
+    """
+  with_tool(() => {
+    expect run_command("-p keys=2 --knob-step 4 replay -", input: score) == CommandResult { stdout }
+  })
+}
+
+test "a knob that's a step away waits for its gap, and its latest position is sent" {
+  score = """
+    0 keys knob 7 100
+    10 keys knob 7 90
+    30 keys knob 7 89
+    60 keys knob 7 87
+    80 keys knob 7 84
+    100 keys knob 7 82
+    120 keys knob 7 81
+
+    """
+  stdout = """
+    0.000 knob number=7 position=100
+    50.000 knob number=7 position=89
+    120.000 knob number=7 position=81
+
+    """
+  with_tool(() => {
+    expect run_command("-p keys=2 --knob-step 8 replay -", input: score) == CommandResult { stdout }
+  })
+}
+
+test "a knob that comes back within the step stops waiting" {
+  score = """
+    0 keys knob 74 60
+    10 keys knob 74 80
+    30 keys knob 74 62
+    50 keys knob 74 61
+    70 keys knob 74 63
+    90 keys knob 74 50
+
+    """
+  stdout = """
+    0.000 knob number=74 position=60
+    90.000 knob number=74 position=50
+
+    """
+  with_tool(() => {
+    expect run_command("-p keys=2 --knob-step 8 replay -", input: score) == CommandResult { stdout }
+  })
+}
+
+test "a knob waits from the movement that takes it a step away, whoever makes it" {
+  score = """
+    0 keys knob 1 2
+    0 seq knob 2 100
+    100 keys on 60 90
+    100 keys on 64 90
+    100 keys on 67 90
+    105 keys knob 1 5
+    112 seq knob 2 60
+    120 seq knob 1 10
+    200 keys leave
+
+    """
+  stdout = """
+    0.000 knob number=1 position=2
+    10.000 knob number=2 position=100
+    110.000 on voice=0 player=keys pitch=67 velocity=90
+    120.000 on voice=1 player=keys pitch=60 velocity=90
+    130.000 on voice=2 player=keys pitch=64 velocity=90
+    140.000 knob number=2 position=60
+    150.000 knob number=1 position=10
+    200.000 off voice=0 player=keys pitch=67
+    210.000 off voice=1 player=keys pitch=60
+    220.000 off voice=2 player=keys pitch=64
+
+    """
+  with_tool(() => {
+    expect run_command("-p keys=3 -p seq=0 --knob-step 8 replay -", input: score)
+      == CommandResult { stdout }
+  })
+}
+
+test "with a step of 1, every change is sent" {
+  score = """
+    0 keys knob 74 64
+    60 keys knob 74 65
+    120 keys knob 74 65
+    180 keys knob 74 64
+
+    """
+  stdout = """
+    0.000 knob number=74 position=64
+    60.000 knob number=74 position=65
+    180.000 knob number=74 position=64
+
+    """
+  with_tool(() => {
+    expect run_command("-p keys=2 --knob-step 1 replay -", input: score) == CommandResult { stdout }
+  })
+}
+
+test "--knob-step is from 1 to 127 for both commands, and --help lists it" {
+  with_tool(() => {
+    for step in ["0", "128", "-1", "1.5", "x"] {
+      for command in ["replay -", "run --listen 127.0.0.1:8090 --record losses"] {
+        result = run_command("-p keys=2 --knob-step {step} {command}", input: "0 keys knob 74 64\n")
+        expect result.exit_code == 2 and result.stdout == ""
+        expect result.stderr.contains("--knob-step")
+      }
+    }
+
+    expect replayed("--knob-step 127", "0 ann knob 7 0, 100 ann knob 7 126, 200 ann knob 7 127")
+      == "0.000 knob number=7 position=0\n200.000 knob number=7 position=127\n"
+    expect run_command("--help").stdout.contains("--knob-step N")
+  })
+}
+
+test "a knob that's left within the step is sent once it has rested, and its gap has passed" {
+  score = "0 ann knob 7 3, 100 ann knob 7 0, 200 ann leave"
+  with_tool(
+    () => for (options, time) in [("", 600), ("--knob-gap 2s", 2000)] {
+      expect replayed("--knob-step 8 {options}", score)
+        == "0.000 knob number=7 position=3\n{time}.000 knob number=7 position=0\n"
+    }
+  )
+}
+
+test "four knobs that tremble for 10 s take only their first and last positions' messages" {
+  var score = List.filled_by(4, knob => "0 ann knob {knob} 64\n").join("")
+  for n in 5..=500 {
+    for knob in 0..4 {
+      score.add("{20 * n} ann knob {knob} {[64, 65, 63][n % 3]}\n")
+    }
+  }
+
+  with_tool(() => {
+    expect replayed("", score).lines().size == 502
+    expect replayed("--knob-step 2", score) == """
+      0.000 knob number=0 position=64
+      10.000 knob number=1 position=64
+      20.000 knob number=2 position=64
+      30.000 knob number=3 position=64
+      10500.000 knob number=0 position=63
+      10510.000 knob number=1 position=63
+      10520.000 knob number=2 position=63
+      10530.000 knob number=3 position=63
+
+      """
+  })
+}
+
 fn start_session(options: Str = "", players: Str = "-p ann=2 -p bob=1") -> HostProcess {
   session = start_command("{players} {options} run --listen 127.0.0.1:8090 --record losses")
   wait(1s)

@@ -27,7 +27,7 @@ pub type Mixer {
   rig: Rig,
   voices: Voices,
   waiting: Waiting,
-  knobs: Knobs = Knobs(),
+  knobs: Knobs,
   pedals_down: Set<Device> = Set(),
   mono_keys: List<Note> = [],  // the keys that mono lines have down, in the order pressed
   cable_free_at: Duration = 0s,
@@ -73,7 +73,9 @@ pub type Mixer {
       == @times_settled(note) + times_started(@voices.unsent, note) + @waiting.times_in(note)
   }
 
-pub fn Mixer.new(rig: Rig) -> Mixer { Mixer { rig, voices: Voices(rig), waiting: Waiting(rig) } }
+pub fn Mixer.new(rig: Rig) -> Mixer {
+  Mixer { rig, voices: Voices(rig), waiting: Waiting(rig), knobs: Knobs(rig.knob_step) }
+}
 
 pub fn Mixer.hear(edit self, device: Device, event: Event, now: Duration) {
   claim @voices.sent == old @voices.sent and @cable_free_at == old @cable_free_at

@@ -3,6 +3,7 @@
 pub type VoiceCount = Int where 1 <= it <= 128
 pub type Guarantee = Int where 0 <= it <= 128
 pub type Rate = Int where 1 <= it <= 10_000  // messages per second
+pub type KnobStep = Int where 1 <= it <= 127
 pub type Span = Duration where 0s <= it <= 1m
 
 // A player's position in the rig's list of players.
@@ -17,6 +18,7 @@ pub data Rig {
   chord_window: Span = 10ms,  // notes that are played within this time make one chord
   fade: Span = 300ms,         // how long a note can be heard after it's stopped
   knob_gap: Span = 50ms,      // the least time between two messages for one knob
+  knob_step: KnobStep = 1,    // a knob that's nearer than this to its last message is held back
 }
   where guarantees.sum() <= voices, "more voices are guaranteed than the synthesizer has",
     every player, limit in limits {

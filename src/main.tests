@@ -1202,6 +1202,44 @@ test "a mono line's devices that play at once share one voice, and the key left 
   })
 }
 
+test "devices that shake one knob at once send nothing until it rests" {
+  with_tool(() => {
+    session = start_session("--knob-step 8")
+    for number in 0..3 { _ = say("device {number}", "join ann\nknob 7 64\n") }
+
+    // Otherwise the simulator may freeze the whole worker, and the knob would seem to have rested.
+    sim.set_max_delay(5ms)
+    simulate(
+      only: [],
+      () => tasks.each_index(
+        3,
+        number => for turn in 0..10 {
+          _ = say("device {number}", "knob 7 {[61, 65][turn % 2] + number}\n")
+        },
+      ),
+    )
+
+    _ = say("device 0", "knob 7 70\n")
+    close("device 0")
+    expect commands(session) == ["reset", "knob number=7 position=64"]
+    wait(400ms)
+    expect commands(session)[2..] == ["knob number=7 position=70"] and recorded().size == 1
+  })
+}
+
+test "a shutdown sends a knob that's within the step, without waiting for it to rest" {
+  is_turned_late = each(false, true)
+  with_tool(() => {
+    session = start_session("--knob-step 8")
+    _ = say("keys", "join ann\nknob 7 3\n")
+    if is_turned_late { session.signal(:term) }
+    _ = write("keys", "knob 7 0\n", 1ms)
+    if not is_turned_late { session.signal(:term) }
+    expect session.wait_for_exit(300ms) == 0
+    expect commands(session) == ["reset", "knob number=7 position=3", "knob number=7 position=0"]
+  })
+}
+
 test "a session ends with 1 if the synthesizer goes, and with 2 if it can't listen" {
   with_tool(() => {
     session = start_session()

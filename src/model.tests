@@ -9,7 +9,14 @@ import ./score { Cue, Output }
 
 data Slot { note: Note? = none, is_on: Bool = false, since: Duration = 0s }
 data Group { player: Int, at: Duration, notes: List<Note> }
-data Dial { number: Level, position: Level, sent: Level? = none, due: Duration }
+
+data Dial {
+  number: Level,
+  position: Level,
+  moved_at: Duration,
+  far_since: Duration?,  // when it went a step or more from where it was last sent, if it still is
+  sent: (Level, Duration)? = none,
+}
 
 data Model {
   rig: Rig,
@@ -56,7 +63,7 @@ fn Model.run_until(edit self, end: Duration) {
     }
 
     var times = @groups.map(group => group.at + @rig.chord_window) + [@free_at]
-    for dial in @dials { times += [dial.due, dial.due + @rig.max_delay] }
+    for due in @dials.filter_map(dial => @due_time(dial)) { times += [due, due + @rig.max_delay] }
     @now = times.filter(time => time > @now).min() else return
   }
 }
@@ -155,19 +162,33 @@ fn Model.gather(edit self, note: Note) {
 }
 
 fn Model.turn_dial(edit self, setting: Setting) {
-  at = @dials.find_where(dial => dial.number == setting.knob)
-    else return @dials.push(Dial { number: setting.knob, position: setting.position, due: @now })
+  at = @dials.find_where(dial => dial.number == setting.knob) else return @dials.push(Dial {
+    number: setting.knob,
+    position: setting.position,
+    moved_at: @now,
+    far_since: @now,
+  })
 
-  if @dials[at].sent == @dials[at].position { @dials[at].due = max(@dials[at].due, @now) }
-  @dials[at].position = setting.position
+  edit dial = @dials[at]
+  is_skipped = dial.sent is some((sent, _))
+    and sent - @rig.knob_step < setting.position < sent + @rig.knob_step
+  dial.far_since = if is_skipped { none } else { dial.far_since else @now }
+  if dial.position != setting.position { dial.moved_at = @now }
+  dial.position = setting.position
+}
+
+fn Model.due_time(self, dial: Dial) -> Duration? {
+  (position, sent_at) = dial.sent else return dial.far_since
+  if position == dial.position { return none }
+  max(dial.far_since else (dial.moved_at + 500ms), sent_at + @rig.knob_gap)
 }
 
 fn Model.due_dial(self) -> Int? {
   patience = if @groups.is_empty() { 0s } else { @rig.max_delay }
   List
     .filled_by(@dials.size, at => Int(at))
-    .filter(at => @dials[at].sent != @dials[at].position and @dials[at].due + patience <= @now)
-    .min_by(at => @dials[at].due)
+    .filter(at => @due_time(@dials[at]) is some(due) and due + patience <= @now)
+    .min_by(at => @due_time(@dials[at]) else forever)
 }
 
 fn Model.next_message(edit self) -> Message? {
@@ -195,7 +216,7 @@ fn Model.next_message(edit self) -> Message? {
 
   at = try @due_dial()
   dial = @dials[at]
-  @dials[at] = Dial { ..dial, sent: dial.position, due: @now + @rig.knob_gap }
+  @dials[at] = Dial { ..dial, sent: (dial.position, @now), far_since: none }
   @was_knob = true
   :knob(Setting { knob: dial.number, position: dial.position })
 }

@@ -385,6 +385,33 @@ fn Performance.judge_the_knob_gap(self) {
   }
 }
 
+// When the knob came to the position that it has at this time.
+fn Performance.still_since(self, knob: Int, time: Duration) -> Duration {
+  var position = -1, since = 0s
+  for cue in @cues {
+    if cue.at <= time and cue.event is :knob(turned) and turned.knob == knob {
+      if turned.position != position { since = cue.at }
+      position = turned.position
+    }
+  }
+
+  since
+}
+
+// A change of less than a step only takes a message if the knob has been left there.
+fn Performance.judge_the_knob_step(self) {
+  var reached = Map<Int, Int>()
+  for output in @outputs {
+    :sent(at, :knob(setting)) = output else continue
+    if reached.get(setting.knob) is some(previous)
+        and (setting.position - previous).abs() < @rig.knob_step {
+      expect at - @still_since(setting.knob, at) >= 500ms
+    }
+
+    reached[setting.knob] = setting.position
+  }
+}
+
 fn Performance.judge(self) {
   @judge_each_note()
   @judge_the_voices()
@@ -394,6 +421,7 @@ fn Performance.judge(self) {
   @judge_the_chords()
   @judge_the_cable()
   @judge_the_knob_gap()
+  @judge_the_knob_step()
   expect @outputs == model.play(@rig, @cues)
 }
 
@@ -430,6 +458,16 @@ test "a long, crowded performance keeps the rules" (setup: Setup, seed: u32) {
 
 test "players with limits keep the rules" (setup: Setup, headroom: Headroom, seed: u32) {
   perform(setup.rig(headroom), crowded_steps(seed)).judge()
+}
+
+// Most of the gestures turn one of two knobs, so that a knob often moves again before it's sent.
+test "knobs with a step keep the rules" (setup: Setup, step: Few, seed: u32) {
+  var dice = random.new(seed), steps = crowded_steps(seed)
+  for edit each_step in steps {
+    if dice.below(3) > 0 { each_step.gesture = :turn(dice.below(2), dice.below(4)) }
+  }
+
+  perform(Rig { ..setup.rig(), knob_step: step + 1 }, steps).judge()
 }
 
 // The player's keys that are down once the cues up to this time are heard, in the order pressed.

@@ -23,6 +23,13 @@ test "$started" -eq "$(grep -c ' off ' out)"
 test $((started + $(grep -c ' dropped ' out))) -eq 100000
 test "$(grep ' on ' out | cut -d ' ' -f 3 | sort -u | wc -l)" -eq 65
 
+# With a step, every knob still ends where the score left it.
+"$PROGRAM" --voices 128 --rate 10000 -p ann=64 -p bob=32 --knob-step 8 replay score > out
+
+awk '$3 == "knob" { last[$4] = $5 } END { for (n in last) print n, last[n] }' score | sort > left
+awk -F '[ =]' '$2 == "knob" { last[$4] = $6 } END { for (n in last) print n, last[n] }' out |
+  sort | cmp - left
+
 # Output that's lost isn't passed off as a whole performance.
 status=0
 "$PROGRAM" -p ann=1 -p bob=1 replay score > /dev/full 2> errors || status=$?

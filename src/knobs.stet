@@ -5,13 +5,20 @@ import ./rig { KnobStep }
 // A knob that has been still for this long has been left, so even a small change is sent.
 const rest_time = 500ms
 
-pub type Knobs { step: KnobStep, all: Map<Level, Knob> = Map() }
+pub type Knobs { pub readonly step: KnobStep, all: Map<Level, Knob> = Map() }
+  // A small change isn't due until its knob has rested.
+  claim every _, knob in @all {
+    if knob.is_pending() and is_small_change(knob.sent_position, knob.position, @step) {
+      knob.moved_at + rest_time <= knob.due
+    }
+  }
 
 type Knob {
   position: Level,
   sent_position: Level? = none,
   gap_ends: Duration,  // when its last message stops holding it back
   due: Duration,       // the earliest time for its next message
+  moved_at: ProofOnly<Duration>,
 }
 
 pub data Setting { knob: Level, position: Level }
@@ -33,9 +40,34 @@ pub fn Knobs.turn(edit self, setting: Setting, now: Duration) {
   }
 
   claim every number: Level { @last_sent(number) == (old self).last_sent(number) }
+  claim @step == old @step and @follows_movement(old self, setting, now)
+
+  // A knob that's a step away waits only for its gap, and keeps its place however it moves on.
+  claim if not is_small_change(@last_sent(setting.knob), setting.position, @step) {
+    @all[setting.knob].due
+      == if (old @all).get(setting.knob) is some(before) {
+        if is_small_change(before.sent_position, before.position, @step) {
+          max(before.gap_ends, now)
+        } else {
+          before.due
+        }
+      } else {
+        now
+      }
+  }
+
+  claim every number, before in old @all {
+    if number != setting.knob { @all[number].due == before.due }
+  }
 
   edit knob = @all.get(setting.knob) else {
-    @all[setting.knob] = Knob { position: setting.position, gap_ends: now, due: now }
+    @all[setting.knob] = Knob {
+      position: setting.position,
+      gap_ends: now,
+      due: now,
+      moved_at: proof_only(now),
+    }
+
     return
   }
 
@@ -44,6 +76,7 @@ pub fn Knobs.turn(edit self, setting: Setting, now: Duration) {
 
   was_waiting = knob.is_a_step_away(@step)
   knob.position = setting.position
+  knob.moved_at = proof_only(now)
   if not knob.is_a_step_away(@step) {
     knob.due = max(knob.gap_ends, now + rest_time)
   } else if not was_waiting {
@@ -57,6 +90,10 @@ pub fn Knobs.next_due(self) -> Duration? {
   claim (result is none) == (@pending_count() == 0)
   claim if result is none {
     every number: Level { @last_sent(number) == @last_turned(number) }
+  }
+
+  claim every _, knob in @all {
+    if knob.is_pending() { result is some(time) and time <= knob.due }
   }
 
   @all[try @next_knob()].due
@@ -76,6 +113,11 @@ pub fn Knobs.send(edit self, next_due: Duration) -> Setting? {
 
   claim (result is none) == ((old self).pending_count() == 0)
   claim @pending_count() == (old self).pending_count() - Int(result is not none)
+  claim @step == old @step
+    and every number: Level { @moved_at(number) == (old self).moved_at(number) }
+  claim if result is some(sent) and (old self).next_due() is some(due) {
+    (old self).is_worth_sending(sent, due)
+  }
 
   number = try @next_knob()
   edit knob = @all[number]
@@ -87,7 +129,9 @@ pub fn Knobs.send(edit self, next_due: Duration) -> Setting? {
 
 fn Knobs.next_knob(self) -> Level? {
   claim if result is some(number) {
-    @all.has(number) and @all[number].is_pending()
+    @all.has(number) and @all[number].is_pending() and every _, knob in @all {
+      if knob.is_pending() { @all[number].due <= knob.due }
+    }
   } else {
     every _, knob in @all { not knob.is_pending() }
   }
@@ -106,6 +150,32 @@ pub spec fn Knobs.last_turned(self, number: Level) -> Level? { @all.get(number)?
 
 pub spec fn Knobs.last_sent(self, number: Level) -> Level? {
   if @all.get(number) is some(knob) { knob.sent_position } else { none }
+}
+
+pub spec fn Knobs.moved_at(self, number: Level) -> Duration? {
+  if @all.get(number) is some(knob) { knob.moved_at } else { none }
+}
+
+// A knob counts as moved just when it's given another position.
+pub spec fn Knobs.follows_movement(self, before: Knobs, setting: Setting, now: Duration) -> Bool {
+  every number: Level {
+    @moved_at(number)
+      == if number == setting.knob and before.last_turned(number) != setting.position {
+        now
+      } else {
+        before.moved_at(number)
+      }
+  }
+}
+
+spec fn is_small_change(sent: Level?, position: Level, step: Int) -> Bool {
+  sent is some(from) and from - step < position < from + step
+}
+
+// It's the knob's first position, or a step from its last message, or it has been still for 500 ms.
+pub spec fn Knobs.is_worth_sending(self, setting: Setting, now: Duration) -> Bool {
+  not is_small_change(@last_sent(setting.knob), setting.position, @step)
+    or (@moved_at(setting.knob) is some(time) and time + 500ms <= now)
 }
 
 pub spec fn Knobs.pending_count(self) -> Int { @all.values().count(knob => knob.is_pending()) }

@@ -41,6 +41,7 @@ pub type Mixer {
   taken_losses: ProofOnly<List<Loss>> = proof_only([]),
 }
   claim fits(@rig, @voices.all)  // Among other things, nobody has more voices than their limit.
+  claim @knobs.step == @rig.knob_step
   claim @voices.unsent.is_empty() or @voices.unsent.last() is some(:start(_, _))
   claim if @is_shutting_down { is_all_let_go(@voices.all) and @waiting.is_empty() }
   // Of the commands that have been sent to a voice, no two in a row are starts, or stops.
@@ -97,6 +98,12 @@ pub fn Mixer.hear(edit self, device: Device, event: Event, now: Duration) {
         } else {
           (old @knobs).last_turned(number)
         }
+  }
+
+  claim if event is :knob(turned) {
+    @knobs.follows_movement(old @knobs, turned, now)
+  } else {
+    identical(@knobs, old @knobs)
   }
 
   // Hearing an event takes nobody's voice, and leaves other players' notes just as they were.
@@ -233,6 +240,13 @@ pub fn Mixer.send(edit self, now: Duration) -> Message? {
           (old @knobs).last_sent(number)
         }
   }
+
+  // A knob that keeps trembling within the step takes no message, unless a shutdown has begun.
+  claim if result is some(:knob(sent)) and not @is_shutting_down {
+    (old @knobs).is_worth_sending(sent, now)
+  }
+
+  claim every number: Level { @knobs.moved_at(number) == (old @knobs).moved_at(number) }
 
   claim @has_same_controls(old self) and @keeps_the_record(old self)
 

@@ -60,6 +60,18 @@ turn comes.
     210.000 on voice=0 player=bass pitch=36 velocity=100
     300.000 off voice=0 player=bass pitch=36
 
+## Skip a knob's small movements
+
+`--knob-step N` keeps a worn knob or a slow sweep from filling the cable, for either command. A
+movement is skipped if it ends less than N from the position that was last sent, so small ones add
+up. N is from 1 to 127, and the default of 1 skips no change. The position where you leave a knob
+still gets through, once it has been still for 500 ms or at shutdown, as the last line shows.
+
+    $ tmp/main -p keys=2 --knob-step 8 replay examples/sweep.score
+    0.000 knob number=74 position=40
+    180.000 knob number=74 position=49
+    800.000 knob number=74 position=55
+
 ## Play live
 
     tmp/main -p keys=2 -p bass=1 run --listen 127.0.0.1:7400 --record losses.txt |
@@ -107,6 +119,8 @@ The exit code is 2 if it couldn't begin, and 1 if commands or lines of the recor
   its voice, or after the note that was waiting is dropped as late.
 - **A chord is a player's, and not a device's.** A note just before it, or the same pitch from your
   other device, can cut it in two, and the halves are sent or dropped apart.
+- **A knob that never stops trembling stays up to a step off** until shutdown. One that pauses for
+  over 500 ms between trembles has each of them sent, and a shutdown skips none.
 - **A knob that's turned over 2 s into a shutdown is lost.** Lines that are unread by then aren't
   recorded.
 - **A stalled driver gets its commands late.** The worker can't see what waits in the pipe, so those
@@ -127,7 +141,8 @@ numbers are those of the rules in NOTES.md.
    your guarantee, and no theft leaves you below it. Nothing that they do lets go of your notes that
    are on. Each note that your chord keeps gains you a voice until you have your guarantee.
    While you have a guarantee and a note waiting, no chord of a player who has none is begun.
-4. **Knobs get through.** The mixer never rests while a knob's last position is unsent.
+4. **Knobs get through.** The mixer never rests while a knob's last position is unsent, whatever
+   the step is.
 5. **The cable isn't overrun.** Messages are never closer together than its rate allows.
 6. **Chords are unsplit and in time.** All the notes of a chord that get a voice are sent with no
    other message between them, and at the cable's pace the last will start within `--max-delay`.
@@ -144,6 +159,10 @@ numbers are those of the rules in NOTES.md.
     while its key is down and you've struck no other. Rules 1 and 7 cover it like any note. A stop
     brings a key back just when it's for your note that was let go, you have a key down and no note
     waiting, and no shutdown has begun.
+11. **Trembles stay off the cable.** Until a shutdown begins, a position that's less than a step
+    from its knob's last message is only sent if that knob has been still for 500 ms.
+12. **A full step keeps its place.** A knob that's turned a step or more away doesn't have to rest,
+    and no movement changes when it's due while it stays that far. Rule 4 covers it too.
 
 The mixer can't keep these by refusing to play. If a player's next chord is complete, isn't waiting
 for a guaranteed one, has a voice that's free or owed to them (or, at their limit, an earlier note
@@ -174,6 +193,7 @@ began at the same instant, as rule 5 implies.
 - That on an idle cable there's time for a chord to take back its player's guaranteed voices, or at
   least one of them if the rig was warned about.
 - Whose turn it is among equals, which knob goes next, and `--knob-gap`.
+- That a knob that's left within the step begins to wait no later than its rest and its gap allow.
 - That a note that's still waiting isn't let go too soon or dropped without cause, and is ended if
   its key is struck again.
 - All else that's outside the mixer: options, the text formats, writing the record, noticing that a

@@ -116,68 +116,74 @@ The exit code is 2 if it couldn't begin, and 1 if commands or lines of the recor
 - **At your limit, replacing a note that's on takes two messages,** even if other voices are unused.
   Rigs aren't checked for that, so a cable with no time for both drops the new note as late.
 - **A mono line can fall silent with a key down.** Nothing comes back after another player steals
-  its voice, or after the note that was waiting is dropped as late.
+  its voice, or after a new note that was waiting is dropped, as late or because its device left.
 - **A chord is a player's, and not a device's.** A note just before it, or the same pitch from your
   other device, can cut it in two, and the halves are sent or dropped apart.
 - **A knob that never stops trembling stays up to a step off** until shutdown. One that pauses for
   over 500 ms between trembles has each of them sent, and a shutdown skips none.
-- **A knob that's turned over 2 s into a shutdown is lost.** Lines that are unread by then aren't
-  recorded.
+- **A knob that's turned during a shutdown can be lost.** The worker stops listening once all devices
+  have been quiet for 100 ms, or after 2 s at most. Lines that are unread by then aren't recorded.
 - **A stalled driver gets its commands late.** The worker can't see what waits in the pipe, so those
   come all at once when the driver reads again.
 
 ## What's proved
 
-These are about the mixer, which both commands use, for any rig and any events at any times. The
-numbers are those of the rules in NOTES.md.
+These are about the mixer, the part of both commands that decides what to send and when. They hold
+for any rig and any events at any times. The numbers are those of the rules in NOTES.md. The mixer
+is *idle* when it has nothing left to send.
 
 1. **Notes stop.** Each voice's starts and stops alternate. A note that's on is let go by just the
    events that should let it go, and no note is ever kept on by a key or a pedal that isn't down.
-   Only the rest of a chord and other stops go ahead of its stop. A shutdown isn't over until every
-   note has been stopped, and each message that it sends brings it closer to its end.
+   Once a note is let go, only the rest of a chord and other stops go ahead of its stop. A shutdown
+   isn't over until every note has been stopped, and each message brings it closer to its end.
 2. **Fading notes go first.** No held or sustained note is stolen while a voice is fading or unused.
-   A player at their limit may steal their own, but only if none of their own voices is fading.
+   A player at their limit is the exception, and may steal their own if none of theirs is fading.
 3. **Guarantees hold.** Another player only steals your held or sustained note if you have more than
    your guarantee, and no theft leaves you below it. Nothing that they do lets go of your notes that
    are on. Each note that your chord keeps gains you a voice until you have your guarantee.
    While you have a guarantee and a note waiting, no chord of a player who has none is begun.
-4. **Knobs get through.** The mixer never rests while a knob's last position is unsent, whatever
-   the step is.
+4. **Knobs get through.** The mixer is never idle while a knob's last position is unsent, whatever
+   the step is. How soon it's sent is only tested.
 5. **The cable isn't overrun.** Messages are never closer together than its rate allows.
-6. **Chords are unsplit and in time.** All the notes of a chord that get a voice are sent with no
-   other message between them, and at the cable's pace the last will start within `--max-delay`.
-   A chord that's over your limit is first cut to that many notes, and counts as those.
-   When your chord's turn comes, it starts as many of your guaranteed notes as can start in time.
+6. **Chords are unsplit and in time.** The notes of a chord that get a voice are sent with no other
+   message between them, and the last starts within `--max-delay`. When your chord's turn comes,
+   it's cut to your limit, and then starts as many of your guaranteed notes as can start in time.
    It's only thinned if there's no time for all its notes, and then to no more than your guarantee.
-7. **Losses are reported.** The mixer never rests until each note that was played has either started
-   or been reported as dropped, and not both. A note that's on or still fading is reported as stolen
-   when its voice is taken.
+   It's only tested that your notes beyond the guarantee get a voice when there's one for them.
+7. **Losses are reported.** By the time the mixer is idle, each note that was played has either
+   started or been reported as dropped, and not both. A note that's on or still fading is reported
+   as stolen when its voice is taken.
 8. **Limits hold.** You never have more voices than your limit, counting those that have stopped.
 9. **Limits leave guarantees alone.** Rule 3 holds whatever the limits are, and your limit never
-   adds a message to the notes that bring you up to your guarantee.
+   makes the notes that bring you up to your guarantee take longer to send.
 10. **Only keys that are down come back.** A note that's coming back only waits on a mono line,
-    while its key is down and you've struck no other. Rules 1 and 7 cover it like any note. A stop
-    brings a key back just when it's for your note that was let go, you have a key down and no note
-    waiting, and no shutdown has begun.
+    while its key is down and you've struck no other. Rules 1 and 7 cover it like any note. When a
+    note that you let go is stopped, a key comes back if you have one down, no note of yours is
+    waiting and no shutdown has begun. The stop for a stolen note brings nothing back.
 11. **Trembles stay off the cable.** Until a shutdown begins, a position that's less than a step
     from its knob's last message is only sent if that knob has been still for 500 ms.
-12. **A full step keeps its place.** A knob that's turned a step or more away doesn't have to rest,
-    and no movement changes when it's due while it stays that far. Rule 4 covers it too.
+12. **A full step keeps its place.** A knob that's turned a step or more away begins to wait for the
+    cable without having to be still, and no movement costs it its place while it stays that far.
+    Rule 4 says what's proved of sending it.
 
-The mixer can't keep these by refusing to play. If a player's next chord is complete, isn't waiting
-for a guaranteed one, has a voice that's free or owed to them (or, at their limit, an earlier note
-to replace), and has time for all its notes or for one that's guaranteed, then once the stops are
-sent, some chord is begun after one knob at most. Likewise, while a knob is overdue by
-`--max-delay`, two chords never go in a row.
+The mixer can't keep these by refusing to play. While a chord is ready and no stop is waiting, some
+chord begins after one knob at most, though it may not be that one. A player's next chord is ready
+when all of these are true:
+
+- Its `--chord-window` has ended, and it isn't waiting for a guaranteed player.
+- A voice is free or owed to its player or, at their limit, they have an earlier note to replace.
+- There's time for all its notes, or for one that's guaranteed.
+
+Likewise, while a knob is overdue by `--max-delay`, two chords never go in a row.
 
 Outside the mixer, one thing is proved: nothing is written to a device once it has joined. An unread
 answer could cost it its last lines, or hide that it was unplugged.
 
-The proofs cover calls that return, and indexes are checked at run time. They take it that each
-message is sent just when it's due. Live, each is about 0.1 ms late, or more on a busy machine. That
-adds up, so a long chord can end a little after `--max-delay`. The proofs that a chord keeps its
-guaranteed notes, and that a player at their limit gets to play, also take it that no other chord
-began at the same instant, as rule 5 implies.
+The proofs don't rule out a crash or a hang. They take it that each message is sent just when it's
+due. Live, each is about 0.1 ms late, or more on a busy machine. That adds up, so a long chord can
+end a little after `--max-delay`. The proofs that a chord keeps its guaranteed notes, and that a
+player at their limit gets to play, also take it that no other chord began at the same instant, as
+rule 5 implies.
 
 ## What's only tested
 
@@ -193,7 +199,6 @@ began at the same instant, as rule 5 implies.
 - That on an idle cable there's time for a chord to take back its player's guaranteed voices, or at
   least one of them if the rig was warned about.
 - Whose turn it is among equals, which knob goes next, and `--knob-gap`.
-- That a knob that's left within the step begins to wait no later than its rest and its gap allow.
 - That a note that's still waiting isn't let go too soon or dropped without cause, and is ended if
   its key is struck again.
 - All else that's outside the mixer: options, the text formats, writing the record, noticing that a

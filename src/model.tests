@@ -30,6 +30,7 @@ data Model {
   turn: Int = 0,
   held_turn: Int? = none,  // where the turns stood for the players who are being held back
   was_knob: Bool = false,
+  stops_since: Duration? = none,  // since when stops have been waiting, without a break
   now: Duration = 0s,
   free_at: Duration = 0s,
   outputs: List<Output> = [],
@@ -41,6 +42,7 @@ pub fn play(rig: Rig, cues: [Cue]) -> List<Output> {
     model.run_until(cue.at)
     model.now = cue.at
     model.hear(cue)
+    model.watch_stops()
   }
 
   model.run_until(forever)
@@ -60,6 +62,7 @@ fn Model.run_until(edit self, end: Duration) {
     if @now >= @free_at and @next_message() is some(message) {
       @outputs.push(:sent(@now, message))
       @free_at = @now + @tick()
+      @watch_stops()
     }
 
     var times = @groups.map(group => group.at + @rig.chord_window) + [@free_at]
@@ -191,8 +194,46 @@ fn Model.due_dial(self) -> Int? {
     .min_by(at => @due_time(@dials[at]) else forever)
 }
 
+fn Model.stop_count(self) -> Int {
+  @slots.count(slot => slot.is_on and slot.note?.hold == Hold.nothing)
+}
+
+fn Model.watch_stops(edit self) {
+  @stops_since = if @stop_count() > 0 { @stops_since else @now } else { none }
+}
+
+// Tries each guaranteed player's next chord on two copies: now, and after all the stops.
+fn Model.group_ahead_of_stops(self) -> Int? {
+  if @now - (try @stops_since) > @rig.max_delay { return none }
+  if not @was_knob and @due_dial() is not none { return none }
+
+  for offset in 0..@rig.guarantees.size {
+    player = (@turn + offset) % @rig.guarantees.size
+    at = @groups_of(player).first() else continue
+    group = @groups[at]
+    if @rig.guarantees[player] == 0 or @now < group.at + @rig.chord_window { continue }
+
+    notes = @ranked_notes(group)
+    var at_once = copy self, afterward = copy self
+    afterward.now += @tick() * @stop_count()
+    for edit slot in afterward.slots {
+      if slot.note?.hold == Hold.nothing { slot.is_on = false }
+    }
+
+    if at_once.try_to_book(group, notes)
+        and at_once.booked.size == notes.size
+        and at_once.booked.all(message => message is :voice(:start(_, _)))
+        and not afterward.try_to_book(group, notes) {
+      return at
+    }
+  }
+
+  none
+}
+
 fn Model.next_message(edit self) -> Message? {
   if not @booked.is_empty() { return @booked.remove(0) }
+  if @group_ahead_of_stops() is some(at) { return @begin(at) }
 
   for at, slot in copy @slots {
     if slot.is_on and slot.note is some(note) and note.hold == :nothing {
@@ -204,13 +245,7 @@ fn Model.next_message(edit self) -> Message? {
 
   if @was_knob or @due_dial() is none {
     while @complete_group() is some(at) {
-      group = @groups.remove(at)
-      @book(group)
-      if @booked.is_empty() { continue }
-
-      @pass_turn(group.player)
-      @was_knob = false
-      return @booked.remove(0)
+      if @begin(at) is some(message) { return message }
     }
   }
 
@@ -219,6 +254,17 @@ fn Model.next_message(edit self) -> Message? {
   @dials[at] = Dial { ..dial, sent: (dial.position, @now), far_since: none }
   @was_knob = true
   :knob(Setting { knob: dial.number, position: dial.position })
+}
+
+// Gives the chord its turn, and returns its first message, unless all of it is dropped.
+fn Model.begin(edit self, at: Int) -> Message? {
+  group = @groups.remove(at)
+  @book(group)
+  if @booked.is_empty() { return none }
+
+  @pass_turn(group.player)
+  @was_knob = false
+  @booked.remove(0)
 }
 
 fn Model.pass_turn(edit self, player: Int) {
@@ -244,8 +290,8 @@ fn Model.complete_group(self) -> Int? {
   none
 }
 
-// Tries all that the chord's limit allows, and then ever fewer of its guaranteed notes.
-fn Model.book(edit self, group: Group) {
+// As many of the chord's notes as its limit allows, from the outside in.
+fn Model.ranked_notes(self, group: Group) -> List<Note> {
   var left = group.notes.sorted_by(note => note.pitch), ranked = List<Note>()
   while left.pop() is some(note) {
     ranked.push(note)
@@ -253,6 +299,12 @@ fn Model.book(edit self, group: Group) {
   }
 
   ranked.truncate(@limit_of(group.player) else ranked.size)
+  ranked
+}
+
+// Tries all that the chord's limit allows, and then ever fewer of its guaranteed notes.
+fn Model.book(edit self, group: Group) {
+  var ranked = @ranked_notes(group)
   allowed = group.notes.filter(note => ranked.has(note))
   @lose(group.notes.filter(note => not ranked.has(note)), :dropped(:limit))
 

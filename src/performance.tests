@@ -120,6 +120,10 @@ fn perform(rig: Rig, steps: [Step]) -> Performance {
     for event in events { cues.push(Cue { at, device, event }) }
   }
 
+  play_cues(rig, cues, chords)
+}
+
+fn play_cues(rig: Rig, cues: [Cue], chords: [List<Int>]) -> Performance {
   var outputs = List<Output>()
   score.play(rig, cues, output => outputs.push(output))
   Performance { rig, cues, chords, outputs }
@@ -205,11 +209,46 @@ fn Performance.judge_each_note(self) {
     [start] = starts else continue
     expect cue.at <= start <= cue.at + @rig.max_delay
 
-    // A note that's let go waits for at most one chord, and for the other voices' stops.
     stop = @stopped_at(id) else panic("note {id} is never stopped")
-    longest_wait = @rig.max_delay + (1s / @rig.rate + 1us) * (@rig.voices + 1)
-    if @let_go_at(played) is some(time) { expect stop <= time + longest_wait }
+    if @let_go_at(played) is some(time) { @judge_the_stop(start, time, stop) }
     if stop < (@let_go_at(played) else end) { expect @fates(id) is [:stolen(_, _)] }
+  }
+}
+
+// A note that's let go waits for at most one chord and for the other voices' stops, unless chords
+// go ahead. Only guaranteed ones do, and none begins once its stop has waited for --max-delay.
+fn Performance.judge_the_stop(self, start: Duration, let_go: Duration, stop: Duration) {
+  message_time = 1s / @rig.rate + 1us
+  waits_from = max(start, let_go)
+  var latest = let_go + @rig.max_delay + message_time * (@rig.voices + 1), has_stops_begun = false
+  for output in @outputs {
+    :sent(at, message) = output else continue
+    if at <= waits_from or at >= stop { continue }
+
+    :voice(command) = message else panic("a knob goes ahead of a stop")
+    match command {
+      :stop(_, note) => if note.hold == :nothing { has_stops_begun = true }
+      :start(_, note) => {
+        is_guaranteed = @rig.guarantees[note.device.player] > 0
+        expect is_guaranteed or not has_stops_begun
+        if is_guaranteed { latest = max(latest, at + message_time * @rig.voices) }
+        if at > waits_from + @rig.max_delay { @expect_chord_under_way(note, at, waits_from) }
+      }
+    }
+  }
+
+  expect stop <= latest
+}
+
+// The note's player has had the cable to themselves since the stop's time ran out.
+fn Performance.expect_chord_under_way(self, note: Note, start: Duration, waits_from: Duration) {
+  deadline = waits_from + @rig.max_delay
+  expect @cues[@cue_of(note)].at <= deadline
+  for output in @outputs {
+    :sent(at, message) = output else continue
+    if deadline - 1s / @rig.rate < at <= start {
+      expect message is :voice(:start(_, other)) and other.device.player == note.device.player
+    }
   }
 }
 
@@ -460,6 +499,58 @@ test "players with limits keep the rules" (setup: Setup, headroom: Headroom, see
   perform(setup.rig(headroom), crowded_steps(seed)).judge()
 }
 
+// Many notes are let go at once, by Ann's pedal or by Bob's leaving. Ann plays `delay` ms later.
+data Change { let_go: Dozens, is_by_bob: Bool, delay: Dozens, size: Few, is_limited: Bool }
+type Dozens = Int where 0 <= it <= 24
+
+test "stops never cost a guaranteed chord that has voices and time" (setup: Setup, change: Change) {
+  size = change.size + 1
+  voices = change.let_go + size + setup.spare
+  rig = Rig {
+    ..setup.rig(),
+    voices,
+    guarantees: [min(setup.ann + 1, size), 0, 0],
+    limits: [if change.is_limited { voices - setup.spare } else { none }, none, none],
+  }
+
+  ann = Device { player: 0, number: 0 }
+  other = if change.is_by_bob { Device { player: 1, number: 1 } } else { ann }
+  var cues: List<Cue> = [Cue { at: 0s, device: other, event: :pedal_down }]
+  for key in 0..change.let_go {
+    cues.push(Cue { at: 1s * key, device: other, event: :key_down(key, key + 1) })
+    cues.push(Cue { at: 1s * key, device: other, event: :key_up(key) })
+  }
+
+  cues.push(Cue { at: 1m, device: other, event: if change.is_by_bob { :leave } else { :pedal_up } })
+  chord = List.filled_by(size, key => 60 + key)
+  for id in chord {
+    cues.push(Cue { at: 1m + 1ms * change.delay, device: ann, event: :key_down(id, id) })
+  }
+
+  performance = play_cues(rig, cues, [chord])
+
+  // The cable may be in the middle of one stop when the chord's window ends.
+  message_time = 1us * 1_000_000.ceil_div(rig.rate)
+  if rig.chord_window + max(message_time * size, 1ms * change.delay + message_time)
+      <= rig.max_delay {
+    expect chord.all(id => performance.started_at(id).size == 1)
+  }
+
+  performance.judge()
+}
+
+// With more voices and fewer rests, several players' chords and knobs often wait beside many stops.
+test "players who let go of many notes keep the rules" (setup: Setup, room: Headroom, seed: u32) {
+  var dice = random.new(seed), steps = crowded_steps(seed), rig = setup.rig(room)
+  for edit step in steps {
+    if step.pause is :long and dice.below(2) == 0 { step.pause = :short }
+    if step.gesture is :lift(key) { step.gesture = :chord(key) }
+  }
+
+  rig.voices += 10
+  perform(rig, steps).judge()
+}
+
 // Most of the gestures turn one of two knobs, so that a knob often moves again before it's sent.
 test "knobs with a step keep the rules" (setup: Setup, step: Few, seed: u32) {
   var dice = random.new(seed), steps = crowded_steps(seed)
@@ -515,8 +606,7 @@ fn Performance.judge_the_comebacks(self) {
     expect @keys_down_at(note.device.player, turn).last() == Int(note.velocity)
 
     let_go = @let_go_at(@cue_of(note))
-    longest_wait = @rig.max_delay + (1s / @rig.rate + 1us) * (@rig.voices + 1)
-    if let_go is some(time) { expect stop <= time + longest_wait }
+    if let_go is some(time) { @judge_the_stop(start, time, stop) }
     if stop < (let_go else @cues[@cues.size - 1].at) { expect stopped.hold != :nothing }
   }
 }

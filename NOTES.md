@@ -8,7 +8,8 @@
   more, a fine adjustment would be heard later.
 
 ## Rules that must always hold
-1. Every note that starts is stopped: when I let go, when I disconnect, or at shutdown.
+1. Every note that starts is stopped: when I let go, when I disconnect, or at shutdown. No chord
+   begins ahead of a stop that has waited longer than `--max-delay`.
 2. A note that I'm holding down is never stolen while a fading one could be. For a player at their
    limit, that speaks of their own voices only.
 3. Nobody takes my guaranteed voices, and I get them back when I play.
@@ -65,6 +66,13 @@
 - If a player has more chords waiting than the cable could carry in time, the oldest is dropped
   whole, whatever their guarantee.
 - The cable carries the rest of a chord first, then stops, and then chords, with players in turn.
+- But a guaranteed player's next chord goes ahead of the waiting stops if, cut to its limit, it would
+  be late after all of them, and can start now, whole and in time, on unused or stopped voices that
+  its player may take. That's asked before each stop, of the players in turn, and counts as their
+  turn. Its `--chord-window` has to have ended, even if a repeated pitch has begun another chord.
+- No chord goes ahead of stops when it's an overdue knob's turn, or once stops have been waiting,
+  without a break, for longer than `--max-delay`. A stop waits from when its note is let go, or from
+  its chord's turn if it was let go before that.
 - While any player with a guarantee has a note waiting, even inside its chord window, the chords of
   players who are guaranteed 0 wait. They're judged when their turn comes.
 - The turn passes to the next player after the one who last began a chord, in the order of `-p`. But

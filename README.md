@@ -110,9 +110,12 @@ The exit code is 2 if it couldn't begin, and 1 if commands or lines of the recor
 ## Limits
 
 - **A busy cable can still cost you guaranteed notes.** Your chord goes ahead of those of players
-  with no guarantee. But it waits for a chord that has begun, whoever played it, for stops, for an
-  overdue knob and for other guaranteed players' turns. It then keeps only the notes that can still
-  start within `--max-delay`, which may be none.
+  with no guarantee. But it waits for a chord that has begun, whoever played it, for an overdue knob
+  and for other guaranteed players' turns. It then keeps only the notes that can still start within
+  `--max-delay`, which may be none.
+- **So can a change of pedal, if too few voices are free.** Your chord goes ahead of stops that would
+  make it late, but only once all of it fits on unused or stopped voices, and only while stops have
+  been waiting for no longer than `--max-delay`. The notes that you let go then ring a little longer.
 - **At your limit, replacing a note that's on takes two messages,** even if other voices are unused.
   Rigs aren't checked for that, so a cable with no time for both drops the new note as late.
 - **A mono line can fall silent with a key down.** Nothing comes back after another player steals

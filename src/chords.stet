@@ -297,6 +297,28 @@ pub fn Waiting.take_complete(edit self, rig: Rig, now: Duration) -> Chord? {
   none
 }
 
+// Removes and returns the oldest chord of the next guaranteed player in turn, among those chords
+// whose window has ended and that pass the test.
+pub fn Waiting.take_guaranteed(
+  edit self,
+  rig: Rig,
+  now: Duration,
+  is_wanted: fn(Chord) -> Bool,
+) -> Chord? {
+  for offset in 0..@queues.size {
+    player = (@first_guaranteed + offset) % @queues.size
+    edit queue = @queues[player]
+    if rig.has_guarantee(player)
+        and queue.first() is some(chord)
+        and chord.played_at + rig.chord_window <= now
+        and is_wanted(chord) {
+      return queue.pop_front()
+    }
+  }
+
+  none
+}
+
 // How many players have their turn before this one.
 spec fn turns_before(player: Int, first: Int, players: Int) -> Int {
   if players <= 0 {

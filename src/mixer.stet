@@ -7,7 +7,8 @@ import ./knobs { Knobs, Setting }
 import ./losses { Loss, add_drops, times_dropped }
 import ./notes { Device, Hold, Level, Note, Release, times_in }
 import ./plans {
-  has_room, has_time, is_in_time, is_played, keeps_guaranteed_notes, plan_chord, records_thefts,
+  has_room, has_time, is_in_time, is_played, is_urgent, keeps_guaranteed_notes, plan_chord,
+  records_thefts,
 }
 import ./rig { PlayerId, Rig }
 import ./stealing { could_spare, fits, owner_of }
@@ -31,6 +32,7 @@ pub type Mixer {
   pedals_down: Set<Device> = Set(),
   mono_keys: List<Note> = [],  // the keys that mono lines have down, in the order pressed
   cable_free_at: Duration = 0s,
+  stops_since: Duration = 0s,  // if stops are waiting, since when some have been, without a break
   knob_went_last: Bool = false,
   is_shutting_down: Bool = false,
   losses: List<Loss> = [],
@@ -161,6 +163,7 @@ pub fn Mixer.hear(edit self, device: Device, event: Event, now: Duration) {
     }
   }
 
+  if @voices.stop_count() == 0 { @stops_since = now }
   match event {
     :key_down(pitch, velocity) => @strike(Note { device, pitch, velocity }, now)
     :key_up(pitch) => @lift_key(device, pitch, now)
@@ -301,6 +304,7 @@ pub fn Mixer.send(edit self, now: Duration) -> Message? {
 
   if now < @cable_free_at { return none }
 
+  if @voices.stop_count() == 0 { @stops_since = now }
   message = try @choose_message(now)
   @cable_free_at = now + @rig.message_time()
 
@@ -322,7 +326,8 @@ pub fn Mixer.take_losses(edit self) -> List<Loss> {
   replace(edit @losses, [])
 }
 
-// The rest of a chord goes first, and then stops. After that, chords and due knobs alternate.
+// The rest of a chord goes first, and then stops, unless a guaranteed chord can't wait for them.
+// After that, chords and due knobs alternate.
 fn Mixer.choose_message(edit self, now: Duration) -> Message? {
   proved require now >= @cable_free_at
   claim if (old @voices).commands_owed() > 0 {
@@ -338,7 +343,9 @@ fn Mixer.choose_message(edit self, now: Duration) -> Message? {
     @messages_left() < (old self).messages_left()
   }
 
-  if not @voices.has_command() and (@knob_went_last or not @is_knob_due(now)) { @begin_chord(now) }
+  if @voices.unsent.is_empty() and (@knob_went_last or not @is_knob_due(now)) {
+    if @voices.has_command() { @overtake_stops(now) } else { @begin_chord(now) }
+  }
 
   if @voices.next_command(now) is some(command) { return :voice(command) }
   if not @is_knob_due(now) { return none }
@@ -386,19 +393,30 @@ fn Mixer.begin_chord(edit self, now: Duration) {
       @has_begun_chord(old self, @voices.unsent, now)
     }
 
-    var chord = @waiting.take_complete(@rig, now) else return
-    add_drops(edit @losses, chord.cut_to_limit(@rig), :limit, now)
-    plan = plan_chord(@rig, @voices, chord, now) else {
-      add_drops(edit @losses, chord.notes, :late, now)
-      continue
-    }
+    chord = @waiting.take_complete(@rig, now) else return
+    @give_turn(chord, now)
+  }
+}
 
-    @voices = plan.voices
-    @losses += plan.losses
-    if @voices.has_command() {
-      @waiting.end_turn(@rig, chord.notes[0].device.player)
-      @knob_went_last = false
-    }
+// Begins a guaranteed chord that can't wait for the stops, unless they've waited long enough.
+fn Mixer.overtake_stops(edit self, now: Duration) {
+  if now - @stops_since > @rig.max_delay { return }
+
+  chord =
+    @waiting.take_guaranteed(@rig, now, next => is_urgent(@rig, @voices, next, now)) else return
+  @give_turn(chord, now)
+}
+
+fn Mixer.give_turn(edit self, take chord: Chord, now: Duration) {
+  add_drops(edit @losses, chord.cut_to_limit(@rig), :limit, now)
+  plan = plan_chord(@rig, @voices, chord, now)
+    else return add_drops(edit @losses, chord.notes, :late, now)
+
+  @voices = plan.voices
+  @losses += plan.losses
+  if not @voices.unsent.is_empty() {
+    @waiting.end_turn(@rig, chord.notes[0].device.player)
+    @knob_went_last = false
   }
 }
 

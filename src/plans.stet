@@ -3,7 +3,9 @@ import ./chords { Chord, allowed_size, guarantee_of }
 import ./losses { Loss, add_drops, times_dropped }
 import ./notes { Note, times_in }
 import ./rig { Rig }
-import ./stealing { Voice, begun_count, fits, free_count, idle_count, is_fair, is_full, notes_on }
+import ./stealing {
+  Voice, begun_count, count_free, fits, free_count, idle_count, is_fair, is_full, notes_on,
+}
 import ./voices { Command, Voices, times_started }
 
 pub data Plan { voices: Voices, losses: List<Loss> = [] }
@@ -45,6 +47,17 @@ pub fn plan_chord(rig: Rig, voices: Voices, chord: Chord, now: Duration) -> Plan
 
   add_drops(edit plan.losses, late, :late, now)
   plan
+}
+
+// Whether the chord, cut to its limit, can start whole and in time on unused or stopped voices, but
+// would be late if the waiting stops went first.
+pub fn is_urgent(rig: Rig, voices: Voices, chord: Chord, now: Duration) -> Bool {
+  player = chord.notes[0].device.player
+  size = min(chord.notes.size, rig.limit(player) else chord.notes.size)
+  deadline = chord.played_at + rig.max_delay
+  now + rig.message_time() * (size - 1) <= deadline
+    and now + rig.message_time() * (voices.stop_count() + size - 1) > deadline
+    and size <= count_free(rig, voices.all, player)
 }
 
 // Tries the chord on a copy of the voices, so that one that would be late steals nothing.

@@ -93,6 +93,15 @@ pub fn choose(rig: Rig, voices: [Voice], player: PlayerId, now: Duration) -> Int
   best
 }
 
+// How many of the unused and stopped voices the player may take.
+pub fn count_free(rig: Rig, voices: [Voice], player: PlayerId) -> Int {
+  claim result == free_count(rig, voices, player)
+
+  idle = voices.count(voice => voice is not :on(_, _))
+  limit = rig.limit(player) else return idle
+  min(idle, max(limit - voices.count(voice => voice.is_kept_by(player)), 0))
+}
+
 fn is_at_limit(rig: Rig, voices: [Voice], player: PlayerId) -> Bool {
   rig.limit(player) is some(limit) and voices.count(voice => voice.belongs_to(player)) >= limit
 }

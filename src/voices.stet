@@ -136,6 +136,9 @@ pub fn Voices.release(edit self, release: Release) {
 
 pub fn Voices.has_command(self) -> Bool { not @unsent.is_empty() or @all.any(needs_stop) }
 
+// How many notes have been let go, and wait for their stops.
+pub fn Voices.stop_count(self) -> Int { @all.count(needs_stop) }
+
 // Returns the command to send now. A chord that has begun is finished before anything is stopped.
 pub fn Voices.next_command(edit self, now: Duration) -> Command? {
   claim @all.size == old @all.size

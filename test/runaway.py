@@ -1,0 +1,114 @@
+#!/usr/bin/env python3
+"""Runs real sessions in which devices flood the record, while a keyboard plays triads."""
+import collections
+import fcntl
+import os
+import signal
+import socket
+import subprocess
+import threading
+import time
+
+PORT = int(os.environ["PORT"])
+TRIAD = (60, 64, 67)
+MOST_MEGABYTES = 100
+
+
+def join(player):
+    device = socket.create_connection(("127.0.0.1", PORT), timeout=60)
+    device.setsockopt(socket.IPPROTO_TCP, socket.TCP_NODELAY, 1)
+    device.sendall(f"join {player}\n".encode())
+    return device
+
+
+def finish(device):
+    """Disconnects, and waits until the worker has read everything."""
+    device.shutdown(socket.SHUT_WR)
+    assert device.recv(100) == b""
+    device.close()
+
+
+def flood(player, lines, seconds, counts):
+    device = join(player)
+    repeats = 1000
+    burst = "".join(f"{line}\n" for line in lines).encode() * repeats
+    count, end = 0, time.monotonic() + seconds
+    while time.monotonic() < end:
+        device.sendall(burst)
+        count += repeats * len(lines)
+    finish(device)
+    counts.append(count)
+
+
+def lock_record(seconds):
+    time.sleep(0.5)
+    with open("record") as record:
+        fcntl.flock(record, fcntl.LOCK_EX)
+        time.sleep(seconds)
+
+
+def play_triads(count):
+    """Returns when each note was played."""
+    keyboard, times = join("keys"), []
+    for _ in range(count):
+        times += [time.monotonic()] * len(TRIAD)
+        keyboard.sendall("".join(f"on {pitch} 90\n" for pitch in TRIAD).encode())
+        time.sleep(0.2)
+        keyboard.sendall("".join(f"off {pitch}\n" for pitch in TRIAD).encode())
+        time.sleep(0.15)
+    finish(keyboard)
+    return times
+
+
+def watch_starts(commands, starts):
+    for line in commands:
+        if " on " in line:
+            starts[line.endswith("velocity=90\n")].append(time.monotonic())
+
+
+def run(lines, triads, locked_for, max_delay_ms):
+    """Each of the flood's lines is a mistake, or a note below the keyboard's with velocity 9."""
+    open("record", "w").close()
+    rig = f"-p keys=3 -p seq=0 --max-delay {max_delay_ms}ms"
+    session = f"run --listen 127.0.0.1:{PORT} --record record"
+    worker = subprocess.Popen(
+        [os.environ["PROGRAM"], *rig.split(), *session.split()],
+        stdout=subprocess.PIPE, stderr=subprocess.PIPE, text=True)
+    try:
+        assert "listening" in worker.stderr.readline()
+        counts, starts = [], {True: [], False: []}
+        watcher = threading.Thread(target=watch_starts, args=(worker.stdout, starts), daemon=True)
+        others = [threading.Thread(target=lock_record, args=(locked_for,))]
+        others.append(threading.Thread(target=flood, args=("seq", lines, 0.375 * triads, counts)))
+        for thread in [watcher, *others]:
+            thread.start()
+        time.sleep(0.2)
+        played = play_triads(triads)
+        for thread in others:
+            thread.join()
+
+        worker.send_signal(signal.SIGTERM)
+        _, status, usage = os.wait4(worker.pid, 0)
+        watcher.join()
+        assert (status, worker.stderr.read()) == (0, "")
+    finally:
+        worker.kill()
+
+    with open("record", "rb") as record:
+        kinds = collections.Counter(line.split(b" ", 2)[1] for line in record)
+    os.remove("record")
+
+    megabytes = usage.ru_maxrss // 1024
+    delay_ms = round(1000 * max(start - at for at, start in zip(played, starts[True])))
+    print(f"{lines[0]}, locked for {locked_for} s: {sum(counts)} lines, {megabytes} MB,",
+          f"{len(starts[True])} of {len(played)} notes, the latest after {delay_ms} ms")
+    assert megabytes < MOST_MEGABYTES
+    assert len(starts[True]) == len(played) and delay_ms <= max_delay_ms
+    assert kinds[b"ignored"] + kinds[b"dropped"] + len(starts[False]) == sum(counts) > 0, kinds
+
+
+# The gate runs its scripts side by side, so these are short, and allow for a busy machine.
+# slow/runaway.py has longer runs at the default --max-delay.
+if __name__ == "__main__":
+    run(["clock"], triads=6, locked_for=1.5, max_delay_ms=500)
+    run(["on 5 9"], triads=6, locked_for=1.5, max_delay_ms=500)

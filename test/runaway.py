@@ -30,12 +30,12 @@ def finish(device):
 
 def flood(player, lines, seconds, counts):
     device = join(player)
-    repeats = 1000
+    repeats = 1000 // len(lines)
     burst = "".join(f"{line}\n" for line in lines).encode() * repeats
     count, end = 0, time.monotonic() + seconds
     while time.monotonic() < end:
         device.sendall(burst)
-        count += repeats * len(lines)
+        count += repeats * sum(line != "leave" for line in lines)
     finish(device)
     counts.append(count)
 
@@ -66,8 +66,8 @@ def watch_starts(commands, starts):
             starts[line.endswith("velocity=90\n")].append(time.monotonic())
 
 
-def run(lines, triads, locked_for, max_delay_ms):
-    """Each of the flood's lines is a mistake, or a note below the keyboard's with velocity 9."""
+def run(lines, player="seq", devices=1, triads=6, locked_for=1.5, max_delay_ms=500):
+    """Each of the flood's lines is a mistake, a note with velocity 9, or `leave`."""
     open("record", "w").close()
     rig = f"-p keys=3 -p seq=0 --max-delay {max_delay_ms}ms"
     session = f"run --listen 127.0.0.1:{PORT} --record record"
@@ -79,7 +79,8 @@ def run(lines, triads, locked_for, max_delay_ms):
         counts, starts = [], {True: [], False: []}
         watcher = threading.Thread(target=watch_starts, args=(worker.stdout, starts), daemon=True)
         others = [threading.Thread(target=lock_record, args=(locked_for,))]
-        others.append(threading.Thread(target=flood, args=("seq", lines, 0.375 * triads, counts)))
+        flooding = (player, lines, 0.375 * triads, counts)
+        others += [threading.Thread(target=flood, args=flooding) for _ in range(devices)]
         for thread in [watcher, *others]:
             thread.start()
         time.sleep(0.2)
@@ -100,8 +101,8 @@ def run(lines, triads, locked_for, max_delay_ms):
 
     megabytes = usage.ru_maxrss // 1024
     delay_ms = round(1000 * max(start - at for at, start in zip(played, starts[True])))
-    print(f"{lines[0]}, locked for {locked_for} s: {sum(counts)} lines, {megabytes} MB,",
-          f"{len(starts[True])} of {len(played)} notes, the latest after {delay_ms} ms")
+    print(f"{devices} of {player} sent {sum(counts)} of {lines[:2]}, locked for {locked_for} s:",
+          f"{megabytes} MB, {len(starts[True])} of {len(played)} notes, within {delay_ms} ms")
     assert megabytes < MOST_MEGABYTES
     assert len(starts[True]) == len(played) and delay_ms <= max_delay_ms
     assert kinds[b"ignored"] + kinds[b"dropped"] + len(starts[False]) == sum(counts) > 0, kinds
@@ -110,5 +111,9 @@ def run(lines, triads, locked_for, max_delay_ms):
 # The gate runs its scripts side by side, so these are short, and allow for a busy machine.
 # slow/runaway.py has longer runs at the default --max-delay.
 if __name__ == "__main__":
-    run(["clock"], triads=6, locked_for=1.5, max_delay_ms=500)
-    run(["on 5 9"], triads=6, locked_for=1.5, max_delay_ms=500)
+    run(["clock"])
+    run(["on 5 9"])  # These are dropped as later ones are heard,
+    run([f"on {pitch} 9" for pitch in range(128)])  # many of these at their chord's turn,
+    run(["on 5 9", "leave"])  # and these by a line that plays nothing.
+    run(["on 500 9"], player="keys")
+    run(["clock"], devices=8)

@@ -27,6 +27,8 @@
 11. A knob that keeps trembling within the step doesn't keep the cable busy, unless a shutdown has
     begun.
 12. When I turn a knob a full step or more and it stays that far away, it's sent.
+13. However fast another device sends, the record that it causes never costs me a note, and no loss
+    goes unrecorded.
 
 ## Other rules
 - Voices are taken in this order: unused, fading, sustained, held. Among equals the oldest goes.
@@ -107,9 +109,15 @@
   `reason=cut_off`, or with `too_long` if it's over the limit. Nothing is recorded before a `join`.
 - At shutdown, devices may still connect and turn knobs until all have been quiet for 100 ms, or for
   2 s. A knob that's turned later is lost, and like any line that's unread by then, isn't recorded.
+  Time that a device spends waiting for the record is added to that, up to 5 s.
 - If the output is blocked at shutdown, the worker gives up 5 s after the longest that could take.
 - The record is added to, and each session begins with a `began` line that has the date. If it can't
-  be written, the music goes on.
+  be written, or a write takes over 5 s, those lines are lost and the music goes on.
+- A device isn't read while its share of lines is waiting for the record's next write. That's 16,000,
+  split evenly among the devices that have any there, but at least 1,000. None of a player's devices
+  is read while they have 100,000 there between them, which takes dozens of connections.
+- A line of the record counts against the device whose line led to it. One that's decided at a
+  chord's turn counts against the device whose note was the thief, or was dropped.
 - A replay hears all the lines that share a time before it sends anything. A live session may send
   between lines that arrive together.
 - A live chord begins just after it's due, so one that a replay plays with no time to spare is late.

@@ -125,7 +125,11 @@ The exit code is 2 if it couldn't begin, and 1 if commands or lines of the recor
 - **A knob that never stops trembling stays up to a step off** until shutdown. One that pauses for
   over 500 ms between trembles has each of them sent, and a shutdown skips none.
 - **A knob that's turned during a shutdown can be lost.** The worker stops listening once all devices
-  have been quiet for 100 ms, or after 2 s at most. Lines that are unread by then aren't recorded.
+  have been quiet for 100 ms, or after 2 s, plus up to 5 s that a device spends waiting for the
+  record. Lines that are unread by then aren't recorded.
+- **A device that floods the record is kept waiting** whenever thousands of its lines are unwritten,
+  and so are its own stops and knobs. Other devices play on, unless their own player floods it from
+  dozens of connections. Thousands of open connections still take memory and time.
 - **A stalled driver gets its commands late.** The worker can't see what waits in the pipe, so those
   come all at once when the driver reads again.
 

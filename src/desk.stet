@@ -1,7 +1,7 @@
 // The one mixer that all the tasks of a live session share, and the session's clock.
 import tasks
+import ./backlog { Backlog, Entry }
 import ./lines { Mistake }
-import ./losses { Loss }
 import ./mixer { Event, Message, Mixer }
 import ./notes { Device }
 import ./rig { PlayerId, Rig }
@@ -15,21 +15,24 @@ pub shared port Desk = Session {
   send,
   time_to_wait,
   is_closed,
+  is_held_up,
+  is_anyone_held_up,
   take_entries,
 }
 
 // Woken whenever the cable may have something new to do.
 pub const changed = tasks.Notify.new()
 
-// What a session adds to the record.
-pub type Entry = lost(Loss) | ignored(at: Duration, Device, line_number: Int, Mistake)
+// Woken when a device has to wait for the record, and when the record has taken what was waiting.
+pub const backlog_filled = tasks.Notify.new()
+pub const backlog_taken = tasks.Notify.new()
 
 pub type Session {
   mixer: Mixer,
   began: MonotonicTime,
   device_count: Int = 0,
   has_closed: Bool = false,
-  entries: List<Entry> = [],
+  backlog: Backlog = Backlog(),
 }
 
 pub fn Session.new(rig: Rig) -> Session { Session { mixer: Mixer(rig), began: Clock.monotonic() } }
@@ -41,16 +44,17 @@ pub fn Session.plug_in(edit self, player: PlayerId) -> Device {
 
 pub fn Session.hear(edit self, device: Device, event: Event) {
   @mixer.hear(device, event, @now())
+  for loss in @mixer.take_losses() { @backlog.add(:lost(loss), cause: device) }
   changed.wake_all()
 }
 
 pub fn Session.ignore(edit self, device: Device, line_number: Int, mistake: Mistake) {
-  @enter_losses()  // These came first.
-  @entries.push(:ignored(@now(), device, line_number, mistake))
+  @backlog.add(:ignored(@now(), device, line_number, mistake), cause: device)
 }
 
 pub fn Session.shut_down(edit self) {
   @mixer.shut_down(@now())
+  @enter_losses()
   changed.wake_all()
 }
 
@@ -64,20 +68,31 @@ pub fn Session.is_closed(self) -> Bool { @has_closed }
 
 pub fn Session.send(edit self) -> (Duration, Message)? {
   now = @now()
-  (now, try @mixer.send(now))
+  message = @mixer.send(now)
+  @enter_losses()
+  (now, try message)
 }
 
 // Returns none if there's nothing to send until another event is heard.
 pub fn Session.time_to_wait(self) -> Duration? { max((try @mixer.next_due()) - @now(), 0s) }
 
+// Whether the device's next line has to wait for the record.
+pub fn Session.is_held_up(self, device: Device) -> Bool { @backlog.is_full_for(device) }
+
+pub fn Session.is_anyone_held_up(self) -> Bool { @backlog.is_full_for_any() }
+
 // Returns the entries since the last call, oldest first.
 pub fn Session.take_entries(edit self) -> List<Entry> {
-  @enter_losses()
-  replace(edit @entries, [])
+  backlog_taken.wake_all()
+  @backlog.take_entries()
 }
 
+// With no line to blame, a loss counts against the device whose note was the thief, or was dropped.
 fn Session.enter_losses(edit self) {
-  for loss in @mixer.take_losses() { @entries.push(:lost(loss)) }
+  for loss in @mixer.take_losses() {
+    cause = if loss.fate is :stolen(_, thief) { thief.device } else { loss.note.device }
+    @backlog.add(:lost(loss), cause)
+  }
 }
 
 fn Session.now(self) -> Duration { Clock.monotonic() - @began }

@@ -1479,6 +1479,52 @@ test "the music goes on while the record's disk is full or hung, and the exit co
   })
 }
 
+const flood_size = 40_000
+
+// The record's disk hangs, and a device floods it with mistakes and then turns a knob.
+fn start_held_up_session(player: Str) -> HostProcess {
+  session = start_session("--voices 3")
+  set_disk_fault(:stalled("losses"))
+  _ = say("runaway", "join {player}\n{"x\n".repeat(flood_size)}knob 7 99\n")
+  session
+}
+
+test "a device that floods a stalled record waits for it, while another plays on" {
+  player = each("ann", "bob")
+  with_tool(() => {
+    session = start_held_up_session(player)
+    _ = say("keys", "join ann\n")
+    for pitch in 60..70 { _ = say("keys", "bend 1\non {pitch} 9\n") }
+    expect starts_of("ann", session.stdout()).size == 10 and not session.stdout().contains("knob")
+
+    set_disk_fault(:ok)
+    wait(1s)
+    expect commands(session).last() == "knob number=7 position=99"
+    expect recorded().count(line => line.starts_with("ignored")) == flood_size + 10
+    expect recorded().count(line => line.starts_with("stolen")) == 7
+  })
+}
+
+test "a shutdown hears out a device that's waiting for the record" {
+  with_tool(() => {
+    session = start_held_up_session("bob")
+    session.signal(:term)
+    wait(3s)
+    set_disk_fault(:ok)
+    expect session.wait_for_exit(1s) == 0
+    expect commands(session).last() == "knob number=7 position=99"
+    expect recorded().size == 1 + flood_size
+  })
+}
+
+test "a shutdown ends even if the record that a device is waiting for never comes back" {
+  with_tool(() => {
+    session = start_held_up_session("bob")
+    session.signal(:term)
+    expect session.wait_for_exit(17s) == 1 and session.stderr().contains("may be missing")
+  })
+}
+
 test "a session doesn't begin without its record" {
   with_tool(() => {
     result = run_command("-p ann=1 run --listen 127.0.0.1:8090 --record missing/losses")

@@ -6,6 +6,7 @@ import tasks
 import ./desk { Desk }
 import ./lines
 import ./notes { Device }
+import ./record
 import ./rig { PlayerId }
 
 const max_line_bytes = 4096
@@ -32,9 +33,22 @@ pub fn serve(listener: net.Conn, names: [Text]) {
   tasks.workers(() => listener.next_client(), connection => serve_device(connection, names))
 }
 
-// Returns once no device has sent a line for `quiet_time`, or else after `last_call`.
+// Returns once no device has sent a line for `quiet_time`, or else after `last_call`. A device that
+// waits for the record isn't quiet, and that wait doesn't count, up to the time limit of one write.
 pub fn wait_for_quiet() {
-  tasks.limit_waits(last_call, () => while heard.wait(quiet_time) is :woke {})
+  tasks.limit_waits(last_call + record.time_limit, () => {
+    var end = Clock.monotonic() + last_call
+    loop {
+      time_left = end - Clock.monotonic()
+      if time_left <= 0s { return }
+      if Desk.is_anyone_held_up() {
+        _ = desk.backlog_taken.wait()
+        end = Clock.monotonic() + time_left
+      }
+
+      if heard.wait(min(quiet_time, time_left)) is not :woke { return }
+    }
+  })
 }
 
 fn serve_device(connection: net.Conn, names: [Text]) {
@@ -55,10 +69,19 @@ fn serve_device(connection: net.Conn, names: [Text]) {
   device = Desk.plug_in(player else return)
   while next_line(connection, edit reader) {
     hear_line(device, reader.line()) catch mistake { Desk.ignore(device, reader.number, mistake) }
+    wait_for_record(device)
   }
 
   record_last_line(device, edit reader)
   Desk.hear(device, :leave)
+}
+
+// A device that causes entries faster than they're written isn't read, so TCP slows it down.
+fn wait_for_record(device: Device) {
+  if not Desk.is_held_up(device) { return }
+
+  desk.backlog_filled.wake_all()
+  _ = desk.backlog_taken.wait_until(forever, () => not Desk.is_held_up(device))
 }
 
 // Records the line that the connection ended in, if any. It isn't acted on, since "knob 74 3" may

@@ -1,15 +1,16 @@
-// Keeps the record of stolen voices, dropped notes and ignored lines. A slow or broken disk never
-// holds up a note.
+// Keeps the record of stolen voices, dropped notes and ignored lines. A slow or broken disk only
+// holds up a device that floods the record.
 import cores
 import io
 import tasks
-import ./desk { Desk, Entry }
+import ./backlog { Entry }
+import ./desk { Desk }
 import ./lines
 
 const interval = 100ms
 
-// This also bounds how many entries can pile up behind a disk that has hung.
-const time_limit = 5s
+// The longest that one write may take.
+pub const time_limit = 5s
 
 // Marks where a session begins, since its times count from then.
 pub fn begin(path: Path) {
@@ -21,10 +22,11 @@ pub fn begin(path: Path) {
 pub fn keep(path: Path, names: [Text]) -> Int {
   var missed = 0
   loop {
-    is_last = tasks.sleep(interval) is not :woke
+    _ = desk.backlog_filled.wait_until(interval, () => Desk.is_anyone_held_up())
+    is_last = tasks.is_canceled()
     entries = Desk.take_entries()
     if not entries.is_empty() {
-      append(path, entries.map(entry => line_of(names, entry)).join("")) catch e {
+      append(path, text_of(names, entries)) catch e {
         if missed == 0 { Log.line("voices: the record can't be written: {e}") }
         missed += entries.size
       }
@@ -32,6 +34,17 @@ pub fn keep(path: Path, names: [Text]) -> Int {
 
     if is_last { return missed }
   }
+}
+
+// A flood's entries take long enough to hold up the cable's task, so this lets others run.
+fn text_of(names: [Text], entries: [Entry]) -> Text {
+  var text = ""
+  for entry in entries {
+    text.add(line_of(names, entry))
+    _ = tasks.yield_now()
+  }
+
+  text
 }
 
 fn line_of(names: [Text], entry: Entry) -> Text {

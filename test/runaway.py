@@ -1,6 +1,5 @@
 #!/usr/bin/env python3
 """Runs real sessions in which devices flood the record, while a keyboard plays triads."""
-import collections
 import fcntl
 import os
 import signal
@@ -30,6 +29,7 @@ def finish(device):
 
 def flood(player, lines, seconds, counts):
     device = join(player)
+    device.setsockopt(socket.SOL_SOCKET, socket.SO_SNDBUF, 1 << 16)  # Less is left to drain.
     repeats = 1000 // len(lines)
     burst = "".join(f"{line}\n" for line in lines).encode() * repeats
     count, end = 0, time.monotonic() + seconds
@@ -60,10 +60,10 @@ def play_triads(count):
     return times
 
 
-def watch_starts(commands, starts):
+def watch_starts(commands, starts, flood_starts):
     for line in commands:
         if " on " in line:
-            starts[line.endswith("velocity=90\n")].append(time.monotonic())
+            (starts if line.endswith("velocity=90\n") else flood_starts).append(time.monotonic())
 
 
 def run(lines, player="seq", devices=1, triads=6, locked_for=1.5, max_delay_ms=500):
@@ -76,8 +76,8 @@ def run(lines, player="seq", devices=1, triads=6, locked_for=1.5, max_delay_ms=5
         stdout=subprocess.PIPE, stderr=subprocess.PIPE, text=True)
     try:
         assert "listening" in worker.stderr.readline()
-        counts, starts = [], {True: [], False: []}
-        watcher = threading.Thread(target=watch_starts, args=(worker.stdout, starts), daemon=True)
+        counts, starts, flood_starts = [], [], []
+        watcher = threading.Thread(target=watch_starts, args=(worker.stdout, starts, flood_starts))
         others = [threading.Thread(target=lock_record, args=(locked_for,))]
         flooding = (player, lines, 0.375 * triads, counts)
         others += [threading.Thread(target=flood, args=flooding) for _ in range(devices)]
@@ -95,17 +95,19 @@ def run(lines, player="seq", devices=1, triads=6, locked_for=1.5, max_delay_ms=5
     finally:
         worker.kill()
 
+    recorded = 0
     with open("record", "rb") as record:
-        kinds = collections.Counter(line.split(b" ", 2)[1] for line in record)
+        while chunk := record.read(1 << 20) + record.readline():
+            recorded += chunk.count(b" reason=")
     os.remove("record")
 
     megabytes = usage.ru_maxrss // 1024
-    delay_ms = round(1000 * max(start - at for at, start in zip(played, starts[True])))
+    delay_ms = round(1000 * max(start - at for at, start in zip(played, starts)))
     print(f"{devices} of {player} sent {sum(counts)} of {lines[:2]}, locked for {locked_for} s:",
-          f"{megabytes} MB, {len(starts[True])} of {len(played)} notes, within {delay_ms} ms")
+          f"{megabytes} MB, {len(starts)} of {len(played)} notes, within {delay_ms} ms")
     assert megabytes < MOST_MEGABYTES
-    assert len(starts[True]) == len(played) and delay_ms <= max_delay_ms
-    assert kinds[b"ignored"] + kinds[b"dropped"] + len(starts[False]) == sum(counts) > 0, kinds
+    assert len(starts) == len(played) and delay_ms <= max_delay_ms
+    assert recorded + len(flood_starts) == sum(counts) > 0, recorded
 
 
 # The gate runs its scripts side by side, so these are short, and allow for a busy machine.

@@ -290,6 +290,40 @@ test "a rig runs with just the time to take back one voice, and is refused with 
   })
 }
 
+test "a steal takes a held chord's inner notes, and spares its melody and its bass" {
+  score = """
+    0 keys on 60 90
+    0 keys on 64 90
+    0 keys on 67 90
+    0 keys on 72 90
+    200 bass on 36 90
+    400 bass on 43 90
+    600 keys leave
+    700 bass leave
+
+    """
+  stdout = """
+    10.000 on voice=0 player=keys pitch=72 velocity=90
+    20.000 on voice=1 player=keys pitch=60 velocity=90
+    30.000 on voice=2 player=keys pitch=67 velocity=90
+    40.000 on voice=3 player=keys pitch=64 velocity=90
+    210.000 stolen voice=3 player=keys pitch=64 was=held by=bass for=36
+    210.000 off voice=3 player=keys pitch=64
+    220.000 on voice=3 player=bass pitch=36 velocity=90
+    410.000 stolen voice=2 player=keys pitch=67 was=held by=bass for=43
+    410.000 off voice=2 player=keys pitch=67
+    420.000 on voice=2 player=bass pitch=43 velocity=90
+    600.000 off voice=0 player=keys pitch=72
+    610.000 off voice=1 player=keys pitch=60
+    700.000 off voice=2 player=bass pitch=43
+    710.000 off voice=3 player=bass pitch=36
+
+    """
+  with_tool(() => {
+    expect run_command("-p keys=2 -p bass=2 replay -", input: score) == CommandResult { stdout }
+  })
+}
+
 test "a player at their limit takes their own stopped, sustained and held notes in turn" {
   score = """
     0 keys on 60 90

@@ -365,5 +365,16 @@ fn Model.slot_for(self, player: Int) -> Int? {
     }
   }
 
-  choices.min()?.2
+  // Of equal notes that are on, the top and the bass are spared in turn until one is left.
+  (rank, since, first) = try choices.min()
+  if rank == 0 { return first }
+
+  var equals = choices.filter(choice => choice.0 == rank and choice.1 == since).map(each => each.2)
+  equals.sort_by(at => @slots[at].note?.pitch else 0)
+  while equals.size > 1 {
+    _ = equals.pop()
+    equals.reverse()
+  }
+
+  equals[0]
 }

@@ -65,6 +65,9 @@ pub fn choose(rig: Rig, voices: [Voice], player: PlayerId, now: Duration) -> Int
     note.device.player != player or since != now
   }
 
+  // Of a chord's notes that are kept on alike, it's the middle one that's stolen.
+  claim if result is some(at) and voices[at] is :on(note, since) { is_middle(voices, note, since) }
+
   proof someone_has_borrowed(rig, voices, player)
   proof each_is_on_or_stopped(voices, player)
 
@@ -165,6 +168,21 @@ pub spec fn free_count(rig: Rig, voices: [Voice], player: Int) -> Int {
 // How many voices were given to a chord at this very moment.
 pub spec fn begun_count(voices: [Voice], now: Duration) -> Int {
   voices.count(voice => voice is :on(_, since) and since == now)
+}
+
+// Among the notes that began with this one and are kept on as it is, fewer than half are lower, and
+// no more than half are higher.
+spec fn is_middle(voices: [Voice], note: Note, since: Duration) -> Bool {
+  equals = voices.count(voice => pitch_if_equal(voice, note, since) is not none)
+  lower = voices.count(voice => pitch_if_equal(voice, note, since) is some(p) and p < note.pitch)
+  higher = voices.count(voice => pitch_if_equal(voice, note, since) is some(p) and p > note.pitch)
+  2 * lower < equals and 2 * higher <= equals
+}
+
+spec fn pitch_if_equal(voice: Voice, note: Note, since: Duration) -> Int? {
+  :on(other, began) = voice else return none
+  is_equal = began == since and other.hold == note.hold and owner_of(voice) == note.device.player
+  if is_equal { other.pitch } else { none }
 }
 
 pub spec fn fits(rig: Rig, voices: [Voice]) -> Bool {

@@ -32,6 +32,8 @@
 
 ## Other rules
 - Voices are taken in this order: unused, fading, sustained, held. Among equals the oldest goes.
+- If the oldest equals are several notes of one chord that are on, the middle one by pitch goes, or
+  the lower of the two in the middle, whoever the thief is.
 - A guarantee doesn't protect a fading note. It covers the notes that a key or a pedal keeps on, and
   a voice that's lent out is taken back when it's needed.
 - A sustained note isn't fading. It counts toward its player's guarantee and is protected by it, so

@@ -113,35 +113,35 @@ const sequencer_opening = """
   """
 
 const sequencer_second_chord = """
-  110.000 stolen voice=0 player=seq pitch=78 was=held by=seq for=79
-  110.000 stolen voice=1 player=seq pitch=72 was=held by=seq for=73
-  110.000 stolen voice=2 player=seq pitch=76 was=held by=seq for=77
-  110.000 stolen voice=3 player=seq pitch=74 was=held by=seq for=75
-  110.000 off voice=0 player=seq pitch=78
-  120.000 on voice=0 player=seq pitch=79 velocity=90
-  130.000 off voice=1 player=seq pitch=72
-  140.000 on voice=1 player=seq pitch=73 velocity=90
-  150.000 off voice=2 player=seq pitch=76
-  160.000 on voice=2 player=seq pitch=77 velocity=90
-  170.000 off voice=3 player=seq pitch=74
-  180.000 on voice=3 player=seq pitch=75 velocity=90
+  110.000 stolen voice=3 player=seq pitch=74 was=held by=seq for=79
+  110.000 stolen voice=2 player=seq pitch=76 was=held by=seq for=73
+  110.000 stolen voice=1 player=seq pitch=72 was=held by=seq for=77
+  110.000 stolen voice=0 player=seq pitch=78 was=held by=seq for=75
+  110.000 off voice=3 player=seq pitch=74
+  120.000 on voice=3 player=seq pitch=79 velocity=90
+  130.000 off voice=2 player=seq pitch=76
+  140.000 on voice=2 player=seq pitch=73 velocity=90
+  150.000 off voice=1 player=seq pitch=72
+  160.000 on voice=1 player=seq pitch=77 velocity=90
+  170.000 off voice=0 player=seq pitch=78
+  180.000 on voice=0 player=seq pitch=75 velocity=90
   """
 
 test "a guaranteed chord that would be late keeps its top and its bass, if they're in time" {
   stdout = """
     {sequencer_opening}
     {sequencer_second_chord}
-    190.000 stolen voice=0 player=seq pitch=79 was=held by=keys for=64
-    190.000 stolen voice=1 player=seq pitch=73 was=held by=keys for=48
+    190.000 stolen voice=0 player=seq pitch=75 was=held by=keys for=64
+    190.000 stolen voice=1 player=seq pitch=77 was=held by=keys for=48
     190.000 dropped player=keys pitch=55 reason=late
-    190.000 off voice=0 player=seq pitch=79
+    190.000 off voice=0 player=seq pitch=75
     200.000 on voice=0 player=keys pitch=64 velocity=90
-    210.000 off voice=1 player=seq pitch=73
+    210.000 off voice=1 player=seq pitch=77
     220.000 on voice=1 player=keys pitch=48 velocity=90
     230.000 off voice=0 player=keys pitch=64
     240.000 off voice=1 player=keys pitch=48
-    250.000 off voice=2 player=seq pitch=77
-    260.000 off voice=3 player=seq pitch=75
+    250.000 off voice=2 player=seq pitch=73
+    260.000 off voice=3 player=seq pitch=79
 
     """
   with_tool(() => {
@@ -154,15 +154,15 @@ test "a chord that waits for another guaranteed player's keeps the one note that
   stdout = """
     {sequencer_opening}
     {sequencer_second_chord}
-    190.000 stolen voice=0 player=seq pitch=79 was=held by=keys for=64
+    190.000 stolen voice=0 player=seq pitch=75 was=held by=keys for=64
     190.000 dropped player=keys pitch=48 reason=late
     190.000 dropped player=keys pitch=55 reason=late
-    190.000 off voice=0 player=seq pitch=79
+    190.000 off voice=0 player=seq pitch=75
     200.000 on voice=0 player=keys pitch=64 velocity=90
     210.000 off voice=0 player=keys pitch=64
-    220.000 off voice=1 player=seq pitch=73
-    230.000 off voice=2 player=seq pitch=77
-    240.000 off voice=3 player=seq pitch=75
+    220.000 off voice=1 player=seq pitch=77
+    230.000 off voice=2 player=seq pitch=73
+    240.000 off voice=3 player=seq pitch=79
 
     """
   with_tool(() => {
@@ -192,25 +192,25 @@ test "a thinned chord keeps no more than its guarantee, and drops the rest in th
 test "a chord with no guarantee waits for a guaranteed one that's still inside its window" {
   stdout = """
     {sequencer_opening}
-    115.000 stolen voice=0 player=seq pitch=78 was=held by=keys for=64
-    115.000 stolen voice=1 player=seq pitch=72 was=held by=keys for=48
-    115.000 stolen voice=2 player=seq pitch=76 was=held by=keys for=55
-    115.000 off voice=0 player=seq pitch=78
-    125.000 on voice=0 player=keys pitch=64 velocity=90
-    135.000 off voice=1 player=seq pitch=72
-    145.000 on voice=1 player=keys pitch=48 velocity=90
-    155.000 off voice=2 player=seq pitch=76
-    165.000 on voice=2 player=keys pitch=55 velocity=90
-    175.000 stolen voice=3 player=seq pitch=74 was=held by=seq for=79
+    115.000 stolen voice=3 player=seq pitch=74 was=held by=keys for=64
+    115.000 stolen voice=2 player=seq pitch=76 was=held by=keys for=48
+    115.000 stolen voice=1 player=seq pitch=72 was=held by=keys for=55
+    115.000 off voice=3 player=seq pitch=74
+    125.000 on voice=3 player=keys pitch=64 velocity=90
+    135.000 off voice=2 player=seq pitch=76
+    145.000 on voice=2 player=keys pitch=48 velocity=90
+    155.000 off voice=1 player=seq pitch=72
+    165.000 on voice=1 player=keys pitch=55 velocity=90
+    175.000 stolen voice=0 player=seq pitch=78 was=held by=seq for=79
     175.000 dropped player=seq pitch=73 reason=no_voice
     175.000 dropped player=seq pitch=77 reason=no_voice
     175.000 dropped player=seq pitch=75 reason=no_voice
-    175.000 off voice=3 player=seq pitch=74
-    185.000 on voice=3 player=seq pitch=79 velocity=90
-    195.000 off voice=0 player=keys pitch=64
-    205.000 off voice=1 player=keys pitch=48
-    215.000 off voice=2 player=keys pitch=55
-    225.000 off voice=3 player=seq pitch=79
+    175.000 off voice=0 player=seq pitch=78
+    185.000 on voice=0 player=seq pitch=79 velocity=90
+    195.000 off voice=0 player=seq pitch=79
+    205.000 off voice=1 player=keys pitch=55
+    215.000 off voice=2 player=keys pitch=48
+    225.000 off voice=3 player=keys pitch=64
 
     """
   with_tool(() => {
@@ -237,28 +237,28 @@ test "on such a rig, a chord takes back the voices that it has time for" {
     40.000 on voice=3 player=seq pitch=81 velocity=90
     50.000 on voice=4 player=seq pitch=83 velocity=90
     60.000 on voice=5 player=seq pitch=82 velocity=90
-    510.000 stolen voice=0 player=seq pitch=85 was=held by=keys for=72
-    510.000 stolen voice=1 player=seq pitch=80 was=held by=keys for=48
-    510.000 stolen voice=2 player=seq pitch=84 was=held by=keys for=67
-    510.000 stolen voice=3 player=seq pitch=81 was=held by=keys for=55
-    510.000 stolen voice=4 player=seq pitch=83 was=held by=keys for=64
+    510.000 stolen voice=5 player=seq pitch=82 was=held by=keys for=72
+    510.000 stolen voice=4 player=seq pitch=83 was=held by=keys for=48
+    510.000 stolen voice=3 player=seq pitch=81 was=held by=keys for=67
+    510.000 stolen voice=2 player=seq pitch=84 was=held by=keys for=55
+    510.000 stolen voice=1 player=seq pitch=80 was=held by=keys for=64
     510.000 dropped player=keys pitch=60 reason=late
-    510.000 off voice=0 player=seq pitch=85
-    520.000 on voice=0 player=keys pitch=72 velocity=90
-    530.000 off voice=1 player=seq pitch=80
-    540.000 on voice=1 player=keys pitch=48 velocity=90
-    550.000 off voice=2 player=seq pitch=84
-    560.000 on voice=2 player=keys pitch=67 velocity=90
-    570.000 off voice=3 player=seq pitch=81
-    580.000 on voice=3 player=keys pitch=55 velocity=90
-    590.000 off voice=4 player=seq pitch=83
-    600.000 on voice=4 player=keys pitch=64 velocity=90
-    610.000 off voice=0 player=keys pitch=72
-    620.000 off voice=1 player=keys pitch=48
-    630.000 off voice=2 player=keys pitch=67
-    640.000 off voice=3 player=keys pitch=55
-    650.000 off voice=4 player=keys pitch=64
-    660.000 off voice=5 player=seq pitch=82
+    510.000 off voice=5 player=seq pitch=82
+    520.000 on voice=5 player=keys pitch=72 velocity=90
+    530.000 off voice=4 player=seq pitch=83
+    540.000 on voice=4 player=keys pitch=48 velocity=90
+    550.000 off voice=3 player=seq pitch=81
+    560.000 on voice=3 player=keys pitch=67 velocity=90
+    570.000 off voice=2 player=seq pitch=84
+    580.000 on voice=2 player=keys pitch=55 velocity=90
+    590.000 off voice=1 player=seq pitch=80
+    600.000 on voice=1 player=keys pitch=64 velocity=90
+    610.000 off voice=0 player=seq pitch=85
+    620.000 off voice=1 player=keys pitch=64
+    630.000 off voice=2 player=keys pitch=55
+    640.000 off voice=3 player=keys pitch=67
+    650.000 off voice=4 player=keys pitch=48
+    660.000 off voice=5 player=keys pitch=72
 
     """
   with_tool(() => {
@@ -273,12 +273,12 @@ test "a rig runs with just the time to take back one voice, and is refused with 
   stdout = """
     10.000 on voice=0 player=seq pitch=81 velocity=90
     110.000 on voice=1 player=seq pitch=80 velocity=90
-    510.000 stolen voice=0 player=seq pitch=81 was=held by=keys for=64
+    510.000 stolen voice=1 player=seq pitch=80 was=held by=keys for=64
     510.000 dropped player=keys pitch=48 reason=late
-    510.000 off voice=0 player=seq pitch=81
-    610.000 on voice=0 player=keys pitch=64 velocity=90
-    710.000 off voice=0 player=keys pitch=64
-    810.000 off voice=1 player=seq pitch=80
+    510.000 off voice=1 player=seq pitch=80
+    610.000 on voice=1 player=keys pitch=64 velocity=90
+    710.000 off voice=0 player=seq pitch=81
+    810.000 off voice=1 player=keys pitch=64
 
     """
   with_tool(() => {
@@ -380,18 +380,18 @@ test "a chord may reach its limit partway, and a voice that's taken no longer co
     20.000 on voice=1 player=seq pitch=72 velocity=70
     30.000 on voice=2 player=seq pitch=76 velocity=70
     110.000 on voice=3 player=keys pitch=60 velocity=90
-    210.000 stolen voice=0 player=seq pitch=79 was=held by=keys for=67
+    210.000 stolen voice=2 player=seq pitch=76 was=held by=keys for=67
     210.000 stolen voice=3 player=keys pitch=60 was=held by=keys for=64
-    210.000 off voice=0 player=seq pitch=79
-    220.000 on voice=0 player=keys pitch=67 velocity=90
+    210.000 off voice=2 player=seq pitch=76
+    220.000 on voice=2 player=keys pitch=67 velocity=90
     230.000 off voice=3 player=keys pitch=60
     240.000 on voice=3 player=keys pitch=64 velocity=90
-    300.000 off voice=0 player=keys pitch=67
+    300.000 off voice=2 player=keys pitch=67
     310.000 off voice=3 player=keys pitch=64
-    710.000 on voice=0 player=seq pitch=84 velocity=70
-    720.000 off voice=0 player=seq pitch=84
+    710.000 on voice=2 player=seq pitch=84 velocity=70
+    720.000 off voice=0 player=seq pitch=79
     730.000 off voice=1 player=seq pitch=72
-    740.000 off voice=2 player=seq pitch=76
+    740.000 off voice=2 player=seq pitch=84
 
     """
   with_tool(() => {
@@ -468,16 +468,16 @@ test "a chord that's cut to its limit may still be thinned" {
     30.000 on voice=2 player=keys pitch=52 velocity=90
     110.000 dropped player=keys pitch=64 reason=limit
     110.000 dropped player=keys pitch=62 reason=limit
-    110.000 stolen voice=0 player=keys pitch=55 was=held by=keys for=72
+    110.000 stolen voice=2 player=keys pitch=52 was=held by=keys for=72
     110.000 stolen voice=1 player=keys pitch=48 was=held by=keys for=60
     110.000 dropped player=keys pitch=67 reason=late
-    110.000 off voice=0 player=keys pitch=55
-    120.000 on voice=0 player=keys pitch=72 velocity=80
+    110.000 off voice=2 player=keys pitch=52
+    120.000 on voice=2 player=keys pitch=72 velocity=80
     130.000 off voice=1 player=keys pitch=48
     140.000 on voice=1 player=keys pitch=60 velocity=80
-    150.000 off voice=0 player=keys pitch=72
+    150.000 off voice=0 player=keys pitch=55
     160.000 off voice=1 player=keys pitch=60
-    170.000 off voice=2 player=keys pitch=52
+    170.000 off voice=2 player=keys pitch=72
 
     """
   with_tool(() => {
@@ -1430,7 +1430,7 @@ test "losses are added to the record as they happen, and at shutdown" {
     _ = say("keys", "on 67 9\n")
     wait(1s)
     expect recorded()[0] == "earlier" and recorded()[1].starts_with("began time=2027-")
-    expect recorded()[2..] == ["stolen voice=1 player=ann pitch=64 was=held by=ann for=67"]
+    expect recorded()[2..] == ["stolen voice=2 player=ann pitch=60 was=held by=ann for=67"]
 
     _ = write("keys", "on 72 9\n", 1ms)
     session.signal(:term)
@@ -1503,7 +1503,7 @@ test "the music goes on while the record's disk is full or hung, and the exit co
     session = start_crowded_session()
     set_disk_fault(fault)
     for pitch in [67, 72] { _ = say("keys", "on {pitch} 9\n") }
-    expect commands(session).last() == "on voice=2 player=ann pitch=72 velocity=9"
+    expect commands(session).last() == "on voice=1 player=ann pitch=72 velocity=9"
     _ = say("keys", "bend 1\nbend 2\nbend 3\n")  // These three share one write.
 
     session.signal(:term)

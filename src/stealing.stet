@@ -93,7 +93,32 @@ pub fn choose(rig: Rig, voices: [Voice], player: PlayerId, now: Duration) -> Int
     best = at
   }
 
-  best
+  middle_of_equals(voices, try best)
+}
+
+// Returns the middle by pitch of the voices that are on a par with this one, or the lower of the
+// two in the middle. A listener would miss a chord's melody and its bass most.
+fn middle_of_equals(voices: [Voice], at: Int) -> Int {
+  require 0 <= at < voices.size
+  claim 0 <= result < voices.size
+  claim if voices[at] is :on(first, since) {
+    voices[result] is :on(note, _)
+      and pitch_if_equal(voices[result], first, since) is not none
+      and is_middle(voices, note, since)
+  } else {
+    result == at
+  }
+
+  :on(first, _) = voices[at] else return at
+  rising = voices
+    .filter(voice => voice.is_kept_by(first.device.player) and voice.worth() == voices[at].worth())
+    .sorted_by(voice => voice.pitch())
+  voices.find(rising[(rising.size - 1) / 2]) else panic("it's one of the voices")
+}
+
+fn Voice.pitch(self) -> Int {
+  :on(note, _) = self else panic("the voice is on")
+  note.pitch
 }
 
 // How many of the unused and stopped voices the player may take.

@@ -28,6 +28,19 @@ test "among equals the oldest goes first, and in a tie the lowest voice" {
   expect for_bob([held(ann, 1s), held(ann, 1s)]) == 0
 }
 
+// One of Ann's chords. The pedal keeps on the pitches from 70 up, and keys the rest.
+fn chord_of(pitches: [notes.Level]) -> List<Voice> {
+  pitches.map(pitch => {
+    Voice.on(Note { ..note_by(ann, if pitch < 70 { :key } else { :pedal }), pitch }, 1s)
+  })
+}
+
+test "of a chord's equal notes the middle one goes first, or the lower of the two in the middle" {
+  expect for_bob(chord_of([67, 60, 64])) == 2
+  expect for_bob(chord_of([67, 60, 64, 62])) == 3
+  expect for_bob(chord_of([79, 60, 72, 62, 64])) == 2
+}
+
 test "a guarantee protects held and sustained notes, but not fading ones" {
   expect for_bob([held(ann, 1s), sustained(ann, 1s), held(bob, 2s)], ann_has: 2) == 2
   expect for_bob([held(ann, 1s), sustained(ann, 1s)], ann_has: 2) is none

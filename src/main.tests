@@ -1034,6 +1034,35 @@ test "a knob that's left within the step is sent once it has rested, and its gap
   )
 }
 
+test "a knob goes to either end at once, and its trembling there takes no message" {
+  score = """
+    0 keys knob 7 7
+    100 keys knob 7 0
+    200 keys knob 7 1
+    300 keys knob 7 0
+    400 keys knob 7 1
+    500 keys knob 7 0
+    600 keys knob 7 122
+    700 keys knob 7 126
+    800 keys knob 7 127
+    900 keys knob 7 126
+    1000 keys knob 7 127
+    1100 keys knob 7 126
+
+    """
+  stdout = """
+    0.000 knob number=7 position=7
+    100.000 knob number=7 position=0
+    600.000 knob number=7 position=122
+    800.000 knob number=7 position=127
+    1600.000 knob number=7 position=126
+
+    """
+  with_tool(() => {
+    expect run_command("-p keys=2 --knob-step 8 replay -", input: score) == CommandResult { stdout }
+  })
+}
+
 test "four knobs that tremble for 10 s take only their first and last positions' messages" {
   var score = List.filled_by(4, knob => "0 ann knob {knob} 64\n").join("")
   for n in 5..=500 {

@@ -168,8 +168,11 @@ pub spec fn Knobs.follows_movement(self, before: Knobs, setting: Setting, now: D
   }
 }
 
+// Going to either end from anywhere else is never a small change.
 spec fn is_small_change(sent: Level?, position: Level, step: Int) -> Bool {
-  sent is some(from) and from - step < position < from + step
+  sent is some(from)
+    and from - step < position < from + step
+    and (position == from or 0 < position < 127)
 }
 
 // It's the knob's first position, or a step from its last message, or it has been still for 500 ms.

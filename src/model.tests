@@ -175,6 +175,7 @@ fn Model.turn_dial(edit self, setting: Setting) {
   edit dial = @dials[at]
   is_skipped = dial.sent is some((sent, _))
     and sent - @rig.knob_step < setting.position < sent + @rig.knob_step
+    and (setting.position == sent or setting.position is not 0 | 127)
   dial.far_since = if is_skipped { none } else { dial.far_since else @now }
   if dial.position != setting.position { dial.moved_at = @now }
   dial.position = setting.position

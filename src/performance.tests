@@ -5,7 +5,7 @@ import ./knobs { Setting }
 import ./losses { Fate, Loss }
 import ./mixer { Event }
 import ./model
-import ./notes { Device, Hold, Note }
+import ./notes { Device, Hold, Level, Note }
 import ./rig { Rig }
 import ./score { Cue, Output }
 
@@ -18,7 +18,7 @@ type Gesture =
   | chord(size: Few)
   | pedal_down
   | pedal_up
-  | turn(Few, Few)
+  | turn(Few, Level)
   | leave
 
 table Pause | time: Duration {
@@ -437,13 +437,15 @@ fn Performance.still_since(self, knob: Int, time: Duration) -> Duration {
   since
 }
 
-// A change of less than a step only takes a message if the knob has been left there.
+// A change of less than a step only takes a message if the knob has been left there, or has come
+// to an end.
 fn Performance.judge_the_knob_step(self) {
   var reached = Map<Int, Int>()
   for output in @outputs {
     :sent(at, :knob(setting)) = output else continue
     if reached.get(setting.knob) is some(previous)
-        and (setting.position - previous).abs() < @rig.knob_step {
+        and (setting.position - previous).abs() < @rig.knob_step
+        and (setting.position == previous or setting.position is not 0 | 127) {
       expect at - @still_since(setting.knob, at) >= 500ms
     }
 
@@ -552,13 +554,43 @@ test "players who let go of many notes keep the rules" (setup: Setup, room: Head
 }
 
 // Most of the gestures turn one of two knobs, so that a knob often moves again before it's sent.
+// They stay near the bottom, near the middle or near the top.
 test "knobs with a step keep the rules" (setup: Setup, step: Few, seed: u32) {
   var dice = random.new(seed), steps = crowded_steps(seed)
+  lowest = [0, 62, 124][dice.below(3)]
   for edit each_step in steps {
-    if dice.below(3) > 0 { each_step.gesture = :turn(dice.below(2), dice.below(4)) }
+    if dice.below(3) > 0 {
+      each_step.gesture = :turn(dice.below(2), lowest + dice.below(4))
+    }
   }
 
   perform(Rig { ..setup.rig(), knob_step: step + 1 }, steps).judge()
+}
+
+// A knob is turned from anywhere to an end, and then keeps trembling there, within the step.
+data Tremble { from: Level, is_at_top: Bool, step: rig.KnobStep, pause: Dozens }
+
+test "a worn knob gets to its end at once, and stays off the cable" (tremble: Tremble, seed: u32) {
+  end: Level = if tremble.is_at_top { 127 } else { 0 }
+  var dice = random.new(seed), positions: List<Level> = [tremble.from, end]
+  while positions.size < 100 {
+    away = dice.below(tremble.step)
+    positions += [if tremble.is_at_top { 127 - away } else { away }, end]
+  }
+
+  device = Device { player: 0, number: 0 }
+  pause = 50ms + 10ms * tremble.pause
+  cues = List.filled_by(positions.size, n => {
+    Cue { at: pause * n, device, event: :knob(Setting { knob: 7, position: positions[n] }) }
+  })
+
+  var expected: List<Output> = [:sent(0s, :knob(Setting { knob: 7, position: tremble.from }))]
+  if tremble.from != end {
+    expected.push(:sent(pause, :knob(Setting { knob: 7, position: end })))
+  }
+
+  rig = Rig { voices: 1, guarantees: [0], knob_step: tremble.step }
+  expect play_cues(rig, cues, []).outputs == expected
 }
 
 // The player's keys that are down once the cues up to this time are heard, in the order pressed.

@@ -1,11 +1,7 @@
 # Notes
 
 ## Open questions
-- **When has a knob been left?** The ticket for `--knob-step` skips every small movement, so a knob
-  that's left less than a step from its last message would never get there. That breaks SPEC.md and
-  rule 4, which it doesn't name. So here that position is still sent, once the knob has been still
-  for 500 ms, or at shutdown. Is 500 ms right? With less, a slow tremble would get through, and with
-  more, a fine adjustment would be heard later.
+None.
 
 ## Rules that must always hold
 1. Every note that starts is stopped: when I let go, when I disconnect, or at shutdown. No chord
@@ -24,8 +20,8 @@
    about who gets a voice, and not about time on the cable.
 10. Only a key that's still down when its turn comes is brought back, and its note stops as any
     other does.
-11. A knob that keeps trembling within the step doesn't keep the cable busy, unless a shutdown has
-    begun.
+11. A knob that keeps trembling within the step, even at either end, doesn't keep the cable busy,
+    unless a shutdown has begun.
 12. When I turn a knob a full step or more and it stays that far away, it's sent.
 13. However fast another device sends, the record that it causes never costs me a note, and no loss
     goes unrecorded.
@@ -87,6 +83,7 @@
   `--knob-gap` and `--knob-step`, since any movement may be the last that's heard.
 - A knob's first position is never skipped. A later movement is, and isn't recorded, if it ends less
   than `--knob-step` from the position that was last sent, whoever made it.
+- Positions 0 and 127 count as a full step from any other position that was last sent.
 - A knob begins to wait for the cable at the movement that takes it a step or more away, and its
   latest position is sent. If it comes back within the step first, it loses its place.
 - A knob that's within the step, but not where it was last sent, begins to wait once it has been

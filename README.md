@@ -64,8 +64,9 @@ turn comes.
 
 `--knob-step N` keeps a worn knob or a slow sweep from filling the cable, for either command. A
 movement is skipped if it ends less than N from the position that was last sent, so small ones add
-up. N is from 1 to 127, and the default of 1 skips no change. The position where you leave a knob
-still gets through, once it has been still for 500 ms or at shutdown, as the last line shows.
+up. N is from 1 to 127, and the default of 1 skips no change. A move to 0 or 127 always counts as a
+full step. The position where you leave a knob still gets through, once it has been still for 500 ms
+or at shutdown, as the last line shows.
 
     $ tmp/main -p keys=2 --knob-step 8 replay examples/sweep.score
     0.000 knob number=74 position=40
@@ -122,8 +123,9 @@ The exit code is 2 if it couldn't begin, and 1 if commands or lines of the recor
   its voice, or after a new note that was waiting is dropped, as late or because its device left.
 - **A chord is a player's, and not a device's.** A note just before it, or the same pitch from your
   other device, can cut it in two, and the halves are sent or dropped apart.
-- **A knob that never stops trembling stays up to a step off** until shutdown. One that pauses for
-  over 500 ms between trembles has each of them sent, and a shutdown skips none.
+- **A knob that never stops trembling stays up to a step off** until shutdown, unless it rests at 0
+  or 127 for long enough to get its turn on the cable. One that pauses for over 500 ms between
+  trembles has each of them sent, and a shutdown skips none.
 - **A knob that's turned during a shutdown can be lost.** The worker stops listening once all devices
   have been quiet for 100 ms, or after 2 s, plus up to 5 s that a device spends waiting for the
   record. Lines that are unread by then aren't recorded.

@@ -27,10 +27,11 @@ pub fn Knobs.new(step: KnobStep) -> Knobs { Knobs { step } }
 
 fn Knob.is_pending(self) -> Bool { @sent_position != @position }
 
-// A knob that has never been sent is a step away, wherever it is.
+// A knob that has never been sent is a step away, wherever it is. So is one that has come to an
+// end.
 fn Knob.is_a_step_away(self, step: KnobStep) -> Bool {
   sent = @sent_position else return true
-  (@position - sent).abs() >= step
+  (@position - sent).abs() >= step or (@position is 0 | 127 and @position != sent)
 }
 
 pub fn Knobs.turn(edit self, setting: Setting, now: Duration) {

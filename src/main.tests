@@ -1025,11 +1025,11 @@ test "--knob-step is from 1 to 127 for both commands, and --help lists it" {
 }
 
 test "a knob that's left within the step is sent once it has rested, and its gap has passed" {
-  score = "0 ann knob 7 3, 100 ann knob 7 0, 200 ann leave"
+  score = "0 ann knob 7 4, 100 ann knob 7 1, 200 ann leave"
   with_tool(
     () => for (options, time) in [("", 600), ("--knob-gap 2s", 2000)] {
       expect replayed("--knob-step 8 {options}", score)
-        == "0.000 knob number=7 position=3\n{time}.000 knob number=7 position=0\n"
+        == "0.000 knob number=7 position=4\n{time}.000 knob number=7 position=1\n"
     }
   )
 }
@@ -1420,12 +1420,12 @@ test "a shutdown sends a knob that's within the step, without waiting for it to 
   is_turned_late = each(false, true)
   with_tool(() => {
     session = start_session("--knob-step 8")
-    _ = say("keys", "join ann\nknob 7 3\n")
+    _ = say("keys", "join ann\nknob 7 4\n")
     if is_turned_late { session.signal(:term) }
-    _ = write("keys", "knob 7 0\n", 1ms)
+    _ = write("keys", "knob 7 1\n", 1ms)
     if not is_turned_late { session.signal(:term) }
     expect session.wait_for_exit(300ms) == 0
-    expect commands(session) == ["reset", "knob number=7 position=3", "knob number=7 position=0"]
+    expect commands(session) == ["reset", "knob number=7 position=4", "knob number=7 position=1"]
   })
 }
 

@@ -617,6 +617,62 @@ test "a dropped key comes back, and so does another device's, but not under the 
   })
 }
 
+test "a mono line's key comes back when a device leaves with the only note that was waiting" {
+  score = """
+    0 bass on 36 100
+    100 bass on 43 90
+    195 bass/x on 50 90
+    200 bass off 43
+    202 bass/x leave
+    2000 bass off 36
+
+    """
+  stdout = """
+    10.000 on voice=0 player=bass pitch=36 velocity=100
+    110.000 stolen voice=0 player=bass pitch=36 was=held by=bass for=43
+    110.000 off voice=0 player=bass pitch=36
+    120.000 on voice=0 player=bass pitch=43 velocity=90
+    200.000 off voice=0 player=bass pitch=43
+    202.000 dropped player=bass pitch=50 reason=left
+    212.000 stolen voice=0 player=bass pitch=43 was=fading by=bass for=36
+    212.000 on voice=0 player=bass pitch=36 velocity=100
+    2000.000 off voice=0 player=bass pitch=36
+
+    """
+  with_tool(() => {
+    expect run_command("-p bass=1 --limit bass=1 replay -", input: score)
+      == CommandResult { stdout }
+  })
+}
+
+test "nothing comes back at that leave while the mono line has a note on" {
+  score = """
+    0 bass on 36 100
+    100 bass on 43 90
+    195 bass/x on 50 90
+    202 bass/x leave
+    300 bass off 43
+    2000 bass off 36
+
+    """
+  stdout = """
+    10.000 on voice=0 player=bass pitch=36 velocity=100
+    110.000 stolen voice=0 player=bass pitch=36 was=held by=bass for=43
+    110.000 off voice=0 player=bass pitch=36
+    120.000 on voice=0 player=bass pitch=43 velocity=90
+    202.000 dropped player=bass pitch=50 reason=left
+    300.000 off voice=0 player=bass pitch=43
+    310.000 stolen voice=0 player=bass pitch=43 was=fading by=bass for=36
+    310.000 on voice=0 player=bass pitch=36 velocity=100
+    2000.000 off voice=0 player=bass pitch=36
+
+    """
+  with_tool(() => {
+    expect run_command("-p bass=1 --limit bass=1 replay -", input: score)
+      == CommandResult { stdout }
+  })
+}
+
 // Keys plays this many notes under the pedal, 100 ms apart, before the score begins.
 fn expect_after_sustaining(count: Int, options: Str, score: Str, stdout: Str) {
   var played = "0 keys pedal down\n", started = ""

@@ -1,5 +1,5 @@
 // Gathers each player's notes into chords, which wait here for their turn on the cable.
-import ./notes { Note, Release, times_in }
+import ./notes { Device, Note, Release, times_in }
 import ./rig { PlayerId, Rig }
 
 // A single note is a chord too. `played_at` is the time of its first note.
@@ -442,6 +442,10 @@ pub spec fn Chord.is_cut_from(self, whole: Chord, rig: Rig) -> Bool {
 
 pub spec fn Waiting.has_note_by(self, player: Int) -> Bool {
   0 <= player < @queues.size and @queues[player].size > 0
+}
+
+pub spec fn Waiting.has_note_from(self, device: Device) -> Bool {
+  any note: Note { @has(note) and note.device == device }
 }
 
 pub spec fn Waiting.is_empty(self) -> Bool {

@@ -11,7 +11,7 @@ import ./plans {
   records_thefts,
 }
 import ./rig { PlayerId, Rig }
-import ./stealing { could_spare, fits, owner_of }
+import ./stealing { could_spare, fits, notes_on, owner_of }
 import ./voices { Command, Voices, ends_let_go_note, is_all_let_go, left_on, times_started }
 
 pub type Event =
@@ -160,6 +160,18 @@ pub fn Mixer.hear(edit self, device: Device, event: Event, now: Duration) {
   claim if event is :leave {
     every note: Note {
       if @waiting.has(note) { note.device != device }
+    }
+  }
+
+  // If it had one waiting, it never leaves a mono line silent with a key down. Nor does it bring a
+  // key back while a note is on.
+  claim if event is :leave {
+    if (old @waiting).has_note_from(device)
+        and @has_key_to_bring_back(device.player)
+        and notes_on(@voices.all, device.player) == 0 {
+      @waiting.has_note_by(device.player)
+    } else {
+      @played == old @played
     }
   }
 

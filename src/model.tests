@@ -73,6 +73,7 @@ fn Model.run_until(edit self, end: Duration) {
 
 fn Model.hear(edit self, cue: Cue) {
   device = cue.device
+  had_note_waiting = @groups.any(group => group.notes.any(note => note.device == device))
   @follow_keys(device, cue.event)
   match cue.event {
     :key_down(pitch, velocity) => {
@@ -92,6 +93,8 @@ fn Model.hear(edit self, cue: Cue) {
       @groups.retain(group => not group.notes.is_empty())
       @weaken(:nothing, note => note.device == device)
       @pedals.retain(pedal => pedal != device)
+      is_silent = not @slots.any(slot => slot.is_on and slot.note?.device.player == device.player)
+      if had_note_waiting and is_silent { @come_back(device.player) }
     }
   }
 

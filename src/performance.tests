@@ -645,6 +645,13 @@ fn Performance.judge_the_comebacks(self) {
 
 // The other judges follow a note by its velocity, which a key keeps when it comes back. So here
 // the model alone checks the thefts and the drops.
+fn Performance.judge_with_mono_lines(self) {
+  @judge_the_comebacks()
+  @judge_the_limits()
+  @judge_the_cable()
+  expect @outputs == model.play(@rig, @cues)
+}
+
 test "mono lines keep the rules" (setup: Setup, others: [Bool; 2], seed: u32) {
   var rig = setup.rig()
   for player in 0..3 {
@@ -654,9 +661,26 @@ test "mono lines keep the rules" (setup: Setup, others: [Bool; 2], seed: u32) {
     }
   }
 
-  performance = perform(rig, crowded_steps(seed))
-  performance.judge_the_comebacks()
-  performance.judge_the_limits()
-  performance.judge_the_cable()
-  expect performance.outputs == model.play(rig, performance.cues)
+  perform(rig, crowded_steps(seed)).judge_with_mono_lines()
+}
+
+// One device holds a key, and the other keeps leaving. The cable is never too busy for the line.
+test "a leave never silences a mono line that has a key down" (seed: u32) {
+  var dice = random.new(seed)
+  var steps: List<Step> = [Step { pause: :long, device: 0, gesture: :press(3) }]
+  for _ in 0..40 {
+    key = dice.below(3)
+    gestures: List<Gesture> = [:press(key), :lift(key), :leave]
+    gesture = gestures[dice.below(3)]
+    device: Few = if gesture is :leave or dice.below(2) == 0 { 3 } else { 0 }
+    steps.push(Step { pause: Pause.all[dice.below(4)], device, gesture })
+  }
+
+  // The line has to be sounding when this knob, long after, is turned.
+  steps.push(Step { pause: :long, device: 1, gesture: :turn(0, 0) })
+  rig = Rig { voices: 2, guarantees: [1, 0, 0], limits: [1, none, none], rate: 1000 }
+  performance = perform(rig, steps)
+  expect performance.outputs.last_items(2) is [:sent(_, :knob(_)), :sent(_, :voice(:stop(_, _)))]
+
+  performance.judge_with_mono_lines()
 }

@@ -99,8 +99,11 @@ None.
   turn, and may be dropped. Nothing comes back after a steal's `off`, after a note is dropped at its
   turn, or once a shutdown has begun.
 - Until its turn, a key that's coming back is dropped as `cancelled` if its player strikes any key.
-  It's also `cancelled` if it's lifted, even under the pedal, and `left` if its device leaves. In
-  those two cases, the last pressed of the keys that are still down comes back, as played then.
+  It's also `cancelled` if it's lifted, even under the pedal. Then the last pressed of the keys that
+  are still down comes back, as played at that moment.
+- So does that key when a device leaves with a note waiting, even one that was coming back, if its
+  mono line then has no note on or waiting. A note that's let go is on until its `off`, and one
+  that's stolen until the thief's turn.
 - A device is disconnected if it doesn't begin with a valid `join`, sends a line of over 4,096 bytes
   with its ending, or is unreachable for about 5 s.
 - A joined device's last line isn't acted on if it has no newline, whatever it holds, and whether a

@@ -120,7 +120,7 @@ The exit code is 2 if it couldn't begin, and 1 if commands or lines of the recor
 - **At your limit, replacing a note that's on takes two messages,** even if other voices are unused.
   Rigs aren't checked for that, so a cable with no time for both drops the new note as late.
 - **A mono line can fall silent with a key down.** Nothing comes back after another player steals
-  its voice, or after a new note that was waiting is dropped, as late or because its device left.
+  its voice, or after a note that was waiting is dropped at its turn.
 - **A chord is a player's, and not a device's.** A note just before it, or the same pitch from your
   other device, can cut it in two, and the halves are sent or dropped apart.
 - **A knob that never stops trembling stays up to a step off** until shutdown, unless it rests at 0

@@ -1624,6 +1624,19 @@ test "a device that floods a stalled record waits for it, while another plays on
   })
 }
 
+test "a runaway that keeps cancelling my key's comeback doesn't keep me waiting for the record" {
+  with_tool(() => {
+    session = start_session("--limit bob=1")
+    _ = say("keys", "join bob\non 36 9\non 43 9\n")
+    set_disk_fault(:stalled("losses"))
+    _ = write("keys", "off 43\n", 1ms)
+    _ = say("runaway", "join bob\n{"on 5 9\nleave\n".repeat(flood_size / 2)}")
+    for pitch in [38, 40] { _ = say("keys", "on {pitch} 9\n") }
+    expect commands(session).last() == "on voice=0 player=bob pitch=40 velocity=9"
+    set_disk_fault(:ok)
+  })
+}
+
 test "a shutdown hears out a device that's waiting for the record" {
   with_tool(() => {
     session = start_held_up_session("bob")

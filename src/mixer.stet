@@ -477,7 +477,11 @@ fn Mixer.unplug(edit self, device: Device, now: Duration) {
   @keys_down = proof_only(@keys_down.filter(key => key.0 != device))
   @mono_keys.retain(key => key.device != device)
   @lift_pedal(device)
-  if dropped.any(note => note.is_comeback) { @bring_back(device.player, now) }
+
+  // If a note is still on, it's that note's stop that brings a key back.
+  if not dropped.is_empty() and not @voices.has_note_on(device.player) {
+    @bring_back(device.player, now)
+  }
 }
 
 // Drops the player's comeback, if one is waiting and passes the test. Returns whether it did.

@@ -222,6 +222,23 @@ test "if the device of a key that's coming back leaves, another device's key com
     """)
 }
 
+test "a leave brings a key back once the last waiting note has gone with its device" {
+  score = """
+    0 ann on 36 1
+    100 ann on 43 2
+    195 ann/left on 50 3
+    196 ann/right on 52 4
+    200 ann off 43
+    201 ann/left leave
+    203 ann/right leave
+    """
+  expect replay(Rig { ..rig_of(1), limits: [1], fade: 0s }, score).contains("""
+    201.000 dropped player=ann pitch=50 reason=left
+    203.000 dropped player=ann pitch=52 reason=left
+    213.000 on voice=0 player=ann pitch=36 velocity=1
+    """)
+}
+
 test "other keys, devices and players don't disturb a key that's coming back" {
   event = each("ann/feet off 36", "ann/feet off 38", "ann/feet leave", "bob on 38 9")
   expect after_tap("305 {event}").starts_with("310.000 on voice=0 player=ann pitch=38 velocity=2")

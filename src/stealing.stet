@@ -5,7 +5,7 @@ import ./rig { PlayerId, Rig }
 // A voice that's off goes on fading for a while. `since` is when it was turned on or off.
 pub type Voice = unused | off(Note, since: Duration) | on(Note, since: Duration)
 
-fn Voice.is_kept_by(self, player: PlayerId) -> Bool {
+pub fn Voice.is_kept_by(self, player: PlayerId) -> Bool {
   self is :on(note, _) and note.device.player == player
 }
 

@@ -1,6 +1,6 @@
 // The synthesizer's voices, and the commands that turn them on and off.
 import ./notes { Note, Release }
-import ./rig { Rig }
+import ./rig { PlayerId, Rig }
 import ./stealing {
   Voice, begun_count, fits, free_count, is_fair, is_in_reach, notes_on, owner_of, voices_of,
 }
@@ -135,6 +135,10 @@ pub fn Voices.release(edit self, release: Release) {
 }
 
 pub fn Voices.has_command(self) -> Bool { not @unsent.is_empty() or @all.any(needs_stop) }
+
+pub fn Voices.has_note_on(self, player: PlayerId) -> Bool {
+  @all.any(voice => voice.is_kept_by(player))
+}
 
 // How many notes have been let go, and wait for their stops.
 pub fn Voices.stop_count(self) -> Int { @all.count(needs_stop) }

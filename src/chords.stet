@@ -1,5 +1,5 @@
 // Gathers each player's notes into chords, which wait here for their turn on the cable.
-import ./notes { Device, Note, Release, times_in }
+import ./notes { Note, Release, times_in }
 import ./rig { PlayerId, Rig }
 
 // A single note is a chord too. `played_at` is the time of its first note.
@@ -242,26 +242,8 @@ pub fn Waiting.next_due(self, rig: Rig) -> Duration? {
 pub fn Waiting.take_complete(edit self, rig: Rig, now: Duration) -> Chord? {
   claim if (old self).is_empty() { result is none and @is_empty() }
   claim if result is some(chord) { chord.notes.size > 0 and chord.is_by(chord.player()) }
-  claim every note: Note {
-    if @has(note) or (result is some(chord) and chord.notes.has(note)) { (old self).has(note) }
-  }
-
-  claim every note: Note {
-    @times_in(note) + times_in(notes_of(result), note) == (old self).times_in(note)
-  }
-
-  claim every chord: Chord {
-    if @has_chord(chord) or result == chord { (old self).has_chord(chord) }
-  }
-
-  claim every chord: Chord {
-    @copies_of(chord) + Int(result == chord) == (old self).copies_of(chord)
-  }
-
+  claim @has_given_up(result, old self, rig)
   claim if result is some(chord) { not (old self).holds_back(rig, chord) }
-  claim every chord: Chord {
-    if @holds_back(rig, chord) { (old self).holds_back(rig, chord) }
-  }
 
   // A chord whose window has ended is taken, unless another player's goes first.
   claim every chord: Chord {
@@ -305,7 +287,31 @@ pub fn Waiting.take_guaranteed(
   now: Duration,
   is_wanted: fn(Chord) -> Bool,
 ) -> Chord? {
+  claim if result is some(chord) {
+    chord.is_by(chord.player()) and (old self).is_offered(rig, chord, now) and is_wanted(chord)
+  } else {
+    identical(self, old self) and every chord: Chord {
+      if @is_offered(rig, chord, now) { not is_wanted(chord) }
+    }
+  }
+
+  claim @has_given_up(result, old self, rig)
+
   for offset in 0..@queues.size {
+    invariant identical(self, old self)
+    invariant every player, queue in @queues {
+      if turns_before(player, @first_guaranteed, @queues.size) < offset and queue.size > 0 {
+        not rig.has_guarantee(player)
+          or now < queue[0].played_at + rig.chord_window
+          or not is_wanted(queue[0])
+      }
+    }
+
+    prove every player in 0..@queues.size {
+      (turns_before(player, @first_guaranteed, @queues.size) == offset)
+        == (player == (@first_guaranteed + offset) % @queues.size)
+    }
+
     player = (@first_guaranteed + offset) % @queues.size
     edit queue = @queues[player]
     if rig.has_guarantee(player)
@@ -444,10 +450,6 @@ pub spec fn Waiting.has_note_by(self, player: Int) -> Bool {
   0 <= player < @queues.size and @queues[player].size > 0
 }
 
-pub spec fn Waiting.has_note_from(self, device: Device) -> Bool {
-  any note: Note { @has(note) and note.device == device }
-}
-
 pub spec fn Waiting.is_empty(self) -> Bool {
   every queue in @queues { queue.size == 0 }
 }
@@ -468,6 +470,30 @@ pub spec fn Waiting.copies_of(self, chord: Chord) -> Int {
 // Whether it's the oldest that its player has waiting.
 pub spec fn Waiting.is_next(self, chord: Chord) -> Bool {
   any queue in @queues { queue.size > 0 and queue[0] == chord }
+}
+
+// Whether it's a guaranteed player's next chord, and its window has ended.
+pub spec fn Waiting.is_offered(self, rig: Rig, chord: Chord, now: Duration) -> Bool {
+  @is_next(chord) and guarantee_of(rig, chord) > 0 and chord.played_at + rig.chord_window <= now
+}
+
+// The chord that was taken, if any, has left its queue whole, and all the others are still there.
+spec fn Waiting.has_given_up(self, taken: Chord?, before: Waiting, rig: Rig) -> Bool {
+  (every note: Note {
+    if @has(note) or (taken is some(chord) and chord.notes.has(note)) { before.has(note) }
+  })
+    and (every note: Note {
+      @times_in(note) + times_in(notes_of(taken), note) == before.times_in(note)
+    })
+    and (every chord: Chord {
+      if @has_chord(chord) or taken == chord { before.has_chord(chord) }
+    })
+    and (every chord: Chord {
+      @copies_of(chord) + Int(taken == chord) == before.copies_of(chord)
+    })
+    and every chord: Chord {
+      if @holds_back(rig, chord) { before.holds_back(rig, chord) }
+    }
 }
 
 // Whether the chord's player has no guarantee, and one who has is waiting to play.

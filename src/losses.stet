@@ -7,7 +7,7 @@ pub type Fate = stolen(voice: Size, by: Note) | dropped(Reason)
 pub type Reason = late | no_voice | limit | cancelled | left | shutdown
 
 pub fn add_drops(edit losses: List<Loss>, dropped: [Note], reason: Reason, now: Duration) {
-  claim (old losses).is_prefix_of(losses)
+  claim (old losses).is_prefix_of(losses) and losses.size == old losses.size + dropped.size
   claim every note: Note {
     times_dropped(losses, note) == times_dropped(old losses, note) + times_in(dropped, note)
   }

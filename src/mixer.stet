@@ -7,8 +7,8 @@ import ./knobs { Knobs, Setting }
 import ./losses { Loss, add_drops, times_dropped }
 import ./notes { Device, Hold, Level, Note, Release, times_in }
 import ./plans {
-  has_room, has_time, is_in_time, is_played, is_urgent, keeps_guaranteed_notes, plan_chord,
-  records_thefts,
+  cannot_wait, starts_freely, has_room, has_time, is_in_time, is_played, is_urgent,
+  keeps_guaranteed_notes, plan_chord, records_thefts,
 }
 import ./rig { PlayerId, Rig }
 import ./stealing { could_spare, fits, notes_on, owner_of }
@@ -83,7 +83,7 @@ pub fn Mixer.new(rig: Rig) -> Mixer {
 pub fn Mixer.hear(edit self, device: Device, event: Event, now: Duration) {
   claim @voices.sent == old @voices.sent and @cable_free_at == old @cable_free_at
   claim @voices.unsent == old @voices.unsent and @knob_went_last == old @knob_went_last
-  claim @rig == old @rig
+  claim @rig == old @rig and @times_the_stops(old self, now)
   claim @is_shutting_down == old @is_shutting_down and @keeps_the_record(old self)
   claim if event is :key_down(pitch, velocity) {
     @played == old @played + [Note { device, pitch, velocity }]
@@ -163,17 +163,8 @@ pub fn Mixer.hear(edit self, device: Device, event: Event, now: Duration) {
     }
   }
 
-  // If it had one waiting, it never leaves a mono line silent with a key down. Nor does it bring a
-  // key back while a note is on.
-  claim if event is :leave {
-    if (old @waiting).has_note_from(device)
-        and @has_key_to_bring_back(device.player)
-        and notes_on(@voices.all, device.player) == 0 {
-      @waiting.has_note_by(device.player)
-    } else {
-      @played == old @played
-    }
-  }
+  // If that drops a note, it never leaves a mono line silent with a key down.
+  claim if event is :leave { @fills_the_silence(old self, device.player) }
 
   if @voices.stop_count() == 0 { @stops_since = now }
   match event {
@@ -292,14 +283,23 @@ pub fn Mixer.send(edit self, now: Duration) -> Message? {
 
   // A chord that can be played is, and neither knobs nor chords keep the other off the cable.
   claim if now >= old @cable_free_at {
-    @takes_turns(old self, result, now)
+    @takes_turns(old self, result, now) and @times_the_stops(old self, now)
   } else {
     identical(self, old self)
   }
 
-  // Nothing goes ahead of the rest of a chord, or of the stop for a note that has been let go.
+  // Nothing goes ahead of the rest of a chord. Only a guaranteed chord that can't wait goes ahead
+  // of the stop for a note that has been let go, and one always does.
   claim if (old @voices).commands_owed() > 0 and now >= old @cable_free_at {
-    result is some(:voice(_)) and @voices.commands_owed() == (old @voices).commands_owed() - 1
+    @pays_or_overtakes(old self, result, now)
+  }
+
+  // No chord begins ahead of stops that have been waiting for longer than a note may.
+  claim if (old @voices).stop_count() > 0
+      and (old @voices.unsent).is_empty()
+      and now - old @stops_since > @rig.max_delay
+      and result is some(message) {
+    message is :voice(:stop(_, note)) and note.hold == :nothing and @voices.unsent.is_empty()
   }
 
   // A shutdown ends: each call that's due sends one of the messages that are left.
@@ -342,22 +342,20 @@ pub fn Mixer.take_losses(edit self) -> List<Loss> {
 // After that, chords and due knobs alternate.
 fn Mixer.choose_message(edit self, now: Duration) -> Message? {
   proved require now >= @cable_free_at
-  claim if (old @voices).commands_owed() > 0 {
-    result is some(:voice(_)) and @voices.commands_owed() == (old @voices).commands_owed() - 1
-  }
-
+  claim if (old @voices).commands_owed() > 0 { @pays_or_overtakes(old self, result, now) }
   claim @steals_fairly(old self) and @keeps_the_record(old self) and @keeps_chords_whole(old self)
   claim @follows_from(old self, result, now) and @takes_turns(old self, result, now)
   claim @honors_guarantees(old self, @commands_from(result), now)
-  claim if (old @voices).commands_owed() > 0 { identical(@waiting, old @waiting) }
+  claim if (old @voices).commands_owed() > 0 and not (old self).lets_chord_ahead(now) {
+    identical(@waiting, old @waiting)
+  }
+
   claim 0 <= @messages_left()
   claim if @is_shutting_down and result is not none {
     @messages_left() < (old self).messages_left()
   }
 
-  if @voices.unsent.is_empty() and (@knob_went_last or not @is_knob_due(now)) {
-    if @voices.has_command() { @overtake_stops(now) } else { @begin_chord(now) }
-  }
+  if @voices.unsent.is_empty() and (@knob_went_last or not @is_knob_due(now)) { @begin_chord(now) }
 
   if @voices.next_command(now) is some(command) { return :voice(command) }
   if not @is_knob_due(now) { return none }
@@ -375,9 +373,11 @@ fn Mixer.knob_due(self) -> Duration? {
 
 fn Mixer.is_knob_due(self, now: Duration) -> Bool { @knob_due() is some(due) and due <= now }
 
-// Gives voices to the next chord that can sound, and drops those before it that can't.
+// Gives voices to the next chord that can sound, and drops those before it that can't. While stops
+// are waiting, only an urgent chord has a turn, and only until they've waited as long as a note
+// may.
 fn Mixer.begin_chord(edit self, now: Duration) {
-  proved require not @voices.has_command()
+  proved require @voices.unsent.is_empty()
   claim @voices.sent == old @voices.sent
   claim if @is_shutting_down { identical(@voices, old @voices) }
   claim @steals_fairly(old self) and @keeps_the_record(old self) and @keeps_chords_whole(old self)
@@ -388,13 +388,30 @@ fn Mixer.begin_chord(edit self, now: Duration) {
   }
 
   claim @honors_guarantees(old self, @voices.unsent, now)
-  claim if (old self).has_playable_chord(now) { not @voices.unsent.is_empty() }
+  claim if (old @voices).stop_count() == 0 {
+    if (old self).has_playable_chord(now) { not @voices.unsent.is_empty() }
+  } else if (old self).has_urgent_chord(now) {
+    @has_overtaken(old self, @voices.unsent, now) and not @voices.unsent.is_empty()
+  } else {
+    identical(self, old self)
+  }
+
   claim @knob_went_last == (old @knob_went_last and @voices.unsent.is_empty())
 
-  while not @voices.has_command() {
+  has_stops = @voices.stop_count() > 0
+  if has_stops and now - @stops_since > @rig.max_delay { return }
+
+  while @voices.unsent.is_empty() {
     invariant @knob_went_last == (old @knob_went_last and @voices.unsent.is_empty())
-    invariant if (old self).has_playable_chord(now) and @voices.unsent.is_empty() {
+    invariant if not has_stops
+        and (old self).has_playable_chord(now)
+        and @voices.unsent.is_empty() {
       @has_playable_chord(now)
+    }
+
+    invariant if has_stops and @voices.unsent.is_empty() { identical(self, old self) }
+    invariant if has_stops and not @voices.unsent.is_empty() {
+      @has_overtaken(old self, @voices.unsent, now)
     }
 
     invariant @steals_fairly(old self) and @keeps_the_record(old self)
@@ -405,30 +422,29 @@ fn Mixer.begin_chord(edit self, now: Duration) {
       @has_begun_chord(old self, @voices.unsent, now)
     }
 
-    chord = @waiting.take_complete(@rig, now) else return
-    @give_turn(chord, now)
-  }
-}
+    next = if has_stops {
+      @waiting.take_guaranteed(@rig, now, offered => is_urgent(@rig, @voices, offered, now))
+    } else {
+      @waiting.take_complete(@rig, now)
+    }
 
-// Begins a guaranteed chord that can't wait for the stops, unless they've waited long enough.
-fn Mixer.overtake_stops(edit self, now: Duration) {
-  if now - @stops_since > @rig.max_delay { return }
+    var chord = next else return
+    spec whole = chord
+    prove (old @waiting).has_chord(whole)
+    add_drops(edit @losses, chord.cut_to_limit(@rig), :limit, now)
+    plan = plan_chord(@rig, @voices, chord, now) else {
+      add_drops(edit @losses, chord.notes, :late, now)
+      continue
+    }
 
-  chord =
-    @waiting.take_guaranteed(@rig, now, next => is_urgent(@rig, @voices, next, now)) else return
-  @give_turn(chord, now)
-}
-
-fn Mixer.give_turn(edit self, take chord: Chord, now: Duration) {
-  add_drops(edit @losses, chord.cut_to_limit(@rig), :limit, now)
-  plan = plan_chord(@rig, @voices, chord, now)
-    else return add_drops(edit @losses, chord.notes, :late, now)
-
-  @voices = plan.voices
-  @losses += plan.losses
-  if not @voices.unsent.is_empty() {
-    @waiting.end_turn(@rig, chord.notes[0].device.player)
-    @knob_went_last = false
+    @voices = plan.voices
+    @losses += plan.losses
+    prove chord.is_cut_from(whole, @rig) and is_in_time(@rig, whole, @voices.unsent, now)
+    prove is_played(@rig, old @voices.all, @voices.all, chord, @voices.unsent, @losses, now)
+    if not @voices.unsent.is_empty() {
+      @waiting.end_turn(@rig, chord.notes[0].device.player)
+      @knob_went_last = false
+    }
   }
 }
 
@@ -451,6 +467,8 @@ fn Mixer.strike(edit self, note: Note, now: Duration) {
 }
 
 fn Mixer.lift_key(edit self, device: Device, pitch: Level, now: Duration) {
+  claim @played == old @played or @has_brought_back(old self, device.player)
+
   was_coming_back = @cancel_comeback(device.player, note => note.is_from(device, pitch), now)
   @release(:key_up(device, pitch, @is_sustaining(device)))
   prove every voice in @voices.all {
@@ -463,6 +481,9 @@ fn Mixer.lift_key(edit self, device: Device, pitch: Level, now: Duration) {
 }
 
 fn Mixer.unplug(edit self, device: Device, now: Duration) {
+  claim @fills_the_silence(old self, device.player)
+  claim @played == old @played or @has_brought_back(old self, device.player)
+
   dropped = @waiting.withdraw(note => note.device == device)
   add_drops(edit @losses, dropped, :left, now)
   @release(:device_left(device))
@@ -502,6 +523,12 @@ fn Mixer.cancel_comeback(
 
 // Plays the last pressed of a mono line's keys again, unless it has a note waiting.
 fn Mixer.bring_back(edit self, player: PlayerId, now: Duration) {
+  claim if (old self).has_key_to_bring_back(player) and not (old @waiting).has_note_by(player) {
+    @has_brought_back(old self, player) and @waiting.has_note_by(player)
+  } else {
+    identical(self, old self)
+  }
+
   if @is_shutting_down or not @rig.is_mono(player) { return }
 
   key = @mono_keys.last_where(down => down.device.player == player) else return

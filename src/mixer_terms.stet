@@ -60,6 +60,18 @@ spec fn Mixer.has_brought_back(self, before: Mixer, player: Int) -> Bool {
     and @waiting.has(note)
 }
 
+// If a note was dropped, and the player's mono line has a key down and no note on, it has one
+// waiting. In no other case does a key come back.
+spec fn Mixer.fills_the_silence(self, before: Mixer, player: Int) -> Bool {
+  if @losses.size > before.losses.size
+      and @has_key_to_bring_back(player)
+      and notes_on(@voices.all, player) == 0 {
+    @waiting.has_note_by(player)
+  } else {
+    @played == before.played
+  }
+}
+
 spec fn Mixer.times_settled(self, note: Note) -> Int {
   times_started(@voices.sent, note)
     + times_dropped(@taken_losses, note)
@@ -84,7 +96,7 @@ spec fn Mixer.follows_from(self, before: Mixer, message: Message?, now: Duration
   some(:voice(command)) = message else return identical(@voices, before.voices)
   if not before.voices.unsent.is_empty() {
     [command] + @voices.unsent == before.voices.unsent and @voices.all == before.voices.all
-  } else if before.voices.commands_owed() > 0 {
+  } else if before.voices.commands_owed() > 0 and not before.lets_chord_ahead(now) {
     ends_let_go_note(command, before.voices.all, @voices.all, now) and @voices.unsent.is_empty()
   } else {
     @has_begun_chord(before, [command] + @voices.unsent, now)
@@ -132,12 +144,57 @@ spec fn Mixer.has_playable_chord(self, now: Duration) -> Bool {
   }
 }
 
+spec fn Mixer.is_knob_overdue(self, now: Duration) -> Bool {
+  @knobs.next_due() is some(due) and due + @rig.max_delay <= now
+}
+
+// The stops' wait is counted from the last call that found none waiting.
+spec fn Mixer.times_the_stops(self, before: Mixer, now: Duration) -> Bool {
+  @stops_since == if before.voices.stop_count() == 0 { now } else { before.stops_since }
+}
+
+spec fn Mixer.is_urgent(self, chord: Chord, now: Duration) -> Bool {
+  @waiting.is_offered(@rig, chord, now)
+    and cannot_wait(@rig, @voices.all, @voices.stop_count(), chord, now)
+}
+
+// Whether a guaranteed chord can't wait for the stops, and they still can.
+spec fn Mixer.has_urgent_chord(self, now: Duration) -> Bool {
+  now - @stops_since <= @rig.max_delay and any chord: Chord { @is_urgent(chord, now) }
+}
+
+// Whether such a chord is to go next: no other is under way, and it's no overdue knob's turn.
+spec fn Mixer.lets_chord_ahead(self, now: Duration) -> Bool {
+  @voices.unsent.is_empty()
+    and (@knob_went_last or not @is_knob_overdue(now))
+    and @has_urgent_chord(now)
+}
+
+// The commands start such a chord, whole, on voices that were unused or stopped.
+spec fn Mixer.has_overtaken(self, before: Mixer, commands: [Command], now: Duration) -> Bool {
+  any chord: Chord {
+    before.is_urgent(chord, now)
+      and starts_freely(before.rig, before.voices.all, @voices.all, chord, commands)
+  }
+}
+
+// The message is one of the commands that were owed, unless a chord is to go ahead of them.
+spec fn Mixer.pays_or_overtakes(self, before: Mixer, message: Message?, now: Duration) -> Bool {
+  if before.lets_chord_ahead(now) {
+    message is some(:voice(:start(_, _))) and @has_overtaken(before, @commands_from(message), now)
+  } else {
+    message is some(:voice(_)) and @voices.commands_owed() == before.voices.commands_owed() - 1
+  }
+}
+
 // When no stop is owed, a chord that can be played waits for one knob at most, and a knob that has
 // waited for as long as a note may waits for one more chord at most.
 spec fn Mixer.takes_turns(self, before: Mixer, message: Message?, now: Duration) -> Bool {
-  if before.voices.commands_owed() > 0 { return @knob_went_last == before.knob_went_last }
+  if before.voices.commands_owed() > 0 {
+    return @knob_went_last == (before.knob_went_last and not before.lets_chord_ahead(now))
+  }
 
-  is_knob_overdue = before.knobs.next_due() is some(due) and due + before.rig.max_delay <= now
+  is_knob_overdue = before.is_knob_overdue(now)
   match message {
     some(:voice(_)) => not @knob_went_last and (before.knob_went_last or not is_knob_overdue)
     some(:knob(_)) =>

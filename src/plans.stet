@@ -30,6 +30,12 @@ pub fn plan_chord(rig: Rig, voices: Voices, chord: Chord, now: Duration) -> Plan
     keeps_guaranteed_notes(rig, voices.all, chord, [], now)
   }
 
+  // A chord that has free voices and time starts whole, and takes no voice that's on.
+  claim if can_start_freely(rig, voices.all, chord, now) {
+    result is some(made)
+      and starts_freely(rig, voices.all, made.voices.all, chord, made.voices.unsent)
+  }
+
   in_time = match take attempt(rig, voices, chord, now) {
     :planned(plan) => return plan
     :late(in_time) => in_time
@@ -52,6 +58,8 @@ pub fn plan_chord(rig: Rig, voices: Voices, chord: Chord, now: Duration) -> Plan
 // Whether the chord, cut to its limit, can start whole and in time on unused or stopped voices, but
 // would be late if the waiting stops went first.
 pub fn is_urgent(rig: Rig, voices: Voices, chord: Chord, now: Duration) -> Bool {
+  claim result == cannot_wait(rig, voices.all, voices.stop_count(), chord, now)
+
   player = chord.notes[0].device.player
   size = min(chord.notes.size, rig.limit(player) else chord.notes.size)
   deadline = chord.played_at + rig.max_delay
@@ -84,6 +92,12 @@ fn attempt(rig: Rig, voices: Voices, chord: Chord, now: Duration) -> Attempt {
       }
   }
 
+  claim if chord.notes.size <= free_count(rig, voices.all, chord.player())
+      and result is :planned(made) {
+    made.voices.unsent.size == chord.notes.size
+      and only_adds(voices.all, made.voices.all, made.voices.unsent)
+  }
+
   var plan = Plan { voices }
   ordered = chord.by_importance()
   for done, note in ordered {
@@ -114,6 +128,10 @@ fn attempt(rig: Rig, voices: Voices, chord: Chord, now: Duration) -> Attempt {
     }
 
     invariant gains(rig, voices.all, plan.voices.all, chord, done)
+    invariant if done <= free_count(rig, voices.all, chord.player()) {
+      start_count(plan.voices.unsent) == done
+        and only_adds(voices.all, plan.voices.all, plan.voices.unsent)
+    }
 
     prove note.device.player == chord.player()
     spec started = start_count(plan.voices.unsent)
@@ -258,6 +276,45 @@ spec fn messages_for(rig: Rig, voices: [Voice], player: Int, notes: Int) -> Int 
 spec fn can_start(rig: Rig, voices: [Voice], chord: Chord, count: Int, now: Duration) -> Bool {
   time_of(rig, messages_for(rig, voices, chord.player(), count) - 1, now)
     <= chord.played_at + rig.max_delay
+}
+
+// Whether all of the chord that its limit allows can start in time, on unused or stopped voices.
+spec fn can_start_freely(rig: Rig, voices: [Voice], chord: Chord, now: Duration) -> Bool {
+  allowed_size(rig, chord) <= free_count(rig, voices, chord.player())
+    and time_of(rig, allowed_size(rig, chord) - 1, now) <= chord.played_at + rig.max_delay
+}
+
+// Whether it can do that now, but would be late after this many stops.
+pub spec fn cannot_wait(
+  rig: Rig,
+  voices: [Voice],
+  stops: Int,
+  chord: Chord,
+  now: Duration,
+) -> Bool {
+  can_start_freely(rig, voices, chord, now)
+    and time_of(rig, stops + allowed_size(rig, chord) - 1, now) > chord.played_at + rig.max_delay
+}
+
+// The commands start all of the chord that its limit allows, and disturb no note that's on.
+pub spec fn starts_freely(
+  rig: Rig,
+  before: [Voice],
+  after: [Voice],
+  chord: Chord,
+  commands: [Command],
+) -> Bool {
+  commands.size == allowed_size(rig, chord)
+    and starts_only(chord.notes, commands)
+    and only_adds(before, after, commands)
+}
+
+spec fn only_adds(before: [Voice], after: [Voice], commands: [Command]) -> Bool {
+  before.size == after.size
+    and (every command in commands { command is :start(_, _) })
+    and every at, voice in before {
+      if voice is :on(_, _) { after[at] == voice }
+    }
 }
 
 // Whether there's time for all of the chord that its limit allows, or for one guaranteed note.

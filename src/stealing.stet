@@ -66,7 +66,9 @@ pub fn choose(rig: Rig, voices: [Voice], player: PlayerId, now: Duration) -> Int
   }
 
   // Of a chord's notes that are kept on alike, it's the middle one that's stolen.
-  claim if result is some(at) and voices[at] is :on(note, since) { is_middle(voices, note, since) }
+  claim if result is some(at) and voices[at] is :on(note, since) {
+    is_middle(voices, note.pitch, note, since)
+  }
 
   proof someone_has_borrowed(rig, voices, player)
   proof each_is_on_or_stopped(voices, player)
@@ -102,23 +104,30 @@ fn middle_of_equals(voices: [Voice], at: Int) -> Int {
   require 0 <= at < voices.size
   claim 0 <= result < voices.size
   claim if voices[at] is :on(first, since) {
-    voices[result] is :on(note, _)
-      and pitch_if_equal(voices[result], first, since) is not none
-      and is_middle(voices, note, since)
+    is_equal(voices[result], first, since)
+      and is_middle(voices, voices[result].pitch(), first, since)
   } else {
     result == at
   }
 
-  :on(first, _) = voices[at] else return at
+  :on(first, since) = voices[at] else return at
   rising = voices
     .filter(voice => voice.is_kept_by(first.device.player) and voice.worth() == voices[at].worth())
     .sorted_by(voice => voice.pitch())
-  voices.find(rising[(rising.size - 1) / 2]) else panic("it's one of the voices")
+  spec equals = voices.filter(voice => is_equal(voice, first, since))
+  prove is_permutation(equals, rising)
+  middle = (rising.size - 1) / 2
+  proof splits_at(rising, middle)
+  spec pitch = rising[middle].pitch()
+  prove equals.count(voice => voice.pitch() < pitch) <= middle
+  prove equals.count(voice => voice.pitch() > pitch) < equals.size - middle
+  prove is_equal(rising[middle], first, since) and is_middle(voices, pitch, first, since)
+  voices.find(rising[middle]) else panic("it's one of the voices")
 }
 
+// The pitch of the note that's on, or -1.
 fn Voice.pitch(self) -> Int {
-  :on(note, _) = self else panic("the voice is on")
-  note.pitch
+  if self is :on(note, _) { note.pitch } else { -1 }
 }
 
 // How many of the unused and stopped voices the player may take.
@@ -197,17 +206,17 @@ pub spec fn begun_count(voices: [Voice], now: Duration) -> Int {
 
 // Among the notes that began with this one and are kept on as it is, fewer than half are lower, and
 // no more than half are higher.
-spec fn is_middle(voices: [Voice], note: Note, since: Duration) -> Bool {
-  equals = voices.count(voice => pitch_if_equal(voice, note, since) is not none)
-  lower = voices.count(voice => pitch_if_equal(voice, note, since) is some(p) and p < note.pitch)
-  higher = voices.count(voice => pitch_if_equal(voice, note, since) is some(p) and p > note.pitch)
-  2 * lower < equals and 2 * higher <= equals
+spec fn is_middle(voices: [Voice], pitch: Int, note: Note, since: Duration) -> Bool {
+  equals = voices.filter(voice => is_equal(voice, note, since))
+  2 * equals.count(voice => voice.pitch() < pitch) < equals.size
+    and 2 * equals.count(voice => voice.pitch() > pitch) <= equals.size
 }
 
-spec fn pitch_if_equal(voice: Voice, note: Note, since: Duration) -> Int? {
-  :on(other, began) = voice else return none
-  is_equal = began == since and other.hold == note.hold and owner_of(voice) == note.device.player
-  if is_equal { other.pitch } else { none }
+spec fn is_equal(voice: Voice, note: Note, since: Duration) -> Bool {
+  voice is :on(other, began)
+    and began == since
+    and other.hold == note.hold
+    and other.device.player == note.device.player
 }
 
 pub spec fn fits(rig: Rig, voices: [Voice]) -> Bool {
@@ -246,6 +255,20 @@ pub spec fn could_spare(rig: Rig, before: [Voice], after: [Voice], owner: Int, t
 
 pub spec fn is_full(voices: [Voice]) -> Bool {
   every voice in voices { voice is :on(_, _) }
+}
+
+// In a rising list, the lower notes are all before a given one, and the higher ones after it.
+proof fn splits_at(rising: [Voice], at: Int) {
+  require 0 <= at < rising.size
+  require every low in 0..rising.size {
+    every high in low..rising.size { rising[low].pitch() <= rising[high].pitch() }
+  }
+
+  claim rising.count(voice => voice.pitch() < rising[at].pitch()) <= at
+  claim rising.count(voice => voice.pitch() > rising[at].pitch()) < rising.size - at
+
+  prove rising[at..].count(voice => voice.pitch() < rising[at].pitch()) == 0
+  prove rising[..at + 1].count(voice => voice.pitch() > rising[at].pitch()) == 0
 }
 
 proof fn each_is_on_or_stopped(voices: [Voice], player: PlayerId) {

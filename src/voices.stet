@@ -137,6 +137,8 @@ pub fn Voices.release(edit self, release: Release) {
 pub fn Voices.has_command(self) -> Bool { not @unsent.is_empty() or @all.any(needs_stop) }
 
 pub fn Voices.has_note_on(self, player: PlayerId) -> Bool {
+  claim result == (notes_on(@all, player) > 0)
+
   @all.any(voice => voice.is_kept_by(player))
 }
 

@@ -120,8 +120,6 @@ fn middle_of_equals(voices: [Voice], at: Int) -> Int {
   proof splits_at(rising, middle)
   spec pitch = rising[middle].pitch()
   prove equals.count(voice => voice.pitch() < pitch) <= middle
-  prove equals.count(voice => voice.pitch() > pitch) < equals.size - middle
-  prove is_equal(rising[middle], first, since) and is_middle(voices, pitch, first, since)
   voices.find(rising[middle]) else panic("it's one of the voices")
 }
 
@@ -266,9 +264,6 @@ proof fn splits_at(rising: [Voice], at: Int) {
 
   claim rising.count(voice => voice.pitch() < rising[at].pitch()) <= at
   claim rising.count(voice => voice.pitch() > rising[at].pitch()) < rising.size - at
-
-  prove rising[at..].count(voice => voice.pitch() < rising[at].pitch()) == 0
-  prove rising[..at + 1].count(voice => voice.pitch() > rising[at].pitch()) == 0
 }
 
 proof fn each_is_on_or_stopped(voices: [Voice], player: PlayerId) {

@@ -27,8 +27,8 @@ pub fn Knobs.new(step: KnobStep) -> Knobs { Knobs { step } }
 
 fn Knob.is_pending(self) -> Bool { @sent_position != @position }
 
-// A knob that has never been sent is a step away, wherever it is. So is one that has come to an
-// end.
+// A knob that has never been sent is a step away, wherever it is. So is one that has moved to 0 or
+// 127, so that a tremble there can't keep it from being fully off or on.
 fn Knob.is_a_step_away(self, step: KnobStep) -> Bool {
   sent = @sent_position else return true
   (@position - sent).abs() >= step or (@position is 0 | 127 and @position != sent)

@@ -7,8 +7,8 @@ import ./knobs { Knobs, Setting }
 import ./losses { Loss, add_drops, times_dropped }
 import ./notes { Device, Hold, Level, Note, Release, times_in }
 import ./plans {
-  cannot_wait, starts_freely, has_room, has_time, is_in_time, is_played, is_urgent,
-  keeps_guaranteed_notes, plan_chord, records_thefts,
+  cannot_wait, has_room, has_time, is_in_time, is_played, is_urgent, keeps_guaranteed_notes,
+  plan_chord, records_thefts, starts_freely,
 }
 import ./rig { PlayerId, Rig }
 import ./stealing { could_spare, fits, notes_on, owner_of }

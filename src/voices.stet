@@ -143,7 +143,11 @@ pub fn Voices.has_note_on(self, player: PlayerId) -> Bool {
 }
 
 // How many notes have been let go, and wait for their stops.
-pub fn Voices.stop_count(self) -> Int { @all.count(needs_stop) }
+pub fn Voices.stop_count(self) -> Int {
+  claim result == @commands_owed() - @unsent.size
+
+  @all.count(needs_stop)
+}
 
 // Returns the command to send now. A chord that has begun is finished before anything is stopped.
 pub fn Voices.next_command(edit self, now: Duration) -> Command? {

@@ -66,10 +66,11 @@ None.
 - If a player has more chords waiting than the cable could carry in time, the oldest is dropped
   whole, whatever their guarantee.
 - The cable carries the rest of a chord first, then stops, and then chords, with players in turn.
-- But a guaranteed player's next chord goes ahead of the waiting stops if, cut to its limit, it would
-  be late after all of them, and can start now, whole and in time, on unused or stopped voices that
-  its player may take. That's asked before each stop, of the players in turn, and counts as their
-  turn. Its `--chord-window` has to have ended, even if a repeated pitch has begun another chord.
+- But a guaranteed player's next chord goes ahead of the waiting stops if, cut to its limit, it
+  would be late after all of them, and can start now, whole and in time, on unused or stopped voices
+  that its player may take. That's asked before each stop, of the players in turn, and counts as
+  their turn. Its `--chord-window` has to have ended, even if a repeated pitch has begun another
+  chord.
 - No chord goes ahead of stops when it's an overdue knob's turn, or once stops have been waiting,
   without a break, for longer than `--max-delay`. A stop waits from when its note is let go, or from
   its chord's turn if it was let go before that.
@@ -95,15 +96,15 @@ None.
 - A limit of 1 is a mono line. When the `off` is sent for that player's note that was let go, and
   they have no note waiting, the last pressed of their keys that are down comes back, with the
   velocity that it had. It may be on any of their devices, and its note stolen or dropped.
-- A key that comes back is a note that's played at that `off`, so it waits for its window and its
+- A key that comes back is a note that's played at that moment, so it waits for its window and its
   turn, and may be dropped. Nothing comes back after a steal's `off`, after a note is dropped at its
   turn, or once a shutdown has begun.
 - Until its turn, a key that's coming back is dropped as `cancelled` if its player strikes any key.
   It's also `cancelled` if it's lifted, even under the pedal. Then the last pressed of the keys that
   are still down comes back, as played at that moment.
-- So does that key when a device leaves with a note waiting, even one that was coming back, if its
-  mono line then has no note on or waiting. A note that's let go is on until its `off`, and one
-  that's stolen until the thief's turn.
+- The last pressed key also comes back when a device leaves with a note waiting, even one that was
+  coming back, if its mono line then has no note on or waiting. A note that's let go is on until its
+  `off`, and one that's stolen until the thief's turn.
 - A device is disconnected if it doesn't begin with a valid `join`, sends a line of over 4,096 bytes
   with its ending, or is unreachable for about 5 s.
 - A joined device's last line isn't acted on if it has no newline, whatever it holds, and whether a
@@ -115,9 +116,9 @@ None.
 - If the output is blocked at shutdown, the worker gives up 5 s after the longest that could take.
 - The record is added to, and each session begins with a `began` line that has the date. If it can't
   be written, or a write takes over 5 s, those lines are lost and the music goes on.
-- A device isn't read while its share of lines is waiting for the record's next write. That's 16,000,
-  split evenly among the devices that have any there, but at least 1,000. None of a player's devices
-  is read while they have 100,000 there between them, which takes dozens of connections.
+- A device isn't read while its share of lines is waiting for the record's next write. That's
+  16,000, split evenly among the devices that have any there, but at least 1,000. None of a player's
+  devices is read while they have 100,000 there between them, which takes dozens of connections.
 - A line of the record counts against the device whose line led to it. One that's decided at a
   chord's turn counts against the device whose note was the thief, or was dropped.
 - A replay hears all the lines that share a time before it sends anything. A live session may send

@@ -114,9 +114,10 @@ The exit code is 2 if it couldn't begin, and 1 if commands or lines of the recor
   with no guarantee. But it waits for a chord that has begun, whoever played it, for an overdue knob
   and for other guaranteed players' turns. It then keeps only the notes that can still start within
   `--max-delay`, which may be none.
-- **So can a change of pedal, if too few voices are free.** Your chord goes ahead of stops that would
-  make it late, but only once all of it fits on unused or stopped voices, and only while stops have
-  been waiting for no longer than `--max-delay`. The notes that you let go then ring a little longer.
+- **So can a change of pedal, if too few voices are free.** Your chord goes ahead of stops that
+  would make it late, but only once all of it fits on unused or stopped voices, and only while stops
+  have been waiting for no longer than `--max-delay`. The notes that you let go then ring a little
+  longer.
 - **At your limit, replacing a note that's on takes two messages,** even if other voices are unused.
   Rigs aren't checked for that, so a cable with no time for both drops the new note as late.
 - **A mono line can fall silent with a key down.** Nothing comes back after another player steals
@@ -126,6 +127,10 @@ The exit code is 2 if it couldn't begin, and 1 if commands or lines of the recor
 - **A knob that never stops trembling stays up to a step off** until shutdown, unless it rests at 0
   or 127 for long enough to get its turn on the cable. One that pauses for over 500 ms between
   trembles has each of them sent, and a shutdown skips none.
+- **A knob that two connections turn at nearly the same time may end at either's position.** TCP
+  gives no order between them, even if one device closes the first and opens the second.
+- **With a wide `--chord-window`, guaranteed players can shut out one who is guaranteed 0,** even on
+  an almost idle rig. That player has no turn while a guaranteed note is inside its window.
 - **A knob that's turned during a shutdown can be lost.** The worker stops listening once all devices
   have been quiet for 100 ms, or after 2 s, plus up to 5 s that a device spends waiting for the
   record. Lines that are unread by then aren't recorded.
@@ -143,8 +148,10 @@ is *idle* when it has nothing left to send.
 
 1. **Notes stop.** Each voice's starts and stops alternate. A note that's on is let go by just the
    events that should let it go, and no note is ever kept on by a key or a pedal that isn't down.
-   Once a note is let go, only the rest of a chord and other stops go ahead of its stop. A shutdown
-   isn't over until every note has been stopped, and each message brings it closer to its end.
+   Once a note is let go, only the rest of a chord, other stops and an urgent chord, as below, go
+   ahead of its stop. No chord begins once stops have been waiting, without a break, for longer than
+   `--max-delay`. A shutdown isn't over until every note has been stopped, and each message brings
+   it closer to its end.
 2. **Fading notes go first.** No held or sustained note is stolen while a voice is fading or unused.
    A player at their limit is the exception, and may steal their own if none of theirs is fading.
 3. **Guarantees hold.** Another player only steals your held or sustained note if you have more than
@@ -168,9 +175,11 @@ is *idle* when it has nothing left to send.
 10. **Only keys that are down come back.** A note that's coming back only waits on a mono line,
     while its key is down and you've struck no other. Rules 1 and 7 cover it like any note. When a
     note that you let go is stopped, a key comes back if you have one down, no note of yours is
-    waiting and no shutdown has begun. The stop for a stolen note brings nothing back.
+    waiting and no shutdown has begun. So does one when your device leaves, if that drops a waiting
+    note and you have none on. The stop for a stolen note brings nothing back.
 11. **Trembles stay off the cable.** Until a shutdown begins, a position that's less than a step
-    from its knob's last message is only sent if that knob has been still for 500 ms.
+    from its knob's last message is only sent if that knob has been still for 500 ms. Here and in
+    rule 12, a move to 0 or 127 from any other position counts as a step.
 12. **A full step keeps its place.** A knob that's turned a step or more away begins to wait for the
     cable without having to be still, and no movement costs it its place while it stays that far.
     Rule 4 says what's proved of sending it.
@@ -184,6 +193,14 @@ when all of these are true:
 - There's time for all its notes, or for one that's guaranteed.
 
 Likewise, while a knob is overdue by `--max-delay`, two chords never go in a row.
+
+A guaranteed player's next chord is *urgent* if its window has ended and, cut to its limit, it can
+start whole and in time on unused or stopped voices, but would be late after the waiting stops.
+While there's one, an urgent chord begins in place of the next stop, unless rule 1 forbids it or
+it's an overdue knob's turn. It starts whole, and takes no voice that's on.
+
+Of a chord's notes that are kept on alike, the one that's picked for a steal is the middle one by
+pitch, or the lower of the two in the middle. It's only tested that the mixer takes the one picked.
 
 Outside the mixer, one thing is proved: nothing is written to a device once it has joined. An unread
 answer could cost it its last lines, or hide that it was unplugged.
@@ -199,7 +216,7 @@ rule 5 implies.
 - Which notes make up a chord, the time that it counts as played, and the order of its notes. So
   it's only tested that a chord that's thinned or cut to its limit keeps its outer notes.
 - Which key comes back, its velocity and the time that it counts as played, and that another takes
-  its place if it's lifted or its device leaves.
+  its place if it's lifted.
 - That a sustained note is stolen before a held one, and the oldest among equals.
 - That a chord with no guarantee is only dropped if it would have been late, and that one with more
   notes than voices is judged by those that get a voice.
@@ -210,12 +227,16 @@ rule 5 implies.
 - Whose turn it is among equals, which knob goes next, and `--knob-gap`.
 - That a note that's still waiting isn't let go too soon or dropped without cause, and is ended if
   its key is struck again.
-- All else that's outside the mixer: options, the text formats, writing the record, noticing that a
-  device has left, signals and the clock.
+- All else that's outside the mixer: options, the text formats, writing the record, keeping a device
+  that floods it waiting, noticing that a device has left, signals and the clock.
 
 Noticing an unplugged device relies on TCP's keepalive probes, which test/devices.py tries. Under a
 flood, test/live.py checks that a keyboard loses no chord, and src/main.tests that each is sent
 promptly. It does that in simulated time, so a busy machine can't change its answer.
+
+test/runaway.py floods the record in six ways while it's locked, and checks a keyboard's notes, the
+worker's memory and the record's lines. It allows notes 500 ms, for a busy machine. slow/runaway.py
+holds 9 s floods to the default 100 ms, and is run by hand.
 
 src/performance.tests plays generated performances on rigs with every setting varied, judges them by
 the rules, and compares them with the plain mixer in src/model.tests. On rigs with a mono line, only

@@ -441,6 +441,13 @@ fn Mixer.begin_chord(edit self, now: Duration) {
     @losses += plan.losses
     prove chord.is_cut_from(whole, @rig) and is_in_time(@rig, whole, @voices.unsent, now)
     prove is_played(@rig, old @voices.all, @voices.all, chord, @voices.unsent, @losses, now)
+
+    // This saves the invariant on `has_overtaken` a long search.
+    prove if has_stops {
+      (old self).is_urgent(whole, now)
+        and starts_freely(@rig, old @voices.all, @voices.all, whole, @voices.unsent)
+    }
+
     if not @voices.unsent.is_empty() {
       @waiting.end_turn(@rig, chord.notes[0].device.player)
       @knob_went_last = false

@@ -1,7 +1,9 @@
 # Notes
 
 ## Open questions
-None.
+- **Should a record that's locked for over 5 s be waited for?** The write is still given up, its
+  lines are lost and the exit code is 1, whether or not a device is flooding. Rules 7 and 13 give way
+  there, because waiting without end would at last hold up every player.
 
 ## Rules that must always hold
 1. Every note that starts is stopped: when I let go, when I disconnect, or at shutdown. No chord

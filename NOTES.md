@@ -1,10 +1,5 @@
 # Notes
 
-## Open questions
-- **Should a record that's locked for over 5 s be waited for?** The write is still given up, its
-  lines are lost and the exit code is 1, whether or not a device is flooding. Rules 7 and 13 give way
-  there, because waiting without end would at last hold up every player.
-
 ## Rules that must always hold
 1. Every note that starts is stopped: when I let go, when I disconnect, or at shutdown. No chord
    begins ahead of a stop that has waited longer than `--max-delay`.
@@ -16,7 +11,8 @@
 6. My chord is never split once it has begun, and none of its notes is planned to start late. When
    its turn comes, it keeps as many of my guaranteed notes as can start in time.
 7. Every note that I play either starts or is in the record as dropped, and every stolen voice is in
-   the record too.
+   the record too. The exception is a write to the record that fails or takes over 5 s. It's given
+   up, its lines are lost, the music goes on, and the exit code is 1.
 8. I never have more voices than my limit, counting those that are still fading.
 9. A limit never keeps me from getting my guaranteed voices, or costs anyone else theirs. That's
    about who gets a voice, and not about time on the cable.
@@ -26,7 +22,7 @@
     unless a shutdown has begun.
 12. When I turn a knob a full step or more and it stays that far away, it's sent.
 13. However fast another device sends, the record that it causes never costs me a note, and no loss
-    goes unrecorded.
+    goes unrecorded, except in a write that's given up as rule 7 says.
 
 ## Other rules
 - Voices are taken in this order: unused, fading, sustained, held. Among equals the oldest goes.
@@ -116,8 +112,7 @@
   2 s. A knob that's turned later is lost, and like any line that's unread by then, isn't recorded.
   Time that a device spends waiting for the record is added to that, up to 5 s.
 - If the output is blocked at shutdown, the worker gives up 5 s after the longest that could take.
-- The record is added to, and each session begins with a `began` line that has the date. If it can't
-  be written, or a write takes over 5 s, those lines are lost and the music goes on.
+- The record is added to, and each session begins with a `began` line that has the date.
 - A device isn't read while its share of lines is waiting for the record's next write. That's
   16,000, split evenly among the devices that have any there, but at least 1,000. None of a player's
   devices is read while they have 100,000 there between them, which takes dozens of connections.

@@ -137,6 +137,8 @@ The exit code is 2 if it couldn't begin, and 1 if commands or lines of the recor
 - **A device that floods the record is kept waiting** whenever thousands of its lines are unwritten,
   and so are its own stops and knobs. Other devices play on, unless their own player floods it from
   dozens of connections. Thousands of open connections still take memory and time.
+- **A broken or slow disk can cost the record some lines.** A write to the record that fails or
+  takes over 5 s is given up. Its lines are lost, the music goes on, and the exit code is 1.
 - **A stalled driver gets its commands late.** The worker can't see what waits in the pipe, so those
   come all at once when the driver reads again.
 

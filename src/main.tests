@@ -6,10 +6,9 @@ import server/scenarios {
   CommandResult, HostProcess, close, read_file, run_command, set_disk_fault, start_command, wait,
   write,
 }
+import ./tool { chord_at, replayed, starts_of, with_tool }
 
 with scenarios
-
-fn with_tool(scene: fn()) { scenarios.run(main, autostart: false, scene) }
 
 test "a score is replayed from a file or from standard input" {
   score = "0 ann on 60 100\r\n\n# The end of the score lets go of the key.\n"
@@ -94,10 +93,6 @@ test "a cable that's too slow to give a lent voice back in time is refused" {
   })
 }
 
-fn chord_at(time: Int, player: Str, pitches: [Int]) -> Text {
-  pitches.map(pitch => "{time} {player} on {pitch} 90\n").join("")
-}
-
 // A sequencer takes every voice, and then plays a chord that needs the cable for 80 ms.
 fn triad_against_sequencer(time: Int) -> Text {
   chord_at(0, "seq", [72, 74, 76, 78])
@@ -128,7 +123,7 @@ const sequencer_second_chord = """
   """
 
 test "a guaranteed chord that would be late keeps its top and its bass, if they're in time" {
-  stdout = """
+  expect replayed("-p keys=3 -p seq=0", triad_against_sequencer(125)) == """
     {sequencer_opening}
     {sequencer_second_chord}
     190.000 stolen voice=0 player=seq pitch=75 was=held by=keys for=64
@@ -142,16 +137,11 @@ test "a guaranteed chord that would be late keeps its top and its bass, if they'
     240.000 off voice=1 player=keys pitch=48
     250.000 off voice=2 player=seq pitch=73
     260.000 off voice=3 player=seq pitch=79
-
     """
-  with_tool(() => {
-    expect run_command("-p keys=3 -p seq=0 replay -", input: triad_against_sequencer(125))
-      == CommandResult { stdout }
-  })
 }
 
 test "a chord that waits for another guaranteed player's keeps the one note that's in time" {
-  stdout = """
+  expect replayed("-p keys=3 -p seq=1", triad_against_sequencer(105)) == """
     {sequencer_opening}
     {sequencer_second_chord}
     190.000 stolen voice=0 player=seq pitch=75 was=held by=keys for=64
@@ -163,17 +153,12 @@ test "a chord that waits for another guaranteed player's keeps the one note that
     220.000 off voice=1 player=seq pitch=77
     230.000 off voice=2 player=seq pitch=73
     240.000 off voice=3 player=seq pitch=79
-
     """
-  with_tool(() => {
-    expect run_command("-p keys=3 -p seq=1 replay -", input: triad_against_sequencer(105))
-      == CommandResult { stdout }
-  })
 }
 
 test "a thinned chord keeps no more than its guarantee, and drops the rest in the order played" {
   score = chord_at(0, "keys", [64, 48, 72, 67, 60])
-  stdout = """
+  expect replayed("--voices 5 --rate 30 -p keys=2", score) == """
     10.000 dropped player=keys pitch=64 reason=late
     10.000 dropped player=keys pitch=67 reason=late
     10.000 dropped player=keys pitch=60 reason=late
@@ -181,16 +166,11 @@ test "a thinned chord keeps no more than its guarantee, and drops the rest in th
     43.334 on voice=1 player=keys pitch=48 velocity=90
     76.668 off voice=0 player=keys pitch=72
     110.002 off voice=1 player=keys pitch=48
-
     """
-  with_tool(() => {
-    expect run_command("--voices 5 --rate 30 -p keys=2 replay -", input: score)
-      == CommandResult { stdout }
-  })
 }
 
 test "a chord with no guarantee waits for a guaranteed one that's still inside its window" {
-  stdout = """
+  expect replayed("-p keys=3 -p seq=0", triad_against_sequencer(105)) == """
     {sequencer_opening}
     115.000 stolen voice=3 player=seq pitch=74 was=held by=keys for=64
     115.000 stolen voice=2 player=seq pitch=76 was=held by=keys for=48
@@ -211,12 +191,7 @@ test "a chord with no guarantee waits for a guaranteed one that's still inside i
     205.000 off voice=1 player=keys pitch=55
     215.000 off voice=2 player=keys pitch=48
     225.000 off voice=3 player=keys pitch=64
-
     """
-  with_tool(() => {
-    expect run_command("-p keys=3 -p seq=0 replay -", input: triad_against_sequencer(105))
-      == CommandResult { stdout }
-  })
 }
 
 test "a rig that can take back some of a guarantee in time runs, with one line of warning" {
@@ -300,9 +275,8 @@ test "a steal takes a held chord's inner notes, and spares its melody and its ba
     400 bass on 43 90
     600 keys leave
     700 bass leave
-
     """
-  stdout = """
+  expect replayed("-p keys=2 -p bass=2", score) == """
     10.000 on voice=0 player=keys pitch=72 velocity=90
     20.000 on voice=1 player=keys pitch=60 velocity=90
     30.000 on voice=2 player=keys pitch=67 velocity=90
@@ -317,11 +291,7 @@ test "a steal takes a held chord's inner notes, and spares its melody and its ba
     610.000 off voice=1 player=keys pitch=60
     700.000 off voice=2 player=bass pitch=43
     710.000 off voice=3 player=bass pitch=36
-
     """
-  with_tool(() => {
-    expect run_command("-p keys=2 -p bass=2 replay -", input: score) == CommandResult { stdout }
-  })
 }
 
 test "a player at their limit takes their own stopped, sustained and held notes in turn" {
@@ -337,9 +307,8 @@ test "a player at their limit takes their own stopped, sustained and held notes 
     300 keys on 69 90
     400 keys off 69
     450 keys pedal up
-
     """
-  stdout = """
+  expect replayed("--voices 6 -p keys=0 --limit keys=3", score) == """
     10.000 on voice=0 player=keys pitch=60 velocity=90
     60.000 on voice=1 player=keys pitch=62 velocity=90
     110.000 on voice=2 player=keys pitch=64 velocity=90
@@ -355,12 +324,7 @@ test "a player at their limit takes their own stopped, sustained and held notes 
     450.000 off voice=0 player=keys pitch=69
     460.000 off voice=1 player=keys pitch=67
     470.000 off voice=2 player=keys pitch=65
-
     """
-  with_tool(() => {
-    expect run_command("--voices 6 -p keys=0 --limit keys=3 replay -", input: score)
-      == CommandResult { stdout }
-  })
 }
 
 test "a chord may reach its limit partway, and a voice that's taken no longer counts" {
@@ -373,9 +337,8 @@ test "a chord may reach its limit partway, and a voice that's taken no longer co
     200 keys on 67 90
     300 keys leave
     700 seq on 84 70
-
     """
-  stdout = """
+  expect replayed("-p keys=2 -p seq=0 --limit keys=2 --limit seq=3", score) == """
     10.000 on voice=0 player=seq pitch=79 velocity=70
     20.000 on voice=1 player=seq pitch=72 velocity=70
     30.000 on voice=2 player=seq pitch=76 velocity=70
@@ -392,12 +355,7 @@ test "a chord may reach its limit partway, and a voice that's taken no longer co
     720.000 off voice=0 player=seq pitch=79
     730.000 off voice=1 player=seq pitch=72
     740.000 off voice=2 player=seq pitch=84
-
     """
-  with_tool(() => {
-    expect run_command("-p keys=2 -p seq=0 --limit keys=2 --limit seq=3 replay -", input: score)
-      == CommandResult { stdout }
-  })
 }
 
 test "a sequencer's chord is cut to its limit, which leaves time for a keyboard's" {
@@ -422,9 +380,8 @@ test "a sequencer's chord is cut to its limit, which leaves time for a keyboard'
     80 seq off 84
     80 seq off 86
     300 keys leave
-
     """
-  stdout = """
+  expect replayed("--voices 8 -p keys=3 -p seq=0 --limit seq=3", score) == """
     10.000 dropped player=seq pitch=74 reason=limit
     10.000 dropped player=seq pitch=76 reason=limit
     10.000 dropped player=seq pitch=78 reason=limit
@@ -442,12 +399,7 @@ test "a sequencer's chord is cut to its limit, which leaves time for a keyboard'
     300.000 off voice=3 player=keys pitch=64
     310.000 off voice=4 player=keys pitch=48
     320.000 off voice=5 player=keys pitch=55
-
     """
-  with_tool(() => {
-    expect run_command("--voices 8 -p keys=3 -p seq=0 --limit seq=3 replay -", input: score)
-      == CommandResult { stdout }
-  })
 }
 
 test "a chord that's cut to its limit may still be thinned" {
@@ -460,9 +412,8 @@ test "a chord that's cut to its limit may still be thinned" {
     100 keys on 72 80
     100 keys on 62 80
     100 keys on 67 80
-
     """
-  stdout = """
+  expect replayed("--max-delay 40ms -p keys=2 --limit keys=3", score) == """
     10.000 on voice=0 player=keys pitch=55 velocity=90
     20.000 on voice=1 player=keys pitch=48 velocity=90
     30.000 on voice=2 player=keys pitch=52 velocity=90
@@ -478,12 +429,7 @@ test "a chord that's cut to its limit may still be thinned" {
     150.000 off voice=0 player=keys pitch=55
     160.000 off voice=1 player=keys pitch=60
     170.000 off voice=2 player=keys pitch=72
-
     """
-  with_tool(() => {
-    expect run_command("--max-delay 40ms -p keys=2 --limit keys=3 replay -", input: score)
-      == CommandResult { stdout }
-  })
 }
 
 test "a keyboard keeps all its triads beside a limited sequencer" {
@@ -498,13 +444,10 @@ test "a keyboard keeps all its triads beside a limited sequencer" {
     if time % 613 == 300 { score.add("{time} keys leave\n") }
   }
 
-  options = "--voices 8 -p keys=3 -p seq=0 replay -"
-  with_tool(() => {
-    expect run_command(options, input: score).stdout.contains("dropped player=keys")
-
-    limited = run_command("--limit seq=3 {options}", input: score)
-    expect starts_of("keys", limited.stdout).size == score.count("keys on")
-  })
+  options = "--voices 8 -p keys=3 -p seq=0"
+  expect replayed(options, score).contains("dropped player=keys")
+  expect starts_of("keys", replayed("--limit seq=3 {options}", score)).size
+    == score.count("keys on")
 }
 
 test "a mono line's keys come back, the last pressed first" {
@@ -515,9 +458,8 @@ test "a mono line's keys come back, the last pressed first" {
     300 bass off 38
     400 bass off 43
     500 bass off 36
-
     """
-  stdout = """
+  expect replayed("-p bass=1 --limit bass=1", score) == """
     10.000 on voice=0 player=bass pitch=36 velocity=100
     110.000 stolen voice=0 player=bass pitch=36 was=held by=bass for=43
     110.000 off voice=0 player=bass pitch=36
@@ -532,12 +474,7 @@ test "a mono line's keys come back, the last pressed first" {
     410.000 stolen voice=0 player=bass pitch=43 was=fading by=bass for=36
     410.000 on voice=0 player=bass pitch=36 velocity=100
     500.000 off voice=0 player=bass pitch=36
-
     """
-  with_tool(() => {
-    expect run_command("-p bass=1 --limit bass=1 replay -", input: score)
-      == CommandResult { stdout }
-  })
 }
 
 test "a key that's coming back is cancelled if it's lifted, or if another is struck" {
@@ -552,9 +489,8 @@ test "a key that's coming back is cancelled if it's lifted, or if another is str
     600 bass off 55
     605 bass on 31 110
     700 bass leave
-
     """
-  stdout = """
+  expect replayed("-p bass=1 --limit bass=1", score) == """
     10.000 on voice=0 player=bass pitch=36 velocity=100
     110.000 stolen voice=0 player=bass pitch=36 was=held by=bass for=38
     110.000 off voice=0 player=bass pitch=36
@@ -577,12 +513,7 @@ test "a key that's coming back is cancelled if it's lifted, or if another is str
     615.000 stolen voice=0 player=bass pitch=55 was=fading by=bass for=31
     615.000 on voice=0 player=bass pitch=31 velocity=110
     700.000 off voice=0 player=bass pitch=31
-
     """
-  with_tool(() => {
-    expect run_command("-p bass=1 --limit bass=1 replay -", input: score)
-      == CommandResult { stdout }
-  })
 }
 
 test "a dropped key comes back, and so does another device's, but not under the pedal" {
@@ -594,9 +525,8 @@ test "a dropped key comes back, and so does another device's, but not under the 
     200 bass off 43
     300 bass pedal up
     400 bass leave
-
     """
-  stdout = """
+  expect replayed("-p bass=1 --limit bass=1", score) == """
     10.000 on voice=0 player=bass pitch=24 velocity=100
     110.000 dropped player=bass pitch=40 reason=limit
     110.000 stolen voice=0 player=bass pitch=24 was=held by=bass for=43
@@ -609,12 +539,7 @@ test "a dropped key comes back, and so does another device's, but not under the 
     410.000 stolen voice=0 player=bass pitch=40 was=fading by=bass for=24
     410.000 on voice=0 player=bass pitch=24 velocity=100
     420.000 off voice=0 player=bass pitch=24
-
     """
-  with_tool(() => {
-    expect run_command("-p bass=1 --limit bass=1 replay -", input: score)
-      == CommandResult { stdout }
-  })
 }
 
 test "a mono line's key comes back when a device leaves with the only note that was waiting" {
@@ -625,9 +550,8 @@ test "a mono line's key comes back when a device leaves with the only note that 
     200 bass off 43
     202 bass/x leave
     2000 bass off 36
-
     """
-  stdout = """
+  expect replayed("-p bass=1 --limit bass=1", score) == """
     10.000 on voice=0 player=bass pitch=36 velocity=100
     110.000 stolen voice=0 player=bass pitch=36 was=held by=bass for=43
     110.000 off voice=0 player=bass pitch=36
@@ -637,12 +561,7 @@ test "a mono line's key comes back when a device leaves with the only note that 
     212.000 stolen voice=0 player=bass pitch=43 was=fading by=bass for=36
     212.000 on voice=0 player=bass pitch=36 velocity=100
     2000.000 off voice=0 player=bass pitch=36
-
     """
-  with_tool(() => {
-    expect run_command("-p bass=1 --limit bass=1 replay -", input: score)
-      == CommandResult { stdout }
-  })
 }
 
 test "nothing comes back at that leave while the mono line has a note on" {
@@ -653,9 +572,8 @@ test "nothing comes back at that leave while the mono line has a note on" {
     202 bass/x leave
     300 bass off 43
     2000 bass off 36
-
     """
-  stdout = """
+  expect replayed("-p bass=1 --limit bass=1", score) == """
     10.000 on voice=0 player=bass pitch=36 velocity=100
     110.000 stolen voice=0 player=bass pitch=36 was=held by=bass for=43
     110.000 off voice=0 player=bass pitch=36
@@ -665,12 +583,7 @@ test "nothing comes back at that leave while the mono line has a note on" {
     310.000 stolen voice=0 player=bass pitch=43 was=fading by=bass for=36
     310.000 on voice=0 player=bass pitch=36 velocity=100
     2000.000 off voice=0 player=bass pitch=36
-
     """
-  with_tool(() => {
-    expect run_command("-p bass=1 --limit bass=1 replay -", input: score)
-      == CommandResult { stdout }
-  })
 }
 
 // Keys plays this many notes under the pedal, 100 ms apart, before the score begins.
@@ -815,12 +728,6 @@ fn Loan.replay(self, max_delay: Str) -> CommandResult {
   run_command("--voices {voices} -p bob=0 -p ann={@owed} {timing} replay -", input: score)
 }
 
-fn starts_of(player: Str, printed: Str) -> List<F64> {
-  printed.lines()
-    .filter(line => line.contains(" on ") and line.contains("player={player}"))
-    .map(line => line.cut(' ').0.to_float() else panic("a line begins with its time"))
-}
-
 // The result names a longer delay that gives Ann `count` voices, with just a millisecond or two to
 // spare. Returns what that delay gives.
 fn Loan.follow_advice(self, result: CommandResult, count: Int) -> CommandResult {
@@ -852,99 +759,71 @@ test "an idle cable gives a player all their voices back, or some after a warnin
   })
 }
 
-// What's printed for a score whose lines are separated by commas.
-fn replayed(options: Str, score: Str) -> Text {
-  result = run_command("-p ann=0 {options} replay -", input: score.replace(",", "\n"))
-  expect result.exit_code == 0
-  result.stdout
-}
-
 test "--voices is how many notes sound at once" {
-  chord = "0 ann on 1 9, 0 ann on 2 9, 0 ann on 3 9, 0 ann on 4 9, 0 ann on 5 9"
-  with_tool(
-    () => for (options, voices) in [("", 4), ("--voices 2", 2)] {
-      expect replayed(options, chord).count(" on ") == voices
-    }
-  )
+  chord = "0 ann on 1 9\n0 ann on 2 9\n0 ann on 3 9\n0 ann on 4 9\n0 ann on 5 9"
+  for (options, voices) in [("", 4), ("--voices 2", 2)] {
+    expect replayed("-p ann=0 {options}", chord).count(" on ") == voices
+  }
 }
 
 test "--player gives each player their own guarantee" {
-  with_tool(
-    () => for (options, stolen) in [("-p bob=0", 1), ("-p bob=1", 0)] {
-      printed = replayed("--voices 1 {options}", "0 bob on 1 9, 50 ann on 2 9")
-      expect printed.count("stolen") == stolen
-    }
-  )
+  for (options, stolen) in [("-p bob=0", 1), ("-p bob=1", 0)] {
+    printed = replayed("-p ann=0 --voices 1 {options}", "0 bob on 1 9\n50 ann on 2 9")
+    expect printed.count("stolen") == stolen
+  }
 }
 
 test "--rate spaces the messages" {
-  with_tool(
-    () => for (options, time) in [("", "10.000"), ("--rate 3", "333.334")] {
-      expect replayed(options, "0 ann knob 1 1, 0 ann knob 2 1").contains("\n{time} knob number=2")
-    }
-  )
+  for (options, time) in [("", "10.000"), ("--rate 3", "333.334")] {
+    expect replayed("-p ann=0 {options}", "0 ann knob 1 1\n0 ann knob 2 1")
+      .contains("\n{time} knob number=2")
+  }
 }
 
 test "--max-delay is the latest that a note may start" {
   // The knob's message keeps the cable busy until 200.
-  with_tool(
-    () => for (options, delay) in [("", 100), ("--max-delay 70ms", 70)] {
-      for extra in [0, 1] {
-        printed = replayed("--rate 5 {options}", "0 ann knob 1 1, {200 - delay - extra} ann on 1 9")
-        expect printed.count("reason=late") == extra
-      }
+  for (options, delay) in [("", 100), ("--max-delay 70ms", 70)] {
+    for extra in [0, 1] {
+      score = "0 ann knob 1 1\n{200 - delay - extra} ann on 1 9"
+      expect replayed("-p ann=0 --rate 5 {options}", score).count("reason=late") == extra
     }
-  )
+  }
 }
 
 test "--chord-window is how far apart a chord's notes may be" {
   // A chord begins with its top note.
-  with_tool(
-    () => for (options, window) in [
-      ("", 10),
-      ("--chord-window 4ms", 4),
-      ("--chord-window 30ms", 30),
-    ] {
-      for (gap, first) in [(window, 64), (window + 1, 60)] {
-        expect replayed(options, "0 ann on 60 9, {gap} ann on 64 9")
-          .starts_with("{window}.000 on voice=0 player=ann pitch={first}")
-      }
+  for (options, window) in [("", 10), ("--chord-window 4ms", 4), ("--chord-window 30ms", 30)] {
+    for (gap, first) in [(window, 64), (window + 1, 60)] {
+      expect replayed("-p ann=0 {options}", "0 ann on 60 9\n{gap} ann on 64 9")
+        .starts_with("{window}.000 on voice=0 player=ann pitch={first}")
     }
-  )
+  }
 }
 
 test "--fade is how long a note that has been stopped can be stolen" {
   // The first note is stopped at 100, and the second starts 10 ms after it's played.
-  with_tool(
-    () => for (options, fade) in [("", 300), ("--fade 80ms", 80), ("--fade 2s", 2000)] {
-      for (time, stolen) in [(fade + 89, 1), (fade + 90, 0)] {
-        printed = replayed("--voices 1 {options}", "0 ann on 1 9, 100 ann off 1, {time} ann on 2 9")
-        expect printed.count("stolen") == stolen
-      }
+  for (options, fade) in [("", 300), ("--fade 80ms", 80), ("--fade 2s", 2000)] {
+    for (time, stolen) in [(fade + 89, 1), (fade + 90, 0)] {
+      score = "0 ann on 1 9\n100 ann off 1\n{time} ann on 2 9"
+      expect replayed("-p ann=0 --voices 1 {options}", score).count("stolen") == stolen
     }
-  )
+  }
 }
 
 test "--knob-gap spaces one knob's messages" {
-  with_tool(
-    () => for (options, gap) in [("", 50), ("--knob-gap 170ms", 170)] {
-      expect replayed(options, "0 ann knob 7 1, 1 ann knob 7 2")
-        .ends_with("\n{gap}.000 knob number=7 position=2\n")
-    }
-  )
+  for (options, gap) in [("", 50), ("--knob-gap 170ms", 170)] {
+    expect replayed("-p ann=0 {options}", "0 ann knob 7 1\n1 ann knob 7 2")
+      .ends_with("\n{gap}.000 knob number=7 position=2")
+  }
 }
 
 test "a slow sweep's small movements add up to steps" {
   score = List.filled_by(17, n => "{10 * n} keys knob 74 {40 + n}\n").join("")
-  stdout = """
+  expect replayed("-p keys=2 --knob-step 8", score) == """
     0.000 knob number=74 position=40
     80.000 knob number=74 position=48
     160.000 knob number=74 position=56
-
     """
-  with_tool(() => {
-    expect run_command("-p keys=2 --knob-step 8 replay -", input: score) == CommandResult { stdout }
-  })
 }
 
 test "a knob that trembles within the step leaves the cable to the notes" {
@@ -958,17 +837,12 @@ test "a knob that trembles within the step leaves the cable to the notes" {
     100 keys knob 74 66
     105 keys off 60
     120 keys knob 74 64
-
     """
-  stdout = """
+  expect replayed("-p keys=2 --knob-step 4", score) == """
     0.000 knob number=74 position=64
     72.000 on voice=0 player=keys pitch=60 velocity=90
     105.000 off voice=0 player=keys pitch=60
-
     """
-  with_tool(() => {
-    expect run_command("-p keys=2 --knob-step 4 replay -", input: score) == CommandResult { stdout }
-  })
 }
 
 test "a knob that's a step away waits for its gap, and its latest position is sent" {
@@ -980,17 +854,12 @@ test "a knob that's a step away waits for its gap, and its latest position is se
     80 keys knob 7 84
     100 keys knob 7 82
     120 keys knob 7 81
-
     """
-  stdout = """
+  expect replayed("-p keys=2 --knob-step 8", score) == """
     0.000 knob number=7 position=100
     50.000 knob number=7 position=89
     120.000 knob number=7 position=81
-
     """
-  with_tool(() => {
-    expect run_command("-p keys=2 --knob-step 8 replay -", input: score) == CommandResult { stdout }
-  })
 }
 
 test "a knob that comes back within the step stops waiting" {
@@ -1001,16 +870,11 @@ test "a knob that comes back within the step stops waiting" {
     50 keys knob 74 61
     70 keys knob 74 63
     90 keys knob 74 50
-
     """
-  stdout = """
+  expect replayed("-p keys=2 --knob-step 8", score) == """
     0.000 knob number=74 position=60
     90.000 knob number=74 position=50
-
     """
-  with_tool(() => {
-    expect run_command("-p keys=2 --knob-step 8 replay -", input: score) == CommandResult { stdout }
-  })
 }
 
 test "a knob waits from the movement that takes it a step away, whoever makes it" {
@@ -1024,9 +888,8 @@ test "a knob waits from the movement that takes it a step away, whoever makes it
     112 seq knob 2 60
     120 seq knob 1 10
     200 keys leave
-
     """
-  stdout = """
+  expect replayed("-p keys=3 -p seq=0 --knob-step 8", score) == """
     0.000 knob number=1 position=2
     10.000 knob number=2 position=100
     110.000 on voice=0 player=keys pitch=67 velocity=90
@@ -1037,12 +900,7 @@ test "a knob waits from the movement that takes it a step away, whoever makes it
     200.000 off voice=0 player=keys pitch=67
     210.000 off voice=1 player=keys pitch=60
     220.000 off voice=2 player=keys pitch=64
-
     """
-  with_tool(() => {
-    expect run_command("-p keys=3 -p seq=0 --knob-step 8 replay -", input: score)
-      == CommandResult { stdout }
-  })
 }
 
 test "with a step of 1, every change is sent" {
@@ -1051,17 +909,12 @@ test "with a step of 1, every change is sent" {
     60 keys knob 74 65
     120 keys knob 74 65
     180 keys knob 74 64
-
     """
-  stdout = """
+  expect replayed("-p keys=2 --knob-step 1", score) == """
     0.000 knob number=74 position=64
     60.000 knob number=74 position=65
     180.000 knob number=74 position=64
-
     """
-  with_tool(() => {
-    expect run_command("-p keys=2 --knob-step 1 replay -", input: score) == CommandResult { stdout }
-  })
 }
 
 test "--knob-step is from 1 to 127 for both commands, and --help lists it" {
@@ -1074,20 +927,20 @@ test "--knob-step is from 1 to 127 for both commands, and --help lists it" {
       }
     }
 
-    expect replayed("--knob-step 127", "0 ann knob 7 0, 100 ann knob 7 126, 200 ann knob 7 127")
-      == "0.000 knob number=7 position=0\n200.000 knob number=7 position=127\n"
     expect run_command("--help").stdout.contains("--knob-step N")
   })
+
+  score = "0 ann knob 7 0\n100 ann knob 7 126\n200 ann knob 7 127"
+  expect replayed("-p ann=0 --knob-step 127", score)
+    == "0.000 knob number=7 position=0\n200.000 knob number=7 position=127"
 }
 
 test "a knob that's left within the step is sent once it has rested, and its gap has passed" {
-  score = "0 ann knob 7 4, 100 ann knob 7 1, 200 ann leave"
-  with_tool(
-    () => for (options, time) in [("", 600), ("--knob-gap 2s", 2000)] {
-      expect replayed("--knob-step 8 {options}", score)
-        == "0.000 knob number=7 position=4\n{time}.000 knob number=7 position=1\n"
-    }
-  )
+  score = "0 ann knob 7 4\n100 ann knob 7 1\n200 ann leave"
+  for (options, time) in [("", 600), ("--knob-gap 2s", 2000)] {
+    expect replayed("-p ann=0 --knob-step 8 {options}", score)
+      == "0.000 knob number=7 position=4\n{time}.000 knob number=7 position=1"
+  }
 }
 
 test "a knob goes to either end at once, and its trembling there takes no message" {
@@ -1104,19 +957,14 @@ test "a knob goes to either end at once, and its trembling there takes no messag
     900 keys knob 7 126
     1000 keys knob 7 127
     1100 keys knob 7 126
-
     """
-  stdout = """
+  expect replayed("-p keys=2 --knob-step 8", score) == """
     0.000 knob number=7 position=7
     100.000 knob number=7 position=0
     600.000 knob number=7 position=122
     800.000 knob number=7 position=127
     1600.000 knob number=7 position=126
-
     """
-  with_tool(() => {
-    expect run_command("-p keys=2 --knob-step 8 replay -", input: score) == CommandResult { stdout }
-  })
 }
 
 test "four knobs that tremble for 10 s take only their first and last positions' messages" {
@@ -1127,20 +975,17 @@ test "four knobs that tremble for 10 s take only their first and last positions'
     }
   }
 
-  with_tool(() => {
-    expect replayed("", score).lines().size == 502
-    expect replayed("--knob-step 2", score) == """
-      0.000 knob number=0 position=64
-      10.000 knob number=1 position=64
-      20.000 knob number=2 position=64
-      30.000 knob number=3 position=64
-      10500.000 knob number=0 position=63
-      10510.000 knob number=1 position=63
-      10520.000 knob number=2 position=63
-      10530.000 knob number=3 position=63
-
-      """
-  })
+  expect replayed("-p ann=0", score).lines().size == 502
+  expect replayed("-p ann=0 --knob-step 2", score) == """
+    0.000 knob number=0 position=64
+    10.000 knob number=1 position=64
+    20.000 knob number=2 position=64
+    30.000 knob number=3 position=64
+    10500.000 knob number=0 position=63
+    10510.000 knob number=1 position=63
+    10520.000 knob number=2 position=63
+    10530.000 knob number=3 position=63
+    """
 }
 
 fn start_session(options: Str = "", players: Str = "-p ann=2 -p bob=1") -> HostProcess {

@@ -1,12 +1,12 @@
 // These tests run the real main on a simulated machine.
 import sim
 import tasks
-import unix
 import server/scenarios {
-  CommandResult, HostProcess, close, read_file, run_command, set_disk_fault, start_command, wait,
-  write,
+  CommandResult, HostProcess, close, run_command, set_disk_fault, start_command, wait, write,
 }
-import ./tool { chord_at, replayed, starts_of, with_tool }
+import ./tool {
+  chord_at, commands, recorded, replayed, say, start_session, starts_of, with_tool, without_times,
+}
 
 with scenarios
 
@@ -988,211 +988,6 @@ test "four knobs that tremble for 10 s take only their first and last positions'
     """
 }
 
-fn start_session(options: Str = "", players: Str = "-p ann=2 -p bob=1") -> HostProcess {
-  session = start_command("{players} {options} run --listen 127.0.0.1:8090 --record losses")
-  wait(1s)
-  session
-}
-
-// Sends lines from the device with this name, and returns what it's told.
-fn say(device: Str, text: Str) -> Text {
-  write(device, text, 200ms).map(reply => reply.body).join("")
-}
-
-fn without_times(text: Str) -> List<Text> {
-  text.lines().map(line => copy (line.cut(' ').1 else panic("a line begins with its time")))
-}
-
-fn commands(session: HostProcess) -> List<Text> { without_times(session.stdout()) }
-
-test "a player who disconnects, even halfway through a line, has their notes stopped" {
-  with_tool(() => {
-    session = start_session()
-    expect say("keys", "join ann\npedal down\non 60 90\n") == ""
-    _ = say("sequencer", "join bob\non 36 80\n")
-    _ = say("keys", "knob 7 12")
-    close("keys")
-    wait(1s)
-    expect commands(session) == [
-      "reset",
-      "on voice=0 player=ann pitch=60 velocity=90",
-      "on voice=1 player=bob pitch=36 velocity=80",
-      "off voice=0 player=ann pitch=60",
-    ]
-  })
-}
-
-test "a last line with no newline isn't acted on, and is recorded as cut off" {
-  with_tool(() => {
-    session = start_command("-p keys=1 run --listen 127.0.0.1:8090 --record losses")
-    wait(1s)
-    _ = say("keys", "join keys\nknob 74 10\nknob 74 30")
-    close("keys")
-    wait(1s)
-    expect commands(session) == ["reset", "knob number=74 position=10"]
-    expect recorded()[1..] == ["ignored player=keys line=3 reason=cut_off"]
-  })
-}
-
-// The size of a line, with its newline if it has one.
-table LineSize | bytes: Int {
-  short        | 12
-  longest      | 4096
-  too_long     | 4097
-  huge         | 70_000
-}
-
-// How a device's input ends. `earlier` is how many whole lines come after its join.
-data LastLine {
-  earlier: Few,
-  size: LineSize,
-  has_newline: Bool,
-  in_two_parts: Bool,
-  hangs_up: Bool,
-}
-
-test "however a joined device's input ends, its last line is heard or recorded" (last: LastLine) {
-  ending = if last.has_newline { "\n" } else { "" }
-  line = "knob 7 2".pad_end(last.size.bytes - ending.size) + ending
-  is_too_long = last.size.bytes > 4096
-  with_tool(() => {
-    session = start_session()
-    _ = say("keys", "join ann\n" + "knob 7 1\n".repeat(last.earlier))
-    for part in if last.in_two_parts { [line[..6], line[6..]] } else { [line[..], ""] } {
-      if not part.is_empty() { _ = say("keys", part) }
-    }
-
-    if last.hangs_up { close("keys") }
-    session.signal(:term)
-    expect session.wait_for_exit(5s) == 0
-
-    if last.has_newline and not is_too_long {
-      expect commands(session).last() == "knob number=7 position=2" and recorded().size == 1
-    } else {
-      reason = if is_too_long { "too_long" } else { "cut_off" }
-      expect commands(session).last() == "knob number=7 position=1"
-      expect recorded()[1..] == ["ignored player=ann line={last.earlier + 2} reason={reason}"]
-    }
-  })
-}
-
-test "a silent device is probed, so that one that's unplugged is noticed in 5 s" {
-  with_tool(() => {
-    _ = start_session()
-    _ = say("keys", "join ann\n")
-    expect Sockets.set_option(_, :keepalive_idle, :time(1s)) called
-    expect Sockets.set_option(_, :keepalive_interval, :time(1s)) called
-    expect Sockets.set_option(_, :keepalive_probes, :number(4)) called
-  })
-}
-
-test "each signal stops every note and sends every knob, even if it's repeated" {
-  signal: unix.SignalKind = each(:int, :term, :hup, :quit)
-  with_tool(() => {
-    session = start_session("--rate 1 --max-delay 5s --knob-gap 1m")
-    _ = say("keys", "join ann\nknob 7 1\non 60 90\non 64 90\n")
-    wait(5s)
-    _ = say("keys", "knob 7 2\n")
-    for _ in 0..3 {
-      session.signal(signal)
-      wait(300ms)
-    }
-
-    expect session.wait_for_exit(5s) == 0
-    expect commands(session).last_items(3) == [
-      "off voice=0 player=ann pitch=64",
-      "off voice=1 player=ann pitch=60",
-      "knob number=7 position=2",
-    ]
-  })
-}
-
-test "a knob's position that arrives along with the signal still gets through" {
-  with_tool(() => {
-    session = start_session()
-    _ = say("keys", "join ann\nknob 7 1\n")
-    session.signal(:term)
-    _ = say("keys", "knob 7 2\nknob 7 3\n")
-    expect session.wait_for_exit(5s) == 0
-    expect commands(session).last() == "knob number=7 position=3"
-  })
-}
-
-// A device's last word. It comes `pause` milliseconds after the signal, or after the previous one.
-data Straggler { has_joined: Bool, pause: Pause, hangs_up: Bool }
-type Pause = Int where 1 <= it <= 90
-type Stragglers = List<Straggler> where it.size <= 8
-
-test "a shutdown hears every knob until the devices go quiet" (stragglers: Stragglers) {
-  with_tool(() => {
-    session = start_session()
-    for number, straggler in stragglers {
-      if straggler.has_joined { _ = say("device {number}", "join ann\n") }
-    }
-
-    session.signal(:term)
-    for number, straggler in stragglers {
-      wait(1ms * straggler.pause)
-      greeting = if straggler.has_joined { "" } else { "join ann\n" }
-      _ = write("device {number}", "{greeting}knob {number} 99\n", 1ms)
-      if straggler.hangs_up { close("device {number}") }
-    }
-
-    expect session.wait_for_exit(5s) == 0
-    expect commands(session)[1..]
-      == List.filled_by(stragglers.size, number => "knob number={number} position=99")
-  })
-}
-
-test "notes stop at the signal, and a device that never goes quiet is heard for only 2 s more" {
-  with_tool(() => {
-    session = start_session()
-    _ = say("keys", "join ann\non 60 90\n")
-    session.signal(:term)
-    wait(50ms)
-    expect commands(session).last() == "off voice=0 player=ann pitch=60"
-
-    for position in 1..=22 { _ = write("keys", "knob 7 {position}\n", 80ms) }
-    expect commands(session).last() == "knob number=7 position=22"
-    for _ in 0..4 { _ = write("keys", "knob 7 22\n", 80ms) }
-    expect session.exit_code() == 0
-  })
-}
-
-test "a session with nothing left to send ends at once, in any order of its tasks" {
-  has_device = each(false, true)
-  with_tool(() => {
-    session = start_session()
-    if has_device { _ = say("keys", "join ann\n") }
-    simulate(only: [], () => {
-      session.signal(:term)
-      expect session.wait_for_exit(1s) == 0
-    })
-  })
-}
-
-test "the longest shutdown is given time to finish" {
-  var chord = "", knobs = ""
-  for number in 0..128 {
-    chord.add("on {number} 9\n")
-    knobs.add("knob {number} 1\n")
-  }
-
-  with_tool(() => {
-    session = start_session("--voices 128 --rate 5 --max-delay 1m --chord-window 100ms")
-    _ = say("sequencer", "join bob\n{chord}")
-    wait(30s)
-
-    // This chord has only begun to steal Bob's voices when the signal comes.
-    _ = say("keys", "join ann\n{chord}{knobs}")
-    session.signal(:term)
-    expect session.wait_for_exit(2m) == 0
-    for (kind, count) in [("on", 255), ("off", 255), ("knob", 128)] {
-      expect commands(session).count(line => line.starts_with(kind)) == count
-    }
-  })
-}
-
 test "the reset takes its time on the cable like any message" {
   with_tool(() => {
     session = start_command("-p ann=1 --rate 1 run --listen 127.0.0.1:8090 --record losses")
@@ -1213,29 +1008,6 @@ test "a live note starts when its window ends, and blank lines and comments are 
     expect commands(session).size == 1
     wait(4ms)
     expect commands(session).size == 2
-  })
-}
-
-test "a bad join is answered, and a later mistake is only recorded" {
-  with_tool(() => {
-    session = start_session()
-    expect say("web", "GET / HTTP/1.1\njoin ann\non 1 1\n")
-      == "error: line 1: begin with: join PLAYER\n"
-    expect say("typo", "join anne\n") == "error: line 1: no --player has that name\n"
-    expect say("keys", "# hello\njoin ann\non 600 90\non 60 90\n") == ""
-    expect commands(session) == ["reset", "on voice=0 player=ann pitch=60 velocity=90"]
-
-    expect say("bass", "join bob\non 36 9\nleave\nbend 3\n") == ""
-    expect recorded()[1..] == [
-      "ignored player=ann line=3 reason=bad_level",
-      "dropped player=bob pitch=36 reason=left",
-      "ignored player=bob line=4 reason=unknown_event",
-    ]
-
-    _ = say("keys", "x".repeat(5000))
-    expect commands(session).last() == "off voice=0 player=ann pitch=60"
-    wait(1s)
-    expect recorded()[4..] == ["ignored player=ann line=5 reason=too_long"]
   })
 }
 
@@ -1315,34 +1087,6 @@ test "devices that shake one knob at once send nothing until it rests" {
     wait(400ms)
     expect commands(session)[2..] == ["knob number=7 position=70"] and recorded().size == 1
   })
-}
-
-test "a shutdown sends a knob that's within the step, without waiting for it to rest" {
-  is_turned_late = each(false, true)
-  with_tool(() => {
-    session = start_session("--knob-step 8")
-    _ = say("keys", "join ann\nknob 7 4\n")
-    if is_turned_late { session.signal(:term) }
-    _ = write("keys", "knob 7 1\n", 1ms)
-    if not is_turned_late { session.signal(:term) }
-    expect session.wait_for_exit(300ms) == 0
-    expect commands(session) == ["reset", "knob number=7 position=4", "knob number=7 position=1"]
-  })
-}
-
-test "a session ends with 1 if the synthesizer goes, and with 2 if it can't listen" {
-  with_tool(() => {
-    session = start_session()
-    expect start_session().wait_for_exit(1s) == 2
-
-    session.close_output()
-    _ = say("keys", "join ann\non 60 90\n")
-    expect session.wait_for_exit(1s) == 1 and session.stderr().contains("notes may still be on")
-  })
-}
-
-fn recorded() -> List<Text> {
-  without_times(read_file("losses") else panic("there's a record"))
 }
 
 // Ann has both of the voices that Bob isn't guaranteed, so each new note steals her oldest.

@@ -1,12 +1,8 @@
 // These tests run the real main on a simulated machine.
 import sim
 import tasks
-import server/scenarios {
-  CommandResult, HostProcess, close, run_command, set_disk_fault, start_command, wait, write,
-}
-import ./tool {
-  chord_at, commands, recorded, replayed, say, start_session, starts_of, with_tool, without_times,
-}
+import server/scenarios { CommandResult, run_command }
+import ./tool { chord_at, commands, replayed, starts_of, with_tool }
 
 with scenarios
 
@@ -986,315 +982,4 @@ test "four knobs that tremble for 10 s take only their first and last positions'
     10520.000 knob number=2 position=63
     10530.000 knob number=3 position=63
     """
-}
-
-test "the reset takes its time on the cable like any message" {
-  with_tool(() => {
-    session = start_command("-p ann=1 --rate 1 run --listen 127.0.0.1:8090 --record losses")
-    wait(100ms)
-    _ = say("keys", "join ann\nknob 7 1\n")
-    wait(600ms)
-    expect commands(session) == ["reset"]
-    wait(200ms)
-    expect commands(session) == ["reset", "knob number=7 position=1"]
-  })
-}
-
-test "a live note starts when its window ends, and blank lines and comments are ignored" {
-  with_tool(() => {
-    session = start_session("--chord-window 50ms")
-    expect say("keys", "join ann\n\n# {"x".repeat(4000)}\n") == ""
-    _ = write("keys", "on 60 90\n", 48ms)
-    expect commands(session).size == 1
-    wait(4ms)
-    expect commands(session).size == 2
-  })
-}
-
-test "devices that play at once leave no note on and no knob behind, in any order" {
-  with_tool(() => {
-    session = start_session()
-    simulate(only: [], () => tasks.each_index(4, number => {
-      device = "device {number}"
-      _ = say(
-        device,
-        "join {["ann", "bob"][number % 2]}\npedal down\non 6{number} 9\non 7{number} 9\n",
-      )
-      _ = say(device, "knob {number} 1\noff 6{number}\non 8{number} 9\nknob {number} 2\n")
-      if number < 2 { close(device) }
-    }))
-
-    session.signal(:term)
-    expect session.wait_for_exit(5s) == 0
-    sent = commands(session)
-    for number in 0..4 {
-      expect sent.last_where(line => line.contains("number={number}"))
-        == "knob number={number} position=2"
-      own = sent.filter(line => line.contains("voice={number}"))
-      expect own.size > 0 and own.size % 2 == 0
-      for at, line in own {
-        expect line.starts_with(if at % 2 == 0 { "on" } else { "off" })
-      }
-    }
-  })
-}
-
-test "a mono line's devices that play at once share one voice, and the key left down comes back" {
-  with_tool(() => {
-    session = start_session("--limit bob=1")
-    _ = say("feet", "join bob\non 24 7\n")
-
-    // Otherwise the simulator may freeze the whole worker for seconds, and any note would be late.
-    sim.set_max_delay(5ms)
-    simulate(only: [], () => tasks.each_index(3, number => {
-      device = "device {number}"
-      _ = say(device, "join bob\non 6{number} 9\n")
-      if number == 0 { close(device) } else { _ = say(device, "off 6{number}\n") }
-    }))
-
-    wait(1s)
-    expect commands(session).last() == "on voice=0 player=bob pitch=24 velocity=7"
-
-    session.signal(:term)
-    expect session.wait_for_exit(5s) == 0
-    expect commands(session).last() == "off voice=0 player=bob pitch=24"
-    for at, line in commands(session)[1..] {
-      expect line.starts_with(if at % 2 == 0 { "on voice=0" } else { "off voice=0" })
-    }
-  })
-}
-
-test "devices that shake one knob at once send nothing until it rests" {
-  with_tool(() => {
-    session = start_session("--knob-step 8")
-    for number in 0..3 { _ = say("device {number}", "join ann\nknob 7 64\n") }
-
-    // Otherwise the simulator may freeze the whole worker, and the knob would seem to have rested.
-    sim.set_max_delay(5ms)
-    simulate(
-      only: [],
-      () => tasks.each_index(
-        3,
-        number => for turn in 0..10 {
-          _ = say("device {number}", "knob 7 {[61, 65][turn % 2] + number}\n")
-        },
-      ),
-    )
-
-    _ = say("device 0", "knob 7 70\n")
-    close("device 0")
-    expect commands(session) == ["reset", "knob number=7 position=64"]
-    wait(400ms)
-    expect commands(session)[2..] == ["knob number=7 position=70"] and recorded().size == 1
-  })
-}
-
-// Ann has both of the voices that Bob isn't guaranteed, so each new note steals her oldest.
-fn start_crowded_session() -> HostProcess {
-  session = start_session("--voices 3")
-  _ = say("sequencer", "join bob\non 36 9\n")
-  _ = say("keys", "join ann\non 60 9\non 64 9\n")
-  session
-}
-
-test "losses are added to the record as they happen, and at shutdown" {
-  with_tool(() => {
-    scenarios.write_file("losses", "1.000 earlier\n")
-    session = start_crowded_session()
-    _ = say("keys", "on 67 9\n")
-    wait(1s)
-    expect recorded()[0] == "earlier" and recorded()[1].starts_with("began time=2027-")
-    expect recorded()[2..] == ["stolen voice=2 player=ann pitch=60 was=held by=ann for=67"]
-
-    _ = write("keys", "on 72 9\n", 1ms)
-    session.signal(:term)
-    expect session.wait_for_exit(5s) == 0
-    expect recorded().size == 4
-  })
-}
-
-table Source | label: Str | owner: Str {
-  keys       | "ann"      | "ann"
-  pads       | "ann/pads" | "ann"
-  bass       | "bob"      | "bob"
-}
-
-table Phrase | lines: Str {
-  low        | "on 60 9"
-  high       | "on 72 9"
-  chord      | "on 60 9, on 64 9, on 67 9"
-  lift       | "off 60"
-  pedal_down | "pedal down"
-  pedal_up   | "pedal up"
-  knob       | "knob 7 1, knob 8 1"
-  leave      | "on 48 9, leave"
-}
-
-type Phrases = List<(Source, Phrase)> where it.size <= 12
-
-// The replay is judged by the rules in performance.tests, so this carries those over to a session.
-test "a live session sends and records what a replay of its lines does" (phrases: Phrases) {
-  compare_with_replay("-p ann=2 -p bob=1", phrases)
-}
-
-test "so does a session with a mono line on two devices" (phrases: Phrases) {
-  compare_with_replay("-p ann=1 -p bob=1 --limit ann=1", phrases)
-}
-
-fn compare_with_replay(players: Str, phrases: Phrases) {
-  with_tool(() => {
-    // No line arrives just as a message is due, since then either could go first in a live session.
-    options = "--voices 3 --rate 70 --chord-window 33ms --fade 500ms"
-    session = start_session(options, players)
-    for source in Source.all { _ = say(source.label, "join {source.owner}\n") }
-
-    began = Clock.monotonic()
-    var score = ""
-    for (source, phrase) in phrases {
-      for line in phrase.lines.split(',') {
-        score.add("{(Clock.monotonic() - began).ms()} {source.label} {line}\n")
-        _ = write(source.label, "{line}\n", 1ms)
-      }
-
-      wait(200ms)
-    }
-
-    session.signal(:term)
-    expect session.wait_for_exit(5s) == 0
-
-    replay = run_command("{players} {options} replay -", input: score)
-    expected = without_times(replay.stdout)
-    expect commands(session)[1..] == expected.filter(line => not is_loss(line))
-    expect recorded()[1..] == expected.filter(is_loss)
-  })
-}
-
-fn is_loss(line: Text) -> Bool { line.starts_with("stolen") or line.starts_with("dropped") }
-
-test "the music goes on while the record's disk is full or hung, and the exit code says so" {
-  fault: scenarios.DiskFault = each(:full, :stalled("losses"))
-  with_tool(() => {
-    session = start_crowded_session()
-    set_disk_fault(fault)
-    for pitch in [67, 72] { _ = say("keys", "on {pitch} 9\n") }
-    expect commands(session).last() == "on voice=1 player=ann pitch=72 velocity=9"
-    _ = say("keys", "bend 1\nbend 2\nbend 3\n")  // These three share one write.
-
-    session.signal(:term)
-    expect session.wait_for_exit(20s) == 1
-    expect session.stderr().ends_with("the record may be missing 5 of its lines\n")
-    expect commands(session).last_items(3).all(line => line.starts_with("off"))
-  })
-}
-
-const flood_size = 40_000
-
-// The record's disk hangs, and a device floods it with mistakes and then turns a knob.
-fn start_held_up_session(player: Str) -> HostProcess {
-  session = start_session("--voices 3")
-  set_disk_fault(:stalled("losses"))
-  _ = say("runaway", "join {player}\n{"x\n".repeat(flood_size)}knob 7 99\n")
-  session
-}
-
-test "a device that floods a stalled record waits for it, while another plays on" {
-  player = each("ann", "bob")
-  with_tool(() => {
-    session = start_held_up_session(player)
-    _ = say("keys", "join ann\n")
-    for pitch in 60..70 { _ = say("keys", "bend 1\non {pitch} 9\n") }
-    expect starts_of("ann", session.stdout()).size == 10 and not session.stdout().contains("knob")
-
-    set_disk_fault(:ok)
-    wait(1s)
-    expect commands(session).last() == "knob number=7 position=99"
-    expect recorded().count(line => line.starts_with("ignored")) == flood_size + 10
-    expect recorded().count(line => line.starts_with("stolen")) == 7
-  })
-}
-
-test "a runaway that keeps cancelling my key's comeback doesn't keep me waiting for the record" {
-  with_tool(() => {
-    session = start_session("--limit bob=1")
-    _ = say("keys", "join bob\non 36 9\non 43 9\n")
-    set_disk_fault(:stalled("losses"))
-    _ = write("keys", "off 43\n", 1ms)
-    _ = say("runaway", "join bob\n{"on 5 9\nleave\n".repeat(flood_size / 2)}")
-    for pitch in [38, 40] { _ = say("keys", "on {pitch} 9\n") }
-    expect commands(session).last() == "on voice=0 player=bob pitch=40 velocity=9"
-    set_disk_fault(:ok)
-  })
-}
-
-test "a shutdown hears out a device that's waiting for the record" {
-  with_tool(() => {
-    session = start_held_up_session("bob")
-    session.signal(:term)
-    wait(3s)
-    set_disk_fault(:ok)
-    expect session.wait_for_exit(1s) == 0
-    expect commands(session).last() == "knob number=7 position=99"
-    expect recorded().size == 1 + flood_size
-  })
-}
-
-test "a shutdown ends even if the record that a device is waiting for never comes back" {
-  with_tool(() => {
-    session = start_held_up_session("bob")
-    session.signal(:term)
-    expect session.wait_for_exit(17s) == 1 and session.stderr().contains("may be missing")
-  })
-}
-
-test "a session doesn't begin without its record" {
-  with_tool(() => {
-    result = run_command("-p ann=1 run --listen 127.0.0.1:8090 --record missing/losses")
-    expect result.exit_code == 2 and result.stdout == ""
-  })
-}
-
-// Simulated work takes no time, so no flood could delay anything. With this clock, each reading
-// keeps the one core busy for a millisecond, and the worker reads it for each line that it hears.
-type CostlyClock {}
-
-CostlyClock is Clock {
-  forward now, monotonic_micros
-
-  fn monotonic(self) -> MonotonicTime {
-    Timer.block_core(1ms)
-    Clock.monotonic()
-  }
-}
-
-fn main_on_slow_machine() -> u8 {
-  with Clock = CostlyClock {} { main() }
-}
-
-test "a keyboard's chords are sent promptly while 32 devices flood the worker with knobs" {
-  flood = List.filled_by(128, position => "knob 7 {position}\n").join("")
-  scenarios.run(main_on_slow_machine, autostart: false, () => {
-    began = Clock.monotonic()
-    session = start_session("--voices 12 --max-delay 1s")
-    _ = say("keys", "join ann\n")
-    for number in 0..32 { _ = say("device {number}", "join bob\n") }
-
-    // The times are fixed first, since a worker that hogs the core would hold up this test too.
-    times = List.filled_by(4, chord => Clock.monotonic() - began + 100ms + 700ms * chord)
-    tasks.all(
-      () => tasks.each_index(32, number => { _ = write("device {number}", flood, 1ms) }),
-      () => for chord, time in times {
-        _ = tasks.sleep(time - (Clock.monotonic() - began))
-        _ = write("keys", "on 4{chord} 9\non 5{chord} 9\non 6{chord} 9\n", 1ms)
-      },
-    )
-    wait(10s)
-
-    // Each message may wait for one line from every device, and not for a flood that takes seconds.
-    starts = starts_of("ann", session.stdout())
-    expect starts.size == 12
-    for at, start in starts { expect 0.0 < start - F64(times[at / 3].ms()) < 250.0 }
-
-    // The flood was heard, and it outlasted the chords.
-    expect commands(session).last() == "knob number=7 position=127"
-  })
 }

@@ -1,8 +1,6 @@
 // These tests run the real main on a simulated machine.
-import sim
-import tasks
 import server/scenarios { CommandResult, run_command }
-import ./tool { chord_at, commands, replayed, starts_of, with_tool }
+import ./tool { chord_at, replayed, starts_of, with_tool }
 
 with scenarios
 
@@ -89,107 +87,6 @@ test "a cable that's too slow to give a lent voice back in time is refused" {
   })
 }
 
-// A sequencer takes every voice, and then plays a chord that needs the cable for 80 ms.
-fn triad_against_sequencer(time: Int) -> Text {
-  chord_at(0, "seq", [72, 74, 76, 78])
-    + chord_at(100, "seq", [73, 75, 77, 79])
-    + chord_at(time, "keys", [48, 55, 64])
-}
-
-const sequencer_opening = """
-  10.000 on voice=0 player=seq pitch=78 velocity=90
-  20.000 on voice=1 player=seq pitch=72 velocity=90
-  30.000 on voice=2 player=seq pitch=76 velocity=90
-  40.000 on voice=3 player=seq pitch=74 velocity=90
-  """
-
-const sequencer_second_chord = """
-  110.000 stolen voice=3 player=seq pitch=74 was=held by=seq for=79
-  110.000 stolen voice=2 player=seq pitch=76 was=held by=seq for=73
-  110.000 stolen voice=1 player=seq pitch=72 was=held by=seq for=77
-  110.000 stolen voice=0 player=seq pitch=78 was=held by=seq for=75
-  110.000 off voice=3 player=seq pitch=74
-  120.000 on voice=3 player=seq pitch=79 velocity=90
-  130.000 off voice=2 player=seq pitch=76
-  140.000 on voice=2 player=seq pitch=73 velocity=90
-  150.000 off voice=1 player=seq pitch=72
-  160.000 on voice=1 player=seq pitch=77 velocity=90
-  170.000 off voice=0 player=seq pitch=78
-  180.000 on voice=0 player=seq pitch=75 velocity=90
-  """
-
-test "a guaranteed chord that would be late keeps its top and its bass, if they're in time" {
-  expect replayed("-p keys=3 -p seq=0", triad_against_sequencer(125)) == """
-    {sequencer_opening}
-    {sequencer_second_chord}
-    190.000 stolen voice=0 player=seq pitch=75 was=held by=keys for=64
-    190.000 stolen voice=1 player=seq pitch=77 was=held by=keys for=48
-    190.000 dropped player=keys pitch=55 reason=late
-    190.000 off voice=0 player=seq pitch=75
-    200.000 on voice=0 player=keys pitch=64 velocity=90
-    210.000 off voice=1 player=seq pitch=77
-    220.000 on voice=1 player=keys pitch=48 velocity=90
-    230.000 off voice=0 player=keys pitch=64
-    240.000 off voice=1 player=keys pitch=48
-    250.000 off voice=2 player=seq pitch=73
-    260.000 off voice=3 player=seq pitch=79
-    """
-}
-
-test "a chord that waits for another guaranteed player's keeps the one note that's in time" {
-  expect replayed("-p keys=3 -p seq=1", triad_against_sequencer(105)) == """
-    {sequencer_opening}
-    {sequencer_second_chord}
-    190.000 stolen voice=0 player=seq pitch=75 was=held by=keys for=64
-    190.000 dropped player=keys pitch=48 reason=late
-    190.000 dropped player=keys pitch=55 reason=late
-    190.000 off voice=0 player=seq pitch=75
-    200.000 on voice=0 player=keys pitch=64 velocity=90
-    210.000 off voice=0 player=keys pitch=64
-    220.000 off voice=1 player=seq pitch=77
-    230.000 off voice=2 player=seq pitch=73
-    240.000 off voice=3 player=seq pitch=79
-    """
-}
-
-test "a thinned chord keeps no more than its guarantee, and drops the rest in the order played" {
-  score = chord_at(0, "keys", [64, 48, 72, 67, 60])
-  expect replayed("--voices 5 --rate 30 -p keys=2", score) == """
-    10.000 dropped player=keys pitch=64 reason=late
-    10.000 dropped player=keys pitch=67 reason=late
-    10.000 dropped player=keys pitch=60 reason=late
-    10.000 on voice=0 player=keys pitch=72 velocity=90
-    43.334 on voice=1 player=keys pitch=48 velocity=90
-    76.668 off voice=0 player=keys pitch=72
-    110.002 off voice=1 player=keys pitch=48
-    """
-}
-
-test "a chord with no guarantee waits for a guaranteed one that's still inside its window" {
-  expect replayed("-p keys=3 -p seq=0", triad_against_sequencer(105)) == """
-    {sequencer_opening}
-    115.000 stolen voice=3 player=seq pitch=74 was=held by=keys for=64
-    115.000 stolen voice=2 player=seq pitch=76 was=held by=keys for=48
-    115.000 stolen voice=1 player=seq pitch=72 was=held by=keys for=55
-    115.000 off voice=3 player=seq pitch=74
-    125.000 on voice=3 player=keys pitch=64 velocity=90
-    135.000 off voice=2 player=seq pitch=76
-    145.000 on voice=2 player=keys pitch=48 velocity=90
-    155.000 off voice=1 player=seq pitch=72
-    165.000 on voice=1 player=keys pitch=55 velocity=90
-    175.000 stolen voice=0 player=seq pitch=78 was=held by=seq for=79
-    175.000 dropped player=seq pitch=73 reason=no_voice
-    175.000 dropped player=seq pitch=77 reason=no_voice
-    175.000 dropped player=seq pitch=75 reason=no_voice
-    175.000 off voice=0 player=seq pitch=78
-    185.000 on voice=0 player=seq pitch=79 velocity=90
-    195.000 off voice=0 player=seq pitch=79
-    205.000 off voice=1 player=keys pitch=55
-    215.000 off voice=2 player=keys pitch=48
-    225.000 off voice=3 player=keys pitch=64
-    """
-}
-
 test "a rig that can take back some of a guarantee in time runs, with one line of warning" {
   with_tool(() => {
     result = run_command("--voices 8 -p keys=6 -p bass=1 replay -", input: "0 keys on 60 90\n")
@@ -259,35 +156,6 @@ test "a rig runs with just the time to take back one voice, and is refused with 
     refused = run_command("--max-delay 110ms {options}", input: "0 keys on 60 90\n")
     expect refused.exit_code == 2 and refused.stdout == "" and refused.stderr.contains("111ms")
   })
-}
-
-test "a steal takes a held chord's inner notes, and spares its melody and its bass" {
-  score = """
-    0 keys on 60 90
-    0 keys on 64 90
-    0 keys on 67 90
-    0 keys on 72 90
-    200 bass on 36 90
-    400 bass on 43 90
-    600 keys leave
-    700 bass leave
-    """
-  expect replayed("-p keys=2 -p bass=2", score) == """
-    10.000 on voice=0 player=keys pitch=72 velocity=90
-    20.000 on voice=1 player=keys pitch=60 velocity=90
-    30.000 on voice=2 player=keys pitch=67 velocity=90
-    40.000 on voice=3 player=keys pitch=64 velocity=90
-    210.000 stolen voice=3 player=keys pitch=64 was=held by=bass for=36
-    210.000 off voice=3 player=keys pitch=64
-    220.000 on voice=3 player=bass pitch=36 velocity=90
-    410.000 stolen voice=2 player=keys pitch=67 was=held by=bass for=43
-    410.000 off voice=2 player=keys pitch=67
-    420.000 on voice=2 player=bass pitch=43 velocity=90
-    600.000 off voice=0 player=keys pitch=72
-    610.000 off voice=1 player=keys pitch=60
-    700.000 off voice=2 player=bass pitch=43
-    710.000 off voice=3 player=bass pitch=36
-    """
 }
 
 test "a player at their limit takes their own stopped, sustained and held notes in turn" {

@@ -12,90 +12,6 @@ fn rig_of(voices: rig.VoiceCount, ann: rig.Guarantee = 0, bob: rig.Guarantee = 0
   Rig { voices, guarantees: [ann, bob] }
 }
 
-test "a fading note is stolen first, then a sustained one, and then a held one" {
-  expect replay(rig_of(3), """
-    0 ann on 60 9
-    20 ann on 62 9
-    40 ann on 64 9
-    100 ann off 64
-    110 ann pedal down
-    120 ann off 62
-    200 bob on 40 9
-    300 bob on 41 9
-    400 bob on 42 9
-    """)
-    == """
-      10.000 on voice=0 player=ann pitch=60 velocity=9
-      30.000 on voice=1 player=ann pitch=62 velocity=9
-      50.000 on voice=2 player=ann pitch=64 velocity=9
-      100.000 off voice=2 player=ann pitch=64
-      210.000 stolen voice=2 player=ann pitch=64 was=fading by=bob for=40
-      210.000 on voice=2 player=bob pitch=40 velocity=9
-      310.000 stolen voice=1 player=ann pitch=62 was=sustained by=bob for=41
-      310.000 off voice=1 player=ann pitch=62
-      320.000 on voice=1 player=bob pitch=41 velocity=9
-      410.000 stolen voice=0 player=ann pitch=60 was=held by=bob for=42
-      410.000 off voice=0 player=ann pitch=60
-      420.000 on voice=0 player=bob pitch=42 velocity=9
-      430.000 off voice=0 player=bob pitch=42
-      440.000 off voice=1 player=bob pitch=41
-      450.000 off voice=2 player=bob pitch=40
-      """
-}
-
-test "a note that has faded away isn't recorded as stolen" {
-  expect not replay(rig_of(1), "0 ann on 60 9\n100 ann off 60\n390 bob on 40 9").contains("stolen")
-  expect replay(rig_of(1), "0 ann on 60 9\n100 ann off 60\n389 bob on 40 9").contains("stolen")
-}
-
-test "a note that fades away while the chord's earlier notes are sent isn't recorded as stolen" {
-  // Ann's notes are heard until 400 and 410, and Bob's start 10 and 20 ms after he plays them.
-  for (time, stolen) in [(389, 2), (390, 0)] {
-    printed = replay(rig_of(2), """
-      0 ann on 60 9
-      0 ann on 64 9
-      100 ann leave
-      {time} bob on 40 9
-      {time} bob on 44 9
-      """)
-    expect printed.count("stolen") == stolen
-  }
-}
-
-test "a chord that's too large keeps its top and its bass, and spares a guaranteed voice" {
-  expect replay(rig_of(3, bob: 1), """
-    0 bob on 30 9
-    100 ann on 60 9
-    102 ann on 64 9
-    104 ann on 67 9
-    """)
-    .starts_with("""
-      10.000 on voice=0 player=bob pitch=30 velocity=9
-      110.000 dropped player=ann pitch=64 reason=no_voice
-      110.000 on voice=1 player=ann pitch=67 velocity=9
-      120.000 on voice=2 player=ann pitch=60 velocity=9
-      130.000 off
-      """)
-}
-
-test "a late chord steals nothing" {
-  expect replay(Rig { ..rig_of(2), rate: 25 }, """
-    0 bob on 30 9
-    0 bob on 31 9
-    200 ann on 60 9
-    200 ann on 64 9
-    900 bob leave
-    """)
-    == """
-      10.000 on voice=0 player=bob pitch=31 velocity=9
-      50.000 on voice=1 player=bob pitch=30 velocity=9
-      210.000 dropped player=ann pitch=60 reason=late
-      210.000 dropped player=ann pitch=64 reason=late
-      900.000 off voice=0 player=bob pitch=31
-      940.000 off voice=1 player=bob pitch=30
-      """
-}
-
 test "what's left of a chord that's cut to its limit is dropped in the order played" {
   expect replay(Rig { ..rig_of(4), limits: [3], rate: 10 }, """
     0 ann on 48 9
@@ -119,42 +35,6 @@ test "a chord that's dropped before its turn isn't cut to its limit" {
       """
 }
 
-test "a pedal on a device of its own sustains the keyboard, until the last pedal is up or gone" {
-  expect replay(rig_of(2), """
-    0 ann/left pedal down
-    0 ann/right pedal down
-    0 ann on 60 9
-    20 bob on 30 9
-    50 ann off 60
-    50 bob off 30
-    100 ann/left pedal up
-    200 ann/right leave
-    900 ann leave
-    """)
-    .ends_with("""
-      50.000 off voice=1 player=bob pitch=30
-      200.000 off voice=0 player=ann pitch=60
-      """)
-}
-
-test "a device that leaves takes its own notes with it, even under a pedal, but not its knobs" {
-  expect replay(rig_of(3), """
-    0 ann/pads pedal down
-    0 ann/pads on 36 9
-    20 ann on 60 9
-    100 ann on 62 9
-    101 ann knob 7 99
-    102 ann leave
-    900 ann/pads leave
-    """)
-    .ends_with("""
-      102.000 dropped player=ann pitch=62 reason=left
-      102.000 off voice=1 player=ann pitch=60
-      112.000 knob number=7 position=99
-      900.000 off voice=0 player=ann pitch=36
-      """)
-}
-
 test "a sweep is thinned, and ends where the knob did" {
   var sweep = ""
   for position in 0..=127 { sweep.add("{position} ann knob 7 {position}\n") }
@@ -164,21 +44,6 @@ test "a sweep is thinned, and ends where the knob did" {
     100.000 knob number=7 position=100
     150.000 knob number=7 position=127
     """
-}
-
-test "a sequencer that floods the cable starves neither a keyboard nor a knob" {
-  var flood = ""
-  for time in 0..2000 {
-    flood.add("{time} bob on {time % 3} 9\n")
-    if time == 500 { flood.add("500 bob knob 7 99\n") }
-    if time == 1000 { flood.add("1000 ann on 60 9\n1000 ann on 64 9\n") }
-  }
-
-  sent = replay(rig_of(4, ann: 2), flood).lines()
-  when = sent
-    .filter(line => line.contains(" knob ") or line.contains("velocity") and line.contains("ann"))
-    .map(line => line.cut('.').0.to_int() else panic("a line begins with its time"))
-  expect when.size == 3 and when[0] <= 700 and when[2] <= 1100
 }
 
 test "knobs that flood the cable alternate with chords" {

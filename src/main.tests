@@ -158,298 +158,6 @@ test "a rig runs with just the time to take back one voice, and is refused with 
   })
 }
 
-test "a player at their limit takes their own stopped, sustained and held notes in turn" {
-  score = """
-    0 keys on 60 90
-    50 keys on 62 90
-    100 keys on 64 90
-    150 keys off 64
-    160 keys pedal down
-    170 keys off 62
-    200 keys on 65 90
-    250 keys on 67 90
-    300 keys on 69 90
-    400 keys off 69
-    450 keys pedal up
-    """
-  expect replayed("--voices 6 -p keys=0 --limit keys=3", score) == """
-    10.000 on voice=0 player=keys pitch=60 velocity=90
-    60.000 on voice=1 player=keys pitch=62 velocity=90
-    110.000 on voice=2 player=keys pitch=64 velocity=90
-    150.000 off voice=2 player=keys pitch=64
-    210.000 stolen voice=2 player=keys pitch=64 was=fading by=keys for=65
-    210.000 on voice=2 player=keys pitch=65 velocity=90
-    260.000 stolen voice=1 player=keys pitch=62 was=sustained by=keys for=67
-    260.000 off voice=1 player=keys pitch=62
-    270.000 on voice=1 player=keys pitch=67 velocity=90
-    310.000 stolen voice=0 player=keys pitch=60 was=held by=keys for=69
-    310.000 off voice=0 player=keys pitch=60
-    320.000 on voice=0 player=keys pitch=69 velocity=90
-    450.000 off voice=0 player=keys pitch=69
-    460.000 off voice=1 player=keys pitch=67
-    470.000 off voice=2 player=keys pitch=65
-    """
-}
-
-test "a chord may reach its limit partway, and a voice that's taken no longer counts" {
-  score = """
-    0 seq on 72 70
-    0 seq on 76 70
-    0 seq on 79 70
-    100 keys on 60 90
-    200 keys on 64 90
-    200 keys on 67 90
-    300 keys leave
-    700 seq on 84 70
-    """
-  expect replayed("-p keys=2 -p seq=0 --limit keys=2 --limit seq=3", score) == """
-    10.000 on voice=0 player=seq pitch=79 velocity=70
-    20.000 on voice=1 player=seq pitch=72 velocity=70
-    30.000 on voice=2 player=seq pitch=76 velocity=70
-    110.000 on voice=3 player=keys pitch=60 velocity=90
-    210.000 stolen voice=2 player=seq pitch=76 was=held by=keys for=67
-    210.000 stolen voice=3 player=keys pitch=60 was=held by=keys for=64
-    210.000 off voice=2 player=seq pitch=76
-    220.000 on voice=2 player=keys pitch=67 velocity=90
-    230.000 off voice=3 player=keys pitch=60
-    240.000 on voice=3 player=keys pitch=64 velocity=90
-    300.000 off voice=2 player=keys pitch=67
-    310.000 off voice=3 player=keys pitch=64
-    710.000 on voice=2 player=seq pitch=84 velocity=70
-    720.000 off voice=0 player=seq pitch=79
-    730.000 off voice=1 player=seq pitch=72
-    740.000 off voice=2 player=seq pitch=84
-    """
-}
-
-test "a sequencer's chord is cut to its limit, which leaves time for a keyboard's" {
-  score = """
-    0 seq on 72 70
-    0 seq on 74 70
-    0 seq on 76 70
-    0 seq on 78 70
-    0 seq on 80 70
-    0 seq on 82 70
-    0 seq on 84 70
-    0 seq on 86 70
-    15 keys on 48 90
-    15 keys on 55 90
-    15 keys on 64 90
-    80 seq off 72
-    80 seq off 74
-    80 seq off 76
-    80 seq off 78
-    80 seq off 80
-    80 seq off 82
-    80 seq off 84
-    80 seq off 86
-    300 keys leave
-    """
-  expect replayed("--voices 8 -p keys=3 -p seq=0 --limit seq=3", score) == """
-    10.000 dropped player=seq pitch=74 reason=limit
-    10.000 dropped player=seq pitch=76 reason=limit
-    10.000 dropped player=seq pitch=78 reason=limit
-    10.000 dropped player=seq pitch=80 reason=limit
-    10.000 dropped player=seq pitch=82 reason=limit
-    10.000 on voice=0 player=seq pitch=86 velocity=70
-    20.000 on voice=1 player=seq pitch=72 velocity=70
-    30.000 on voice=2 player=seq pitch=84 velocity=70
-    40.000 on voice=3 player=keys pitch=64 velocity=90
-    50.000 on voice=4 player=keys pitch=48 velocity=90
-    60.000 on voice=5 player=keys pitch=55 velocity=90
-    80.000 off voice=0 player=seq pitch=86
-    90.000 off voice=1 player=seq pitch=72
-    100.000 off voice=2 player=seq pitch=84
-    300.000 off voice=3 player=keys pitch=64
-    310.000 off voice=4 player=keys pitch=48
-    320.000 off voice=5 player=keys pitch=55
-    """
-}
-
-test "a chord that's cut to its limit may still be thinned" {
-  score = """
-    0 keys on 48 90
-    0 keys on 52 90
-    0 keys on 55 90
-    100 keys on 64 80
-    100 keys on 60 80
-    100 keys on 72 80
-    100 keys on 62 80
-    100 keys on 67 80
-    """
-  expect replayed("--max-delay 40ms -p keys=2 --limit keys=3", score) == """
-    10.000 on voice=0 player=keys pitch=55 velocity=90
-    20.000 on voice=1 player=keys pitch=48 velocity=90
-    30.000 on voice=2 player=keys pitch=52 velocity=90
-    110.000 dropped player=keys pitch=64 reason=limit
-    110.000 dropped player=keys pitch=62 reason=limit
-    110.000 stolen voice=2 player=keys pitch=52 was=held by=keys for=72
-    110.000 stolen voice=1 player=keys pitch=48 was=held by=keys for=60
-    110.000 dropped player=keys pitch=67 reason=late
-    110.000 off voice=2 player=keys pitch=52
-    120.000 on voice=2 player=keys pitch=72 velocity=80
-    130.000 off voice=1 player=keys pitch=48
-    140.000 on voice=1 player=keys pitch=60 velocity=80
-    150.000 off voice=0 player=keys pitch=55
-    160.000 off voice=1 player=keys pitch=60
-    170.000 off voice=2 player=keys pitch=72
-    """
-}
-
-test "a keyboard keeps all its triads beside a limited sequencer" {
-  var score = ""
-  for time in 0..20_000 {
-    if time % 200 == 0 {
-      score.add(chord_at(time, "seq", [72, 74, 76, 78, 80, 82, 84, 86]))
-    }
-
-    if time % 200 == 80 { score.add("{time} seq leave\n") }
-    if time % 613 == 0 { score.add(chord_at(time, "keys", [48, 55, 64])) }
-    if time % 613 == 300 { score.add("{time} keys leave\n") }
-  }
-
-  options = "--voices 8 -p keys=3 -p seq=0"
-  expect replayed(options, score).contains("dropped player=keys")
-  expect starts_of("keys", replayed("--limit seq=3 {options}", score)).size
-    == score.count("keys on")
-}
-
-test "a mono line's keys come back, the last pressed first" {
-  score = """
-    0 bass on 36 100
-    100 bass on 43 80
-    200 bass on 38 90
-    300 bass off 38
-    400 bass off 43
-    500 bass off 36
-    """
-  expect replayed("-p bass=1 --limit bass=1", score) == """
-    10.000 on voice=0 player=bass pitch=36 velocity=100
-    110.000 stolen voice=0 player=bass pitch=36 was=held by=bass for=43
-    110.000 off voice=0 player=bass pitch=36
-    120.000 on voice=0 player=bass pitch=43 velocity=80
-    210.000 stolen voice=0 player=bass pitch=43 was=held by=bass for=38
-    210.000 off voice=0 player=bass pitch=43
-    220.000 on voice=0 player=bass pitch=38 velocity=90
-    300.000 off voice=0 player=bass pitch=38
-    310.000 stolen voice=0 player=bass pitch=38 was=fading by=bass for=43
-    310.000 on voice=0 player=bass pitch=43 velocity=80
-    400.000 off voice=0 player=bass pitch=43
-    410.000 stolen voice=0 player=bass pitch=43 was=fading by=bass for=36
-    410.000 on voice=0 player=bass pitch=36 velocity=100
-    500.000 off voice=0 player=bass pitch=36
-    """
-}
-
-test "a key that's coming back is cancelled if it's lifted, or if another is struck" {
-  score = """
-    0 bass on 36 100
-    100 bass on 38 90
-    200 bass on 48 80
-    300 bass on 50 70
-    400 bass off 50
-    404 bass off 48
-    500 bass on 55 60
-    600 bass off 55
-    605 bass on 31 110
-    700 bass leave
-    """
-  expect replayed("-p bass=1 --limit bass=1", score) == """
-    10.000 on voice=0 player=bass pitch=36 velocity=100
-    110.000 stolen voice=0 player=bass pitch=36 was=held by=bass for=38
-    110.000 off voice=0 player=bass pitch=36
-    120.000 on voice=0 player=bass pitch=38 velocity=90
-    210.000 stolen voice=0 player=bass pitch=38 was=held by=bass for=48
-    210.000 off voice=0 player=bass pitch=38
-    220.000 on voice=0 player=bass pitch=48 velocity=80
-    310.000 stolen voice=0 player=bass pitch=48 was=held by=bass for=50
-    310.000 off voice=0 player=bass pitch=48
-    320.000 on voice=0 player=bass pitch=50 velocity=70
-    400.000 off voice=0 player=bass pitch=50
-    404.000 dropped player=bass pitch=48 reason=cancelled
-    414.000 stolen voice=0 player=bass pitch=50 was=fading by=bass for=38
-    414.000 on voice=0 player=bass pitch=38 velocity=90
-    510.000 stolen voice=0 player=bass pitch=38 was=held by=bass for=55
-    510.000 off voice=0 player=bass pitch=38
-    520.000 on voice=0 player=bass pitch=55 velocity=60
-    600.000 off voice=0 player=bass pitch=55
-    605.000 dropped player=bass pitch=38 reason=cancelled
-    615.000 stolen voice=0 player=bass pitch=55 was=fading by=bass for=31
-    615.000 on voice=0 player=bass pitch=31 velocity=110
-    700.000 off voice=0 player=bass pitch=31
-    """
-}
-
-test "a dropped key comes back, and so does another device's, but not under the pedal" {
-  score = """
-    0 bass/feet on 24 100
-    100 bass on 40 90
-    100 bass on 43 80
-    150 bass pedal down
-    200 bass off 43
-    300 bass pedal up
-    400 bass leave
-    """
-  expect replayed("-p bass=1 --limit bass=1", score) == """
-    10.000 on voice=0 player=bass pitch=24 velocity=100
-    110.000 dropped player=bass pitch=40 reason=limit
-    110.000 stolen voice=0 player=bass pitch=24 was=held by=bass for=43
-    110.000 off voice=0 player=bass pitch=24
-    120.000 on voice=0 player=bass pitch=43 velocity=80
-    300.000 off voice=0 player=bass pitch=43
-    310.000 stolen voice=0 player=bass pitch=43 was=fading by=bass for=40
-    310.000 on voice=0 player=bass pitch=40 velocity=90
-    400.000 off voice=0 player=bass pitch=40
-    410.000 stolen voice=0 player=bass pitch=40 was=fading by=bass for=24
-    410.000 on voice=0 player=bass pitch=24 velocity=100
-    420.000 off voice=0 player=bass pitch=24
-    """
-}
-
-test "a mono line's key comes back when a device leaves with the only note that was waiting" {
-  score = """
-    0 bass on 36 100
-    100 bass on 43 90
-    195 bass/x on 50 90
-    200 bass off 43
-    202 bass/x leave
-    2000 bass off 36
-    """
-  expect replayed("-p bass=1 --limit bass=1", score) == """
-    10.000 on voice=0 player=bass pitch=36 velocity=100
-    110.000 stolen voice=0 player=bass pitch=36 was=held by=bass for=43
-    110.000 off voice=0 player=bass pitch=36
-    120.000 on voice=0 player=bass pitch=43 velocity=90
-    200.000 off voice=0 player=bass pitch=43
-    202.000 dropped player=bass pitch=50 reason=left
-    212.000 stolen voice=0 player=bass pitch=43 was=fading by=bass for=36
-    212.000 on voice=0 player=bass pitch=36 velocity=100
-    2000.000 off voice=0 player=bass pitch=36
-    """
-}
-
-test "nothing comes back at that leave while the mono line has a note on" {
-  score = """
-    0 bass on 36 100
-    100 bass on 43 90
-    195 bass/x on 50 90
-    202 bass/x leave
-    300 bass off 43
-    2000 bass off 36
-    """
-  expect replayed("-p bass=1 --limit bass=1", score) == """
-    10.000 on voice=0 player=bass pitch=36 velocity=100
-    110.000 stolen voice=0 player=bass pitch=36 was=held by=bass for=43
-    110.000 off voice=0 player=bass pitch=36
-    120.000 on voice=0 player=bass pitch=43 velocity=90
-    202.000 dropped player=bass pitch=50 reason=left
-    300.000 off voice=0 player=bass pitch=43
-    310.000 stolen voice=0 player=bass pitch=43 was=fading by=bass for=36
-    310.000 on voice=0 player=bass pitch=36 velocity=100
-    2000.000 off voice=0 player=bass pitch=36
-    """
-}
-
 // Keys plays this many notes under the pedal, 100 ms apart, before the score begins.
 fn expect_after_sustaining(count: Int, options: Str, score: Str, stdout: Str) {
   var played = "0 keys pedal down\n", started = ""

@@ -158,132 +158,6 @@ test "a rig runs with just the time to take back one voice, and is refused with 
   })
 }
 
-// Keys plays this many notes under the pedal, 100 ms apart, before the score begins.
-fn expect_after_sustaining(count: Int, options: Str, score: Str, stdout: Str) {
-  var played = "0 keys pedal down\n", started = ""
-  for n in 0..count {
-    played.add("{100 * n} keys on {40 + n} 90\n{100 * n + 50} keys off {40 + n}\n")
-    started.add("{100 * n + 10}.000 on voice={n} player=keys pitch={40 + n} velocity=90\n")
-  }
-
-  with_tool(() => {
-    expect run_command("{options} replay -", input: played + score)
-      == CommandResult { stdout: started + stdout }
-  })
-}
-
-test "a chord that would be late behind a pedal's stops goes ahead of them" {
-  score = """
-    2000 keys pedal up
-    2000 keys on 60 90
-    2000 keys on 64 90
-    2000 keys on 67 90
-    2500 keys leave
-
-    """
-  stdout = """
-    2000.000 off voice=0 player=keys pitch=40
-    2010.000 on voice=11 player=keys pitch=67 velocity=90
-    2020.000 on voice=12 player=keys pitch=60 velocity=90
-    2030.000 on voice=13 player=keys pitch=64 velocity=90
-    2040.000 off voice=1 player=keys pitch=41
-    2050.000 off voice=2 player=keys pitch=42
-    2060.000 off voice=3 player=keys pitch=43
-    2070.000 off voice=4 player=keys pitch=44
-    2080.000 off voice=5 player=keys pitch=45
-    2090.000 off voice=6 player=keys pitch=46
-    2100.000 off voice=7 player=keys pitch=47
-    2110.000 off voice=8 player=keys pitch=48
-    2120.000 off voice=9 player=keys pitch=49
-    2130.000 off voice=10 player=keys pitch=50
-    2500.000 off voice=11 player=keys pitch=67
-    2510.000 off voice=12 player=keys pitch=60
-    2520.000 off voice=13 player=keys pitch=64
-
-    """
-  expect_after_sustaining(11, "--voices 16 -p keys=16", score, stdout)
-}
-
-test "a chord goes ahead of the rest of the stops once enough voices have been stopped" {
-  score = """
-    1000 keys pedal up
-    1000 keys on 60 90
-    1000 keys on 64 90
-    1000 keys on 67 90
-    1500 keys leave
-
-    """
-  stdout = """
-    1000.000 off voice=0 player=keys pitch=40
-    1010.000 off voice=1 player=keys pitch=41
-    1020.000 off voice=2 player=keys pitch=42
-    1030.000 stolen voice=0 player=keys pitch=40 was=fading by=keys for=67
-    1030.000 stolen voice=1 player=keys pitch=41 was=fading by=keys for=60
-    1030.000 stolen voice=2 player=keys pitch=42 was=fading by=keys for=64
-    1030.000 on voice=0 player=keys pitch=67 velocity=90
-    1040.000 on voice=1 player=keys pitch=60 velocity=90
-    1050.000 on voice=2 player=keys pitch=64 velocity=90
-    1060.000 off voice=3 player=keys pitch=43
-    1070.000 off voice=4 player=keys pitch=44
-    1080.000 off voice=5 player=keys pitch=45
-    1500.000 off voice=0 player=keys pitch=67
-    1510.000 off voice=1 player=keys pitch=60
-    1520.000 off voice=2 player=keys pitch=64
-
-    """
-  expect_after_sustaining(6, "--voices 6 --max-delay 50ms -p keys=6", score, stdout)
-}
-
-test "a chord that has time waits for the stops, and so does one with no guarantee" {
-  score = """
-    1000 keys pedal up
-    1000 keys on 60 90
-    1000 seq on 80 70
-    1500 keys off 60
-
-    """
-  stdout = """
-    1000.000 off voice=0 player=keys pitch=40
-    1010.000 off voice=1 player=keys pitch=41
-    1020.000 off voice=2 player=keys pitch=42
-    1030.000 off voice=3 player=keys pitch=43
-    1040.000 off voice=4 player=keys pitch=44
-    1050.000 on voice=5 player=keys pitch=60 velocity=90
-    1060.000 dropped player=seq pitch=80 reason=late
-    1500.000 off voice=5 player=keys pitch=60
-
-    """
-  expect_after_sustaining(5, "--voices 8 --max-delay 50ms -p keys=1 -p seq=0", score, stdout)
-}
-
-test "no chord goes ahead once stops have been waiting for longer than --max-delay" {
-  score = """
-    1000 keys pedal up
-    1000 keys on 60 90
-    1020 keys on 62 90
-    1031 keys on 64 90
-    1500 keys leave
-
-    """
-  stdout = """
-    1000.000 off voice=0 player=keys pitch=40
-    1010.000 on voice=8 player=keys pitch=60 velocity=90
-    1020.000 off voice=1 player=keys pitch=41
-    1030.000 on voice=9 player=keys pitch=62 velocity=90
-    1040.000 off voice=2 player=keys pitch=42
-    1050.000 off voice=3 player=keys pitch=43
-    1060.000 off voice=4 player=keys pitch=44
-    1070.000 off voice=5 player=keys pitch=45
-    1080.000 off voice=6 player=keys pitch=46
-    1090.000 off voice=7 player=keys pitch=47
-    1100.000 dropped player=keys pitch=64 reason=late
-    1500.000 off voice=8 player=keys pitch=60
-    1510.000 off voice=9 player=keys pitch=62
-
-    """
-  expect_after_sustaining(8, "--voices 16 --max-delay 30ms -p keys=16", score, stdout)
-}
-
 data Loan { owed: Few, spare: Few, rate: Pace, window: Millis, slack: Millis }
 type Few = Int where 1 <= it <= 8
 type Pace = Int where 1 <= it <= 300

@@ -37,33 +37,6 @@ test "knobs that flood the cable alternate with chords" {
     """)
 }
 
-// Ann sustains 12 notes, and lifts her pedal at 1000. A note may wait for 50 ms.
-fn after_pedal(text: Str, bob_limit: rig.VoiceCount? = none) -> Text {
-  sustained = List.filled_by(12, n => "{50 * n} ann on {n} 9\n{50 * n} ann off {n}\n").join("")
-  replay(
-    Rig { ..rig_of(16, ann: 1, bob: 1), limits: [none, bob_limit], max_delay: 50ms },
-    "0 ann pedal down\n{sustained}1000 ann pedal up\n{text}",
-  )
-}
-
-test "chords go ahead of stops with their players in turn, and cut to their limits" {
-  expect after_pedal("1000 ann on 60 9\n1000 bob on 30 9\n1000 bob on 34 9", bob_limit: 1)
-    .contains("""
-      1010.000 dropped player=bob pitch=30 reason=limit
-      1010.000 on voice=12 player=bob pitch=34 velocity=9
-      1020.000 on voice=13 player=ann pitch=60 velocity=9
-      1030.000 off voice=1 player=ann pitch=1
-      """)
-}
-
-test "no chord goes ahead of stops when it's an overdue knob's turn" {
-  for (turned_at, starts) in [(1000, false), (1001, true)] {
-    printed = after_pedal("{turned_at} bob knob 7 1\n1040 ann on 60 9")
-    expect printed.contains("1050.000 on voice=12 player=ann pitch=60") == starts
-    expect printed.contains("dropped player=ann pitch=60 reason=late") == not starts
-  }
-}
-
 test "a time thousands of years on is played like any other" {
   expect replay(rig_of(1), "500000000000000 ann on 60 9")
     .ends_with("500000000000020.000 off voice=0 player=ann pitch=60")

@@ -1,18 +1,43 @@
-// Short performances, with all that the synthesizer and the record get from each.
+// How a score is read. What it then plays is tested in replays/, with a file for each kind of rule.
+import server/scenarios { CommandResult, run_command }
+import ./tool { replayed, with_tool }
 
-const names: List<Text> = ["ann", "bob"]
+with scenarios
 
-fn replay(rig: Rig, text: Str) -> Text {
-  var printed = ""
-  play(rig, parse(names, text), output => printed.add(output.line(names)))
-  printed.trim_end()
-}
+test "a score is replayed from a file or from standard input" {
+  score = "0 ann on 60 100\r\n\n# The end of the score lets go of the key.\n"
+  stdout = """
+    10.000 on voice=0 player=ann pitch=60 velocity=100
+    20.000 off voice=0 player=ann pitch=60
 
-fn rig_of(voices: rig.VoiceCount, ann: rig.Guarantee = 0, bob: rig.Guarantee = 0) -> Rig {
-  Rig { voices, guarantees: [ann, bob] }
+    """
+  with_tool(() => {
+    scenarios.write_file("song", score)
+    expect run_command("-p ann=1 replay song") == CommandResult { stdout }
+    expect run_command("replay - -p ann=1", input: score) == CommandResult { stdout }
+    expect run_command("-p ann=1 replay -") == CommandResult {}
+  })
 }
 
 test "a time thousands of years on is played like any other" {
-  expect replay(rig_of(1), "500000000000000 ann on 60 9")
+  expect replayed("--voices 1 -p ann=0", "500000000000000 ann on 60 9")
     .ends_with("500000000000020.000 off voice=0 player=ann pitch=60")
+}
+
+table BadScore | line: Str                    | message: Str {
+  short        | "9 ann"                      | "expected MILLISECONDS PLAYER EVENT"
+  time         | "-9 ann leave"               | "expected a whole number of milliseconds"
+  far          | "9000000000000000 ann leave" | "expected a whole number of milliseconds"
+  order        | "4 ann leave"                | "the time is before the previous line's"
+  player       | "9 bob leave"                | "no --player has that name"
+  level        | "9 ann off 128"              | "expected a number from 0 to 127"
+}
+
+test "a score with a mistake plays nothing" {
+  with_tool(
+    () => for bad in BadScore.all {
+      expect run_command("-p ann=1 replay -", input: "5 ann on 60 100\n{bad.line}")
+        == CommandResult { exit_code: 2, stderr: "voices: line 2: {bad.message}\n" }
+    }
+  )
 }

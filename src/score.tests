@@ -19,6 +19,34 @@ test "a score is replayed from a file or from standard input" {
   })
 }
 
+test "a score has comments, blank lines, several devices for a player and a velocity of 0" {
+  score = """
+    # Two pedals, and a key that's struck again.
+    0 keys/left pedal down
+    0 keys/right pedal down
+
+    0 keys on 60 90
+    50 keys on 60 0  # as off
+    100 keys/left pedal up
+    200 keys on 60 70
+    250 keys off 60
+    400 keys/right leave
+    900 keys knob 7 1
+    """
+  stdout = """
+    10.000 on voice=0 player=keys pitch=60 velocity=90
+    200.000 off voice=0 player=keys pitch=60
+    210.000 on voice=1 player=keys pitch=60 velocity=70
+    400.000 off voice=1 player=keys pitch=60
+    900.000 knob number=7 position=1
+
+    """
+  with_tool(() => {
+    scenarios.write_file("pedals.score", score)
+    expect run_command("-p keys=2 replay pedals.score") == CommandResult { stdout }
+  })
+}
+
 test "a time thousands of years on is played like any other" {
   expect replayed("--voices 1 -p ann=0", "500000000000000 ann on 60 9")
     .ends_with("500000000000020.000 off voice=0 player=ann pitch=60")
@@ -40,4 +68,12 @@ test "a score with a mistake plays nothing" {
         == CommandResult { exit_code: 2, stderr: "voices: line 2: {bad.message}\n" }
     }
   )
+}
+
+test "a line that's a millisecond out of order is refused by its number" {
+  score = "0 keys on 60 90\n100 keys off 60\n99 keys on 62 90\n"
+  with_tool(() => {
+    result = run_command("-p keys=2 replay -", input: score)
+    expect result.exit_code == 2 and result.stdout == "" and result.stderr.contains("line 3")
+  })
 }

@@ -38,6 +38,25 @@ test "a late chord steals nothing" {
     """
 }
 
+test "the oldest chord is dropped at once if more are waiting than could start in time" {
+  score = """
+    0 keys on 60 1
+    0 keys on 60 2
+    0 keys on 60 3
+    0 keys on 60 4
+    0 keys on 60 5
+    """
+  expect replayed("--max-delay 20ms -p keys=4", score) == """
+    0.000 dropped player=keys pitch=60 reason=late
+    0.000 on voice=0 player=keys pitch=60 velocity=2
+    10.000 off voice=0 player=keys pitch=60
+    20.000 on voice=1 player=keys pitch=60 velocity=3
+    30.000 off voice=1 player=keys pitch=60
+    40.000 dropped player=keys pitch=60 reason=late
+    40.000 dropped player=keys pitch=60 reason=late
+    """
+}
+
 test "a thinned chord keeps no more than its guarantee, and drops the rest in the order played" {
   score = chord_at(0, "keys", [64, 48, 72, 67, 60])
   expect replayed("--voices 5 --rate 30 -p keys=2", score) == """
@@ -136,6 +155,28 @@ test "a chord with no guarantee waits for a guaranteed one that's still inside i
     205.000 off voice=1 player=keys pitch=55
     215.000 off voice=2 player=keys pitch=48
     225.000 off voice=3 player=keys pitch=64
+    """
+}
+
+test "players with no guarantee keep their places while a guaranteed chord goes first" {
+  score = """
+    0 pad on 40 90
+    0 seq on 80 90
+    11 pad on 41 90
+    11 seq on 81 90
+    15 keys on 60 90
+    """
+  expect replayed("--voices 8 -p keys=1 -p pad=0 -p seq=0", score) == """
+    10.000 on voice=0 player=pad pitch=40 velocity=90
+    25.000 on voice=1 player=keys pitch=60 velocity=90
+    35.000 on voice=2 player=seq pitch=80 velocity=90
+    45.000 on voice=3 player=pad pitch=41 velocity=90
+    55.000 on voice=4 player=seq pitch=81 velocity=90
+    65.000 off voice=0 player=pad pitch=40
+    75.000 off voice=1 player=keys pitch=60
+    85.000 off voice=2 player=seq pitch=80
+    95.000 off voice=3 player=pad pitch=41
+    105.000 off voice=4 player=seq pitch=81
     """
 }
 

@@ -71,19 +71,35 @@ test "a note that has faded away isn't recorded as stolen" {
   }
 }
 
+test "a voice is stolen in the last millisecond of its fade, and only taken after that" {
+  score = """
+    0 keys on 60 90
+    100 keys off 60
+    389 bass on 40 90
+    500 bass off 40
+    790 keys on 62 90
+    """
+  expect replayed("--voices 1 -p keys=0 -p bass=0", score) == """
+    10.000 on voice=0 player=keys pitch=60 velocity=90
+    100.000 off voice=0 player=keys pitch=60
+    399.000 stolen voice=0 player=keys pitch=60 was=fading by=bass for=40
+    399.000 on voice=0 player=bass pitch=40 velocity=90
+    500.000 off voice=0 player=bass pitch=40
+    800.000 on voice=0 player=keys pitch=62 velocity=90
+    810.000 off voice=0 player=keys pitch=62
+    """
+}
+
 test "a note that fades away while the chord's earlier notes are sent isn't recorded as stolen" {
   // Ann's notes are heard until 400 and 410, and Bob's start 10 and 20 ms after he plays them.
   for (time, stolen) in [(389, 2), (390, 0)] {
-    printed = replayed(
-      "--voices 2 -p ann=0 -p bob=0",
+    score = """
+      0 ann on 60 9
+      0 ann on 64 9
+      100 ann leave
+      {time} bob on 40 9
+      {time} bob on 44 9
       """
-        0 ann on 60 9
-        0 ann on 64 9
-        100 ann leave
-        {time} bob on 40 9
-        {time} bob on 44 9
-        """,
-    )
-    expect printed.count("stolen") == stolen
+    expect replayed("--voices 2 -p ann=0 -p bob=0", score).count("stolen") == stolen
   }
 }

@@ -129,6 +129,10 @@ fn play_cues(rig: Rig, cues: [Cue], chords: [List<Int>]) -> Performance {
   Performance { rig, cues, chords, outputs }
 }
 
+// A message's time on the cable, rounded up to a microsecond. This doesn't call Rig.message_time,
+// or a slip there would move the judges' bounds with it.
+fn Performance.message_time(self) -> Duration { 1us * 1_000_000.ceil_div(@rig.rate) }
+
 fn Performance.started_at(self, id: Int) -> List<Duration> {
   @outputs.filter_map(output => {
     if output is :sent(at, :voice(:start(_, note))) and note.velocity == id { at } else { none }
@@ -218,7 +222,7 @@ fn Performance.judge_each_note(self) {
 // A note that's let go waits for at most one chord and for the other voices' stops, unless chords
 // go ahead. Only guaranteed ones do, and none begins once its stop has waited for --max-delay.
 fn Performance.judge_the_stop(self, start: Duration, let_go: Duration, stop: Duration) {
-  message_time = 1s / @rig.rate + 1us
+  message_time = @message_time()
   waits_from = max(start, let_go)
   var latest = let_go + @rig.max_delay + message_time * (@rig.voices + 1), has_stops_begun = false
   for output in @outputs {
@@ -246,7 +250,7 @@ fn Performance.expect_chord_under_way(self, note: Note, start: Duration, waits_f
   expect @cues[@cue_of(note)].at <= deadline
   for output in @outputs {
     :sent(at, message) = output else continue
-    if deadline - 1s / @rig.rate < at <= start {
+    if deadline - @message_time() < at <= start {
       expect message is :voice(:start(_, other)) and other.device.player == note.device.player
     }
   }
@@ -352,7 +356,7 @@ fn Performance.strikes(self, player: Int, from: Duration, to: Duration) -> List<
 // if its player had since played more than the cable could carry in time. And unless that chord
 // kept as many notes as its player is guaranteed, even one more would have been late.
 fn Performance.judge_the_late(self) {
-  message_time = 1us * 1_000_000.ceil_div(@rig.rate)
+  message_time = @message_time()
   var notes_on = List.filled(@rig.guarantees.size, 0)
   for output in @outputs {
     if output is :sent(_, :voice(:start(_, note))) { notes_on[note.device.player] += 1 }
@@ -380,7 +384,7 @@ fn Performance.judge_the_chords(self) {
     starts = chord.flat_map(id => @started_at(id))
     first = starts.min() else continue
     last = starts.max() else continue
-    expect last - first <= (1s / @rig.rate + 1us) * 2 * chord.size
+    expect last - first <= @message_time() * 2 * chord.size
     player = @outputs.filter_map(output => starter(output, first, first))
     if chord.any(id => @fates(id).has(:dropped(:late))) {
       expect starts.size <= @rig.guarantees[player[0]]
@@ -399,6 +403,7 @@ fn starter(output: Output, from: Duration, to: Duration) -> Int? {
   }
 }
 
+// The pace is judged by the rate itself, so that no rounding can excuse an overrun.
 fn Performance.judge_the_cable(self) {
   var turned = Map<Int, Int>(), reached = Map<Int, Int>(), previous = -1s
   for cue in @cues {
@@ -532,7 +537,7 @@ test "stops never cost a guaranteed chord that has voices and time" (setup: Setu
   performance = play_cues(rig, cues, [chord])
 
   // The cable may be in the middle of one stop when the chord's window ends.
-  message_time = 1us * 1_000_000.ceil_div(rig.rate)
+  message_time = performance.message_time()
   if rig.chord_window + max(message_time * size, 1ms * change.delay + message_time)
       <= rig.max_delay {
     expect chord.all(id => performance.started_at(id).size == 1)

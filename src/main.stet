@@ -107,12 +107,12 @@ fn replay(rig: Rig, names: [Text], path: Path?) -> u8 {
 fn main() -> u8 {
   options = cli.read<Options>("voices") catch e { return cli.report(e) }
   rig = options.rig()
-  if rig.most_owed() > 0 and delay_needed(rig, 1) is some(needed) {
+  if rig.most_to_take_back() > 0 and delay_needed(rig, 1) is some(needed) {
     cure: LogLine = "a --max-delay of {needed}ms or a higher --rate"
     return io.report(2, "voices: no guaranteed voice can be taken back in time without {cure}")
   }
 
-  if delay_needed(rig, rig.most_owed()) is some(needed) {
+  if delay_needed(rig, rig.most_to_take_back()) is some(needed) {
     cure: LogLine = "a --max-delay of {needed}ms"
     Log.line("voices: warning: one chord can't take back the largest guarantee without {cure}")
   }

@@ -204,7 +204,7 @@ pub fn Mixer.next_due(self) -> Duration? {
 
   // A stop is due as soon as the cable is free. So when the mixer rests, the synthesizer has just
   // those notes on that a key or a pedal is keeping on.
-  claim if @voices.commands_owed() > 0 { result == @cable_free_at }
+  claim if @voices.commands_pending() > 0 { result == @cable_free_at }
   claim if result is none {
     every at, voice in @voices.all {
       left_on(@voices.sent, at) == Int(voice is :on(note, _) and note.hold != :nothing)
@@ -259,7 +259,7 @@ pub fn Mixer.send(edit self, now: Duration) -> Message? {
   // A key comes back just when a mono line's note that was let go is stopped, and none is waiting.
   claim if result is some(:voice(:stop(_, note)))
       and (old @voices.unsent).is_empty()
-      and (old @voices).commands_owed() > 0
+      and (old @voices).commands_pending() > 0
       and not (old @waiting).has_note_by(note.device.player)
       and @has_key_to_bring_back(note.device.player) {
     @has_brought_back(old self, note.device.player)
@@ -290,7 +290,7 @@ pub fn Mixer.send(edit self, now: Duration) -> Message? {
 
   // Nothing goes ahead of the rest of a chord. Only a guaranteed chord that can't wait goes ahead
   // of the stop for a note that has been let go, and one always does.
-  claim if (old @voices).commands_owed() > 0 and now >= old @cable_free_at {
+  claim if (old @voices).commands_pending() > 0 and now >= old @cable_free_at {
     @pays_or_overtakes(old self, result, now)
   }
 
@@ -342,11 +342,11 @@ pub fn Mixer.take_losses(edit self) -> List<Loss> {
 // After that, chords and due knobs alternate.
 fn Mixer.choose_message(edit self, now: Duration) -> Message? {
   proved require now >= @cable_free_at
-  claim if (old @voices).commands_owed() > 0 { @pays_or_overtakes(old self, result, now) }
+  claim if (old @voices).commands_pending() > 0 { @pays_or_overtakes(old self, result, now) }
   claim @steals_fairly(old self) and @keeps_the_record(old self) and @keeps_chords_whole(old self)
   claim @follows_from(old self, result, now) and @takes_turns(old self, result, now)
   claim @honors_guarantees(old self, @commands_from(result), now)
-  claim if (old @voices).commands_owed() > 0 and not (old self).lets_chord_ahead(now) {
+  claim if (old @voices).commands_pending() > 0 and not (old self).lets_chord_ahead(now) {
     identical(@waiting, old @waiting)
   }
 

@@ -96,7 +96,7 @@ spec fn Mixer.follows_from(self, before: Mixer, message: Message?, now: Duration
   some(:voice(command)) = message else return identical(@voices, before.voices)
   if not before.voices.unsent.is_empty() {
     [command] + @voices.unsent == before.voices.unsent and @voices.all == before.voices.all
-  } else if before.voices.commands_owed() > 0 and not before.lets_chord_ahead(now) {
+  } else if before.voices.commands_pending() > 0 and not before.lets_chord_ahead(now) {
     ends_let_go_note(command, before.voices.all, @voices.all, now) and @voices.unsent.is_empty()
   } else {
     @has_begun_chord(before, [command] + @voices.unsent, now)
@@ -178,19 +178,20 @@ spec fn Mixer.has_overtaken(self, before: Mixer, commands: [Command], now: Durat
   }
 }
 
-// The message is one of the commands that were owed, unless a chord is to go ahead of them.
+// The message is one of the commands that were pending, unless a chord is to go ahead of them.
 spec fn Mixer.pays_or_overtakes(self, before: Mixer, message: Message?, now: Duration) -> Bool {
   if before.lets_chord_ahead(now) {
     message is some(:voice(:start(_, _))) and @has_overtaken(before, @commands_from(message), now)
   } else {
-    message is some(:voice(_)) and @voices.commands_owed() == before.voices.commands_owed() - 1
+    message is some(:voice(_))
+      and @voices.commands_pending() == before.voices.commands_pending() - 1
   }
 }
 
-// When no stop is owed, a chord that can be played waits for one knob at most, and a knob that has
-// waited for as long as a note may waits for one more chord at most.
+// When no command is pending, a chord that can be played waits for one knob at most, and a knob
+// that has waited for as long as a note may waits for one more chord at most.
 spec fn Mixer.takes_turns(self, before: Mixer, message: Message?, now: Duration) -> Bool {
-  if before.voices.commands_owed() > 0 {
+  if before.voices.commands_pending() > 0 {
     return @knob_went_last == (before.knob_went_last and not before.lets_chord_ahead(now))
   }
 

@@ -4,7 +4,7 @@ import ./losses { Loss, add_drops, times_dropped }
 import ./notes { Note, times_in }
 import ./rig { Rig }
 import ./stealing {
-  Voice, begun_count, count_free, fits, free_count, idle_count, is_fair, is_full, notes_on,
+  Voice, begun_count, fits, free_count, has_free_voices, idle_count, is_fair, is_full, notes_on,
 }
 import ./voices { Command, Voices, times_started }
 
@@ -65,7 +65,7 @@ pub fn is_urgent(rig: Rig, voices: Voices, chord: Chord, now: Duration) -> Bool 
   deadline = chord.played_at + rig.max_delay
   now + rig.message_time() * (size - 1) <= deadline
     and now + rig.message_time() * (voices.stop_count() + size - 1) > deadline
-    and size <= count_free(rig, voices.all, player)
+    and has_free_voices(rig, voices.all, player, size)
 }
 
 // Tries the chord on a copy of the voices, so that one that would be late steals nothing.

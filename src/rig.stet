@@ -46,12 +46,12 @@ expect Rig { voices: 1, guarantees: [], rate: 3 }.message_time() == 333_334us
 const timer_allowance = 1ms
 
 // The most voices that any player may have to take back. One who's alone lends nothing.
-pub fn Rig.most_owed(self) -> Guarantee {
+pub fn Rig.most_to_take_back(self) -> Guarantee {
   if @guarantees.size < 2 { 0 } else { @guarantees.max() else 0 }
 }
 
-expect Rig { voices: 4, guarantees: [1, 3] }.most_owed() == 3
-expect Rig { voices: 4, guarantees: [4] }.most_owed() == 0
+expect Rig { voices: 4, guarantees: [1, 3] }.most_to_take_back() == 3
+expect Rig { voices: 4, guarantees: [4] }.most_to_take_back() == 0
 
 // The least `max_delay` with which one chord can take back this many voices, on an idle cable. Each
 // takes a stop and then a start.

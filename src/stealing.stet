@@ -5,12 +5,13 @@ import ./rig { PlayerId, Rig }
 // A voice that's off goes on fading for a while. `since` is when it was turned on or off.
 pub type Voice = unused | off(Note, since: Duration) | on(Note, since: Duration)
 
-pub fn Voice.is_kept_by(self, player: PlayerId) -> Bool {
+// A voice only has an owner while a note is on.
+pub fn Voice.is_owned_by(self, player: PlayerId) -> Bool {
   self is :on(note, _) and note.device.player == player
 }
 
-// A voice stays a player's until another player's note is given it, even once it's silent.
-fn Voice.belongs_to(self, player: PlayerId) -> Bool {
+// A voice counts toward its last owner's limit, even once it's silent.
+fn Voice.was_last_owned_by(self, player: PlayerId) -> Bool {
   self is :on(note, _) | :off(note, _) and note.device.player == player
 }
 
@@ -89,7 +90,7 @@ pub fn choose(rig: Rig, voices: [Voice], player: PlayerId, now: Duration) -> Int
       }
     }
 
-    if only_own and not voice.belongs_to(player) { continue }
+    if only_own and not voice.was_last_owned_by(player) { continue }
     if not may_take(rig, voices, voice, player, now) { continue }
     if best is some(other) and voices[other].worth() <= voice.worth() { continue }
     best = at
@@ -112,7 +113,7 @@ fn middle_of_equals(voices: [Voice], at: Int) -> Int {
 
   :on(first, since) = voices[at] else return at
   rising = voices
-    .filter(voice => voice.is_kept_by(first.device.player) and voice.worth() == voices[at].worth())
+    .filter(voice => voice.is_owned_by(first.device.player) and voice.worth() == voices[at].worth())
     .sorted_by(voice => voice.pitch())
   spec equals = voices.filter(voice => is_equal(voice, first, since))
   prove is_permutation(equals, rising)
@@ -128,28 +129,29 @@ fn Voice.pitch(self) -> Int {
   if self is :on(note, _) { note.pitch } else { -1 }
 }
 
-// How many of the unused and stopped voices the player may take.
-pub fn count_free(rig: Rig, voices: [Voice], player: PlayerId) -> Int {
-  claim result == free_count(rig, voices, player)
+// Whether the player may take this many of the unused and stopped voices.
+pub fn has_free_voices(rig: Rig, voices: [Voice], player: PlayerId, count: Int) -> Bool {
+  claim result == (count <= free_count(rig, voices, player))
 
   idle = voices.count(voice => voice is not :on(_, _))
-  limit = rig.limit(player) else return idle
-  min(idle, max(limit - voices.count(voice => voice.is_kept_by(player)), 0))
+  limit = rig.limit(player) else return count <= idle
+  count <= min(idle, max(limit - voices.count(voice => voice.is_owned_by(player)), 0))
 }
 
 fn is_at_limit(rig: Rig, voices: [Voice], player: PlayerId) -> Bool {
-  rig.limit(player) is some(limit) and voices.count(voice => voice.belongs_to(player)) >= limit
+  rig.limit(player) is some(limit)
+    and voices.count(voice => voice.was_last_owned_by(player)) >= limit
 }
 
 fn may_take(rig: Rig, voices: [Voice], voice: Voice, player: PlayerId, now: Duration) -> Bool {
   :on(note, since) = voice else return true
   owner = note.device.player
-  kept = voices.count(each => each.is_kept_by(owner))
-  if owner != player { return kept > rig.guarantees[owner] }
+  owned = voices.count(each => each.is_owned_by(owner))
+  if owner != player { return owned > rig.guarantees[owner] }
 
   // A player who is still owed a voice takes it from someone else, and the notes of one chord,
   // which share their time, never steal from each other.
-  kept >= rig.guarantees[owner] and since != now
+  owned >= rig.guarantees[owner] and since != now
 }
 
 // Orders voices by how much they'd be missed. Among equals, the oldest is missed least.

@@ -139,12 +139,12 @@ pub fn Voices.has_command(self) -> Bool { not @unsent.is_empty() or @all.any(nee
 pub fn Voices.has_note_on(self, player: PlayerId) -> Bool {
   claim result == (notes_on(@all, player) > 0)
 
-  @all.any(voice => voice.is_kept_by(player))
+  @all.any(voice => voice.is_owned_by(player))
 }
 
 // How many notes have been let go, and wait for their stops.
 pub fn Voices.stop_count(self) -> Int {
-  claim result == @commands_owed() - @unsent.size
+  claim result == @commands_pending() - @unsent.size
 
   @all.count(needs_stop)
 }
@@ -172,7 +172,7 @@ pub fn Voices.next_command(edit self, now: Duration) -> Command? {
 
   claim if is_all_let_go(old @all) { is_all_let_go(@all) }
   claim (result is not none) == (old self).has_command()
-  claim @commands_owed() == (old self).commands_owed() - Int(result is not none)
+  claim @commands_pending() == (old self).commands_pending() - Int(result is not none)
   claim @commands_to_silence() == (old self).commands_to_silence() - Int(result is not none)
 
   if not @unsent.is_empty() {
@@ -217,7 +217,7 @@ pub spec fn Voices.commands_to_silence(self) -> Int {
 }
 
 // The rest of the chord that has begun, and a stop for each note that has been let go.
-pub spec fn Voices.commands_owed(self) -> Int {
+pub spec fn Voices.commands_pending(self) -> Int {
   @unsent.size + @all.count(voice => voice is :on(note, _) and note.hold == :nothing)
 }
 

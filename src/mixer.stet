@@ -7,8 +7,8 @@ import ./knobs { Knobs, Setting }
 import ./losses { Loss, add_drops, times_dropped }
 import ./notes { Device, Hold, Level, Note, Release, times_in }
 import ./plans {
-  cannot_wait, has_room, has_time, is_in_time, is_played, is_urgent, keeps_guaranteed_notes,
-  plan_chord, records_thefts, starts_freely,
+  can_start_freely, cannot_wait_for_stops, has_room, has_time, is_in_time, is_late_after_stops,
+  is_played, keeps_guaranteed_notes, plan_chord, records_thefts, starts_freely,
 }
 import ./rig { PlayerId, Rig }
 import ./stealing { could_spare, fits, notes_on, owner_of }
@@ -288,10 +288,10 @@ pub fn Mixer.send(edit self, now: Duration) -> Message? {
     identical(self, old self)
   }
 
-  // Nothing goes ahead of the rest of a chord. Only a guaranteed chord that can't wait goes ahead
-  // of the stop for a note that has been let go, and one always does.
+  // Nothing goes ahead of the rest of a chord. Only an urgent chord goes ahead of the stop for a
+  // note that has been let go, and one always does.
   claim if (old @voices).commands_pending() > 0 and now >= old @cable_free_at {
-    @pays_or_overtakes(old self, result, now)
+    @sends_pending_or_urgent(old self, result, now)
   }
 
   // No chord begins ahead of stops that have been waiting for longer than a note may.
@@ -338,15 +338,15 @@ pub fn Mixer.take_losses(edit self) -> List<Loss> {
   replace(edit @losses, [])
 }
 
-// The rest of a chord goes first, and then stops, unless a guaranteed chord can't wait for them.
+// The rest of a chord goes first, and then stops, unless an urgent chord goes ahead of them.
 // After that, chords and due knobs alternate.
 fn Mixer.choose_message(edit self, now: Duration) -> Message? {
   proved require now >= @cable_free_at
-  claim if (old @voices).commands_pending() > 0 { @pays_or_overtakes(old self, result, now) }
+  claim if (old @voices).commands_pending() > 0 { @sends_pending_or_urgent(old self, result, now) }
   claim @steals_fairly(old self) and @keeps_the_record(old self) and @keeps_chords_whole(old self)
   claim @follows_from(old self, result, now) and @takes_turns(old self, result, now)
   claim @honors_guarantees(old self, @commands_from(result), now)
-  claim if (old @voices).commands_pending() > 0 and not (old self).lets_chord_ahead(now) {
+  claim if (old @voices).commands_pending() > 0 and not (old self).is_urgent_chord_next(now) {
     identical(@waiting, old @waiting)
   }
 
@@ -391,7 +391,7 @@ fn Mixer.begin_chord(edit self, now: Duration) {
   claim if (old @voices).stop_count() == 0 {
     if (old self).has_playable_chord(now) { not @voices.unsent.is_empty() }
   } else if (old self).has_urgent_chord(now) {
-    @has_overtaken(old self, @voices.unsent, now) and not @voices.unsent.is_empty()
+    @has_begun_urgent_chord(old self, @voices.unsent, now) and not @voices.unsent.is_empty()
   } else {
     identical(self, old self)
   }
@@ -411,7 +411,7 @@ fn Mixer.begin_chord(edit self, now: Duration) {
 
     invariant if has_stops and @voices.unsent.is_empty() { identical(self, old self) }
     invariant if has_stops and not @voices.unsent.is_empty() {
-      @has_overtaken(old self, @voices.unsent, now)
+      @has_begun_urgent_chord(old self, @voices.unsent, now)
     }
 
     invariant @steals_fairly(old self) and @keeps_the_record(old self)
@@ -423,7 +423,11 @@ fn Mixer.begin_chord(edit self, now: Duration) {
     }
 
     next = if has_stops {
-      @waiting.take_guaranteed(@rig, now, offered => is_urgent(@rig, @voices, offered, now))
+      @waiting.take_guaranteed(
+        @rig,
+        now,
+        offered => cannot_wait_for_stops(@rig, @voices, offered, now),
+      )
     } else {
       @waiting.take_complete(@rig, now)
     }
@@ -442,7 +446,7 @@ fn Mixer.begin_chord(edit self, now: Duration) {
     prove chord.is_cut_from(whole, @rig) and is_in_time(@rig, whole, @voices.unsent, now)
     prove is_played(@rig, old @voices.all, @voices.all, chord, @voices.unsent, @losses, now)
 
-    // This saves the invariant on `has_overtaken` a long search.
+    // This saves the invariant on `has_begun_urgent_chord` a long search.
     prove if has_stops {
       (old self).is_urgent(whole, now)
         and starts_freely(@rig, old @voices.all, @voices.all, whole, @voices.unsent)

@@ -90,13 +90,14 @@ spec fn Mixer.keeps_chords_whole(self, before: Mixer) -> Bool {
   }
 }
 
-// A command to a voice is the next of the chord that has begun, or else the stop for a note that
-// was let go, or else the first of a new chord.
+// A command to a voice is the next of the chord that has begun, if there's one. Otherwise it's the
+// stop for a note that was let go, or the first of a new chord if no stop is waiting or an urgent
+// chord is next.
 spec fn Mixer.follows_from(self, before: Mixer, message: Message?, now: Duration) -> Bool {
   some(:voice(command)) = message else return identical(@voices, before.voices)
   if not before.voices.unsent.is_empty() {
     [command] + @voices.unsent == before.voices.unsent and @voices.all == before.voices.all
-  } else if before.voices.commands_pending() > 0 and not before.lets_chord_ahead(now) {
+  } else if before.voices.commands_pending() > 0 and not before.is_urgent_chord_next(now) {
     ends_let_go_note(command, before.voices.all, @voices.all, now) and @voices.unsent.is_empty()
   } else {
     @has_begun_chord(before, [command] + @voices.unsent, now)
@@ -153,35 +154,49 @@ spec fn Mixer.times_the_stops(self, before: Mixer, now: Duration) -> Bool {
   @stops_since == if before.voices.stop_count() == 0 { now } else { before.stops_since }
 }
 
+// An urgent chord is a guaranteed player's next. Its window has ended, and it can start whole and
+// in time on unused or stopped voices, but it would be late after the waiting stops.
 spec fn Mixer.is_urgent(self, chord: Chord, now: Duration) -> Bool {
   @waiting.is_offered(@rig, chord, now)
-    and cannot_wait(@rig, @voices.all, @voices.stop_count(), chord, now)
+    and can_start_freely(@rig, @voices.all, chord, now)
+    and is_late_after_stops(@rig, @voices.stop_count(), chord, now)
 }
 
-// Whether a guaranteed chord can't wait for the stops, and they still can.
+// Whether a chord is urgent, and the stops can still wait for it.
 spec fn Mixer.has_urgent_chord(self, now: Duration) -> Bool {
   now - @stops_since <= @rig.max_delay and any chord: Chord { @is_urgent(chord, now) }
 }
 
 // Whether such a chord is to go next: no other is under way, and it's no overdue knob's turn.
-spec fn Mixer.lets_chord_ahead(self, now: Duration) -> Bool {
+spec fn Mixer.is_urgent_chord_next(self, now: Duration) -> Bool {
   @voices.unsent.is_empty()
     and (@knob_went_last or not @is_knob_overdue(now))
     and @has_urgent_chord(now)
 }
 
-// The commands start such a chord, whole, on voices that were unused or stopped.
-spec fn Mixer.has_overtaken(self, before: Mixer, commands: [Command], now: Duration) -> Bool {
+// The commands start an urgent chord, whole, on voices that were unused or stopped.
+spec fn Mixer.has_begun_urgent_chord(
+  self,
+  before: Mixer,
+  commands: [Command],
+  now: Duration,
+) -> Bool {
   any chord: Chord {
     before.is_urgent(chord, now)
       and starts_freely(before.rig, before.voices.all, @voices.all, chord, commands)
   }
 }
 
-// The message is one of the commands that were pending, unless a chord is to go ahead of them.
-spec fn Mixer.pays_or_overtakes(self, before: Mixer, message: Message?, now: Duration) -> Bool {
-  if before.lets_chord_ahead(now) {
-    message is some(:voice(:start(_, _))) and @has_overtaken(before, @commands_from(message), now)
+// The message is one of the commands that were pending, unless an urgent chord is next.
+spec fn Mixer.sends_pending_or_urgent(
+  self,
+  before: Mixer,
+  message: Message?,
+  now: Duration,
+) -> Bool {
+  if before.is_urgent_chord_next(now) {
+    message is some(:voice(:start(_, _)))
+      and @has_begun_urgent_chord(before, @commands_from(message), now)
   } else {
     message is some(:voice(_))
       and @voices.commands_pending() == before.voices.commands_pending() - 1
@@ -192,7 +207,7 @@ spec fn Mixer.pays_or_overtakes(self, before: Mixer, message: Message?, now: Dur
 // that has waited for as long as a note may waits for one more chord at most.
 spec fn Mixer.takes_turns(self, before: Mixer, message: Message?, now: Duration) -> Bool {
   if before.voices.commands_pending() > 0 {
-    return @knob_went_last == (before.knob_went_last and not before.lets_chord_ahead(now))
+    return @knob_went_last == (before.knob_went_last and not before.is_urgent_chord_next(now))
   }
 
   is_knob_overdue = before.is_knob_overdue(now)

@@ -57,8 +57,10 @@ pub fn plan_chord(rig: Rig, voices: Voices, chord: Chord, now: Duration) -> Plan
 
 // Whether the chord, cut to its limit, can start whole and in time on unused or stopped voices, but
 // would be late if the waiting stops went first.
-pub fn is_urgent(rig: Rig, voices: Voices, chord: Chord, now: Duration) -> Bool {
-  claim result == cannot_wait(rig, voices.all, voices.stop_count(), chord, now)
+pub fn cannot_wait_for_stops(rig: Rig, voices: Voices, chord: Chord, now: Duration) -> Bool {
+  claim result
+    == (can_start_freely(rig, voices.all, chord, now)
+      and is_late_after_stops(rig, voices.stop_count(), chord, now))
 
   player = chord.notes[0].device.player
   size = min(chord.notes.size, rig.limit(player) else chord.notes.size)
@@ -279,21 +281,14 @@ spec fn can_start(rig: Rig, voices: [Voice], chord: Chord, count: Int, now: Dura
 }
 
 // Whether all of the chord that its limit allows can start in time, on unused or stopped voices.
-spec fn can_start_freely(rig: Rig, voices: [Voice], chord: Chord, now: Duration) -> Bool {
+pub spec fn can_start_freely(rig: Rig, voices: [Voice], chord: Chord, now: Duration) -> Bool {
   allowed_size(rig, chord) <= free_count(rig, voices, chord.player())
     and time_of(rig, allowed_size(rig, chord) - 1, now) <= chord.played_at + rig.max_delay
 }
 
-// Whether it can do that now, but would be late after this many stops.
-pub spec fn cannot_wait(
-  rig: Rig,
-  voices: [Voice],
-  stops: Int,
-  chord: Chord,
-  now: Duration,
-) -> Bool {
-  can_start_freely(rig, voices, chord, now)
-    and time_of(rig, stops + allowed_size(rig, chord) - 1, now) > chord.played_at + rig.max_delay
+// Whether all of the chord that its limit allows would be late, if this many stops went first.
+pub spec fn is_late_after_stops(rig: Rig, stops: Int, chord: Chord, now: Duration) -> Bool {
+  time_of(rig, stops + allowed_size(rig, chord) - 1, now) > chord.played_at + rig.max_delay
 }
 
 // The commands start all of the chord that its limit allows, and disturb no note that's on.

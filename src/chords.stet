@@ -211,7 +211,7 @@ fn Waiting.has_notes(self, rig: Rig, guaranteed: Bool) -> Bool {
   false
 }
 
-// Returns the earliest time that `take_complete` has a chord, or none if no note is waiting.
+// Returns the earliest time that `next_player` finds someone, or none if no note is waiting.
 pub fn Waiting.next_due(self, rig: Rig) -> Duration? {
   claim (result is none) == @is_empty()
   claim every chord: Chord {
@@ -237,89 +237,78 @@ pub fn Waiting.next_due(self, rig: Rig) -> Duration? {
   earliest
 }
 
-// Removes and returns the oldest chord of the next player in turn who has a complete one. While
-// any player with a guarantee has a note waiting, those without have no turn.
-pub fn Waiting.take_complete(edit self, rig: Rig, now: Duration) -> Chord? {
-  claim if (old self).is_empty() { result is none and @is_empty() }
-  claim if result is some(chord) { chord.notes.size > 0 and chord.is_by(chord.player()) }
-  claim @has_given_up(result, old self, rig)
-  claim if result is some(chord) { not (old self).holds_back(rig, chord) }
+// Returns the next player in turn whose oldest chord is complete. While any player with a guarantee
+// has a note waiting, those without have no turn.
+pub fn Waiting.next_player(self, rig: Rig, now: Duration) -> PlayerId? {
+  claim if result is some(player) {
+    @oldest(player) is some(chord) and not @holds_back(rig, chord)
+  }
 
-  // A chord whose window has ended is taken, unless another player's goes first.
+  // A chord whose window has ended has its turn, unless another player's goes first.
   claim every chord: Chord {
-    if (old self).is_next(chord)
-        and not (old self).holds_back(rig, chord)
+    if @is_next(chord)
+        and not @holds_back(rig, chord)
         and chord.played_at + rig.chord_window <= now {
-      result is some(taken) and (taken == chord or @is_next(chord))
+      result is not none
     }
   }
 
   guaranteed = @has_notes(rig, guaranteed: true)
   first = if guaranteed { @first_guaranteed } else { @first_unguaranteed }
-  for offset in 0..@queues.size {
-    invariant identical(self, old self)
-    invariant every player, queue in @queues {
-      if turns_before(player, first, @queues.size) < offset and queue.size > 0 {
-        rig.has_guarantee(player) != guaranteed or now < queue[0].played_at + rig.chord_window
-      }
-    }
-
-    prove every player in 0..@queues.size {
-      (turns_before(player, first, @queues.size) == offset)
-        == (player == (first + offset) % @queues.size)
-    }
-
-    player = (first + offset) % @queues.size
-    if rig.has_guarantee(player) != guaranteed { continue }
-
-    edit queue = @queues[player]
-    if complete_at(rig, queue) is some(time) and time <= now { return queue.pop_front() }
-  }
-
-  none
+  first_in_turn(first, @queues.size, player => {
+    rig.has_guarantee(player) == guaranteed
+      and complete_at(rig, @queues[player]) is some(time)
+      and time <= now
+  })
 }
 
-// Removes and returns the oldest chord of the next guaranteed player in turn, among those chords
-// whose window has ended and that pass the test.
-pub fn Waiting.take_guaranteed(
-  edit self,
+// Returns the next guaranteed player in turn whose oldest chord's window has ended, if that chord
+// passes the test.
+//
+// Unlike `next_player`, this passes over a chord that a repeated pitch has completed early. Sending
+// one early delays no stop there. Here it would, and the rule in NOTES.md only lets a chord go
+// ahead of stops once its window has ended.
+pub fn Waiting.next_guaranteed_player(
+  self,
   rig: Rig,
   now: Duration,
   is_wanted: fn(Chord) -> Bool,
-) -> Chord? {
-  claim if result is some(chord) {
-    chord.is_by(chord.player()) and (old self).is_offered(rig, chord, now) and is_wanted(chord)
+) -> PlayerId? {
+  claim if result is some(player) {
+    @oldest(player) is some(chord) and @is_offered(rig, chord, now) and is_wanted(chord)
   } else {
-    identical(self, old self) and every chord: Chord {
+    every chord: Chord {
       if @is_offered(rig, chord, now) { not is_wanted(chord) }
     }
   }
 
-  claim @has_given_up(result, old self, rig)
+  first_in_turn(@first_guaranteed, @queues.size, player => {
+    rig.has_guarantee(player)
+      and @queues[player].first() is some(chord)
+      and chord.played_at + rig.chord_window <= now
+      and is_wanted(chord)
+  })
+}
 
-  for offset in 0..@queues.size {
-    invariant identical(self, old self)
-    invariant every player, queue in @queues {
-      if turns_before(player, @first_guaranteed, @queues.size) < offset and queue.size > 0 {
-        not rig.has_guarantee(player)
-          or now < queue[0].played_at + rig.chord_window
-          or not is_wanted(queue[0])
-      }
+// Goes once round the players, beginning with `first`, and returns the first who passes the test.
+fn first_in_turn(first: PlayerId, players: Size, is_ready: fn(PlayerId) -> Bool) -> PlayerId? {
+  claim if result is some(player) {
+    player < players and is_ready(player)
+  } else {
+    every player in 0..players { not is_ready(player) }
+  }
+
+  for offset in 0..players {
+    invariant every player in 0..players {
+      if turns_before(player, first, players) < offset { not is_ready(player) }
     }
 
-    prove every player in 0..@queues.size {
-      (turns_before(player, @first_guaranteed, @queues.size) == offset)
-        == (player == (@first_guaranteed + offset) % @queues.size)
+    prove every player in 0..players {
+      (turns_before(player, first, players) == offset) == (player == (first + offset) % players)
     }
 
-    player = (@first_guaranteed + offset) % @queues.size
-    edit queue = @queues[player]
-    if rig.has_guarantee(player)
-        and queue.first() is some(chord)
-        and chord.played_at + rig.chord_window <= now
-        and is_wanted(chord) {
-      return queue.pop_front()
-    }
+    player = (first + offset) % players
+    if is_ready(player) { return player }
   }
 
   none
@@ -334,6 +323,18 @@ spec fn turns_before(player: Int, first: Int, players: Int) -> Int {
   } else {
     player + players - first % players
   }
+}
+
+// Removes and returns the player's oldest chord.
+pub fn Waiting.take_oldest(edit self, player: PlayerId) -> Chord {
+  proved require @has_note_by(player)
+  claim result == (old self).oldest(player) and result.is_by(player)
+  claim every rig: Rig { @has_given_up(result, old self, rig) }
+  claim every chord: Chord {
+    if (old self).is_next(chord) { result == chord or @is_next(chord) }
+  }
+
+  @queues[player].pop_front() else panic("the player has a chord waiting")
 }
 
 // Sends a player who has used the cable to the back of the line. Those who were held back for them
@@ -450,6 +451,10 @@ pub spec fn Waiting.has_note_by(self, player: Int) -> Bool {
   0 <= player < @queues.size and @queues[player].size > 0
 }
 
+pub spec fn Waiting.oldest(self, player: Int) -> Chord? {
+  if @has_note_by(player) { @queues[player][0] } else { none }
+}
+
 pub spec fn Waiting.is_empty(self) -> Bool {
   every queue in @queues { queue.size == 0 }
 }
@@ -477,13 +482,13 @@ pub spec fn Waiting.is_offered(self, rig: Rig, chord: Chord, now: Duration) -> B
   @is_next(chord) and guarantee_of(rig, chord) > 0 and chord.played_at + rig.chord_window <= now
 }
 
-// The chord that was taken, if any, has left its queue whole, and all the others are still there.
-spec fn Waiting.has_given_up(self, taken: Chord?, before: Waiting, rig: Rig) -> Bool {
+// The chord that was taken has left its queue whole, and all the others are still there.
+spec fn Waiting.has_given_up(self, taken: Chord, before: Waiting, rig: Rig) -> Bool {
   (every note: Note {
-    if @has(note) or (taken is some(chord) and chord.notes.has(note)) { before.has(note) }
+    if @has(note) or taken.notes.has(note) { before.has(note) }
   })
     and (every note: Note {
-      @times_in(note) + times_in(notes_of(taken), note) == before.times_in(note)
+      @times_in(note) + times_in(taken.notes, note) == before.times_in(note)
     })
     and (every chord: Chord {
       if @has_chord(chord) or taken == chord { before.has_chord(chord) }

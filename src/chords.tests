@@ -10,6 +10,11 @@ fn pitches(chord: Chord?) -> List<Int> {
   if chord is some(found) { found.notes.map(each => Int(each.pitch)) } else { [] }
 }
 
+// Takes the chord whose turn it is, as the mixer does.
+fn Waiting.take_complete(edit self, rig: Rig, now: Duration) -> Chord? {
+  @take_oldest(try @next_player(rig, now))
+}
+
 test "notes within the window of the first make one chord, which waits for the window to end" {
   var waiting = Waiting(duo)
   for (pitch, time) in [(60, 0ms), (64, 4ms)] { _ = waiting.add(duo, note(pitch), time) }

@@ -355,7 +355,9 @@ fn Mixer.choose_message(edit self, now: Duration) -> Message? {
     @messages_left() < (old self).messages_left()
   }
 
-  if @voices.unsent.is_empty() and (@knob_went_last or not @is_knob_due(now)) { @begin_chord(now) }
+  if @voices.unsent.is_empty() and (@knob_went_last or not @is_knob_due(now)) {
+    if @voices.stop_count() == 0 { @begin_next_chord(now) } else { @begin_urgent_chord(now) }
+  }
 
   if @voices.next_command(now) is some(command) { return :voice(command) }
   if not @is_knob_due(now) { return none }
@@ -373,89 +375,72 @@ fn Mixer.knob_due(self) -> Duration? {
 
 fn Mixer.is_knob_due(self, now: Duration) -> Bool { @knob_due() is some(due) and due <= now }
 
-// Gives voices to the next chord that can sound, and drops those before it that can't. While stops
-// are waiting, only an urgent chord has a turn, and only until they've waited as long as a note
-// may.
-fn Mixer.begin_chord(edit self, now: Duration) {
+// Gives voices to the next chord that can sound, and drops those before it that can't.
+fn Mixer.begin_next_chord(edit self, now: Duration) {
   proved require @voices.unsent.is_empty()
-  claim @voices.sent == old @voices.sent
-  claim if @is_shutting_down { identical(@voices, old @voices) }
-  claim @steals_fairly(old self) and @keeps_the_record(old self) and @keeps_chords_whole(old self)
-  claim if @voices.unsent.is_empty() {
-    identical(@voices, old @voices)
-  } else {
-    @has_begun_chord(old self, @voices.unsent, now)
-  }
+  claim @gives_fair_turns(old self, now)
+  claim if (old self).has_playable_chord(now) { not @voices.unsent.is_empty() }
 
-  claim @honors_guarantees(old self, @voices.unsent, now)
-  claim if (old @voices).stop_count() == 0 {
-    if (old self).has_playable_chord(now) { not @voices.unsent.is_empty() }
-  } else if (old self).has_urgent_chord(now) {
+  while @voices.unsent.is_empty() {
+    invariant @gives_fair_turns(old self, now)
+    invariant if (old self).has_playable_chord(now) and @voices.unsent.is_empty() {
+      @has_playable_chord(now)
+    }
+
+    player = @waiting.next_player(@rig, now) else return
+    @give_turn(player, now)
+  }
+}
+
+// Lets an urgent chord go ahead of the waiting stops, until they've waited as long as a note may.
+fn Mixer.begin_urgent_chord(edit self, now: Duration) {
+  proved require @voices.unsent.is_empty()
+  claim @gives_fair_turns(old self, now)
+  claim if (old self).has_urgent_chord(now) {
     @has_begun_urgent_chord(old self, @voices.unsent, now) and not @voices.unsent.is_empty()
   } else {
     identical(self, old self)
   }
 
-  claim @knob_went_last == (old @knob_went_last and @voices.unsent.is_empty())
+  if now - @stops_since > @rig.max_delay { return }
 
-  has_stops = @voices.stop_count() > 0
-  if has_stops and now - @stops_since > @rig.max_delay { return }
+  player = @waiting.next_guaranteed_player(@rig, now, chord => {
+    cannot_wait_for_stops(@rig, @voices, chord, now)
+  }) else return
 
-  while @voices.unsent.is_empty() {
-    invariant @knob_went_last == (old @knob_went_last and @voices.unsent.is_empty())
-    invariant if not has_stops
-        and (old self).has_playable_chord(now)
-        and @voices.unsent.is_empty() {
-      @has_playable_chord(now)
-    }
+  @give_turn(player, now)
+}
 
-    invariant if has_stops and @voices.unsent.is_empty() { identical(self, old self) }
-    invariant if has_stops and not @voices.unsent.is_empty() {
-      @has_begun_urgent_chord(old self, @voices.unsent, now)
-    }
+// Gives voices to as much of the player's oldest chord as can sound, and drops the rest. It only
+// counts as their turn if a note starts.
+fn Mixer.give_turn(edit self, player: PlayerId, now: Duration) {
+  proved require @voices.unsent.is_empty()
+  proved require @waiting.oldest(player) is some(oldest) and not @waiting.holds_back(@rig, oldest)
+  claim @gives_fair_turns(old self, now)
+  claim if (old self).has_playable_chord(now) and @voices.unsent.is_empty() {
+    @has_playable_chord(now)
+  }
 
-    invariant @steals_fairly(old self) and @keeps_the_record(old self)
-    invariant @keeps_chords_whole(old self) and @honors_guarantees(old self, @voices.unsent, now)
-    invariant if @voices.unsent.is_empty() {
-      identical(@voices, old @voices)
-    } else {
-      @has_begun_chord(old self, @voices.unsent, now)
-    }
+  claim if (old @waiting).oldest(player) is some(oldest) and (old self).is_urgent(oldest, now) {
+    starts_freely(@rig, old @voices.all, @voices.all, oldest, @voices.unsent)
+      and not @voices.unsent.is_empty()
+  }
 
-    next = if has_stops {
-      @waiting.take_guaranteed(
-        @rig,
-        now,
-        offered => cannot_wait_for_stops(@rig, @voices, offered, now),
-      )
-    } else {
-      @waiting.take_complete(@rig, now)
-    }
+  var chord = @waiting.take_oldest(player)
+  spec whole = chord
+  prove (old @waiting).has_chord(whole)
+  add_drops(edit @losses, chord.cut_to_limit(@rig), :limit, now)
+  plan = plan_chord(@rig, @voices, chord, now)
+    else return add_drops(edit @losses, chord.notes, :late, now)
 
-    var chord = next else return
-    spec whole = chord
-    prove (old @waiting).has_chord(whole)
-    add_drops(edit @losses, chord.cut_to_limit(@rig), :limit, now)
-    plan = plan_chord(@rig, @voices, chord, now) else {
-      add_drops(edit @losses, chord.notes, :late, now)
-      continue
-    }
+  @voices = plan.voices
+  @losses += plan.losses
+  prove chord.is_cut_from(whole, @rig) and is_in_time(@rig, whole, @voices.unsent, now)
+  prove is_played(@rig, old @voices.all, @voices.all, chord, @voices.unsent, @losses, now)
 
-    @voices = plan.voices
-    @losses += plan.losses
-    prove chord.is_cut_from(whole, @rig) and is_in_time(@rig, whole, @voices.unsent, now)
-    prove is_played(@rig, old @voices.all, @voices.all, chord, @voices.unsent, @losses, now)
-
-    // This saves the invariant on `has_begun_urgent_chord` a long search.
-    prove if has_stops {
-      (old self).is_urgent(whole, now)
-        and starts_freely(@rig, old @voices.all, @voices.all, whole, @voices.unsent)
-    }
-
-    if not @voices.unsent.is_empty() {
-      @waiting.end_turn(@rig, chord.notes[0].device.player)
-      @knob_went_last = false
-    }
+  if not @voices.unsent.is_empty() {
+    @waiting.end_turn(@rig, player)
+    @knob_went_last = false
   }
 }
 

@@ -130,6 +130,23 @@ spec fn Mixer.honors_guarantees(self, before: Mixer, commands: [Command], now: D
   }
 }
 
+// What holds however many chords have had their turn. One at most has begun, by all the rules, and
+// the voices are otherwise as they were.
+spec fn Mixer.gives_fair_turns(self, before: Mixer, now: Duration) -> Bool {
+  @voices.sent == before.voices.sent
+    and (if @is_shutting_down { identical(@voices, before.voices) })
+    and @steals_fairly(before)
+    and @keeps_the_record(before)
+    and @keeps_chords_whole(before)
+    and @honors_guarantees(before, @voices.unsent, now)
+    and @knob_went_last == (before.knob_went_last and @voices.unsent.is_empty())
+    and if @voices.unsent.is_empty() {
+      identical(@voices, before.voices)
+    } else {
+      @has_begun_chord(before, @voices.unsent, now)
+    }
+}
+
 // The message's command to a voice, if it has one, and the rest of that chord.
 spec fn Mixer.commands_from(self, message: Message?) -> [Command] {
   if message is some(:voice(command)) { [command] + @voices.unsent } else { [] }

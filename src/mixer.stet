@@ -166,7 +166,7 @@ pub fn Mixer.hear(edit self, device: Device, event: Event, now: Duration) {
   // If that drops a note, it never leaves a mono line silent with a key down.
   claim if event is :leave { @fills_the_silence(old self, device.player) }
 
-  if @voices.stop_count() == 0 { @stops_since = now }
+  @time_new_stops(now)
   match event {
     :key_down(pitch, velocity) => @strike(Note { device, pitch, velocity }, now)
     :key_up(pitch) => @lift_key(device, pitch, now)
@@ -316,7 +316,7 @@ pub fn Mixer.send(edit self, now: Duration) -> Message? {
 
   if now < @cable_free_at { return none }
 
-  if @voices.stop_count() == 0 { @stops_since = now }
+  @time_new_stops(now)
   message = try @choose_message(now)
   @cable_free_at = now + @rig.message_time()
 
@@ -336,6 +336,13 @@ pub fn Mixer.take_losses(edit self) -> List<Loss> {
 
   @taken_losses = proof_only(@taken_losses + @losses)
   replace(edit @losses, [])
+}
+
+// A stop can begin to wait in `hear`, which lets notes go, and in `send`, which may begin a chord
+// whose keys are already up. Both call this first, so if no stop is waiting yet, any that they
+// cause is timed from now. If they cause none, the time isn't used.
+fn Mixer.time_new_stops(edit self, now: Duration) {
+  if @voices.stop_count() == 0 { @stops_since = now }
 }
 
 // The rest of a chord goes first, and then stops, unless an urgent chord goes ahead of them.

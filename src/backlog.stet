@@ -1,6 +1,6 @@
 // The entries that wait for the record, and who has caused how many. Someone who has caused their
 // share has to wait, so that a flood can't pile up without end.
-import ./lines { Mistake }
+import ./lines { IgnoreReason }
 import ./losses { Loss }
 import ./notes { Device }
 import ./rig { PlayerId }
@@ -15,7 +15,7 @@ const least_share = 1000
 const player_share = 100_000
 
 // What a session adds to the record.
-pub type Entry = lost(Loss) | ignored(at: Duration, Device, line_number: Int, Mistake)
+pub type Entry = lost(Loss) | ignored(at: Duration, Device, line_number: Int, IgnoreReason)
 
 pub type Backlog {
   entries: List<Entry> = [],

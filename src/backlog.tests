@@ -4,7 +4,7 @@ fn device(number: Int, player: PlayerId = 0) -> Device { Device { player, number
 fn Backlog.fill(edit self, cause: Device) -> Int {
   var count = 0
   while not @is_full_for(cause) {
-    @add(:ignored(0s, cause, count, :unknown_event), cause)
+    @add(:ignored(0s, cause, count, :mistake(:unknown_event)), cause)
     count += 1
   }
 

@@ -1,7 +1,7 @@
 // The one mixer that all the tasks of a live session share, and the session's clock.
 import tasks
 import ./backlog { Backlog, Entry }
-import ./lines { Mistake }
+import ./lines { IgnoreReason }
 import ./mixer { Event, Message, Mixer }
 import ./notes { Device }
 import ./rig { PlayerId, Rig }
@@ -48,8 +48,8 @@ pub fn Session.hear(edit self, device: Device, event: Event) {
   changed.wake_all()
 }
 
-pub fn Session.ignore(edit self, device: Device, line_number: Int, mistake: Mistake) {
-  @backlog.add(:ignored(@now(), device, line_number, mistake), cause: device)
+pub fn Session.ignore(edit self, device: Device, line_number: Int, reason: IgnoreReason) {
+  @backlog.add(:ignored(@now(), device, line_number, reason), cause: device)
 }
 
 pub fn Session.shut_down(edit self) {

@@ -2,15 +2,17 @@
 import ./knobs { Setting }
 import ./losses { Loss }
 import ./mixer { Event, Message }
-import ./notes { Level, Note }
+import ./notes { Device, Level, Note }
 
+// What's wrong with a line. A refused score or join gets the message, and the record the name.
 pub table Mistake | message: LogLine {
   not_text        | "the line isn't UTF-8"
   unknown_event   | "expected on PITCH VELOCITY, off PITCH, pedal down, pedal up, knob NUMBER POSITION or leave"
   bad_level       | "expected a number from 0 to 127"
-  cut_off         | "the line has no newline"
-  too_long        | "the line is too long"
 }
+
+// Why a joined device's line wasn't acted on. One that's `cut_off` has no newline.
+pub type IgnoreReason = mistake(Mistake) | cut_off | too_long
 
 // Returns a line's words. A comment begins with #.
 pub fn words_of(line: [u8]) -> List<Str> {
@@ -38,6 +40,9 @@ fn level(word: Str) -> Level {
   Level.of(number) else fail Mistake.bad_level
 }
 
+// A live session's first command, which silences every voice.
+pub fn reset_line() -> Text { timed_line(0s, "reset") }
+
 // `names` has each player's name, in the rig's order.
 pub fn message_line(names: [Text], at: Duration, message: Message) -> Text {
   body = match message {
@@ -49,6 +54,8 @@ pub fn message_line(names: [Text], at: Duration, message: Message) -> Text {
 
   timed_line(at, body)
 }
+
+pub fn began_line(time: Moment) -> Text { timed_line(0s, "began time={time}") }
 
 pub fn loss_line(names: [Text], loss: Loss) -> Text {
   lost = note_fields(names, loss.note)
@@ -63,8 +70,18 @@ pub fn loss_line(names: [Text], loss: Loss) -> Text {
   timed_line(loss.at, body)
 }
 
+pub fn ignored_line(
+  names: [Text],
+  at: Duration,
+  device: Device,
+  number: Int,
+  reason: IgnoreReason,
+) -> Text {
+  timed_line(at, "ignored player={names[device.player]} line={number} reason={reason_name(reason)}")
+}
+
 // The time is in milliseconds, with three decimal places.
-pub fn timed_line(at: Duration, body: Str) -> Text {
+fn timed_line(at: Duration, body: Str) -> Text {
   "{at.ms()}.{(at.micros() % 1000).zero_pad(3)} {body}\n"
 }
 
@@ -76,4 +93,12 @@ table state_name(hold: notes.Hold) -> Str {
   :nothing => "fading"
   :pedal   => "sustained"
   :key     => "held"
+}
+
+fn reason_name(reason: IgnoreReason) -> Str {
+  match reason {
+    :mistake(mistake) => mistake.name
+    :cut_off => "cut_off"
+    :too_long => "too_long"
+  }
 }

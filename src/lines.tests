@@ -27,3 +27,11 @@ test "messages and losses are written with their times" {
   expect loss_line(names, Loss { at: 0s, note: low, fate: :dropped(:no_voice) })
     == "0.000 dropped player=ann pitch=40 reason=no_voice\n"
 }
+
+test "the record's other lines give the session's date, and why a line was ignored" {
+  expect began_line(Moment.epoch()).starts_with("0.000 began time=1970-01-01T00:00:00")
+
+  bob = Device { player: 1, number: 0 }
+  expect ignored_line(["ann", "bob"], 5ms, bob, 3, :mistake(:not_text))
+    == "5.000 ignored player=bob line=3 reason=not_text\n"
+}

@@ -64,7 +64,7 @@ fn hear_players(names: [Text], listener: net.Conn, signals: sockets.SignalQueue)
 // Writes each message at its time, and returns once the desk is closed and nothing is left.
 fn drive_cable(rig: Rig, names: [Text]) {
   // An earlier session that was killed may have left notes on.
-  io.write_stdout(lines.timed_line(0s, "reset"))
+  io.write_stdout(lines.reset_line())
   _ = tasks.sleep(rig.message_time())
 
   loop {

@@ -68,7 +68,10 @@ fn serve_device(connection: net.Conn, names: [Text]) {
 
   device = Desk.plug_in(player else return)
   while next_line(connection, edit reader) {
-    hear_line(device, reader.line()) catch mistake { Desk.ignore(device, reader.number, mistake) }
+    hear_line(device, reader.line()) catch mistake {
+      Desk.ignore(device, reader.number, :mistake(mistake))
+    }
+
     wait_for_record(device)
   }
 

@@ -13,9 +13,7 @@ const interval = 100ms
 pub const time_limit = 5s
 
 // Marks where a session begins, since its times count from then.
-pub fn begin(path: Path) {
-  append(path, lines.timed_line(0s, "began time={Clock.now()}"))
-}
+pub fn begin(path: Path) { append(path, lines.began_line(Clock.now())) }
 
 // Adds the desk's entries to the file until the task is canceled, and then adds the last of them.
 // Returns how many couldn't be written.
@@ -50,10 +48,7 @@ fn text_of(names: [Text], entries: [Entry]) -> Text {
 fn line_of(names: [Text], entry: Entry) -> Text {
   match entry {
     :lost(loss) => lines.loss_line(names, loss)
-    :ignored(at, device, number, mistake) => {
-      source = "player={names[device.player]} line={number}"
-      lines.timed_line(at, "ignored {source} reason={mistake.name}")
-    }
+    :ignored(at, device, number, reason) => lines.ignored_line(names, at, device, number, reason)
   }
 }
 

@@ -1,5 +1,5 @@
 // The entries that wait for the record, and who has caused how many. Someone who has caused their
-// share has to wait, so that a flood can't pile up without end.
+// share is held up until the entries are taken, so that a flood can't pile up without end.
 import ./lines { IgnoreReason }
 import ./losses { Loss }
 import ./notes { Device }
@@ -31,12 +31,14 @@ pub fn Backlog.add(edit self, entry: Entry, cause: Device) {
   @by_player.increment(cause.player)
 }
 
-pub fn Backlog.is_full_for(self, device: Device) -> Bool {
+pub fn Backlog.is_held_up(self, device: Device) -> Bool {
   (@by_device.get(device) is some(own) and own >= max(room / @by_device.size, least_share))
     or (@by_player.get(device.player) is some(total) and total >= player_share)
 }
 
-pub fn Backlog.is_full_for_any(self) -> Bool { @by_device.any((device, _) => @is_full_for(device)) }
+pub fn Backlog.is_anyone_held_up(self) -> Bool {
+  @by_device.any((device, _) => @is_held_up(device))
+}
 
 // Returns the entries since the last call, oldest first.
 pub fn Backlog.take_entries(edit self) -> List<Entry> {

@@ -1,4 +1,5 @@
-// The one mixer that all the tasks of a live session share, and the session's clock.
+// What all the tasks of a live session share: the one mixer, the session's clock, and the backlog
+// of entries that wait for the record.
 import tasks
 import ./backlog { Backlog, Entry }
 import ./lines { IgnoreReason }
@@ -23,10 +24,6 @@ pub shared port Desk = Session {
 // Woken whenever the cable may have something new to do.
 pub const changed = tasks.Notify.new()
 
-// Woken when a device has to wait for the record, and when the record has taken what was waiting.
-pub const backlog_filled = tasks.Notify.new()
-pub const backlog_taken = tasks.Notify.new()
-
 pub type Session {
   mixer: Mixer,
   began: MonotonicTime,
@@ -44,7 +41,7 @@ pub fn Session.plug_in(edit self, player: PlayerId) -> Device {
 
 pub fn Session.hear(edit self, device: Device, event: Event) {
   @mixer.hear(device, event, @now())
-  for loss in @mixer.take_losses() { @backlog.add(:lost(loss), cause: device) }
+  @enter_losses(sender: device)
   changed.wake_all()
 }
 
@@ -54,7 +51,7 @@ pub fn Session.ignore(edit self, device: Device, line_number: Int, reason: Ignor
 
 pub fn Session.shut_down(edit self) {
   @mixer.shut_down(@now())
-  @enter_losses()
+  @enter_losses(sender: none)
   changed.wake_all()
 }
 
@@ -69,7 +66,7 @@ pub fn Session.is_closed(self) -> Bool { @has_closed }
 pub fn Session.send(edit self) -> (Duration, Message)? {
   now = @now()
   message = @mixer.send(now)
-  @enter_losses()
+  @enter_losses(sender: none)
   (now, try message)
 }
 
@@ -77,21 +74,19 @@ pub fn Session.send(edit self) -> (Duration, Message)? {
 pub fn Session.time_to_wait(self) -> Duration? { max((try @mixer.next_due()) - @now(), 0s) }
 
 // Whether the device's next line has to wait for the record.
-pub fn Session.is_held_up(self, device: Device) -> Bool { @backlog.is_full_for(device) }
+pub fn Session.is_held_up(self, device: Device) -> Bool { @backlog.is_held_up(device) }
 
-pub fn Session.is_anyone_held_up(self) -> Bool { @backlog.is_full_for_any() }
+pub fn Session.is_anyone_held_up(self) -> Bool { @backlog.is_anyone_held_up() }
 
 // Returns the entries since the last call, oldest first.
-pub fn Session.take_entries(edit self) -> List<Entry> {
-  backlog_taken.wake_all()
-  @backlog.take_entries()
-}
+pub fn Session.take_entries(edit self) -> List<Entry> { @backlog.take_entries() }
 
-// With no line to blame, a loss counts against the device whose note was the thief, or was dropped.
-fn Session.enter_losses(edit self) {
+// Moves the mixer's losses to the backlog. Each counts against the device whose line led to it, or
+// with no line to blame, against the one whose note was the thief, or was dropped.
+fn Session.enter_losses(edit self, sender: Device?) {
   for loss in @mixer.take_losses() {
-    cause = if loss.fate is :stolen(_, thief) { thief.device } else { loss.note.device }
-    @backlog.add(:lost(loss), cause)
+    note = if loss.fate is :stolen(_, thief) { thief } else { loss.note }
+    @backlog.add(:lost(loss), cause: sender else note.device)
   }
 }
 

@@ -41,11 +41,7 @@ pub fn wait_for_quiet() {
     loop {
       time_left = end - Clock.monotonic()
       if time_left <= 0s { return }
-      if Desk.is_anyone_held_up() {
-        _ = desk.backlog_taken.wait()
-        end = Clock.monotonic() + time_left
-      }
-
+      end += record.wait_if_anyone_is_held_up()
       if heard.wait(min(quiet_time, time_left)) is not :woke { return }
     }
   })
@@ -72,19 +68,11 @@ fn serve_device(connection: net.Conn, names: [Text]) {
       Desk.ignore(device, reader.number, :mistake(mistake))
     }
 
-    wait_for_record(device)
+    record.wait_while_held_up(device)
   }
 
   record_last_line(device, edit reader)
   Desk.hear(device, :leave)
-}
-
-// A device that causes entries faster than they're written isn't read, so TCP slows it down.
-fn wait_for_record(device: Device) {
-  if not Desk.is_held_up(device) { return }
-
-  desk.backlog_filled.wake_all()
-  _ = desk.backlog_taken.wait_until(forever, () => not Desk.is_held_up(device))
 }
 
 // Records the line that the connection ended in, if any. It isn't acted on, since "knob 74 3" may

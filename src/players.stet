@@ -16,6 +16,7 @@ table Mistake    | message: LogLine {
   unknown_player | "no --player has that name"
 }
 
+// A shutdown hears devices until all have been quiet for `quiet_time`, or for `last_call` at most.
 const quiet_time = 100ms
 const last_call = 2s
 
@@ -33,18 +34,22 @@ pub fn serve(listener: net.Conn, names: [Text]) {
   tasks.workers(() => listener.next_client(), connection => serve_device(connection, names))
 }
 
-// Returns once no device has sent a line for `quiet_time`, or else after `last_call`. A device that
-// waits for the record isn't quiet, and that wait doesn't count, up to the time limit of one write.
+// Returns once a shutdown has heard the devices out. Waits for the record make that longer, but by
+// no more than the time limit of one write, since the record may never come back.
 pub fn wait_for_quiet() {
-  tasks.limit_waits(last_call + record.time_limit, () => {
-    var end = Clock.monotonic() + last_call
-    loop {
-      time_left = end - Clock.monotonic()
-      if time_left <= 0s { return }
-      end += record.wait_if_anyone_is_held_up()
-      if heard.wait(min(quiet_time, time_left)) is not :woke { return }
-    }
-  })
+  tasks.limit_waits(last_call + record.time_limit, wait_for_last_line)
+}
+
+fn wait_for_last_line() {
+  var deadline = Clock.monotonic() + last_call
+  loop {
+    time_left = deadline - Clock.monotonic()
+    if time_left <= 0s { return }
+
+    // A device that's held up isn't quiet, and that wait uses none of the time that's left.
+    deadline += record.wait_if_anyone_is_held_up()
+    if heard.wait(min(quiet_time, time_left)) is not :woke { return }
+  }
 }
 
 fn serve_device(connection: net.Conn, names: [Text]) {

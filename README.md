@@ -237,7 +237,7 @@ flood, test/live.py checks that a keyboard loses no chord, and src/main.tests th
 promptly. It does that in simulated time, so a busy machine can't change its answer.
 
 test/runaway.py floods the record in six ways while it's locked, and checks a keyboard's notes, the
-worker's memory and the record's lines. It allows notes 500 ms, for a busy machine. slow/runaway.py
+worker's memory and the record's lines. It allows notes 500 ms, for a busy machine. slow/long_floods.sh
 holds 9 s floods to the default 100 ms, and is run by hand.
 
 src/performance.tests plays generated performances on rigs with every setting varied, judges them by

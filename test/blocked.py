@@ -2,9 +2,9 @@
 """Shuts down a session whose synthesizer has stopped reading. It has to give up, and say so."""
 import os
 import signal
-import socket
-import subprocess
 import time
+
+from harness import join, session
 
 
 def record():
@@ -21,15 +21,11 @@ try:
 except BlockingIOError:
     os.set_blocking(output, True)
 
-session = f"-p keys=1 --rate 10000 run --listen 127.0.0.1:{os.environ['PORT']} --record record"
-worker = subprocess.Popen(
-    [os.environ["PROGRAM"], *session.split()], stdout=output, stderr=subprocess.PIPE, text=True)
-try:
-    assert "listening" in worker.stderr.readline()
-    keyboard = socket.create_connection(("127.0.0.1", int(os.environ["PORT"])), timeout=60)
+with session("-p keys=1 --rate 10000", stdout=output) as worker:
+    keyboard = join("keys")
 
     # The mistake's line in the record shows that the lines before it were heard.
-    keyboard.sendall(b"join keys\non 60 90\non 64 90\nmistake\n")
+    keyboard.sendall(b"on 60 90\non 64 90\nmistake\n")
     deadline = time.monotonic() + 60
     while "ignored player=keys line=4" not in record():
         assert time.monotonic() < deadline
@@ -40,7 +36,5 @@ try:
     _, errors = worker.communicate(timeout=60)
     assert time.monotonic() - signaled_at >= 5
     assert worker.returncode == 1 and "notes may still be on" in errors, errors
-finally:
-    worker.kill()
 
 assert record().count("reason=shutdown") == 2

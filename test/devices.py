@@ -7,33 +7,17 @@ import select
 import signal
 import socket
 import struct
-import subprocess
 import sys
 import time
 
-PORT = int(os.environ["PORT"])
+from harness import join, session
 
 
 @contextlib.contextmanager
-def session():
-    open("record", "w").close()
-    arguments = f"-p keys=1 --rate 1000 run --listen 127.0.0.1:{PORT} --record record"
-    worker = subprocess.Popen(
-        [os.environ["PROGRAM"], *arguments.split()],
-        stdout=subprocess.PIPE, stderr=subprocess.PIPE, text=True)
-    try:
-        assert "listening" in worker.stderr.readline()
+def session_after_reset():
+    with session("-p keys=1 --rate 1000") as worker:
         assert "reset" in worker.stdout.readline()
         yield worker
-    finally:
-        worker.kill()
-        worker.wait()
-
-
-def join():
-    device = socket.create_connection(("127.0.0.1", PORT), timeout=60)
-    device.sendall(b"join keys\n")
-    return device
 
 
 def unplug(device):
@@ -56,12 +40,12 @@ def last_commands(worker):
 
 
 def devices_that_connected_before_the_signal_are_heard():
-    with session() as worker:
+    with session_after_reset() as worker:
         # While the worker isn't running, the system takes its connections and their lines.
         worker.send_signal(signal.SIGSTOP)
         os.waitpid(worker.pid, os.WUNTRACED)
         for number in range(100):
-            with join() as device:
+            with join("keys") as device:
                 device.sendall(f"knob {number} 99\n".encode())
 
         worker.send_signal(signal.SIGTERM)
@@ -72,8 +56,8 @@ def devices_that_connected_before_the_signal_are_heard():
 
 
 def a_device_that_errs_and_never_reads_leaves_its_knob_where_it_put_it():
-    with session() as worker:
-        with join() as device:
+    with session_after_reset() as worker:
+        with join("keys") as device:
             device.sendall(b"bend 3\n")
             time.sleep(0.02)
             for position in range(1, 31):
@@ -85,7 +69,7 @@ def a_device_that_errs_and_never_reads_leaves_its_knob_where_it_put_it():
 
 
 def an_unplugged_device_has_its_note_stopped(last_words):
-    with session() as worker, join() as device:
+    with session_after_reset() as worker, join("keys") as device:
         device.sendall(b"on 60 90\n")
         assert next_command(worker) == "on voice=0 player=keys pitch=60 velocity=90"
         unplug(device)
@@ -99,7 +83,7 @@ def reset(device):
 
 
 def a_connection_that_breaks_has_just_its_unfinished_line_recorded(end, last_words):
-    with session() as worker, join() as device:
+    with session_after_reset() as worker, join("keys") as device:
         device.sendall(b"on 60 90\n" + last_words)
         assert next_command(worker) == "on voice=0 player=keys pitch=60 velocity=90"
         end(device)

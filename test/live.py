@@ -1,38 +1,24 @@
 #!/usr/bin/env python3
 """Runs a real session, in which two devices flood the worker while a keyboard plays chords."""
-import os
 import signal
-import socket
-import subprocess
 import threading
 import time
+
+from harness import finish, join, session
 
 RATE = 200
 FLOOD_NOTES = 50_000
 CHORDS = 10
 
 
-def join(player):
-    device = socket.create_connection(("127.0.0.1", int(os.environ["PORT"])), timeout=60)
-    device.setsockopt(socket.IPPROTO_TCP, socket.TCP_NODELAY, 1)
-    device.sendall(f"join {player}\n".encode())
-    return device
-
-
-def finish(device):
-    """Disconnects, and waits until the worker has read everything."""
-    device.shutdown(socket.SHUT_WR)
-    assert device.recv(100) == b""
-
-
 def flood_notes():
-    device = join("sequencer")
+    device = join("sequencer", no_delay=True)
     device.sendall("".join(f"on {n % 3} 9\n" for n in range(FLOOD_NOTES)).encode())
     finish(device)
 
 
 def flood_knobs():
-    device = join("sequencer")
+    device = join("sequencer", no_delay=True)
     device.sendall("".join(f"knob {n % 4} {n % 101}\n" for n in range(200_000)).encode())
     device.sendall(b"knob 0 120\nknob 1 121\nknob 2 122\nknob 3 123\n")
     finish(device)
@@ -51,13 +37,8 @@ def parse(line):
 
 def run_session():
     rig = f"-p keys=2 -p sequencer=1 --rate {RATE} --max-delay 500ms --chord-window 50ms"
-    session = f"run --listen 127.0.0.1:{os.environ['PORT']} --record record"
-    worker = subprocess.Popen(
-        [os.environ["PROGRAM"], *rig.split(), *session.split()],
-        stdout=subprocess.PIPE, stderr=subprocess.PIPE, text=True)
-    try:
-        assert "listening" in worker.stderr.readline()
-        keyboard = join("keys")
+    with session(rig) as worker:
+        keyboard = join("keys", no_delay=True)
         floods = [threading.Thread(target=flood) for flood in (flood_notes, flood_knobs)]
         for flood in floods:
             flood.start()
@@ -71,8 +52,6 @@ def run_session():
         worker.send_signal(signal.SIGINT)
         commands, errors = worker.communicate(timeout=30)
         assert (worker.returncode, errors) == (0, ""), errors
-    finally:
-        worker.kill()
 
     with open("record") as record:
         return [parse(line) for line in commands.splitlines()], [parse(line) for line in record]

@@ -1,34 +1,21 @@
 #!/usr/bin/env python3
 """Runs real sessions in which devices flood the record, while a keyboard plays triads."""
+import argparse
 import fcntl
 import os
 import signal
 import socket
-import subprocess
 import threading
 import time
 
-PORT = int(os.environ["PORT"])
+from harness import finish, join, session
+
 TRIAD = (60, 64, 67)
 MOST_MEGABYTES = 100
 
 
-def join(player):
-    device = socket.create_connection(("127.0.0.1", PORT), timeout=60)
-    device.setsockopt(socket.IPPROTO_TCP, socket.TCP_NODELAY, 1)
-    device.sendall(f"join {player}\n".encode())
-    return device
-
-
-def finish(device):
-    """Disconnects, and waits until the worker has read everything."""
-    device.shutdown(socket.SHUT_WR)
-    assert device.recv(100) == b""
-    device.close()
-
-
 def flood(player, lines, seconds, counts):
-    device = join(player)
+    device = join(player, no_delay=True)
     device.setsockopt(socket.SOL_SOCKET, socket.SO_SNDBUF, 1 << 16)  # Less is left to drain.
     repeats = 1000 // len(lines)
     burst = "".join(f"{line}\n" for line in lines).encode() * repeats
@@ -49,7 +36,7 @@ def lock_record(seconds):
 
 def play_triads(count):
     """Returns when each note was played."""
-    keyboard, times = join("keys"), []
+    keyboard, times = join("keys", no_delay=True), []
     for _ in range(count):
         times += [time.monotonic()] * len(TRIAD)
         keyboard.sendall("".join(f"on {pitch} 90\n" for pitch in TRIAD).encode())
@@ -68,14 +55,7 @@ def watch_starts(commands, starts, flood_starts):
 
 def run(lines, player="seq", devices=1, triads=6, locked_for=1.5, max_delay_ms=500):
     """Each of the flood's lines is a mistake, a note with velocity 9, or `leave`."""
-    open("record", "w").close()
-    rig = f"-p keys=3 -p seq=0 --max-delay {max_delay_ms}ms"
-    session = f"run --listen 127.0.0.1:{PORT} --record record"
-    worker = subprocess.Popen(
-        [os.environ["PROGRAM"], *rig.split(), *session.split()],
-        stdout=subprocess.PIPE, stderr=subprocess.PIPE, text=True)
-    try:
-        assert "listening" in worker.stderr.readline()
+    with session(f"-p keys=3 -p seq=0 --max-delay {max_delay_ms}ms") as worker:
         counts, starts, flood_starts = [], [], []
         watcher = threading.Thread(target=watch_starts, args=(worker.stdout, starts, flood_starts))
         others = [threading.Thread(target=lock_record, args=(locked_for,))]
@@ -92,8 +72,6 @@ def run(lines, player="seq", devices=1, triads=6, locked_for=1.5, max_delay_ms=5
         _, status, usage = os.wait4(worker.pid, 0)
         watcher.join()
         assert (status, worker.stderr.read()) == (0, "")
-    finally:
-        worker.kill()
 
     recorded = 0
     with open("record", "rb") as record:
@@ -110,12 +88,26 @@ def run(lines, player="seq", devices=1, triads=6, locked_for=1.5, max_delay_ms=5
     assert recorded + len(flood_starts) == sum(counts) > 0, recorded
 
 
-# The gate runs its scripts side by side, so these are short, and allow for a busy machine.
-# slow/runaway.py has longer runs at the default --max-delay.
-if __name__ == "__main__":
+def run_short_floods():
+    """The gate runs its scripts side by side, so these are short, and allow for a busy machine."""
     run(["clock"])
     run(["on 5 9"])  # These are dropped as later ones are heard,
     run([f"on {pitch} 9" for pitch in range(128)])  # many of these at their chord's turn,
     run(["on 5 9", "leave"])  # and these by a line that plays nothing.
     run(["on 500 9"], player="keys")
     run(["clock"], devices=8)
+
+
+def run_long_floods():
+    """slow/long_floods.sh asks for these, which take 9 s each at the default --max-delay."""
+    for line in ("clock", "on 5 9"):
+        for locked_for in (0, 4):
+            run([line], triads=24, locked_for=locked_for, max_delay_ms=100)
+
+
+parser = argparse.ArgumentParser(description=__doc__)
+parser.add_argument("--long", action="store_true", help="run long floods, on an idle machine")
+if parser.parse_args().long:
+    run_long_floods()
+else:
+    run_short_floods()

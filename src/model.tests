@@ -1,5 +1,5 @@
-// A slow, plain mixer that's written from NOTES.md, for comparing whole performances. It shares
-// only types with the real one.
+// A slow, plain mixer that's written from the rules in NOTES.md and README.md, for comparing whole
+// performances. It shares only types with the real one.
 import ./knobs { Setting }
 import ./losses { Fate, Loss }
 import ./mixer { Event, Message }

@@ -166,7 +166,7 @@ pub fn Mixer.hear(edit self, device: Device, event: Event, now: Duration) {
   // If that drops a note, it never leaves a mono line silent with a key down.
   claim if event is :leave { @fills_the_silence(old self, device.player) }
 
-  @time_new_stops(now)
+  @stops_since = @start_of_stops_wait(now)
   match event {
     :key_down(pitch, velocity) => @strike(Note { device, pitch, velocity }, now)
     :key_up(pitch) => @lift_key(device, pitch, now)
@@ -316,7 +316,7 @@ pub fn Mixer.send(edit self, now: Duration) -> Message? {
 
   if now < @cable_free_at { return none }
 
-  @time_new_stops(now)
+  @stops_since = @start_of_stops_wait(now)
   message = try @choose_message(now)
   @cable_free_at = now + @rig.message_time()
 
@@ -339,10 +339,10 @@ pub fn Mixer.take_losses(edit self) -> List<Loss> {
 }
 
 // A stop can begin to wait in `hear`, which lets notes go, and in `send`, which may begin a chord
-// whose keys are already up. Both call this first, so if no stop is waiting yet, any that they
-// cause is timed from now. If they cause none, the time isn't used.
-fn Mixer.time_new_stops(edit self, now: Duration) {
-  if @voices.stop_count() == 0 { @stops_since = now }
+// whose keys are already up. Both set `stops_since` to this first, so if no stop is waiting yet,
+// any that they cause is timed from now. If they cause none, the time isn't used.
+fn Mixer.start_of_stops_wait(self, now: Duration) -> Duration {
+  if @voices.stop_count() == 0 { now } else { @stops_since }
 }
 
 // The rest of a chord goes first, and then stops, unless an urgent chord goes ahead of them.

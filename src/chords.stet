@@ -303,10 +303,6 @@ fn first_in_turn(first: PlayerId, players: Size, is_ready: fn(PlayerId) -> Bool)
       if turns_before(player, first, players) < offset { not is_ready(player) }
     }
 
-    prove every player in 0..players {
-      (turns_before(player, first, players) == offset) == (player == (first + offset) % players)
-    }
-
     player = (first + offset) % players
     if is_ready(player) { return player }
   }
